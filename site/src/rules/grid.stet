@@ -1,0 +1,64 @@
+// The map is a honeycomb of cells, in rows from the top. All six of a cell's neighbors are equally
+// near, so channels favor no direction, and water can't slip diagonally through an embankment.
+// Places are measured in cell widths, with y running out to sea.
+import vectors { vec2 }
+
+pub const columns = 160
+pub const rows = 136
+pub const cell_count = columns * rows
+pub const row_spacing = 0.866
+
+pub type Cell = Int where 0 <= it < cell_count
+pub type Place = vectors.Vec2<F64>
+
+// The way to each neighbor, clockwise from the east.
+pub const directions: [Place; 6] = [
+  vec2(1.0, 0.0),
+  vec2(0.5, row_spacing),
+  vec2(-0.5, row_spacing),
+  vec2(-1.0, 0.0),
+  vec2(-0.5, -row_spacing),
+  vec2(0.5, -row_spacing),
+]
+
+pub fn is_edge(cell: Cell) -> Bool {
+  column = cell % columns
+  cell < columns or cell >= cell_count - columns or column == 0 or column == columns - 1
+}
+
+// These are in the order of `directions`.
+pub inline fn neighbors(cell: Cell) -> [Cell; 6] {
+  require not is_edge(cell)
+
+  // Odd rows are set half a cell to the east.
+  shift = cell / columns % 2
+  (above, below) = (cell - columns + shift, cell + columns + shift)
+  [cell + 1, below, below - 1, cell - 1, above - 1, above]
+}
+
+pub fn center(cell: Cell) -> Place {
+  row = cell / columns
+  vec2(F64(cell % columns) + F64(row % 2) * 0.5, F64(row) * row_spacing)
+}
+
+// Beyond the map, this is a cell on its edge.
+pub fn cell_at(place: Place) -> Cell {
+  row = (place.y / row_spacing).round().to_int_clamped(0, rows - 1)
+  row * columns + (place.x - F64(row % 2) * 0.5).round().to_int_clamped(0, columns - 1)
+}
+
+// The cells that are within `radius` of a line, apart from those on the map's edge.
+pub fn cells_along(from: Place, to: Place, radius: F64) -> List<Cell> {
+  margin = vec2(radius + 1.0, radius + 1.0)
+  var found = List<Cell>()
+  for cell in cell_at(from.min(to) - margin)..=cell_at(from.max(to) + margin) {
+    if not is_edge(cell) and distance_to_line(center(cell), from, to) <= radius { found.push(cell) }
+  }
+
+  found
+}
+
+fn distance_to_line(place: Place, from: Place, to: Place) -> F64 {
+  along = (place - from).dot(to - from) / max((to - from).length_squared(), 1e-9)
+  (place - from.mix(to, along.clamp(0.0, 1.0))).length()
+}
