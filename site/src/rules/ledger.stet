@@ -1,0 +1,115 @@
+// Where every liter of the river's water and sediment is. Other modules decide how much should
+// move, but can only move it by these methods, so the books balance whatever they decide.
+import ./fork { Flow, Outlets, Sediment }
+import ./grid { Cell, cell_count }
+
+pub type Ledger {
+  pub readonly flows: List<Flow>,
+  pub readonly beds: List<Sediment>,
+  pub readonly delivered: Flow = Flow {},
+  pub readonly offshore: Flow = Flow {},
+} where flows.size == cell_count and beds.size == cell_count
+  // All sediment delivered is in the water, on the bed or counted as lost offshore.
+  claim @delivered.sand == @flows.sum(f => f.sand) + @beds.sum(bed => bed.sand) + @offshore.sand
+  claim @delivered.mud == @flows.sum(f => f.mud) + @beds.sum(bed => bed.mud) + @offshore.mud
+  // No water appears or vanishes on its way to the sea.
+  claim @delivered.water == @flows.sum(f => f.water) + @offshore.water
+
+pub fn Ledger.new() -> Ledger {
+  Ledger { flows: List.filled(cell_count, Flow {}), beds: List.filled(cell_count, Sediment {}) }
+}
+
+pub fn Ledger.deliver(edit self, cell: Cell, flow: Flow) {
+  claim @delivered == (old @delivered).joined(flow) and @offshore == old @offshore
+
+  @flows[cell] = @flows[cell].joined(flow)
+  @delivered = @delivered.joined(flow)
+}
+
+// Drops sediment from a cell's water to its bed, or as much of it as the water holds.
+pub fn Ledger.settle(edit self, cell: Cell, wanted: Sediment) {
+  claim @delivered == old @delivered and @offshore == old @offshore
+
+  (flow, bed) = (@flows[cell], @beds[cell])
+  (sand, mud) = (min(wanted.sand, flow.sand), min(wanted.mud, flow.mud))
+  @flows[cell] = Flow { ..flow, sand: flow.sand - sand, mud: flow.mud - mud }
+  @beds[cell] = Sediment { sand: bed.sand + sand, mud: bed.mud + mud }
+}
+
+// Lifts sediment from one cell's bed into the water of another, which may be the same one. It can't
+// lift more than the bed holds.
+pub fn Ledger.lift(edit self, from: Cell, into: Cell, wanted: Sediment) {
+  claim @delivered == old @delivered and @offshore == old @offshore
+
+  (flow, bed) = (@flows[into], @beds[from])
+  (sand, mud) = (min(wanted.sand, bed.sand), min(wanted.mud, bed.mud))
+  @flows[into] = Flow { ..flow, sand: flow.sand + sand, mud: flow.mud + mud }
+  @beds[from] = Sediment { sand: bed.sand - sand, mud: bed.mud - mud }
+}
+
+// Moves every flow on by one cell. Water that has no outlet waits where it is.
+pub fn Ledger.move_water(edit self, outlets: [Outlets]) {
+  require outlets.size == cell_count
+  claim @beds == old @beds and @delivered == old @delivered
+
+  // Nothing is written off as lost unless it has reached the edge of the map.
+  claim if every cell: Cell { not grid.is_edge(cell) or (old @flows)[cell] == Flow {} } {
+    @offshore == old @offshore
+  }
+
+  var moved = List.filled(cell_count, Flow {}), offshore = @offshore
+  for cell, flow in @flows {
+    invariant moved.size == cell_count
+    invariant totals(moved, offshore) == totals(@flows[..cell], @offshore)
+    invariant offshore == @offshore
+      or any done in 0..cell { grid.is_edge(done) and @flows[done] != Flow {} }
+
+    if grid.is_edge(cell) {
+      offshore = offshore.joined(flow)
+    } else {
+      pass_on(edit moved, cell, flow, outlets[cell])
+    }
+  }
+
+  (@flows, @offshore) = (moved, offshore)
+}
+
+// Adds one cell's branches to what its neighbors have already received.
+fn pass_on(edit moved: [Flow], cell: Cell, flow: Flow, outlets: Outlets) {
+  require moved.size == cell_count and not grid.is_edge(cell)
+  claim totals(moved, Flow {}) == totals(old moved, flow)
+
+  if fork.total_draw(outlets) == 0 {
+    moved[cell] = moved[cell].joined(flow)
+    return
+  }
+
+  branches = fork.divide(flow, outlets)
+  for side, neighbor in grid.neighbors(cell) {
+    invariant totals(moved, Flow {}) == totals(old moved + branches[..side], Flow {})
+
+    moved[neighbor] = moved[neighbor].joined(branches[side])
+  }
+}
+
+spec fn totals(flows: [Flow], extra: Flow) -> (Int, Int, Int) {
+  (
+    flows.sum(f => f.water) + extra.water,
+    flows.sum(f => f.sand) + extra.sand,
+    flows.sum(f => f.mud) + extra.mud,
+  )
+}
+
+// The figures that the page shows, in liters of sediment.
+pub data Budget { delivered: Int = 0, in_water: Int = 0, on_bed: Int = 0, offshore: Int = 0 }
+
+pub fn Ledger.budget(self) -> Budget {
+  claim result.delivered == result.in_water + result.on_bed + result.offshore
+
+  Budget {
+    delivered: @delivered.sand + @delivered.mud,
+    in_water: @flows.sum(f => f.sand) + @flows.sum(f => f.mud),
+    on_bed: @beds.sum(bed => bed.sand) + @beds.sum(bed => bed.mud),
+    offshore: @offshore.sand + @offshore.mud,
+  }
+}

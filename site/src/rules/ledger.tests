@@ -1,0 +1,44 @@
+const muddy = Flow { water: 600, sand: 30, mud: 90 }
+
+// This cell is next to the map's eastern edge.
+const cell: Cell = 11 * grid.columns - 2
+
+fn with_one_flow() -> Ledger {
+  var ledger = Ledger()
+  ledger.deliver(cell, muddy)
+  ledger
+}
+
+test "each branch arrives at the neighbor on its own side" {
+  var ledger = with_one_flow()
+  ledger.move_water(List<Outlets>.filled(cell_count, [2, 0, 0, 1, 0, 0]))
+  expect ledger.flows[cell + 1] == Flow { water: 400, sand: 20, mud: 60 }
+  expect ledger.flows[cell - 1] == Flow { water: 200, sand: 10, mud: 30 }
+  expect ledger.flows[cell] == Flow {}
+}
+
+test "water with no outlet waits" {
+  var ledger = with_one_flow()
+  ledger.move_water(List<Outlets>.filled(cell_count, [0; 6]))
+  expect ledger.flows[cell] == muddy
+}
+
+test "the budget follows sediment to the bed and over the edge" {
+  var ledger = with_one_flow()
+  ledger.settle(cell, Sediment { sand: 24, mud: 6 })
+  for _ in 0..2 {
+    ledger.move_water(List<Outlets>.filled(cell_count, [2, 0, 0, 1, 0, 0]))
+  }
+
+  expect ledger.budget() == Budget { delivered: 120, in_water: 30, on_bed: 30, offshore: 60 }
+}
+
+test "no more settles or is lifted than is there" {
+  var ledger = with_one_flow()
+  ledger.settle(cell, Sediment { sand: 999, mud: 10 })
+  expect ledger.beds[cell] == Sediment { sand: 30, mud: 10 }
+
+  ledger.lift(cell, cell - 1, Sediment { sand: 5, mud: 999 })
+  expect ledger.beds[cell] == Sediment { sand: 25 }
+  expect ledger.flows[cell - 1] == Flow { sand: 5, mud: 10 }
+}
