@@ -6,6 +6,9 @@ pub data Sediment { sand: Size = 0, mud: Size = 0 }
 
 pub fn Sediment.total(self) -> Int { @sand + @mud }
 
+// Rounds down, and takes a negative amount as nothing.
+pub fn whole_liters(amount: F64) -> Size { amount.to_int_clamped(0, 1 << 50) }
+
 // A stream of water, in liters a second, with the liters of sand and mud that it holds.
 pub data Flow { water: Size = 0, sand: Size = 0, mud: Size = 0 }
 

@@ -1,0 +1,79 @@
+// The bay as it is in the first year: hills on three sides, a fringe of old marsh, a few islands
+// that are left from an earlier delta, and the open sea to the south.
+import shading
+import vectors { vec2 }
+import ./fork { Sediment, whole_liters }
+import ./grid { Cell, Place }
+import ./ground { Ground, liters_per_meter }
+
+const middle = 80.0
+
+// The river enters the map by these cells, and leaves its banks at `mouth_y`.
+pub const inlets: List<Cell> = List.filled_by(5, k => grid.columns + 78 + k)
+pub const mouth_y = 21.0
+
+pub const islands: [Place; 5] = [
+  vec2(29.0, 50.0),
+  vec2(51.0, 78.0),
+  vec2(91.0, 87.0),
+  vec2(126.0, 63.0),
+  vec2(116.0, 29.0),
+]
+
+pub fn ground_at(place: Place, seed: u32) -> Ground {
+  land = if from_shore(place, seed) < 0.0 { hills(place, seed) } else { bay_floor(place, seed) }
+  Ground { clay: with_river(land, place), smoothness: 1.0 + 0.5 * bumps(place, 4.0, seed) }
+}
+
+// What the river laid down before the first year.
+pub fn old_sediment_at(place: Place, seed: u32) -> Sediment {
+  if from_shore(place, seed) < 0.0 or from_river(place) < 4.0 { return Sediment {} }
+
+  var from_marsh = min(from_shore(place, seed) - 3.0, from_river(place) + place.y * 0.7 - 19.0)
+  for island in islands {
+    from_marsh = min(from_marsh, (place - island).length() - 5.0)
+  }
+
+  from_marsh += 5.0 * bumps(place, 5.0, seed) + 2.5 * bumps(place, 2.0, seed)
+
+  top = min(0.15 + 0.4 * bumps(place, 3.0, seed), -0.2 - from_marsh * 0.13)
+  liters = (top - max(from_marsh, 0.0) * 0.15 - ground_at(place, seed).clay) * liters_per_meter
+  Sediment { sand: whole_liters(liters * 0.2), mud: whole_liters(liters * 0.8) }
+}
+
+// This is roughly a distance, and is negative inland.
+fn from_shore(place: Place, seed: u32) -> F64 {
+  aside = (place.x - middle).abs() / middle
+  shore_y = 10.0 + 4.0 * aside + 66.0 * aside.powi(6)
+  steepness = 5.0 * aside.powi(5)
+  (place.y - shore_y) / (1.0 + steepness * steepness).sqrt() + 7.0 * bumps(place, 9.0, seed)
+}
+
+fn hills(place: Place, seed: u32) -> F64 {
+  inland = -from_shore(place, seed)
+  min(inland * 1.5, 5.0) + inland * (0.5 + 0.8 * bumps(place, 6.0, seed))
+}
+
+fn bay_floor(place: Place, seed: u32) -> F64 {
+  from_head = vec2((place.x - middle) * 0.8, place.y - 7.0).length()
+  shelf_edge = 4.0 * (max(from_head - 80.0, 0.0) / 30.0).powi(2)
+  depth = 1.0 + from_head / 100.0 + 0.5 * bumps(place, 7.0, seed) + shelf_edge
+  -0.4 - (depth - 0.4) * (from_shore(place, seed) / 20.0).clamp(0.0, 1.0)
+}
+
+fn from_river(place: Place) -> F64 {
+  bend = 2.2 * (min(place.y, mouth_y) * 0.225).sin()
+  (place.x - middle - 0.3 - bend).abs()
+}
+
+// Carves the river's bed, which fades into the bay's floor beyond the mouth.
+fn with_river(land: F64, place: Place) -> F64 {
+  bed = -3.8 + 0.2 * max(place.y - mouth_y, 0.0)
+  min(land, bed + 2.0 * max(from_river(place) - 2.0, 0.0).powi(2))
+}
+
+// Smooth noise from -0.5 to 0.5, whose bumps are about `size` apart.
+fn bumps(place: Place, size: F64, seed: u32) -> F64 {
+  shift = vec2(F64(seed % 97) * 13.0, F64(seed % 89) * 17.0 + size * 31.0)
+  F64(shading.noise((place / size + shift).to_f32())) - 0.5
+}
