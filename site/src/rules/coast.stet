@@ -8,9 +8,12 @@ import ./ground { Ground, liters_per_meter }
 
 const middle = 80.0
 
-// The river enters the map by these cells, and leaves its banks at `mouth_y`.
+// The river enters the map by these cells, and leaves its banks at `mouth`.
 pub const inlets: List<Cell> = List.filled_by(5, k => grid.columns + 78 + k)
-pub const mouth_y = 21.0
+pub const mouth: Place = vec2(78.0, 28.0)
+
+// Its bed runs straight from here on, and shoals.
+const last_bend_y = 21.0
 
 pub const islands: [Place; 5] = [
   vec2(29.0, 50.0),
@@ -22,7 +25,14 @@ pub const islands: [Place; 5] = [
 
 pub fn ground_at(place: Place, seed: u32) -> Ground {
   land = if from_shore(place, seed) < 0.0 { hills(place, seed) } else { bay_floor(place, seed) }
-  Ground { clay: with_river(land, place), smoothness: 1.0 + 0.5 * bumps(place, 4.0, seed) }
+  clay = with_river(land, place)
+  beyond_shelter = (place - vec2(middle, 36.0)).length() - 64.0
+  Ground {
+    clay,
+    resting_height: clay,
+    smoothness: 1.0 + 0.5 * bumps(place, 4.0, seed),
+    swell: max(beyond_shelter, 0.0) / 8.0,
+  }
 }
 
 // What the river laid down before the first year.
@@ -58,17 +68,20 @@ fn bay_floor(place: Place, seed: u32) -> F64 {
   from_head = vec2((place.x - middle) * 0.8, place.y - 7.0).length()
   shelf_edge = 4.0 * (max(from_head - 80.0, 0.0) / 30.0).powi(2)
   depth = 1.0 + from_head / 100.0 + 0.5 * bumps(place, 7.0, seed) + shelf_edge
-  -0.4 - (depth - 0.4) * (from_shore(place, seed) / 20.0).clamp(0.0, 1.0)
+  -0.6 - (depth - 0.6) * (from_shore(place, seed) / 20.0).clamp(0.0, 1.0)
 }
 
 fn from_river(place: Place) -> F64 {
-  bend = 2.2 * (min(place.y, mouth_y) * 0.225).sin()
+  bend = 2.2 * (min(place.y, last_bend_y) * 0.225).sin()
   (place.x - middle - 0.3 - bend).abs()
 }
 
 // Carves the river's bed, which fades into the bay's floor beyond the mouth.
 fn with_river(land: F64, place: Place) -> F64 {
-  bed = -3.8 + 0.2 * max(place.y - mouth_y, 0.0)
+  // The top row is a wall, or the river would run straight back off the map.
+  if place.y == 0.0 { return max(land, 5.0) }
+
+  bed = -3.4 + 0.2 * max(place.y - last_bend_y, 0.0)
   min(land, bed + 2.0 * max(from_river(place) - 2.0, 0.0).powi(2))
 }
 

@@ -4,7 +4,9 @@ import ./fork { Flow, Outlets }
 import ./grid { Cell, cell_count }
 import ./ground { Ground }
 import ./ledger { Ledger }
+import ./marsh { Patch }
 import ./river
+import ./silt { Stream }
 import ./water { Water }
 
 // How hard the usual flow pushes, which sets how steeply the river falls to the sea.
@@ -14,8 +16,9 @@ pub type Delta {
   pub readonly ledger: Ledger,
   pub readonly grounds: List<Ground>,
   pub readonly waters: List<Water>,
+  pub readonly patches: List<Patch>,
   pub readonly tick: Size = 0,
-} where grounds.size == cell_count and waters.size == cell_count
+} where grounds.size == cell_count and waters.size == cell_count and patches.size == cell_count
 
 pub fn Delta.new(seed: u32) -> Delta {
   grounds = List.filled_by(cell_count, cell => coast.ground_at(grid.center(cell), seed))
@@ -29,7 +32,8 @@ pub fn Delta.new(seed: u32) -> Delta {
   }
 
   heights = List.filled_by(cell_count, cell => grounds[cell].height(books.beds[cell]))
-  Delta { ledger: books, grounds, waters: heights.map(height => Water.at_rest(height)) }
+  waters = heights.map(height => Water.at_rest(height))
+  Delta { ledger: books, grounds, waters, patches: heights.map(height => Patch.ancient(height)) }
 }
 
 pub fn Delta.height(self, cell: Cell) -> F64 { @grounds[cell].height(@ledger.beds[cell]) }
@@ -38,13 +42,27 @@ pub fn Delta.height(self, cell: Cell) -> F64 { @grounds[cell].height(@ledger.bed
 pub fn Delta.freeboard(self, cell: Cell) -> F64 { @height(cell) - @waters[cell].level }
 
 pub fn Delta.step(edit self) {
+  // Marsh grows only on ground near the waterline, and dies back everywhere else.
+  claim every cell: Cell {
+    marsh.is_near_waterline(@freeboard(cell))
+      or @patches[cell].cover == max((old @patches)[cell].cover - 1, 0)
+  }
+
   @tick += 1
   for inlet in coast.inlets {
     @ledger.deliver(inlet, river.inflow(@tick, coast.inlets.size))
   }
 
   @find_levels()
+  for cell in 0..cell_count {
+    @grounds[cell].sink(@ledger.beds[cell])
+    if not grid.is_edge(cell) and @ledger.flows[cell] != Flow {} { @work_bed(cell) }
+  }
+
   @ledger.move_water(@outlets())
+  @patches = List.filled_by(cell_count, cell => {
+    @patches[cell].grown(@freeboard(cell), @stream(cell).speed, @tick)
+  })
 }
 
 fn Delta.find_levels(edit self) {
@@ -57,6 +75,31 @@ fn Delta.find_levels(edit self) {
   for cell in 0..cell_count {
     if grid.is_edge(cell) { continue }
     water.find_level(edit @waters, cell, if coast.inlets.has(cell) { push } else { 0.0 })
+  }
+}
+
+fn Delta.stream(self, cell: Cell) -> Stream {
+  (flow, depth) = (@ledger.flows[cell], -@freeboard(cell))
+  speed = silt.speed(flow, depth, @grounds[cell].swell)
+  Stream { flow, depth, speed, marsh: @patches[cell].density() }
+}
+
+// Trades sediment between a cell's water, its bed and its banks.
+fn Delta.work_bed(edit self, cell: Cell) {
+  stream = @stream(cell)
+  @ledger.settle(cell, stream.settling())
+  if stream.speed < silt.least_eroding_speed { return }
+
+  @erode(cell, cell, stream.scouring())
+  for bank in grid.neighbors(cell) {
+    rise = @height(bank) - @height(cell)
+    @erode(bank, cell, stream.undercutting(rise, @patches[bank].density()))
+  }
+}
+
+fn Delta.erode(edit self, from: Cell, into: Cell, liters: F64) {
+  if liters >= 1.0 {
+    @ledger.lift(from, into, silt.scoop(@ledger.beds[from], liters))
   }
 }
 

@@ -4,12 +4,26 @@ import ./fork { Sediment }
 // A cell is one hectare, so this much sediment raises it by a meter.
 pub const liters_per_meter = 10_000_000.0
 
+// The part of the way to its resting height that ground sinks in a tick.
+const sinking = 0.00005
+
 pub data Ground {
   // The top of the hard clay that lies under the river's sediment. No current can scour it.
   clay: F64,
 
+  // The height that the ground would sink back to, if the river never came again.
+  resting_height: F64,
+
   // How easily water runs here, where 1.0 is usual. Its unevenness is what starts channels off.
   smoothness: F64 = 1.0,
+
+  // The size of the open sea's waves, which is 0.0 in the shelter of the bay.
+  swell: F64 = 0.0,
 }
 
 pub fn Ground.height(self, bed: Sediment) -> F64 { @clay + F64(bed.total()) / liters_per_meter }
+
+// The clay gives way under its load, so the ground sinks without losing any sediment.
+pub fn Ground.sink(edit self, bed: Sediment) {
+  @clay -= sinking * max(@height(bed) - @resting_height, 0.0)
+}
