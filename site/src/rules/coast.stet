@@ -37,7 +37,8 @@ pub fn ground_at(place: Place, seed: u32) -> Ground {
 
 // What the river laid down before the first year.
 pub fn old_sediment_at(place: Place, seed: u32) -> Sediment {
-  if from_shore(place, seed) < 0.0 or from_river(place) < 4.0 { return Sediment {} }
+  is_in_river = from_river(place) < 3.5 and place.y < mouth.y
+  if is_in_river or from_shore(place, seed) < 0.0 { return Sediment {} }
 
   var from_marsh = min(from_shore(place, seed) - 3.0, from_river(place) + place.y * 0.7 - 19.0)
   for island in islands {
@@ -47,8 +48,20 @@ pub fn old_sediment_at(place: Place, seed: u32) -> Sediment {
   from_marsh += 5.0 * bumps(place, 5.0, seed) + 2.5 * bumps(place, 2.0, seed)
 
   top = min(0.15 + 0.4 * bumps(place, 3.0, seed), -0.2 - from_marsh * 0.13)
-  liters = (top - max(from_marsh, 0.0) * 0.15 - ground_at(place, seed).clay) * liters_per_meter
+  marsh = top - max(from_marsh, 0.0) * 0.15
+  liters = (max(marsh, mouth_bar(place, seed)) - ground_at(place, seed).clay) * liters_per_meter
   Sediment { sand: whole_liters(liters * 0.2), mud: whole_liters(liters * 0.8) }
+}
+
+// How many years old that ground is. Only what's around the river's mouth is young.
+pub fn age_at(place: Place) -> Int {
+  (((place - mouth - vec2(0.0, 3.0)).length() - 16.0) * 12.0).to_int_clamped(0, 100)
+}
+
+// The height of the shoal off the river's mouth, which is about to surface.
+fn mouth_bar(place: Place, seed: u32) -> F64 {
+  off_crest = ((place - mouth).length() - 12.0) / 8.0
+  -0.55 - off_crest.powi(4) + 1.4 * bumps(place, 3.5, seed)
 }
 
 // This is roughly a distance, and is negative inland.

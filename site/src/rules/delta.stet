@@ -1,4 +1,5 @@
 // The whole bay, and what happens to it in one tick.
+import ./breach { Breach }
 import ./coast
 import ./fork { Flow, Outlets }
 import ./grid { Cell, cell_count }
@@ -12,11 +13,15 @@ import ./water { Water }
 // How hard the usual flow pushes, which sets how steeply the river falls to the sea.
 const river_push = 0.3
 
+// The height of the bed of a new opening.
+const opening_floor = -1.3
+
 pub type Delta {
   pub readonly ledger: Ledger,
   pub readonly grounds: List<Ground>,
   pub readonly waters: List<Water>,
   pub readonly patches: List<Patch>,
+  pub readonly latest_breach: Breach? = none,
   pub readonly tick: Size = 0,
 } where grounds.size == cell_count and waters.size == cell_count and patches.size == cell_count
 
@@ -33,7 +38,15 @@ pub fn Delta.new(seed: u32) -> Delta {
 
   heights = List.filled_by(cell_count, cell => grounds[cell].height(books.beds[cell]))
   waters = heights.map(height => Water.at_rest(height))
-  Delta { ledger: books, grounds, waters, patches: heights.map(height => Patch.ancient(height)) }
+  patches = List.filled_by(cell_count, cell => {
+    Patch.at_start(heights[cell], coast.age_at(grid.center(cell)))
+  })
+
+  var delta = Delta { ledger: books, grounds, waters, patches }
+
+  // Water can't move until its surface slopes all the way to the sea.
+  for _ in 0..100 { delta.find_levels() }
+  delta
 }
 
 pub fn Delta.height(self, cell: Cell) -> F64 { @grounds[cell].height(@ledger.beds[cell]) }
@@ -53,9 +66,11 @@ pub fn Delta.step(edit self) {
     @ledger.deliver(inlet, river.inflow(@tick, coast.inlets.size))
   }
 
+  if river.is_breaking_banks(@tick) { @break_weakest_bank() }
   @find_levels()
   for cell in 0..cell_count {
     @grounds[cell].sink(@ledger.beds[cell])
+    @grounds[cell].gather_snags(@ledger.flows[cell])
     if not grid.is_edge(cell) and @ledger.flows[cell] != Flow {} { @work_bed(cell) }
   }
 
@@ -63,6 +78,17 @@ pub fn Delta.step(edit self) {
   @patches = List.filled_by(cell_count, cell => {
     @patches[cell].grown(@freeboard(cell), @stream(cell).speed, @tick)
   })
+}
+
+fn Delta.break_weakest_bank(edit self) {
+  @latest_breach = breach.weakest_bank(self)
+  gap = @latest_breach else return
+  for cell in grid.cells_along(gap.from, gap.to, breach.radius) { @dredge(cell) }
+}
+
+// Stirs a cell's bed into its water, down to the depth of a new opening.
+fn Delta.dredge(edit self, cell: Cell) {
+  @erode(cell, cell, (@height(cell) - opening_floor) * ground.liters_per_meter)
 }
 
 fn Delta.find_levels(edit self) {
@@ -80,7 +106,7 @@ fn Delta.find_levels(edit self) {
 
 fn Delta.stream(self, cell: Cell) -> Stream {
   (flow, depth) = (@ledger.flows[cell], -@freeboard(cell))
-  speed = silt.speed(flow, depth, @grounds[cell].swell)
+  speed = silt.speed(flow, depth, @grounds[cell])
   Stream { flow, depth, speed, marsh: @patches[cell].density() }
 }
 

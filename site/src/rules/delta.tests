@@ -45,3 +45,32 @@ test "in five years new marsh rises off the mouth, while a far island sinks" {
   expect 0.05 < first.height(island) - delta.height(island) < 0.2
   expect delta.ledger.beds[island] == first.ledger.beds[island]
 }
+
+// A channel runs south down column 80, `level` meters above a flat bay. Its banks are of mud, and
+// the western one is twice as wide as the eastern.
+pub fn perched_channel(level: F64) -> Delta {
+  var delta = Delta(1)
+  delta.ledger = Ledger()
+  for cell in 0..cell_count {
+    column = cell % grid.columns
+    delta.grounds[cell] = Ground { clay: -2.0, resting_height: -2.0 }
+    delta.waters[cell] = Water { level: if column == 80 { level } else { 0.0 }, ease: 1.0 }
+    if column == 80 {
+      delta.ledger.deliver(cell, Flow { water: 400_000 })
+    } else if 72 <= column <= 84 {
+      delta.ledger.deliver(cell, Flow { mud: 26_000_000 })
+      delta.ledger.settle(cell, fork.Sediment { mud: 26_000_000 })
+    }
+  }
+
+  delta
+}
+
+test "a breach digs through the bank, and puts what it dug in the water" {
+  var delta = perched_channel(0.5)
+  delta.break_weakest_bank()
+  gap = delta.latest_breach else panic("the bank held")
+  middle = grid.cell_at(gap.from.mix(gap.to, 0.5))
+  expect (delta.height(middle) + 1.3).abs() < 0.001
+  expect (delta.ledger.flows[middle].mud - 19_000_000).abs() <= 1
+}

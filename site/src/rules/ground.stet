@@ -1,5 +1,5 @@
 // The ground under one cell. Heights are in meters above the sea.
-import ./fork { Sediment }
+import ./fork { Flow, Sediment }
 
 // A cell is one hectare, so this much sediment raises it by a meter.
 pub const liters_per_meter = 10_000_000.0
@@ -19,6 +19,9 @@ pub data Ground {
 
   // The size of the open sea's waves, which is 0.0 in the shelter of the bay.
   swell: F64 = 0.0,
+
+  // The driftwood that has lodged in a long-used channel, from 0.0 to 1.0.
+  snags: F64 = 0.0,
 }
 
 pub fn Ground.height(self, bed: Sediment) -> F64 { @clay + F64(bed.total()) / liters_per_meter }
@@ -27,3 +30,11 @@ pub fn Ground.height(self, bed: Sediment) -> F64 { @clay + F64(bed.total()) / li
 pub fn Ground.sink(edit self, bed: Sediment) {
   @clay -= sinking * max(@height(bed) - @resting_height, 0.0)
 }
+
+// Snags take about fifteen years to gather, and as long to rot once the river has gone.
+pub fn Ground.gather_snags(edit self, flow: Flow) {
+  @snags += 0.0003 * (min(F64(flow.water) / 300_000.0, 1.0) - @snags)
+}
+
+// No flood can break through firm ground.
+pub fn Ground.is_firm(self) -> Bool { @resting_height > 0.0 }

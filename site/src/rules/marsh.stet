@@ -17,9 +17,9 @@ const fastest_current = 0.6
 pub data Patch { cover: Cover = 0, rooted_at: Int = 0 }
 
 // The marsh that's there before the first year, on ground at this height above the sea.
-pub fn Patch.ancient(height: F64) -> Patch {
+pub fn Patch.at_start(height: F64, age_in_years: Int) -> Patch {
   cover = if lowest_plant <= height <= highest_plant { full_cover } else { 0 }
-  Patch { cover, rooted_at: -100 * river.ticks_per_year }
+  Patch { cover, rooted_at: -age_in_years * river.ticks_per_year }
 }
 
 pub fn Patch.density(self) -> F64 { F64(@cover) / F64(full_cover) }

@@ -16,6 +16,9 @@ pub fn strength(tick: Size) -> F64 {
   1.0 + 0.5 * (tau * F64(tick % ticks_per_year) / F64(ticks_per_year)).sin()
 }
 
+// Every so often, a spring flood is strong enough to break a bank. This is as it's rising.
+pub fn is_breaking_banks(tick: Size) -> Bool { tick % (6 * ticks_per_year) == ticks_per_year / 6 }
+
 // What enters at each of several inlets. A flood is muddier as well as larger.
 pub fn inflow(tick: Size, inlet_count: Size) -> Flow {
   swell = strength(tick)

@@ -1,10 +1,10 @@
 // How much sediment should move between the water and the bed in one tick. Sand drops as soon as
 // the current slackens, so it stays near the channels. Mud needs time in calm water, so it travels.
 import ./fork { Flow, Sediment, whole_liters }
-import ./ground { liters_per_meter }
+import ./ground { Ground, liters_per_meter }
 
 // The flow per meter of depth that just keeps a channel open, in liters a second.
-const channel_flow = 137_000.0
+const channel_flow = 125_000.0
 
 // The liters of sand that each liter a second can carry at that speed.
 const sand_carried = 1.4
@@ -19,9 +19,11 @@ pub const least_eroding_speed = 0.15
 // `marsh` goes from 0.0 for bare ground to 1.0.
 pub data Stream { flow: Flow, depth: F64, speed: F64, marsh: F64 = 0.0 }
 
-// Waves stir the shallows as a current would, so no land can form in the open sea.
-pub fn speed(flow: Flow, depth: F64, swell: F64) -> F64 {
-  (F64(flow.water) / channel_flow + swell) / max(depth, 0.15)
+// The speed at the bed. Snags slow it, so an old channel chokes on its own sand. Waves stir the
+// shallows as a current would, so no land can form in the open sea.
+pub fn speed(flow: Flow, depth: F64, ground: Ground) -> F64 {
+  current = F64(flow.water) / (channel_flow * (1.0 + 1.5 * ground.snags * ground.snags))
+  (current + ground.swell) / max(depth, 0.15)
 }
 
 fn Stream.sand_capacity(self) -> F64 { F64(@flow.water) * sand_carried * @speed * @speed }
@@ -47,7 +49,7 @@ pub fn Stream.scouring(self) -> F64 {
 // The liters that it takes from a bank that's `rise` meters above its bed. Without this, every
 // channel would narrow to a single cell.
 pub fn Stream.undercutting(self, rise: F64, bank_marsh: F64) -> F64 {
-  min(0.06 * @sand_capacity(), 0.05 * liters_per_meter) * max(rise, 0.0) * looseness(bank_marsh)
+  min(0.04 * @sand_capacity(), 0.05 * liters_per_meter) * max(rise, 0.0) * looseness(bank_marsh)
 }
 
 // Roots hold the ground together.

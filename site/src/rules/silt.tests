@@ -25,3 +25,11 @@ test "marsh traps mud, and holds a bank" {
 
 expect scoop(Sediment { sand: 100, mud: 300 }, 100.0) == Sediment { sand: 25, mud: 75 }
 expect scoop(Sediment {}, 100.0) == Sediment {}
+
+test "a channel that has run for thirty years chokes on sand that it once carried" {
+  flow = Flow { water: 300_000, sand: 420_000 }
+  var bottom = Ground { clay: -2.0, resting_height: -2.0 }
+  expect Stream { flow, depth: 2.0, speed: speed(flow, 2.0, bottom) }.settling().sand == 0
+  for _ in 0..30 * 240 { bottom.gather_snags(flow) }
+  expect Stream { flow, depth: 2.0, speed: speed(flow, 2.0, bottom) }.settling().sand > 50_000
+}

@@ -1,0 +1,46 @@
+// A river that has built far out to sea runs high above the bays on either side. A great flood
+// finds the place where the drop is steepest, and breaks through the bank there.
+import ./delta { Delta }
+import ./grid { Cell, Place }
+
+// Only a cell with this much flow, in liters a second, has the strength to break a bank.
+const least_flow = 150_000
+const widest_bank = 20
+
+// This is in meters of drop for each cell of bank.
+const least_slope = 0.015
+
+pub const radius = 1.6
+
+pub data Breach { from: Place, to: Place, slope: F64 }
+
+pub fn weakest_bank(delta: Delta) -> Breach? {
+  var found = List<Breach>()
+  for cell, flow in delta.ledger.flows {
+    if flow.water < least_flow { continue }
+    for direction in grid.directions {
+      if way_out(delta, cell, direction) is some(way) { found.push(way) }
+    }
+  }
+
+  found.filter(way => way.slope >= least_slope).max_by(way => way.slope)
+}
+
+// Looks across the bank for open water that lies well below the channel.
+fn way_out(delta: Delta, channel: Cell, direction: Place) -> Breach? {
+  (from, level) = (grid.center(channel), delta.waters[channel].level)
+  for width in 1..=widest_bank {
+    to = from + direction * F64(width)
+    cell = grid.cell_at(to)
+    if grid.is_edge(cell) or delta.grounds[cell].is_firm() { return none }
+
+    drop = level - delta.waters[cell].level
+    is_quiet = delta.ledger.flows[cell].water < least_flow / 6
+    if is_quiet and delta.height(cell) < -0.6 and drop > level / 2.0 {
+      // A thin bank counts as a little wider, so that a real drop upstream wins over a ripple.
+      return Breach { from, to, slope: drop / F64(width + 3) }
+    }
+  }
+
+  none
+}
