@@ -40,7 +40,9 @@ pub fn old_sediment_at(place: Place, seed: u32) -> Sediment {
   is_in_river = from_river(place) < 3.5 and place.y < mouth.y
   if is_in_river or from_shore(place, seed) < 0.0 { return Sediment {} }
 
-  var from_marsh = min(from_shore(place, seed) - 3.0, from_river(place) + place.y * 0.7 - 19.0)
+  bottom = ground_at(place, seed)
+  from_fringe = from_shore(place, seed) - 3.0 + bottom.swell * 14.0
+  var from_marsh = min(from_fringe, from_river(place) + place.y * 0.7 - 19.0)
   for island in islands {
     from_marsh = min(from_marsh, (place - island).length() - 5.0)
   }
@@ -49,13 +51,18 @@ pub fn old_sediment_at(place: Place, seed: u32) -> Sediment {
 
   top = min(0.15 + 0.4 * bumps(place, 3.0, seed), -0.2 - from_marsh * 0.13)
   marsh = top - max(from_marsh, 0.0) * 0.15
-  liters = (max(marsh, mouth_bar(place, seed)) - ground_at(place, seed).clay) * liters_per_meter
+  liters = (max(marsh, mouth_bar(place, seed)) - bottom.clay) * liters_per_meter
   Sediment { sand: whole_liters(liters * 0.2), mud: whole_liters(liters * 0.8) }
 }
 
 // How many years old that ground is. Only what's around the river's mouth is young.
 pub fn age_at(place: Place) -> Int {
-  (((place - mouth - vec2(0.0, 3.0)).length() - 16.0) * 12.0).to_int_clamped(0, 100)
+  (((place - mouth - vec2(0.0, 3.0)).length() - 16.0) * 2.5).to_int_clamped(0, 30)
+}
+
+// A guess at the water's level, from which it can settle much sooner than from a flat one.
+pub fn likely_level_at(place: Place) -> F64 {
+  0.025 * max((85.0 / ((place - mouth).length() + 1.0)).ln(), 0.0)
 }
 
 // The height of the shoal off the river's mouth, which is about to surface.

@@ -37,14 +37,17 @@ pub fn Delta.new(seed: u32) -> Delta {
   }
 
   heights = List.filled_by(cell_count, cell => grounds[cell].height(books.beds[cell]))
-  waters = heights.map(height => Water.at_rest(height))
+  waters = List.filled_by(cell_count, cell => {
+    Water { ..Water.at_rest(heights[cell]), level: coast.likely_level_at(grid.center(cell)) }
+  })
+
   patches = List.filled_by(cell_count, cell => {
     Patch.at_start(heights[cell], coast.age_at(grid.center(cell)))
   })
 
   var delta = Delta { ledger: books, grounds, waters, patches }
 
-  // Water can't move until its surface slopes all the way to the sea.
+  // The surface starts as a guess, whose hollows would trap water.
   for _ in 0..100 { delta.find_levels() }
   delta
 }

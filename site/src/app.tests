@@ -1,0 +1,68 @@
+import shading { vec2 }
+import test_tabs { BrowserTab, css, open_blank_tab, wait }
+import ./draw/framing { camera }
+
+with test_tabs
+
+fn open_map() -> BrowserTab {
+  tab = open_blank_tab()
+  tab.add_gpu()
+  tab.resize(1000, 500)
+  tab.set_frame_rate(20)
+  tab.visit("/")
+  wait(200ms)
+  tab
+}
+
+// Drawing in software is slow, so only the last few frames are drawn.
+fn watch_for(tab: BrowserTab, time: Duration) {
+  tab.set_gpu_drawing(false)
+  wait(time)
+  tab.set_gpu_drawing(true)
+  wait(100ms)
+}
+
+// The pixel of the canvas that shows a place on the grid.
+fn pixel_of(tab: BrowserTab, x: F64, y: F64) -> (F64, F64) {
+  box = tab.bounding_box(css("canvas"))
+  part = (vec2(F32(x), F32(y)) - camera.top_left) / camera.size
+  (F64(part.x) * box.width, F64(part.y) * box.height)
+}
+
+data Color { r: Int, g: Int, b: Int }
+
+fn color_at(tab: BrowserTab, x: F64, y: F64) -> Color {
+  (across, down) = pixel_of(tab, x, y)
+  seen = tab.color_at(css("canvas"), across, down)
+  Color { r: seen.r, g: seen.g, b: seen.b }
+}
+
+fn Color.is_sea(self) -> Bool { @b > @g > @r + 20 }
+fn Color.is_river(self) -> Bool { @r > @g + 30 and @g > @b + 30 }
+fn Color.is_hill(self) -> Bool { @r >= @g > @b > 110 }
+fn Color.is_young_marsh(self) -> Bool { @g > 190 and @g > @r > @b + 40 }
+fn Color.is_old_marsh(self) -> Bool { 130 > @g > @b > @r }
+
+test "the first screen has the river, the sea, the hills, and marsh colored by its age" {
+  set_time_limit(3m)
+  tab = open_map()
+  expect color_at(tab, 81.0, 12.0).is_river()
+  expect color_at(tab, 110.0, 100.0).is_sea()
+  expect color_at(tab, 110.0, 110.0).g < color_at(tab, 110.0, 50.0).g - 20
+  expect color_at(tab, 40.0, 6.0).is_hill()
+  expect color_at(tab, 73.0, 41.0).is_young_marsh()
+  expect color_at(tab, 104.0, 14.0).is_old_marsh()
+}
+
+test "the map comes back after the GPU is lost" {
+  set_time_limit(3m)
+  tab = open_map()
+  tab.lose_gpu(missing_for: 1s)
+  watch_for(tab, 3s)
+  expect color_at(tab, 81.0, 12.0).is_river()
+}
+
+test "a browser with no GPU is told so" {
+  set_time_limit(3m)
+  expect test_tabs.open_tab("/").is_visible("This page needs a browser with WebGPU.")
+}
