@@ -13,8 +13,9 @@ import ./water { Water }
 // How hard the usual flow pushes, which sets how steeply the river falls to the sea.
 const river_push = 0.3
 
-// The height of the bed of a new opening.
-const opening_floor = -1.3
+// The heights of the beds of a flood's breach, and of an opening that people cut.
+const breach_floor = -1.3
+const opening_floor = -2.4
 
 pub type Delta {
   pub readonly ledger: Ledger,
@@ -61,7 +62,7 @@ pub fn Delta.step(edit self) {
   // Marsh grows only on ground near the waterline, and dies back everywhere else.
   claim every cell: Cell {
     marsh.is_near_waterline(@freeboard(cell))
-      or @patches[cell].cover == max((old @patches)[cell].cover - 1, 0)
+      or @patches[cell].cover <= max((old @patches)[cell].cover - 1, 0)
   }
 
   @tick += 1
@@ -86,12 +87,30 @@ pub fn Delta.step(edit self) {
 fn Delta.break_weakest_bank(edit self) {
   @latest_breach = breach.weakest_bank(self)
   gap = @latest_breach else return
-  for cell in grid.cells_along(gap.from, gap.to, breach.radius) { @dredge(cell) }
+  for cell in grid.cells_along(gap.from, gap.to, breach.radius) { @clear(cell, breach_floor) }
 }
 
-// Stirs a cell's bed into its water, down to the depth of a new opening.
-fn Delta.dredge(edit self, cell: Cell) {
-  @erode(cell, cell, (@height(cell) - opening_floor) * ground.liters_per_meter)
+pub fn Delta.embank(edit self, cell: Cell) {
+  claim marsh.has_not_grown(old @patches, @patches)
+
+  @grounds[cell].embank(@ledger.beds[cell])
+  @patches[cell] = Patch {}
+}
+
+pub fn Delta.dredge(edit self, cell: Cell) {
+  claim marsh.has_not_grown(old @patches, @patches)
+
+  @clear(cell, opening_floor)
+  @grounds[cell].dig_to(opening_floor, @ledger.beds[cell])
+}
+
+// Strips a cell bare, and stirs its bed into its water, down to the height `floor`.
+fn Delta.clear(edit self, cell: Cell, floor: F64) {
+  claim marsh.has_not_grown(old @patches, @patches)
+
+  @grounds[cell].embankment = 0.0
+  @patches[cell] = Patch {}
+  @erode(cell, cell, (@height(cell) - floor) * ground.liters_per_meter)
 }
 
 fn Delta.find_levels(edit self) {
@@ -100,10 +119,11 @@ fn Delta.find_levels(edit self) {
     @waters[cell].follow_depth(height, @grounds[cell].smoothness)
   }
 
-  push = river_push * river.strength(@tick) / F64(coast.inlets.size)
+  inlet_push = river_push * river.strength(@tick) / F64(coast.inlets.size)
   for cell in 0..cell_count {
     if grid.is_edge(cell) { continue }
-    water.find_level(edit @waters, cell, if coast.inlets.has(cell) { push } else { 0.0 })
+    push = if coast.inlets.has(cell) { inlet_push } else { water.backing_up(@ledger.flows[cell]) }
+    water.find_level(edit @waters, cell, push)
   }
 }
 
@@ -119,6 +139,7 @@ fn Delta.work_bed(edit self, cell: Cell) {
   @ledger.settle(cell, stream.settling())
   if stream.speed < silt.least_eroding_speed { return }
 
+  if stream.depth > 0.0 { @grounds[cell].wash_out() }
   @erode(cell, cell, stream.scouring())
   for bank in grid.neighbors(cell) {
     rise = @height(bank) - @height(cell)
@@ -127,9 +148,9 @@ fn Delta.work_bed(edit self, cell: Cell) {
 }
 
 fn Delta.erode(edit self, from: Cell, into: Cell, liters: F64) {
-  if liters >= 1.0 {
-    @ledger.lift(from, into, silt.scoop(@ledger.beds[from], liters))
-  }
+  if liters < 1.0 { return }
+  bed = @ledger.beds[from]
+  @ledger.lift(from, into, silt.scoop(bed, min(liters, @grounds[from].loose_liters(bed))))
 }
 
 pub fn Delta.outlets(self) -> List<Outlets> {

@@ -7,6 +7,9 @@ pub const liters_per_meter = 10_000_000.0
 // The part of the way to its resting height that ground sinks in a tick.
 const sinking = 0.00005
 
+// The height of a new embankment.
+const crest = 1.6
+
 pub data Ground {
   // The top of the hard clay that lies under the river's sediment. No current can scour it.
   clay: F64,
@@ -22,13 +25,24 @@ pub data Ground {
 
   // The driftwood that has lodged in a long-used channel, from 0.0 to 1.0.
   snags: F64 = 0.0,
+
+  // The thickness of any embankment. It's built of rock from the hills, and not of sediment.
+  embankment: F64 = 0.0,
 }
 
-pub fn Ground.height(self, bed: Sediment) -> F64 { @clay + F64(bed.total()) / liters_per_meter }
+pub fn Ground.height(self, bed: Sediment) -> F64 {
+  @clay + @embankment + F64(bed.total()) / liters_per_meter
+}
 
 // The clay gives way under its load, so the ground sinks without losing any sediment.
 pub fn Ground.sink(edit self, bed: Sediment) {
-  @clay -= sinking * max(@height(bed) - @resting_height, 0.0)
+  @clay -= sinking * max(@height(bed) - @embankment - @resting_height, 0.0)
+}
+
+// The liters that a current could take. What has sunk deep is packed too hard to scour, and what's
+// under an embankment is out of reach.
+pub fn Ground.loose_liters(self, bed: Sediment) -> F64 {
+  if @embankment > 0.0 { 0.0 } else { (@height(bed) - @resting_height + 0.2) * liters_per_meter }
 }
 
 // Snags take about fifteen years to gather, and as long to rot once the river has gone.
@@ -36,5 +50,17 @@ pub fn Ground.gather_snags(edit self, flow: Flow) {
   @snags += 0.0003 * (min(F64(flow.water) / 300_000.0, 1.0) - @snags)
 }
 
-// No flood can break through firm ground.
-pub fn Ground.is_firm(self) -> Bool { @resting_height > 0.0 }
+pub fn Ground.is_hill(self) -> Bool { @resting_height > 0.0 }
+
+// No flood can break through a hill or an embankment.
+pub fn Ground.is_firm(self) -> Bool { @is_hill() or @embankment > 0.0 }
+
+pub fn Ground.embank(edit self, bed: Sediment) { @embankment += max(crest - @height(bed), 0.0) }
+
+// Digs into the clay itself, which people can do and the river can't.
+pub fn Ground.dig_to(edit self, floor: F64, bed: Sediment) {
+  @clay -= max(@height(bed) - floor, 0.0)
+}
+
+// An embankment only gives way once water pours over it, as it does if the whole river is dammed.
+pub fn Ground.wash_out(edit self) { @embankment = max(@embankment - 0.04, 0.0) }

@@ -45,3 +45,8 @@ pub fn Patch.grown(self, freeboard: F64, speed: F64, tick: Int) -> Patch {
     Patch { ..self, cover: max(@cover - 1, 0) }
   }
 }
+
+pub spec fn has_not_grown(before: [Patch], after: [Patch]) -> Bool {
+  before.size == after.size
+    and every cell in 0..after.size { after[cell].cover <= before[cell].cover }
+}

@@ -22,7 +22,7 @@ pub data Stream { flow: Flow, depth: F64, speed: F64, marsh: F64 = 0.0 }
 // The speed at the bed. Snags slow it, so an old channel chokes on its own sand. Waves stir the
 // shallows as a current would, so no land can form in the open sea.
 pub fn speed(flow: Flow, depth: F64, ground: Ground) -> F64 {
-  current = F64(flow.water) / (channel_flow * (1.0 + 1.5 * ground.snags * ground.snags))
+  current = F64(flow.water) / (channel_flow * (1.0 + 1.8 * ground.snags * ground.snags))
   (current + ground.swell) / max(depth, 0.15)
 }
 

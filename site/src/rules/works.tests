@@ -1,0 +1,82 @@
+import vectors { vec2 }
+import ./breach
+import ./delta { perched_channel, run_for }
+
+fn water_near(delta: Delta, place: Place) -> Int {
+  grid.cells_along(place, place, 8.0).sum(cell => delta.ledger.flows[cell].water)
+}
+
+fn sediment_near(delta: Delta, place: Place) -> Int {
+  grid.cells_along(place, place, 8.0).sum(cell => delta.ledger.beds[cell].total())
+}
+
+test "an embankment at any angle leaves no gap" (turn: u8, offset: u8) {
+  along = vec2(F64(turn).cos(), F64(turn).sin())
+  middle = vec2(80.0, 60.0) + F64(offset) / 97.0
+  wall = grid.cells_along(middle - along * 9.0, middle + along * 9.0, Work.embankment.radius)
+  for cell in grid.cells_along(middle, middle, 6.0) {
+    side = along.cross(grid.center(cell) - middle)
+    for other in grid.neighbors(cell) {
+      is_across = side * along.cross(grid.center(other) - middle) <= 0.0
+      if is_across { expect wall.has(cell) or wall.has(other) }
+    }
+  }
+}
+
+test "a ring of embankments keeps the river out" {
+  var delta = Delta(1)
+  corners = [vec2(45.0, 20.0), vec2(68.0, 22.0), vec2(66.0, 44.0), vec2(44.0, 41.0)]
+  for k, from in corners {
+    Stroke { work: :embankment, from, to: corners[(k + 1) % 4] }.apply(edit delta)
+  }
+
+  run_for(edit delta, 150)
+  expect water_near(delta, vec2(56.0, 32.0)) == 0
+  expect water_near(delta, vec2(78.0, 32.0)) > 0
+}
+
+test "an opening sends sediment to a bay that had little" {
+  set_time_limit(2m)
+  var opened = Delta(1), untouched = Delta(1)
+  bay = vec2(107.0, 23.0)
+  Stroke { work: :opening, from: vec2(80.0, 17.0), to: bay }.apply(edit opened)
+  run_for(edit opened, 300)
+  run_for(edit untouched, 300)
+  expect sediment_near(opened, bay) > sediment_near(untouched, bay) + 100_000_000
+}
+
+test "an opening removes an embankment" {
+  var delta = Delta(1)
+  place = vec2(70.0, 70.0)
+  Stroke { work: :embankment, from: place, to: place }.apply(edit delta)
+  expect delta.height(grid.cell_at(place)) > 1.5
+  Stroke { work: :opening, from: place, to: place }.apply(edit delta)
+  expect delta.grounds.all(ground => ground.embankment == 0.0)
+  expect (delta.height(grid.cell_at(place)) + 2.4).abs() < 0.001
+}
+
+test "a flood can't break an embankment, so it takes the other bank" {
+  var delta = perched_channel(0.5)
+  for row in 0..grid.rows { delta.embank(row * grid.columns + 83) }
+  gap = breach.weakest_bank(delta) else panic("both banks held")
+  expect gap.to.x < gap.from.x
+}
+
+test "a river that's dammed from hill to hill rises, and washes the dam out" {
+  set_time_limit(2m)
+  var delta = Delta(1)
+  Stroke { work: :embankment, from: vec2(0.0, 11.0), to: vec2(160.0, 11.0) }.apply(edit delta)
+  dam_size = delta.grounds.count(ground => ground.embankment > 0.0)
+  run_for(edit delta, 20)
+  expect water_near(delta, vec2(80.0, 21.0)) == 0
+  run_for(edit delta, 700)
+  expect delta.grounds.count(ground => ground.embankment > 0.0) < dam_size
+  expect delta.ledger.flows[40 * grid.columns..].sum(flow => flow.water) > 50_000_000
+}
+
+test "nothing is built in the valley, or beyond the map" {
+  var delta = Delta(1)
+  Stroke { work: :embankment, from: vec2(-50.0, 4.0), to: vec2(250.0, 4.0) }.apply(edit delta)
+  Stroke { work: :embankment, from: vec2(-50.0, 0.0), to: vec2(-50.0, 900.0) }.apply(edit delta)
+  expect delta.grounds == Delta(1).grounds
+}
