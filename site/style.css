@@ -1,11 +1,33 @@
 @import "stet/look";
 @palette { color: #e0a860; gray: cool }
 
+:root { --font-size: 14px; --font-heading: Georgia, "Iowan Old Style", serif; }
 body { margin: 0; }
-main { display: grid; height: 100dvh; background: #0b1822; }
+main { display: grid; grid-template-columns: 1fr 21.5rem; gap: 1.25rem; height: 100dvh; padding: 0.75rem; background: #0b1822; }
 
 /* The map is as large as fits, in the shape of the camera in draw/framing.stet. */
 .stage { container-type: size; display: grid; place-items: center; }
 .map { position: relative; width: min(100cqw, 100cqh * 156 / 111); aspect-ratio: 156 / 111; }
-.map canvas { position: absolute; width: 100%; height: 100%; border-radius: 10px; }
+.map canvas { position: absolute; width: 100%; height: 100%; border-radius: 10px; touch-action: none; cursor: crosshair; }
 .map .alert { position: absolute; inset: 40% 15% auto; }
+.map { container-type: inline-size; }
+.pin { position: absolute; translate: -50% -50%; pointer-events: none; }
+
+.cursor { width: 1.3cqw; aspect-ratio: 1; border: 2px solid white; border-radius: 50%; box-shadow: 0 0 3px black; }
+.cursor-cut { width: 2.2cqw; border-style: dashed; }
+
+aside { display: flex; flex-direction: column; gap: 0.9rem; padding: 0.25rem 0.5rem 0.25rem 0.25rem; overflow-y: auto; font-variant-numeric: tabular-nums; }
+aside > * { flex: none; }
+aside section { display: grid; gap: 0.35rem; }
+aside p { margin: 0; }
+h1 { margin: 0; font-size: 1.5rem; font-weight: 400; color: #f3e3c0; }
+section > .segmented { display: flex; width: 100%; }
+section > .segmented > button { flex: 1; }
+.segmented > [aria-pressed="true"] { background: #e6bb7e; color: #241706; }
+.hint { min-height: 2lh; color: var(--muted-foreground); }
+aside > footer { margin-top: auto; }
+
+@media (max-width: 46rem), (orientation: portrait) {
+  main { grid-template-columns: minmax(0, 1fr); align-content: start; gap: 0.75rem; height: auto; min-height: 100dvh; padding: 0.5rem; }
+  .stage { aspect-ratio: 156 / 111; }
+}

@@ -1,11 +1,27 @@
-// The page: a map of the bay.
+// The page: a map of the bay, and a panel beside it.
 import site
+import widgets/tooltips
+import ./controls { PaceButtons, ToolButtons }
+import ./hand
 import ./map { BayMap }
+import ./session
 
 const config = site.Config { wasm: ["site/src/world"] }
 
 view Page() {
-  <main class="dark">
+  <main class="dark" on.keydown={controls.hear_key(event)}>
     <div class="stage"><BayMap/></div>
+    <aside>
+      <h1>"A River’s Many Mouths"</h1>
+      <PaceButtons/>
+      <section>
+        <ToolButtons/>
+        <p class="hint">{hand.tool.hint}</p>
+      </section>
+      <footer class="row">
+        <button class="small" on.click={session.start_new_bay()}>"New bay"</button>
+      </footer>
+    </aside>
+    <tooltips.Tooltips/>
   </main>
 }

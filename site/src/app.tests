@@ -7,10 +7,10 @@ with test_tabs
 fn open_map() -> BrowserTab {
   tab = open_blank_tab()
   tab.add_gpu()
-  tab.resize(1000, 500)
+  tab.resize(1100, 520)
   tab.set_frame_rate(20)
   tab.visit("/")
-  wait(200ms)
+  wait(150ms)
   tab
 }
 
@@ -65,4 +65,49 @@ test "the map comes back after the GPU is lost" {
 test "a browser with no GPU is told so" {
   set_time_limit(3m)
   expect test_tabs.open_tab("/").is_visible("This page needs a browser with WebGPU.")
+}
+
+fn point_at(tab: BrowserTab, x: F64, y: F64) {
+  (across, down) = pixel_of(tab, x, y)
+  tab.point_at(css("canvas"), across, down)
+}
+
+fn drag(tab: BrowserTab, from: (F64, F64), to: (F64, F64)) {
+  point_at(tab, from.0, from.1)
+  tab.pointer_down()
+  point_at(tab, to.0, to.1)
+  tab.pointer_up()
+  wait(100ms)
+}
+
+fn Color.is_embankment(self) -> Bool { @b > 150 and (@r - @b).abs() < 20 }
+
+test "a drag raises an embankment or cuts an opening, even while paused" {
+  set_time_limit(3m)
+  tab = open_map()
+  tab.click("Pause")
+  drag(tab, (120.0, 87.0), (145.0, 87.0))
+  expect color_at(tab, 125.0, 87.0).is_embankment() and color_at(tab, 140.0, 87.0).is_embankment()
+
+  tab.click("Cut")
+  drag(tab, (140.0, 82.0), (140.0, 92.0))
+  drag(tab, (104.0, 12.0), (104.0, 20.0))
+  expect color_at(tab, 125.0, 87.0).is_embankment() and color_at(tab, 140.0, 87.0).is_sea()
+  expect not color_at(tab, 104.0, 14.0).is_old_marsh()
+
+  tab.click("New bay")
+  wait(150ms)
+  expect not color_at(tab, 125.0, 87.0).is_embankment()
+}
+
+test "the keyboard chooses a tool, moves it, and builds only while Shift is held" {
+  set_time_limit(3m)
+  tab = open_map()
+  tab.press("c")
+  expect tab.attribute("Cut", "aria-pressed") == "true"
+  tab.press("e")
+  for _ in 0..5 { tab.press_in(css("canvas"), "right") }
+  for _ in 0..3 { tab.press_in(css("canvas"), "shift+down") }
+  wait(150ms)
+  expect color_at(tab, 89.5, 62.0).is_embankment() and not color_at(tab, 84.0, 59.0).is_embankment()
 }

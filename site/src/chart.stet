@@ -10,7 +10,7 @@ import ./rules/water
 const oldest_years = 75
 
 // `freeboards` are in meters above the waterline. The other two hold four bytes for each cell:
-// - `lands` has its marsh and its age.
+// - `lands` has its marsh, its age and whether it has an embankment.
 // - `waters` has its current across and down the map, its muddiness and the size of its flow.
 pub data Chart { freeboards: List<F32>, lands: List<u32>, waters: List<u32> }
 
@@ -29,7 +29,8 @@ pub fn Chart.of(delta: Delta) -> Chart {
 fn land(delta: Delta, cell: Cell) -> Rgba {
   patch = delta.patches[cell]
   years = F32(delta.tick - patch.rooted_at) / river.ticks_per_year
-  rgba(F32(patch.density()), sqrt(min(years / oldest_years, 1)), 0, 0)
+  embankment: F32 = if delta.grounds[cell].embankment > 0.0 { 1 } else { 0 }
+  rgba(F32(patch.density()), sqrt(min(years / oldest_years, 1)), embankment, 0)
 }
 
 fn stream(flow: Flow, outlets: Outlets) -> Rgba {

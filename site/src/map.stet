@@ -2,11 +2,18 @@
 import browser
 import gpu
 import graphics
+import vectors { vec2 }
+import ./draw/framing
 import ./draw/scene { Scene }
+import ./hand
+import ./rules/grid { Place }
 import ./session
 
 var screen: HTMLCanvasElement? = none
 var has_gpu: Bool? = none
+
+// Only the latest finger draws, or two would build a wall between them.
+var latest_pointer = 0
 
 // A browser may take its GPU away, as after a long sleep, and then have none for a while.
 task find_gpu {
@@ -42,9 +49,51 @@ task play {
   }
 }
 
+fn place_of(event: PointerEvent) -> Place {
+  framing.place_at(event.x / max(event.width, 1.0), event.y / max(event.height, 1.0))
+}
+
+fn press(event: PointerEvent) {
+  @latest_pointer = event.id
+  if event.button == 0 { hand.press(place_of(event)) }
+}
+
+fn hear_arrow(event: KeyEvent) {
+  step = match event.key {
+    "ArrowLeft" => vec2(-2.0, 0.0)
+    "ArrowRight" => vec2(2.0, 0.0)
+    "ArrowUp" => vec2(0.0, -2.0)
+    "ArrowDown" => vec2(0.0, 2.0)
+    else => return
+  }
+
+  event.prevent_default()
+  hand.nudge(step, event.shift)
+}
+
+// Markup that's centered on a place on the map.
+view Pin(place: Place, children: view()) {
+  at = framing.percent_of(place)
+  <div class="pin" style.left="{at.x}%" style.top="{at.y}%">children()</div>
+}
+
 pub view BayMap() {
   <div class="map">
-    <canvas role="img" aria-label="A map of the delta" on.mount={@screen = element}></canvas>
+    <canvas
+      role="application"
+      aria-label="A map of the delta. The arrow keys move your tool, and holding Shift uses it."
+      tabindex="0"
+      on.mount={@screen = element}
+      on.pointerdown={press(event)}
+      on.pointermove={if not event.touch or event.id == @latest_pointer { hand.move_to(place_of(event)) }}
+      on.pointerup={hand.release()}
+      on.pointercancel={hand.release()}
+      on.pointerleave={if not event.touch { hand.leave() }}
+      on.keydown={hear_arrow(event)}
+    ></canvas>
+    if hand.place is some(place) {
+      <Pin place={place}><div class="cursor cursor-{hand.tool.name}"></div></Pin>
+    }
     if @has_gpu == false {
       <p class="alert">"This page needs a browser with WebGPU."</p>
     }

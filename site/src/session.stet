@@ -1,28 +1,50 @@
 // The page's state. One task owns the world, and publishes what the rest of the page shows of it.
 import ./chart { Chart }
-import ./world
+import ./rules/works { Stroke }
+import ./world { World }
 
-const ticks_per_second = 30.0
+pub table Pace | label: Str | ticks_per_second: F64 {
+  paused | "Pause" | 0.0
+  steady | "Play" | 30.0
+  fast | "Fast" | 120.0
+}
+
+pub var pace = Pace.steady
+var seed: u32 = 1
+var waiting_strokes: List<Stroke> = []
 
 // `edition` counts the charts, so that the map can tell when it has a new one.
 pub var latest_chart: Chart? = none
 pub var edition = 0
 
+pub fn set_pace(chosen: Pace) { @pace = chosen }
+
+pub fn start_new_bay() { @seed = @seed +% 1 }
+
+pub fn order(stroke: Stroke) { @waiting_strokes.push(stroke) }
+
 task run_world {
-  var bay = world.begin(1), ticks_due = 1.0
+  restart on @seed
+
+  var bay = world.begin(@seed), ticks_due = 0.0
+  publish(bay)
   var last_frame = await Window.next_frame()
   loop {
-    ticks = ticks_due.to_int_clamped(0, 100)
-    ticks_due -= F64(ticks)
-    if ticks > 0 {
-      world.advance(edit bay, ticks)
-      @latest_chart = world.survey(bay)
-      @edition += 1
-    }
-
     // A slow machine gets a slower world, rather than ever more ticks to catch up on.
     now = await Window.next_frame()
-    ticks_due += min(now - last_frame, 50.0) / 1000.0 * ticks_per_second
+    ticks_due += min(now - last_frame, 50.0) / 1000.0 * @pace.ticks_per_second
     last_frame = now
+    ticks = ticks_due.to_int_clamped(0, 100)
+    ticks_due -= F64(ticks)
+
+    has_changed = ticks > 0 or not @waiting_strokes.is_empty()
+    for stroke in replace(edit @waiting_strokes, []) { world.build(edit bay, stroke) }
+    world.advance(edit bay, ticks)
+    if has_changed { publish(bay) }
   }
+}
+
+fn publish(bay: World) {
+  @latest_chart = world.survey(bay)
+  @edition += 1
 }

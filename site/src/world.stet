@@ -1,6 +1,7 @@
 // The page's only door to the rules. These functions run as Wasm, where the World stays.
 import ./chart { Chart }
 import ./rules/delta { Delta }
+import ./rules/works { Stroke }
 
 // The river runs this long before it's first shown, so that its mud has reached the bay.
 const head_start = 150
@@ -16,5 +17,7 @@ export fn begin(seed: u32) -> World {
 export fn advance(edit world: World, ticks: Size) {
   for _ in 0..ticks { world.delta.step() }
 }
+
+export fn build(edit world: World, stroke: Stroke) { stroke.apply(edit world.delta) }
 
 export fn survey(world: World) -> Chart { Chart.of(world.delta) }

@@ -12,7 +12,7 @@ const extent = vec2(F32(grid.columns), F32(grid.rows) * row_spacing)
 pub type Fields { relief: g.Texture, land: g.Texture, water: g.Texture }
 
 // What there is at one place. `freeboard` is in meters, and the rest go up to 1.
-pub data Spot { freeboard: F32, marsh: F32, age: F32, current: Vec2, muddiness: F32, flow: F32 }
+pub data Spot { freeboard: F32, marsh: F32, age: F32, embankment: F32, current: Vec2, muddiness: F32, flow: F32 }
 
 pub fn Fields.new() -> Fields {
   Fields { relief: blank_texture(), land: blank_texture(), water: blank_texture() }
@@ -66,6 +66,7 @@ pub fn Fields.at(self, place: Vec2) -> Spot {
     freeboard: @freeboard(place),
     marsh: land.r,
     age: land.g / max(land.r, 0.01),
+    embankment: land.b,
     current: chart.current_of(water),
     muddiness: water.b,
     flow: water.a,
@@ -83,4 +84,4 @@ pub fn Fields.slope(self, place: Vec2) -> Vec2 {
 }
 
 // This is over 0 on land. Reeds stand up out of the water, so marsh is land even when it's wet.
-pub fn Spot.emergence(self) -> F32 { @freeboard + 0.1 + @marsh * 0.62 }
+pub fn Spot.emergence(self) -> F32 { @freeboard + 0.1 + @marsh * 0.62 + @embankment * 0.5 }

@@ -8,6 +8,8 @@ pub const age_colors: [Rgb; 6] = [
 ]
 
 const bare_sand = srgb(0xecd9a8)
+const rubble = srgb(0x8f8d92)
+const road = srgb(0xf2eee8)
 const meadow = srgb(0xb9b68a)
 const hilltop = srgb(0xe6d8b2)
 const woods = srgb(0x7d9660)
@@ -16,9 +18,15 @@ pub fn color(spot: Spot, slope: Vec2, place: Vec2) -> Rgb {
   turned = place.rotate(vec2(0.8, 0.6))
   reeds = 0.74 + noise(turned * 3.4) * 0.3 + noise(place * 1.3) * 0.22
   marsh = bare_sand.mix(ramp(age_colors, spot.age) * reeds, smoothstep(0.05, 0.4, spot.marsh))
-  is_hill = smoothstep(0.7, 1.6, spot.freeboard)
+  hilliness = smoothstep(0.7, 1.6, spot.freeboard)
   sunlight = 1 + clamp(slope.dot(vec2(0.6, 0.8)) * 0.3, -0.3, 0.25)
-  marsh.mix(hills(spot.freeboard, slope, place), is_hill) * sunlight
+  natural = if hilliness > 0 { marsh.mix(hills(spot.freeboard, slope, place), hilliness) } else { marsh }
+  natural.mix(embankment(spot, place), smoothstep(0.3, 0.4, spot.embankment)) * sunlight
+}
+
+// Rubble on its slopes, and a pale road along its crest.
+fn embankment(spot: Spot, place: Vec2) -> Rgb {
+  (rubble * (0.7 + noise(place * 4) * 0.6)).mix(road, smoothstep(0.72, 0.85, spot.embankment))
 }
 
 fn ramp(colors: [Rgb; 6], position: F32) -> Rgb {
@@ -35,9 +43,9 @@ fn hills(height: F32, slope: Vec2, place: Vec2) -> Rgb {
   from_contour = abs(fract(height / 3) - 0.5) * 3 / max(slope.length(), 0.05)
   grass = meadow.mix(hilltop, smoothstep(2, 16, height))
     * (1 - smoothstep(0.16, 0.02, from_contour) * 0.18)
-  is_wooded = smoothstep(3, 4, height)
-  shaded = grass * (1 - tree_cover(place - vec2(0.15, 0.2)) * is_wooded * 0.45)
-  shaded.mix(woods, tree_cover(place) * is_wooded)
+  wooded = smoothstep(3, 4, height)
+  shaded = grass * (1 - tree_cover(place - vec2(0.15, 0.2)) * wooded * 0.45)
+  shaded.mix(woods, tree_cover(place) * wooded)
 }
 
 // Two grids of trees at different angles look like a wood, where one would look like an orchard.

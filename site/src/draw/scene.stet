@@ -36,6 +36,7 @@ fn terrain(pixel: g.Fragment, bay: Fields, time: F32) -> Rgb {
   shadow = smoothstep(-0.15, 0.15, bay.at(nudged - vec2(0.25, 0.35)).emergence())
   lapping = smoothstep(-edge * 2, 0, emergence) * (0.25 + 0.1 * sin(time * 2 + place.x))
   water = sea.color(spot, place, time).mix(sea.foam, lapping) * (1 - shadow * 0.45)
+  if emergence <= 0 { return water }
   water.mix(land.color(spot, bay.slope(nudged), place), smoothstep(0, edge, emergence))
 }
 
