@@ -26,6 +26,22 @@ section > .segmented > button { flex: 1; }
 .segmented > [aria-pressed="true"] { background: #e6bb7e; color: #241706; }
 .hint { min-height: 2lh; color: var(--muted-foreground); }
 aside > footer { margin-top: auto; }
+h2 { display: flex; justify-content: space-between; margin: 0; font: 600 1em var(--font-sans); font-variant-numeric: inherit; }
+
+.clock { display: flex; justify-content: space-between; align-items: center; }
+.calendar { display: grid; line-height: 1.3; }
+.calendar strong { font-size: 1.15rem; }
+
+.marsh svg { width: 100%; height: 2.2rem; fill: #4fa54899; }
+
+.on-bed { --swatch: #dcb67c; }
+.in-water { --swatch: #9cc2a4; }
+.offshore { --swatch: #3f8fc4; }
+.bar { display: flex; height: 0.5rem; overflow: hidden; border-radius: 1rem; }
+.bar i { background: var(--swatch); }
+.budget p { display: flex; align-items: center; gap: 0.5em; line-height: 1.1; color: var(--muted-foreground); }
+.budget p::before { content: ""; width: 0.6em; height: 0.6em; border-radius: 50%; background: var(--swatch); }
+.budget p span { margin-left: auto; }
 
 @media (max-width: 46rem), (orientation: portrait) {
   main { grid-template-columns: minmax(0, 1fr); align-content: start; gap: 0.75rem; height: auto; min-height: 100dvh; padding: 0.5rem; }

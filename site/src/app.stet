@@ -2,6 +2,7 @@
 import site
 import widgets/tooltips
 import ./controls { PaceButtons, ToolButtons }
+import ./figures { Calendar, MarshArea, SedimentBudget }
 import ./hand
 import ./map { BayMap }
 import ./session
@@ -13,11 +14,13 @@ view Page() {
     <div class="stage"><BayMap/></div>
     <aside>
       <h1>"A River’s Many Mouths"</h1>
-      <PaceButtons/>
+      <div class="clock"><Calendar tick={session.report.tick}/><PaceButtons/></div>
       <section>
         <ToolButtons/>
         <p class="hint">{hand.tool.hint}</p>
       </section>
+      <MarshArea hectares={session.report.marsh_hectares} by_year={session.report.marsh_by_year}/>
+      <SedimentBudget budget={session.report.budget}/>
       <footer class="row">
         <button class="small" on.click={session.start_new_bay()}>"New bay"</button>
       </footer>

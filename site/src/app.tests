@@ -111,3 +111,32 @@ test "the keyboard chooses a tool, moves it, and builds only while Shift is held
   wait(150ms)
   expect color_at(tab, 89.5, 62.0).is_embankment() and not color_at(tab, 84.0, 59.0).is_embankment()
 }
+
+fn number_in(text: Str) -> Int {
+  text.cut(' ').0.replace(",", "").to_int() else panic("no number")
+}
+
+fn open_panel() -> BrowserTab {
+  tab = test_tabs.open_tab("/")
+  tab.set_frame_rate(20)
+  tab
+}
+
+test "the panel's sediment adds up, and its calendar follows the pace" {
+  set_time_limit(3m)
+  tab = open_panel()
+  expect tab.is_visible("Year 1") and tab.has_text(css(".calendar"), "autumn low water")
+  tab.click("Fast")
+  wait(1300ms)
+  tab.click("Pause")
+  expect tab.is_visible("Year 2") and tab.has_text(css(".calendar"), "spring flood")
+
+  liters = tab.texts(css(".budget span")).map(text => number_in(text))
+  [delivered, on_bed, in_water, offshore] = liters else panic("expected four figures")
+  expect delivered == on_bed + in_water + offshore and on_bed > in_water > offshore > 0
+  expect 1000 < number_in(tab.texts(css(".marsh span"))[0]) < 3000
+
+  shown = tab.screen()
+  wait(1s)
+  expect tab.screen() == shown
+}

@@ -39,7 +39,12 @@ pub view ToolButtons() {
 pub view PaceButtons() {
   <div class="segmented" role="group" aria-label="Pace">
     for pace in Pace.all {
-      <button aria-label={pace.label} data-tip={pace.label} aria-pressed={session.pace == pace} on.click={session.set_pace(pace)}>
+      <button
+        aria-label={pace.label}
+        data-tip={pace.label}
+        aria-pressed={session.pace == pace}
+        on.click={session.set_pace(pace)}
+      >
         match pace {
           :paused => <Icon name={icons.pause}/>
           :steady => <Icon name={icons.play}/>

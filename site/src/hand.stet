@@ -5,8 +5,8 @@ import ./rules/works { Stroke, Work }
 import ./session
 
 pub table Tool | label: Str | work: Work? | hint: Str {
-  embank | "Embank" | :embankment | "Drag on the map to raise a wall that turns the river."
-  cut | "Cut" | :opening | "Drag from a strong channel toward a village to send it mud."
+  embank       | "Embank"   | :embankment | "Drag on the map to raise a wall that turns the river."
+  cut          | "Cut"      | :opening    | "Drag from a strong channel toward a village to send it mud."
 }
 
 pub var tool = Tool.embank

@@ -74,6 +74,7 @@ fn hear_arrow(event: KeyEvent) {
 // Markup that's centered on a place on the map.
 view Pin(place: Place, children: view()) {
   at = framing.percent_of(place)
+
   <div class="pin" style.left="{at.x}%" style.top="{at.y}%">children()</div>
 }
 
@@ -85,7 +86,9 @@ pub view BayMap() {
       tabindex="0"
       on.mount={@screen = element}
       on.pointerdown={press(event)}
-      on.pointermove={if not event.touch or event.id == @latest_pointer { hand.move_to(place_of(event)) }}
+      on.pointermove={
+        if not event.touch or event.id == @latest_pointer { hand.move_to(place_of(event)) }
+      }
       on.pointerup={hand.release()}
       on.pointercancel={hand.release()}
       on.pointerleave={if not event.touch { hand.leave() }}

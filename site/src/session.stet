@@ -1,12 +1,12 @@
 // The page's state. One task owns the world, and publishes what the rest of the page shows of it.
 import ./chart { Chart }
 import ./rules/works { Stroke }
-import ./world { World }
+import ./world { Report, World }
 
 pub table Pace | label: Str | ticks_per_second: F64 {
-  paused | "Pause" | 0.0
-  steady | "Play" | 30.0
-  fast | "Fast" | 120.0
+  paused       | "Pause"    | 0.0
+  steady       | "Play"     | 30.0
+  fast         | "Fast"     | 120.0
 }
 
 pub var pace = Pace.steady
@@ -16,6 +16,7 @@ var waiting_strokes: List<Stroke> = []
 // `edition` counts the charts, so that the map can tell when it has a new one.
 pub var latest_chart: Chart? = none
 pub var edition = 0
+pub var report = Report {}
 
 pub fn set_pace(chosen: Pace) { @pace = chosen }
 
@@ -47,4 +48,5 @@ task run_world {
 fn publish(bay: World) {
   @latest_chart = world.survey(bay)
   @edition += 1
+  @report = world.report(bay)
 }

@@ -1,12 +1,25 @@
 // The page's only door to the rules. These functions run as Wasm, where the World stays.
 import ./chart { Chart }
 import ./rules/delta { Delta }
+import ./rules/ledger { Budget }
+import ./rules/river
 import ./rules/works { Stroke }
 
 // The river runs this long before it's first shown, so that its mud has reached the bay.
 const head_start = 150
 
-pub unique type World { delta: Delta }
+const years_remembered = 150
+
+// `marsh_by_year` has the hectares of marsh at the start of each recent year.
+pub unique type World { delta: Delta, marsh_by_year: List<Int> = [] }
+
+// What the panel shows.
+pub data Report {
+  tick: Size = 0,
+  budget: Budget = Budget {},
+  marsh_hectares: Int = 0,
+  marsh_by_year: List<Int> = [],
+}
 
 export fn begin(seed: u32) -> World {
   var world = World { delta: Delta(seed) }
@@ -15,9 +28,27 @@ export fn begin(seed: u32) -> World {
 }
 
 export fn advance(edit world: World, ticks: Size) {
-  for _ in 0..ticks { world.delta.step() }
+  for _ in 0..ticks { world.step() }
 }
 
 export fn build(edit world: World, stroke: Stroke) { stroke.apply(edit world.delta) }
 
 export fn survey(world: World) -> Chart { Chart.of(world.delta) }
+
+export fn report(world: World) -> Report {
+  Report {
+    tick: world.delta.tick,
+    budget: world.delta.ledger.budget(),
+    marsh_hectares: world.delta.marsh_hectares(),
+    marsh_by_year: world.marsh_by_year,
+  }
+}
+
+fn World.step(edit self) {
+  if @delta.tick % river.ticks_per_year == 0 {
+    @marsh_by_year.push(@delta.marsh_hectares())
+    if @marsh_by_year.size > years_remembered { _ = @marsh_by_year.remove(0) }
+  }
+
+  @delta.step()
+}

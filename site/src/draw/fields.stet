@@ -12,7 +12,15 @@ const extent = vec2(F32(grid.columns), F32(grid.rows) * row_spacing)
 pub type Fields { relief: g.Texture, land: g.Texture, water: g.Texture }
 
 // What there is at one place. `freeboard` is in meters, and the rest go up to 1.
-pub data Spot { freeboard: F32, marsh: F32, age: F32, embankment: F32, current: Vec2, muddiness: F32, flow: F32 }
+pub data Spot {
+  freeboard: F32,
+  marsh: F32,
+  age: F32,
+  embankment: F32,
+  current: Vec2,
+  muddiness: F32,
+  flow: F32,
+}
 
 pub fn Fields.new() -> Fields {
   Fields { relief: blank_texture(), land: blank_texture(), water: blank_texture() }

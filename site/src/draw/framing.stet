@@ -16,4 +16,6 @@ pub fn percent_of(place: Place) -> Place {
   (place - camera.top_left.to_f64()) / camera.size.to_f64() * 100.0
 }
 
-pub fn nearest_in_view(place: Place) -> Place { place.max(place_at(0.0, 0.0)).min(place_at(1.0, 1.0)) }
+pub fn nearest_in_view(place: Place) -> Place {
+  place.max(place_at(0.0, 0.0)).min(place_at(1.0, 1.0))
+}

@@ -20,7 +20,12 @@ pub fn color(spot: Spot, slope: Vec2, place: Vec2) -> Rgb {
   marsh = bare_sand.mix(ramp(age_colors, spot.age) * reeds, smoothstep(0.05, 0.4, spot.marsh))
   hilliness = smoothstep(0.7, 1.6, spot.freeboard)
   sunlight = 1 + clamp(slope.dot(vec2(0.6, 0.8)) * 0.3, -0.3, 0.25)
-  natural = if hilliness > 0 { marsh.mix(hills(spot.freeboard, slope, place), hilliness) } else { marsh }
+  natural = if hilliness > 0 {
+    marsh.mix(hills(spot.freeboard, slope, place), hilliness)
+  } else {
+    marsh
+  }
+
   natural.mix(embankment(spot, place), smoothstep(0.3, 0.4, spot.embankment)) * sunlight
 }
 

@@ -58,6 +58,8 @@ pub fn Delta.height(self, cell: Cell) -> F64 { @grounds[cell].height(@ledger.bed
 // How far the ground is above the local waterline. It's negative under water.
 pub fn Delta.freeboard(self, cell: Cell) -> F64 { @height(cell) - @waters[cell].level }
 
+pub fn Delta.marsh_hectares(self) -> Int { @patches.count(patch => patch.is_established()) }
+
 pub fn Delta.step(edit self) {
   // Marsh grows only on ground near the waterline, and dies back everywhere else.
   claim every cell: Cell {

@@ -16,6 +16,17 @@ pub fn strength(tick: Size) -> F64 {
   1.0 + 0.5 * (tau * F64(tick % ticks_per_year) / F64(ticks_per_year)).sin()
 }
 
+pub fn year(tick: Size) -> Int { tick / ticks_per_year + 1 }
+
+pub fn season(tick: Size) -> Str {
+  match tick % ticks_per_year * 8 / ticks_per_year {
+    1 | 2 => "spring flood"
+    3 | 4 => "summer"
+    5 | 6 => "autumn low water"
+    else => "winter"
+  }
+}
+
 // Every so often, a spring flood is strong enough to break a bank. This is as it's rising.
 pub fn is_breaking_banks(tick: Size) -> Bool { tick % (6 * ticks_per_year) == ticks_per_year / 6 }
 
