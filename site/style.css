@@ -32,12 +32,23 @@ h2 { display: flex; justify-content: space-between; margin: 0; font: 600 1em var
 .calendar { display: grid; line-height: 1.3; }
 .calendar strong { font-size: 1.15rem; }
 
+.rising { --swatch: #a6dc6a; }
+.sinking { --swatch: #ffb066; }
+.drowned { --swatch: #8fb4d0; }
+.villages ul { margin: 0; padding: 0; }
+.villages li { display: grid; grid-template-columns: 6rem 1fr 4.2rem; align-items: center; }
+.villages em { font-style: normal; text-align: end; color: var(--swatch); }
+.name { padding: 0.1em 0.6em; border-radius: 1em; font: italic max(10px, 1.35cqw) var(--font-heading); white-space: nowrap; color: #fff6e6; background: #0b1822a0; }
+.name::before { content: "▼ " / ""; font: 0.75em var(--font-sans); color: var(--swatch); }
+.name.rising::before { content: "▲ " / ""; }
+.name.drowned::before { content: "≈ " / ""; }
+
 .marsh svg { width: 100%; height: 2.2rem; fill: #4fa54899; }
 
 .on-bed { --swatch: #dcb67c; }
 .in-water { --swatch: #9cc2a4; }
 .offshore { --swatch: #3f8fc4; }
-.bar { display: flex; height: 0.5rem; overflow: hidden; border-radius: 1rem; }
+.bar { display: flex; height: 0.5rem; overflow: hidden; border-radius: 1rem; background: #ffffff18; }
 .bar i { background: var(--swatch); }
 .budget p { display: flex; align-items: center; gap: 0.5em; line-height: 1.1; color: var(--muted-foreground); }
 .budget p::before { content: ""; width: 0.6em; height: 0.6em; border-radius: 50%; background: var(--swatch); }

@@ -2,7 +2,7 @@
 import site
 import widgets/tooltips
 import ./controls { PaceButtons, ToolButtons }
-import ./figures { Calendar, MarshArea, SedimentBudget }
+import ./figures { Calendar, MarshArea, SedimentBudget, Villages }
 import ./hand
 import ./map { BayMap }
 import ./session
@@ -19,6 +19,7 @@ view Page() {
         <ToolButtons/>
         <p class="hint">{hand.tool.hint}</p>
       </section>
+      <Villages villages={session.report.villages}/>
       <MarshArea hectares={session.report.marsh_hectares} by_year={session.report.marsh_by_year}/>
       <SedimentBudget budget={session.report.budget}/>
       <footer class="row">

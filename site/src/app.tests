@@ -140,3 +140,27 @@ test "the panel's sediment adds up, and its calendar follows the pace" {
   wait(1s)
   expect tab.screen() == shown
 }
+
+fn Color.is_roof(self) -> Bool { @r > 150 and @r > @g + 60 }
+
+test "a village has houses and a name, and is shown as drowned once its island has gone" {
+  set_time_limit(3m)
+  tab = open_map()
+  expect tab.texts(css(".name"))
+    == ["Heron Rest", "Saltwick", "Last Light", "Oyster Bank", "Reedham"]
+  expect tab.texts(css(".villages h2 span")) == ["60 homes"]
+  at_risk = number_in(tab.attribute(css(".villages li:nth-child(3) .bar"), "aria-label") else "")
+  expect color_at(tab, 90.1, 87.1).is_roof()
+
+  tab.set_gpu_drawing(false)
+  dig_away_last_light(tab)
+  watch_for(tab, 2s)
+  expect not color_at(tab, 90.1, 87.1).is_roof()
+  expect tab.texts(css(".villages em"))[2..4] == ["drowned", "sinking"]
+  expect tab.texts(css(".villages h2 span")) == ["{60 - at_risk} homes"]
+}
+
+fn dig_away_last_light(tab: BrowserTab) {
+  tab.click("Cut")
+  for y in [82.0, 84.5, 87.0, 89.5, 92.0] { drag(tab, (84.0, y), (98.0, y)) }
+}

@@ -1,6 +1,7 @@
-// The panel's figures: the date, the marsh's area, and where the sediment has gone.
+// The panel's figures: the date, the villages, the marsh's area, and where the sediment has gone.
 import ./rules/ledger { Budget }
 import ./rules/river
+import ./rules/village { Village, lot_count }
 
 pub view Calendar(tick: Size) {
   cubic_meters = (river.usual_water * river.strength(tick) / 1000.0).to_int_clamped()
@@ -9,6 +10,25 @@ pub view Calendar(tick: Size) {
     <strong>"Year {river.year(tick)}"</strong>
     <small>"{cubic_meters.with_commas()} m³/s, {river.season(tick)}"</small>
   </div>
+}
+
+pub view Villages(villages: List<Village>) {
+  <section class="villages">
+    <h2>
+      "Villages" <span>{villages.sum(village => village.homes()).with_noun("home", "homes")}</span>
+    </h2>
+    <ul>
+      for village in villages key village.name {
+        <li class={village.fortune().name}>
+          <span>{village.name}</span>
+          <div class="bar" role="img" aria-label="{village.homes()} of {lot_count} homes">
+            <i style.width="{percent(village.homes(), lot_count)}%"></i>
+          </div>
+          <em>{village.fortune().name}</em>
+        </li>
+      }
+    </ul>
+  </section>
 }
 
 pub view MarshArea(hectares: Int, by_year: List<Int>) {

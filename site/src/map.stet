@@ -45,7 +45,7 @@ task play {
 
     scene.animate(F32(min(seconds, 0.05)))
     graphics.resize_to_display(canvas, most_pixels: 2_500_000)
-    scene.draw(canvas)
+    scene.draw(canvas, session.report.villages)
   }
 }
 
@@ -94,6 +94,11 @@ pub view BayMap() {
       on.pointerleave={if not event.touch { hand.leave() }}
       on.keydown={hear_arrow(event)}
     ></canvas>
+    for village in session.report.villages key village.name {
+      <Pin place={village.place + vec2(0.0, 8.0)}>
+        <span class="name {village.fortune().name}">{village.name}</span>
+      </Pin>
+    }
     if hand.place is some(place) {
       <Pin place={place}><div class="cursor cursor-{hand.tool.name}"></div></Pin>
     }

@@ -3,6 +3,7 @@ import ./chart { Chart }
 import ./rules/delta { Delta }
 import ./rules/ledger { Budget }
 import ./rules/river
+import ./rules/village { Village }
 import ./rules/works { Stroke }
 
 // The river runs this long before it's first shown, so that its mud has reached the bay.
@@ -11,18 +12,20 @@ const head_start = 150
 const years_remembered = 150
 
 // `marsh_by_year` has the hectares of marsh at the start of each recent year.
-pub unique type World { delta: Delta, marsh_by_year: List<Int> = [] }
+pub unique type World { delta: Delta, villages: List<Village>, marsh_by_year: List<Int> = [] }
 
 // What the panel shows.
 pub data Report {
   tick: Size = 0,
+  villages: List<Village> = [],
   budget: Budget = Budget {},
   marsh_hectares: Int = 0,
   marsh_by_year: List<Int> = [],
 }
 
 export fn begin(seed: u32) -> World {
-  var world = World { delta: Delta(seed) }
+  delta = Delta(seed)
+  var world = World { villages: village.found_all(delta), delta }
   advance(edit world, head_start)
   world
 }
@@ -38,6 +41,7 @@ export fn survey(world: World) -> Chart { Chart.of(world.delta) }
 export fn report(world: World) -> Report {
   Report {
     tick: world.delta.tick,
+    villages: world.villages,
     budget: world.delta.ledger.budget(),
     marsh_hectares: world.delta.marsh_hectares(),
     marsh_by_year: world.marsh_by_year,
@@ -51,4 +55,5 @@ fn World.step(edit self) {
   }
 
   @delta.step()
+  for edit village in @villages { village.review(@delta) }
 }

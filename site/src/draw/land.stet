@@ -4,12 +4,12 @@ import ./fields { Spot }
 
 // These are evenly spaced along the chart's scale of age, at 0, 3, 12, 27, 48 and 75 years.
 pub const age_colors: [Rgb; 6] = [
-  srgb(0xf2f5a0), srgb(0xb9dc58), srgb(0x4fa548), srgb(0x1f6548), srgb(0x55506e), srgb(0x8a5566),
+  srgb(0xf2f5a0), srgb(0xb9dc58), srgb(0x4fa548), srgb(0x1d6c4a), srgb(0x574a86), srgb(0x8f5570),
 ]
 
 const bare_sand = srgb(0xecd9a8)
-const rubble = srgb(0x8f8d92)
-const road = srgb(0xf2eee8)
+const rubble = srgb(0x77757c)
+const road = srgb(0xd8d4cd)
 const meadow = srgb(0xb9b68a)
 const hilltop = srgb(0xe6d8b2)
 const woods = srgb(0x7d9660)

@@ -1,9 +1,12 @@
 // Puts the map together, from the water up.
 import browser
+import gpu
 import graphics as g
 import shading { Rgb, Vec2, black, noise, sin, smoothstep, vec2 }
+import ../rules/village { Village }
 import ./fields { Fields }
 import ./framing
+import ./houses
 import ./land
 import ./sea
 
@@ -15,11 +18,17 @@ pub fn Scene.new() -> Scene { Scene { fields: Fields() } }
 // The clock starts over now and then, before an F32 gets too coarse to move smoothly.
 pub fn Scene.animate(edit self, seconds: F32) { @time = shading.modulo(@time + seconds, 600) }
 
-pub fn Scene.draw(self, canvas: HTMLCanvasElement) {
+pub fn Scene.draw(self, canvas: HTMLCanvasElement, villages: [Village]) {
   frame = g.Frame.new(canvas)
   frame.render_to_screen(black, (edit pass) => {
     pass.camera = framing.camera
     pass.fill(pixel => terrain(pixel, @fields, @time))
+    pass.draw_quads(
+      gpu.Buffer.of(houses.roofs(villages)),
+      :alpha,
+      roof => roof.quad(),
+      (pixel, roof) => roof.color_at(pixel.position_2d()),
+    )
   })
 }
 

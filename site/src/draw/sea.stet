@@ -21,7 +21,8 @@ pub fn color(spot: Spot, place: Vec2, time: F32) -> Rgb {
   // A channel is darkest down its middle, where the flow is strongest.
   ripples = carried_noise(place * 2.2, spot.current * 12, time)
   channel = muddy.mix(torrent, smoothstep(0.15, 0.95, spot.flow)) * (0.93 + ripples * 0.14)
-  river = plume.mix(channel, smoothstep(0.02, 0.24, (mud + 0.25) * spot.flow).powi(2))
+  river =
+    plume.mix(channel, smoothstep(0.02, 0.24, (mud * 1.1 + spot.flow * 0.5) * spot.flow).powi(2))
 
   river * (1 + waves(place, depth, time) * (1 - spot.flow))
 }
