@@ -1,5 +1,6 @@
 // The page: a map of the bay, and a panel beside it.
 import site
+import widgets/toasts
 import widgets/tooltips
 import ./controls { PaceButtons, ToolButtons }
 import ./figures { Calendar, MarshArea, SedimentBudget, Villages }
@@ -26,6 +27,7 @@ view Page() {
         <button class="small" on.click={session.start_new_bay()}>"New bay"</button>
       </footer>
     </aside>
+    <toasts.ToastList/>
     <tooltips.Tooltips/>
   </main>
 }

@@ -158,9 +158,31 @@ test "a village has houses and a name, and is shown as drowned once its island h
   expect not color_at(tab, 90.1, 87.1).is_roof()
   expect tab.texts(css(".villages em"))[2..4] == ["drowned", "sinking"]
   expect tab.texts(css(".villages h2 span")) == ["{60 - at_risk} homes"]
+  expect tab.is_visible("Last Light has drowned. New marsh would bring its people back.")
 }
 
 fn dig_away_last_light(tab: BrowserTab) {
   tab.click("Cut")
   for y in [82.0, 84.5, 87.0, 89.5, 92.0] { drag(tab, (84.0, y), (98.0, y)) }
+}
+
+test "in a dozen years open water becomes young marsh, the first marsh ages, and a bank breaks" {
+  set_time_limit(8m)
+  tab = open_map()
+  first_green = color_at(tab, 73.0, 41.0).g
+  expect young_marsh_across(tab, 54.0) == 0 and tab.count(css(".breach")) == 0
+
+  tab.click("Fast")
+  watch_for(tab, 23500ms)
+  expect tab.is_visible("Year 13")
+  expect young_marsh_across(tab, 54.0) >= 2
+  expect color_at(tab, 73.0, 41.0).g < first_green - 30
+  expect tab.count(css(".breach")) == 1
+  expect tab.is_visible("The spring flood has broken through a bank.")
+}
+
+fn young_marsh_across(tab: BrowserTab, y: F64) -> Int {
+  List
+    .filled_by(10, k => color_at(tab, 45.0 + F64(k) * 6.0, y))
+    .count(seen => seen.is_young_marsh())
 }

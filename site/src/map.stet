@@ -99,6 +99,9 @@ pub view BayMap() {
         <span class="name {village.fortune().name}">{village.name}</span>
       </Pin>
     }
+    if session.report.fresh_breach is some(gap) {
+      <Pin place={gap.from.mix(gap.to, 0.5)}><div class="breach"></div></Pin>
+    }
     if hand.place is some(place) {
       <Pin place={place}><div class="cursor cursor-{hand.tool.name}"></div></Pin>
     }

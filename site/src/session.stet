@@ -1,5 +1,7 @@
 // The page's state. One task owns the world, and publishes what the rest of the page shows of it.
+import widgets/toasts
 import ./chart { Chart }
+import ./news
 import ./rules/works { Stroke }
 import ./world { Report, World }
 
@@ -27,6 +29,8 @@ pub fn order(stroke: Stroke) { @waiting_strokes.push(stroke) }
 task run_world {
   restart on @seed
 
+  // Nothing about the last bay is news in this one.
+  @report = Report {}
   var bay = world.begin(@seed), ticks_due = 0.0
   publish(bay)
   var last_frame = await Window.next_frame()
@@ -48,5 +52,6 @@ task run_world {
 fn publish(bay: World) {
   @latest_chart = world.survey(bay)
   @edition += 1
-  @report = world.report(bay)
+  previous = replace(edit @report, world.report(bay))
+  for line in news.between(previous, @report) { toasts.show(line) }
 }

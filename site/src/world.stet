@@ -1,5 +1,6 @@
 // The page's only door to the rules. These functions run as Wasm, where the World stays.
 import ./chart { Chart }
+import ./rules/breach { Breach }
 import ./rules/delta { Delta }
 import ./rules/ledger { Budget }
 import ./rules/river
@@ -18,6 +19,7 @@ pub unique type World { delta: Delta, villages: List<Village>, marsh_by_year: Li
 pub data Report {
   tick: Size = 0,
   villages: List<Village> = [],
+  fresh_breach: Breach? = none,
   budget: Budget = Budget {},
   marsh_hectares: Int = 0,
   marsh_by_year: List<Int> = [],
@@ -42,10 +44,16 @@ export fn report(world: World) -> Report {
   Report {
     tick: world.delta.tick,
     villages: world.villages,
+    fresh_breach: world.fresh_breach(),
     budget: world.delta.ledger.budget(),
     marsh_hectares: world.delta.marsh_hectares(),
     marsh_by_year: world.marsh_by_year,
   }
+}
+
+fn World.fresh_breach(self) -> Breach? {
+  gap = try @delta.latest_breach
+  if @delta.tick - gap.tick < river.ticks_per_year { gap } else { none }
 }
 
 fn World.step(edit self) {

@@ -12,7 +12,7 @@ const least_slope = 0.015
 
 pub const radius = 1.6
 
-pub data Breach { from: Place, to: Place, slope: F64 }
+pub data Breach { from: Place, to: Place, slope: F64, tick: Size }
 
 pub fn weakest_bank(delta: Delta) -> Breach? {
   var found = List<Breach>()
@@ -38,7 +38,7 @@ fn way_out(delta: Delta, channel: Cell, direction: Place) -> Breach? {
     is_quiet = delta.ledger.flows[cell].water < least_flow / 6
     if is_quiet and delta.height(cell) < -0.6 and drop > level / 2.0 {
       // A thin bank counts as a little wider, so that a real drop upstream wins over a ripple.
-      return Breach { from, to, slope: drop / F64(width + 3) }
+      return Breach { from, to, slope: drop / F64(width + 3), tick: delta.tick }
     }
   }
 

@@ -1,0 +1,23 @@
+import vectors { vec2 }
+import ./rules/breach { Breach }
+import ./rules/village { House, Lot, Village }
+
+const place = vec2(9.0, 9.0)
+
+fn with_one(house: House) -> Report {
+  Report { villages: [Village { name: "Ely", place, lots: [Lot { place, house }] }] }
+}
+
+test "a village is in the news only when it drowns or is settled again" {
+  (home, ruin) = (with_one(:lived_in), with_one(:ruined))
+  expect between(home, ruin) == ["Ely has drowned. New marsh would bring its people back."]
+  expect between(ruin, home) == ["A family has come home to Ely."]
+  expect between(home, home).is_empty() and between(ruin, ruin).is_empty()
+  expect between(Report {}, home).is_empty()
+}
+
+test "a breach is told once" {
+  broken = Report { fresh_breach: Breach { from: place, to: place, slope: 0.1, tick: 40 } }
+  expect between(Report {}, broken) == ["The spring flood has broken through a bank."]
+  expect between(broken, broken).is_empty()
+}
