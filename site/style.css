@@ -28,13 +28,18 @@ h1 { margin: 0; font-size: 1.5rem; font-weight: 400; color: #f3e3c0; }
 section > .segmented { display: flex; width: 100%; }
 section > .segmented > button { flex: 1; }
 .segmented > [aria-pressed="true"] { background: #e6bb7e; color: #241706; }
-.hint { min-height: 2lh; color: var(--muted-foreground); }
+.hint { font-size: 0.95em; color: var(--muted-foreground); }
 aside > footer { margin-top: auto; }
 h2 { display: flex; justify-content: space-between; margin: 0; font: 600 1em var(--font-sans); font-variant-numeric: inherit; }
 
 .clock { display: flex; justify-content: space-between; align-items: center; }
 .calendar { display: grid; line-height: 1.3; }
 .calendar strong { font-size: 1.15rem; }
+
+aside .gauge { grid-template-columns: 3.6rem 1fr; gap: 0.7rem; align-items: center; height: 4.7rem; padding: 0 0.6rem; border-radius: 10px; background: #ffffff0c; }
+.gauge polygon { fill: #1b5d78; }
+.gauge line { stroke: #e6bb7e; stroke-linecap: round; }
+.gauge p { height: 2lh; font-size: 0.9em; line-height: 1.3; color: var(--muted-foreground); }
 
 .rising { --swatch: #a6dc6a; }
 .sinking { --swatch: #ffb066; }

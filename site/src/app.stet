@@ -4,6 +4,7 @@ import widgets/toasts
 import widgets/tooltips
 import ./controls { PaceButtons, ToolButtons }
 import ./figures { Calendar, MarshArea, SedimentBudget, Villages }
+import ./gauge { Gauge }
 import ./hand
 import ./map { BayMap }
 import ./session
@@ -20,6 +21,7 @@ view Page() {
         <ToolButtons/>
         <p class="hint">{hand.tool.hint}</p>
       </section>
+      <Gauge reading={session.latest_reading}/>
       <Villages villages={session.report.villages}/>
       <MarshArea hectares={session.report.marsh_hectares} by_year={session.report.marsh_by_year}/>
       <SedimentBudget budget={session.report.budget}/>

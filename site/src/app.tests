@@ -73,11 +73,11 @@ fn point_at(tab: BrowserTab, x: F64, y: F64) {
 }
 
 fn drag(tab: BrowserTab, from: (F64, F64), to: (F64, F64)) {
+  tab.set_gpu_drawing(false)
   point_at(tab, from.0, from.1)
   tab.pointer_down()
   point_at(tab, to.0, to.1)
   tab.pointer_up()
-  wait(100ms)
 }
 
 fn Color.is_embankment(self) -> Bool { @b > 150 and (@r - @b).abs() < 20 }
@@ -87,11 +87,13 @@ test "a drag raises an embankment or cuts an opening, even while paused" {
   tab = open_map()
   tab.click("Pause")
   drag(tab, (120.0, 87.0), (145.0, 87.0))
+  watch_for(tab, 50ms)
   expect color_at(tab, 125.0, 87.0).is_embankment() and color_at(tab, 140.0, 87.0).is_embankment()
 
   tab.click("Cut")
   drag(tab, (140.0, 82.0), (140.0, 92.0))
   drag(tab, (104.0, 12.0), (104.0, 20.0))
+  watch_for(tab, 50ms)
   expect color_at(tab, 125.0, 87.0).is_embankment() and color_at(tab, 140.0, 87.0).is_sea()
   expect not color_at(tab, 104.0, 14.0).is_old_marsh()
 
@@ -103,12 +105,13 @@ test "a drag raises an embankment or cuts an opening, even while paused" {
 test "the keyboard chooses a tool, moves it, and builds only while Shift is held" {
   set_time_limit(3m)
   tab = open_map()
+  tab.set_gpu_drawing(false)
   tab.press("c")
   expect tab.attribute("Cut", "aria-pressed") == "true"
   tab.press("e")
   for _ in 0..5 { tab.press_in(css("canvas"), "right") }
   for _ in 0..3 { tab.press_in(css("canvas"), "shift+down") }
-  wait(150ms)
+  watch_for(tab, 50ms)
   expect color_at(tab, 89.5, 62.0).is_embankment() and not color_at(tab, 84.0, 59.0).is_embankment()
 }
 
@@ -152,7 +155,6 @@ test "a village has houses and a name, and is shown as drowned once its island h
   at_risk = number_in(tab.attribute(css(".villages li:nth-child(3) .bar"), "aria-label") else "")
   expect color_at(tab, 90.1, 87.1).is_roof()
 
-  tab.set_gpu_drawing(false)
   dig_away_last_light(tab)
   watch_for(tab, 2s)
   expect not color_at(tab, 90.1, 87.1).is_roof()
@@ -185,4 +187,23 @@ fn young_marsh_across(tab: BrowserTab, y: F64) -> Int {
   List
     .filled_by(10, k => color_at(tab, 45.0 + F64(k) * 6.0, y))
     .count(seen => seen.is_young_marsh())
+}
+
+test "the gauge reads the cell under the pointer, and its branches add up" {
+  set_time_limit(3m)
+  tab = open_map()
+  tab.click("Measure")
+  drag(tab, (104.0, 20.0), (104.0, 14.0))
+  wait(100ms)
+  expect tab.texts(css(".gauge h2")) == ["Marsh, 30 years old"]
+  expect tab.texts(css(".gauge p")) == ["No river water reaches here."]
+
+  point_at(tab, 81.0, 12.0)
+  wait(100ms)
+  expect tab.texts(css(".gauge h2")) == ["Water, 3.5 m deep"]
+  sum = tab.texts(css(".gauge p"))[0]
+  (entering, some(leaving)) = sum.cut_text(" = ") else panic("expected a sum")
+  branches = leaving.split_text(" + ").list().map(text => number_in(text))
+  expect branches.size > 1 and branches.sum() == number_in(entering)
+  expect tab.count(css(".gauge line")) == branches.size
 }

@@ -9,6 +9,7 @@ type Choice = tool(Tool) | toggle(Pace)
 const commands: List<Command<Choice>> = [
   Command { id: :tool(:embank), label: "Embank", keys: "e" },
   Command { id: :tool(:cut), label: "Cut", keys: "c" },
+  Command { id: :tool(:measure), label: "Measure", keys: "m" },
   Command { id: :toggle(:paused), label: "Pause or play", keys: "p" },
   Command { id: :toggle(:fast), label: "Fast or steady", keys: "f" },
 ]
@@ -29,6 +30,7 @@ pub view ToolButtons() {
         match tool {
           :embank => <Icon name={icons.brick_wall}/>
           :cut => <Icon name={icons.shovel}/>
+          :measure => <Icon name={icons.gauge}/>
         }
         {tool.label}
       </button>

@@ -2,16 +2,20 @@
 import ./draw/framing
 import ./rules/grid { Place }
 import ./rules/works { Stroke, Work }
-import ./session
 
 pub table Tool | label: Str | work: Work? | hint: Str {
   embank       | "Embank"   | :embankment | "Drag on the map to raise a wall that turns the river."
-  cut          | "Cut"      | :opening    | "Drag from a strong channel toward a village to send it mud."
+  cut          | "Cut"      | :opening    | "Drag from a channel to a village to send it mud."
+  measure      | "Measure"  | none        | "Point anywhere to see how the water divides there."
 }
 
 pub var tool = Tool.embank
 pub var place: Place? = none
 var is_pressed = false
+var strokes: List<Stroke> = []
+
+// Hands over what has been drawn since the last call.
+pub fn collect_strokes() -> List<Stroke> { replace(edit @strokes, []) }
 
 pub fn choose(chosen: Tool) { @tool = chosen }
 
@@ -22,7 +26,7 @@ pub fn press(at: Place) {
 
 pub fn move_to(to: Place) {
   if @is_pressed and @tool.work is some(work) {
-    session.order(Stroke { work, from: @place else to, to })
+    @strokes.push(Stroke { work, from: @place else to, to })
   }
 
   @place = to

@@ -31,18 +31,14 @@ task find_gpu {
 task play {
   run while @has_gpu == true and @screen is some(canvas)
 
-  var scene = Scene(), edition = 0
+  var scene = Scene()
   var last_frame = await Window.next_frame()
   loop {
     now = await Window.next_frame()
     seconds = (now - last_frame) / 1000.0
     last_frame = now
 
-    if edition != session.edition and session.latest_chart is some(chart) {
-      scene.fields.load(chart)
-      edition = session.edition
-    }
-
+    if session.latest_chart is some(chart) { scene.fields.load(chart) }
     scene.animate(F32(min(seconds, 0.05)))
     graphics.resize_to_display(canvas, most_pixels: 2_500_000)
     scene.draw(canvas, session.report.villages)

@@ -1,8 +1,9 @@
 // The page's state. One task owns the world, and publishes what the rest of the page shows of it.
 import widgets/toasts
 import ./chart { Chart }
+import ./hand
 import ./news
-import ./rules/works { Stroke }
+import ./rules/reading { Reading }
 import ./world { Report, World }
 
 pub table Pace | label: Str | ticks_per_second: F64 {
@@ -13,18 +14,14 @@ pub table Pace | label: Str | ticks_per_second: F64 {
 
 pub var pace = Pace.steady
 var seed: u32 = 1
-var waiting_strokes: List<Stroke> = []
 
-// `edition` counts the charts, so that the map can tell when it has a new one.
 pub var latest_chart: Chart? = none
-pub var edition = 0
 pub var report = Report {}
+pub var latest_reading: Reading? = none
 
 pub fn set_pace(chosen: Pace) { @pace = chosen }
 
 pub fn start_new_bay() { @seed = @seed +% 1 }
-
-pub fn order(stroke: Stroke) { @waiting_strokes.push(stroke) }
 
 task run_world {
   restart on @seed
@@ -42,16 +39,16 @@ task run_world {
     ticks = ticks_due.to_int_clamped(0, 100)
     ticks_due -= F64(ticks)
 
-    has_changed = ticks > 0 or not @waiting_strokes.is_empty()
-    for stroke in replace(edit @waiting_strokes, []) { world.build(edit bay, stroke) }
+    strokes = hand.collect_strokes()
+    for stroke in strokes { world.build(edit bay, stroke) }
     world.advance(edit bay, ticks)
-    if has_changed { publish(bay) }
+    if ticks > 0 or not strokes.is_empty() { publish(bay) }
+    @latest_reading = hand.place.map(place => world.measure(bay, place))
   }
 }
 
 fn publish(bay: World) {
   @latest_chart = world.survey(bay)
-  @edition += 1
   previous = replace(edit @report, world.report(bay))
   for line in news.between(previous, @report) { toasts.show(line) }
 }

@@ -2,7 +2,9 @@
 import ./chart { Chart }
 import ./rules/breach { Breach }
 import ./rules/delta { Delta }
+import ./rules/grid { Place }
 import ./rules/ledger { Budget }
+import ./rules/reading { Reading }
 import ./rules/river
 import ./rules/village { Village }
 import ./rules/works { Stroke }
@@ -39,6 +41,10 @@ export fn advance(edit world: World, ticks: Size) {
 export fn build(edit world: World, stroke: Stroke) { stroke.apply(edit world.delta) }
 
 export fn survey(world: World) -> Chart { Chart.of(world.delta) }
+
+export fn measure(world: World, place: Place) -> Reading {
+  Reading.at(world.delta, grid.cell_at(place))
+}
 
 export fn report(world: World) -> Report {
   Report {

@@ -80,7 +80,7 @@ pub fn Delta.step(edit self) {
     if not grid.is_edge(cell) and @ledger.flows[cell] != Flow {} { @work_bed(cell) }
   }
 
-  @ledger.move_water(@outlets())
+  @ledger.move_water(List.filled_by(cell_count, cell => @outlets_of(cell)))
   @patches = List.filled_by(cell_count, cell => {
     @patches[cell].grown(@freeboard(cell), @stream(cell).speed, @tick)
   })
@@ -155,9 +155,7 @@ fn Delta.erode(edit self, from: Cell, into: Cell, liters: F64) {
   @ledger.lift(from, into, silt.scoop(bed, min(liters, @grounds[from].loose_liters(bed))))
 }
 
-pub fn Delta.outlets(self) -> List<Outlets> {
-  heights = List.filled_by(cell_count, cell => @height(cell))
-  List.filled_by(cell_count, cell => {
-    if grid.is_edge(cell) { [0; 6] } else { water.outlets(@waters, heights, cell) }
-  })
+pub fn Delta.outlets_of(self, cell: Cell) -> Outlets {
+  if grid.is_edge(cell) or @ledger.flows[cell] == Flow {} { return [0; 6] }
+  water.outlets(@waters, cell, neighbor => @height(neighbor))
 }

@@ -6,7 +6,7 @@ test "water leaves downhill, and more of it by the deeper side" {
   waters[cell - 1] = Water { level: 0.5, ease: 1.0 }
   waters[cell + grid.columns].level = 2.0
 
-  found = outlets(waters, List.filled(grid.cell_count, -1.0), cell)
+  found = outlets(waters, cell, _ => -1.0)
   expect found == [7500, 0, 0, 2500, 0, 0]
   expect heading(found) == vec2(0.5, 0.0)
 }
@@ -14,7 +14,7 @@ test "water leaves downhill, and more of it by the deeper side" {
 test "water doesn't climb onto ground that stands above it" {
   var waters = List.filled(grid.cell_count, Water.at_rest(-1.0))
   waters[cell].level = 1.0
-  expect outlets(waters, List.filled(grid.cell_count, 1.1), cell) == [0; 6]
+  expect outlets(waters, cell, _ => 1.1) == [0; 6]
 }
 
 test "a level settles between its neighbors', and dry ones hardly count" {
