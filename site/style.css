@@ -41,6 +41,10 @@ aside .gauge { grid-template-columns: 3.6rem 1fr; gap: 0.7rem; align-items: cent
 .gauge line { stroke: #e6bb7e; stroke-linecap: round; }
 .gauge p { height: 2lh; font-size: 0.9em; line-height: 1.3; color: var(--muted-foreground); }
 
+.legend [role="tabpanel"] { display: grid; gap: 0.15rem; margin: 0; padding: 0; font-size: 0.9em; color: var(--muted-foreground); }
+.legend svg { width: 100%; height: 0.65rem; }
+.marks { display: flex; justify-content: space-between; }
+
 .rising { --swatch: #a6dc6a; }
 .sinking { --swatch: #ffb066; }
 .drowned { --swatch: #8fb4d0; }

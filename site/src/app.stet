@@ -6,6 +6,7 @@ import ./controls { PaceButtons, ToolButtons }
 import ./figures { Calendar, MarshArea, SedimentBudget, Villages }
 import ./gauge { Gauge }
 import ./hand
+import ./legend { Legend }
 import ./map { BayMap }
 import ./session
 
@@ -22,6 +23,7 @@ view Page() {
         <p class="hint">{hand.tool.hint}</p>
       </section>
       <Gauge reading={session.latest_reading}/>
+      <Legend/>
       <Villages villages={session.report.villages}/>
       <MarshArea hectares={session.report.marsh_hectares} by_year={session.report.marsh_by_year}/>
       <SedimentBudget budget={session.report.budget}/>

@@ -207,3 +207,23 @@ test "the gauge reads the cell under the pointer, and its branches add up" {
   expect branches.size > 1 and branches.sum() == number_in(entering)
   expect tab.count(css(".gauge line")) == branches.size
 }
+
+test "the ground can be colored by its soil or its height, and the legend follows" {
+  set_time_limit(3m)
+  tab = open_map()
+  expect tab.texts(css(".marks span")) == ["new", "3", "12", "27", "48", "75"]
+
+  // The old marsh is mostly mud, which is dark brown.
+  tab.click("Soil")
+  wait(100ms)
+  mud = color_at(tab, 104.0, 14.0)
+  expect 130 > mud.r > mud.g > mud.b
+  expect tab.texts(css(".marks span")) == ["all mud", "mostly sand"]
+
+  // It stands clear of the water, which makes it leaf green.
+  tab.click("Height")
+  wait(100ms)
+  high = color_at(tab, 104.0, 11.0)
+  expect high.g > 130 > high.r > high.b
+  expect tab.is_visible("Meters above the waterline")
+}

@@ -10,7 +10,7 @@ import ./rules/water
 const oldest_years = 75
 
 // `freeboards` are in meters above the waterline. The other two hold four bytes for each cell:
-// - `lands` has its marsh, its age and whether it has an embankment.
+// - `lands` has its marsh, its age, whether it has an embankment, and its bed's share of sand.
 // - `waters` has its current across and down the map, its muddiness and the size of its flow.
 pub data Chart { freeboards: List<F32>, lands: List<u32>, waters: List<u32> }
 
@@ -29,7 +29,9 @@ fn land(delta: Delta, cell: Cell) -> Rgba {
   patch = delta.patches[cell]
   years = F32(delta.tick - patch.rooted_at) / river.ticks_per_year
   embankment: F32 = if delta.grounds[cell].embankment > 0.0 { 1 } else { 0 }
-  rgba(F32(patch.density()), sqrt(min(years / oldest_years, 1)), embankment, 0)
+  bed = delta.ledger.beds[cell]
+  sandiness = F32(bed.sand) / F32(max(bed.total(), 1))
+  rgba(F32(patch.density()), sqrt(min(years / oldest_years, 1)), embankment, sandiness)
 }
 
 fn stream(flow: Flow, outlets: Outlets) -> Rgba {

@@ -6,6 +6,7 @@ import vectors { vec2 }
 import ./draw/framing
 import ./draw/scene { Scene }
 import ./hand
+import ./legend
 import ./rules/grid { Place }
 import ./session
 
@@ -41,7 +42,7 @@ task play {
     if session.latest_chart is some(chart) { scene.fields.load(chart) }
     scene.animate(F32(min(seconds, 0.05)))
     graphics.resize_to_display(canvas, most_pixels: 2_500_000)
-    scene.draw(canvas, session.report.villages)
+    scene.draw(canvas, session.report.villages, legend.shown)
   }
 }
 

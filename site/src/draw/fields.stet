@@ -17,6 +17,7 @@ pub data Spot {
   marsh: F32,
   age: F32,
   embankment: F32,
+  sandiness: F32,
   current: Vec2,
   muddiness: F32,
   flow: F32,
@@ -75,6 +76,7 @@ pub fn Fields.at(self, place: Vec2) -> Spot {
     marsh: land.r,
     age: land.g / max(land.r, 0.01),
     embankment: land.b,
+    sandiness: land.a,
     current: chart.current_of(water),
     muddiness: water.b,
     flow: water.a,

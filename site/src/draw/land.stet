@@ -1,11 +1,7 @@
-// The color of the land: marsh by its age, and the hills behind it.
-import shading { Rgb, Vec2, abs, clamp, floor, fract, noise, saturate, smoothstep, srgb, vec2 }
+// The color of the land: marsh, embankments, and the hills behind them.
+import shading { Rgb, Vec2, abs, clamp, floor, fract, noise, smoothstep, srgb, vec2 }
 import ./fields { Spot }
-
-// These are evenly spaced along the chart's scale of age, at 0, 3, 12, 27, 48 and 75 years.
-pub const age_colors: [Rgb; 6] = [
-  srgb(0xf2f5a0), srgb(0xb9dc58), srgb(0x4fa548), srgb(0x1d6c4a), srgb(0x574a86), srgb(0x8f5570),
-]
+import ./layer { Palette }
 
 const bare_sand = srgb(0xecd9a8)
 const rubble = srgb(0x77757c)
@@ -14,10 +10,10 @@ const meadow = srgb(0xb9b68a)
 const hilltop = srgb(0xe6d8b2)
 const woods = srgb(0x7d9660)
 
-pub fn color(spot: Spot, slope: Vec2, place: Vec2) -> Rgb {
+pub fn color(spot: Spot, slope: Vec2, place: Vec2, palette: Palette) -> Rgb {
   turned = place.rotate(vec2(0.8, 0.6))
   reeds = 0.74 + noise(turned * 3.4) * 0.3 + noise(place * 1.3) * 0.22
-  marsh = bare_sand.mix(ramp(age_colors, spot.age) * reeds, smoothstep(0.05, 0.4, spot.marsh))
+  marsh = bare_sand.mix(palette.color_of(spot) * reeds, smoothstep(0.05, 0.4, spot.marsh))
   hilliness = smoothstep(0.7, 1.6, spot.freeboard)
   sunlight = 1 + clamp(slope.dot(vec2(0.6, 0.8)) * 0.3, -0.3, 0.25)
   natural = if hilliness > 0 {
@@ -32,15 +28,6 @@ pub fn color(spot: Spot, slope: Vec2, place: Vec2) -> Rgb {
 // Rubble on its slopes, and a pale road along its crest.
 fn embankment(spot: Spot, place: Vec2) -> Rgb {
   (rubble * (0.7 + noise(place * 4) * 0.6)).mix(road, smoothstep(0.72, 0.85, spot.embankment))
-}
-
-fn ramp(colors: [Rgb; 6], position: F32) -> Rgb {
-  var blended = colors[0]
-  for k in 1..6 {
-    blended = blended.mix(colors[k], saturate(position * 5 - F32(k - 1)))
-  }
-
-  blended
 }
 
 // The hills are muted, with a contour every three meters, so that the eye stays on the delta.

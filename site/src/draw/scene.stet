@@ -8,6 +8,7 @@ import ./fields { Fields }
 import ./framing
 import ./houses
 import ./land
+import ./layer { Layer, Palette }
 import ./sea
 
 // All that lives on the GPU. None of it is the world's own state, so it can be made again.
@@ -18,11 +19,12 @@ pub fn Scene.new() -> Scene { Scene { fields: Fields() } }
 // The clock starts over now and then, before an F32 gets too coarse to move smoothly.
 pub fn Scene.animate(edit self, seconds: F32) { @time = shading.modulo(@time + seconds, 600) }
 
-pub fn Scene.draw(self, canvas: HTMLCanvasElement, villages: [Village]) {
+pub fn Scene.draw(self, canvas: HTMLCanvasElement, villages: [Village], shown: Layer) {
+  palette = Palette.of(shown)
   frame = g.Frame.new(canvas)
   frame.render_to_screen(black, (edit pass) => {
     pass.camera = framing.camera
-    pass.fill(pixel => terrain(pixel, @fields, @time))
+    pass.fill(pixel => terrain(pixel, @fields, palette, @time))
     pass.draw_quads(
       gpu.Buffer.of(houses.roofs(villages)),
       :alpha,
@@ -32,7 +34,7 @@ pub fn Scene.draw(self, canvas: HTMLCanvasElement, villages: [Village]) {
   })
 }
 
-fn terrain(pixel: g.Fragment, bay: Fields, time: F32) -> Rgb {
+fn terrain(pixel: g.Fragment, bay: Fields, palette: Palette, time: F32) -> Rgb {
   place = pixel.position_2d()
   nudged = roughened(place)
   spot = bay.at(nudged)
@@ -46,7 +48,7 @@ fn terrain(pixel: g.Fragment, bay: Fields, time: F32) -> Rgb {
   lapping = smoothstep(-edge * 2, 0, emergence) * (0.25 + 0.1 * sin(time * 2 + place.x))
   water = sea.color(spot, place, time).mix(sea.foam, lapping) * (1 - shadow * 0.45)
   if emergence <= 0 { return water }
-  water.mix(land.color(spot, bay.slope(nudged), place), smoothstep(0, edge, emergence))
+  water.mix(land.color(spot, bay.slope(nudged), place, palette), smoothstep(0, edge, emergence))
 }
 
 // Looking a little to one side hides the honeycomb, and gives shores a natural edge.
