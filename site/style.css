@@ -18,7 +18,6 @@ main { display: grid; grid-template-columns: 1fr 21.5rem; gap: 1.25rem; height: 
 
 .breach { width: 7cqw; aspect-ratio: 1; border: 2px solid #fff6e6; border-radius: 50%; animation: spread 1.6s ease-out infinite; }
 @keyframes spread { from { scale: 0.3; } to { opacity: 0; } }
-.toasts { --toasts-inset: auto auto 1.5rem 1.5rem; }
 
 aside { display: flex; flex-direction: column; gap: 0.9rem; padding: 0.25rem 0.5rem 0.25rem 0.25rem; overflow-y: auto; font-variant-numeric: tabular-nums; }
 aside > * { flex: none; }

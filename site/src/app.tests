@@ -1,5 +1,6 @@
 import shading { vec2 }
 import test_tabs { BrowserTab, css, open_blank_tab, wait }
+import ./draw/egrets
 import ./draw/framing { camera }
 
 with test_tabs
@@ -226,4 +227,16 @@ test "the ground can be colored by its soil or its height, and the legend follow
   high = color_at(tab, 104.0, 11.0)
   expect high.g > 130 > high.r > high.b
   expect tab.is_visible("Meters above the waterline")
+}
+
+test "foam streaks the river, and egrets fly over its mouth" {
+  set_time_limit(3m)
+  tab = open_map()
+  blues = List.filled_by(16, k => color_at(tab, 80.0 + F64(k) * 0.2, 11.0).b)
+  expect blues.any(blue => blue > 120) and blues.any(blue => blue < 90)
+
+  birds = egrets.flock(vec2(78, 28), 0.1).filter(bird => not bird.is_shadow)
+  for bird in birds[..3] {
+    expect color_at(tab, F64(bird.place.x), F64(bird.place.y)).b > 210
+  }
 }

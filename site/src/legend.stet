@@ -6,7 +6,13 @@ pub var shown = Layer.age
 
 pub view Legend() {
   <section class="legend">
-    <tabs.Tabs id="layers" aria-label="Color the ground by" items={Layer.all} selected={@shown} on.select={@shown = value}>
+    <tabs.Tabs
+      id="layers"
+      aria-label="Color the ground by"
+      items={Layer.all}
+      selected={@shown}
+      on.select={@shown = value}
+    >
       view label(choice) { {choice.label} }
     </tabs.Tabs>
     <tabs.Panel id="layers">

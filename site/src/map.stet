@@ -40,9 +40,9 @@ task play {
     last_frame = now
 
     if session.latest_chart is some(chart) { scene.fields.load(chart) }
-    scene.animate(F32(min(seconds, 0.05)))
+    scene.animate(session.report, F32(min(seconds, 0.05)))
     graphics.resize_to_display(canvas, most_pixels: 2_500_000)
-    scene.draw(canvas, session.report.villages, legend.shown)
+    scene.draw(canvas, session.report, legend.shown)
   }
 }
 

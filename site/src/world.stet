@@ -22,6 +22,7 @@ pub data Report {
   tick: Size = 0,
   villages: List<Village> = [],
   fresh_breach: Breach? = none,
+  newest_marsh: Place? = none,
   budget: Budget = Budget {},
   marsh_hectares: Int = 0,
   marsh_by_year: List<Int> = [],
@@ -51,6 +52,7 @@ export fn report(world: World) -> Report {
     tick: world.delta.tick,
     villages: world.villages,
     fresh_breach: world.fresh_breach(),
+    newest_marsh: world.newest_marsh(),
     budget: world.delta.ledger.budget(),
     marsh_hectares: world.delta.marsh_hectares(),
     marsh_by_year: world.marsh_by_year,
@@ -60,6 +62,17 @@ export fn report(world: World) -> Report {
 fn World.fresh_breach(self) -> Breach? {
   gap = try @delta.latest_breach
   if @delta.tick - gap.tick < river.ticks_per_year { gap } else { none }
+}
+
+// The place where the most marsh has taken root in the last two years, if any has.
+fn World.newest_marsh(self) -> Place? {
+  var young = List<Place>()
+  for cell in 0..grid.cell_count by 3 {
+    patch = @delta.patches[cell]
+    if patch.is_established() and patch.years_old(@delta.tick) < 2 { young.push(grid.center(cell)) }
+  }
+
+  young.max_by(place => young.count(other => (other - place).length() < 10.0))
 }
 
 fn World.step(edit self) {

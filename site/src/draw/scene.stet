@@ -3,8 +3,11 @@ import browser
 import gpu
 import graphics as g
 import shading { Rgb, Vec2, black, noise, sin, smoothstep, vec2 }
-import ../rules/village { Village }
+import ../rules/coast
+import ../world { Report }
+import ./egrets
 import ./fields { Fields }
+import ./flecks
 import ./framing
 import ./houses
 import ./land
@@ -12,25 +15,46 @@ import ./layer { Layer, Palette }
 import ./sea
 
 // All that lives on the GPU. None of it is the world's own state, so it can be made again.
-pub type Scene { pub readonly fields: Fields, time: F32 = 0 }
+pub type Scene {
+  pub readonly fields: Fields,
+  foam: gpu.Buffer<flecks.Fleck>,
+  flock_center: Vec2,
+  time: F32 = 0,
+}
 
-pub fn Scene.new() -> Scene { Scene { fields: Fields() } }
+pub fn Scene.new() -> Scene {
+  Scene { fields: Fields(), foam: flecks.scatter(), flock_center: coast.mouth.to_f32() }
+}
 
-// The clock starts over now and then, before an F32 gets too coarse to move smoothly.
-pub fn Scene.animate(edit self, seconds: F32) { @time = shading.modulo(@time + seconds, 600) }
+pub fn Scene.animate(edit self, report: Report, seconds: F32) {
+  // The clock starts over each hour, before an F32 gets too coarse to move smoothly.
+  @time = shading.modulo(@time + seconds, 3600)
+  @foam.each((_, edit fleck) => fleck.drift(@fields, seconds))
+  if report.newest_marsh is some(goal) {
+    @flock_center = @flock_center.mix(goal.to_f32(), seconds * 0.06)
+  }
+}
 
-pub fn Scene.draw(self, canvas: HTMLCanvasElement, villages: [Village], shown: Layer) {
+pub fn Scene.draw(self, canvas: HTMLCanvasElement, report: Report, shown: Layer) {
   palette = Palette.of(shown)
-  frame = g.Frame.new(canvas)
-  frame.render_to_screen(black, (edit pass) => {
+  roofs = gpu.Buffer.of(houses.roofs(report.villages))
+  birds = gpu.Buffer.of(egrets.flock(@flock_center, @time))
+  g.Frame.new(canvas).render_to_screen(black, (edit pass) => {
     pass.camera = framing.camera
     pass.fill(pixel => terrain(pixel, @fields, palette, @time))
     pass.draw_quads(
-      gpu.Buffer.of(houses.roofs(villages)),
+      @foam,
+      :alpha,
+      fleck => fleck.quad(),
+      (pixel, fleck) => fleck.color_at(pixel.uv),
+    )
+    pass.draw_quads(
+      roofs,
       :alpha,
       roof => roof.quad(),
       (pixel, roof) => roof.color_at(pixel.position_2d()),
     )
+    pass.draw_quads(birds, :alpha, bird => bird.quad(), (pixel, bird) => bird.color_at(pixel.uv))
   })
 }
 

@@ -26,6 +26,8 @@ pub fn Patch.density(self) -> F64 { F64(@cover) / F64(full_cover) }
 
 pub fn Patch.is_established(self) -> Bool { @cover >= full_cover / 2 }
 
+pub fn Patch.years_old(self, tick: Int) -> Int { (tick - @rooted_at) / river.ticks_per_year }
+
 // The rule has its own numbers, so that a slip in the constants above can't loosen it.
 pub spec fn is_near_waterline(freeboard: F64) -> Bool { -0.5 <= freeboard <= 1.0 }
 

@@ -2,7 +2,6 @@
 import ./delta { Delta }
 import ./fork
 import ./grid { Cell }
-import ./river
 
 pub type Surface = hill | embankment | marsh(years: Int) | bare_ground | open_water
 
@@ -29,9 +28,7 @@ pub fn Reading.at(delta: Delta, cell: Cell) -> Reading {
 
 fn surface_at(delta: Delta, cell: Cell) -> Surface {
   (ground, patch) = (delta.grounds[cell], delta.patches[cell])
-  if patch.is_established() {
-    return :marsh((delta.tick - patch.rooted_at) / river.ticks_per_year)
-  }
+  if patch.is_established() { return :marsh(patch.years_old(delta.tick)) }
 
   if ground.is_hill() { return :hill }
   if ground.embankment > 0.0 { return :embankment }
