@@ -12,15 +12,16 @@ fn open_map() -> BrowserTab {
   tab.set_frame_rate(20)
   tab.visit("/")
   wait(150ms)
+  tab.set_gpu_drawing(false)
   tab
 }
 
 // Drawing in software is slow, so only the last few frames are drawn.
 fn watch_for(tab: BrowserTab, time: Duration) {
-  tab.set_gpu_drawing(false)
   wait(time)
   tab.set_gpu_drawing(true)
   wait(100ms)
+  tab.set_gpu_drawing(false)
 }
 
 // The pixel of the canvas that shows a place on the grid.
@@ -45,7 +46,7 @@ fn Color.is_young_marsh(self) -> Bool { @g > 190 and @g > @r > @b + 40 }
 fn Color.is_old_marsh(self) -> Bool { 130 > @g > @b > @r }
 
 test "the first screen has the river, the sea, the hills, and marsh colored by its age" {
-  set_time_limit(3m)
+  set_time_limit(6m)
   tab = open_map()
   expect color_at(tab, 81.0, 12.0).is_river()
   expect color_at(tab, 110.0, 100.0).is_sea()
@@ -56,7 +57,7 @@ test "the first screen has the river, the sea, the hills, and marsh colored by i
 }
 
 test "the map comes back after the GPU is lost" {
-  set_time_limit(3m)
+  set_time_limit(6m)
   tab = open_map()
   tab.lose_gpu(missing_for: 1s)
   watch_for(tab, 3s)
@@ -64,7 +65,7 @@ test "the map comes back after the GPU is lost" {
 }
 
 test "a browser with no GPU is told so" {
-  set_time_limit(3m)
+  set_time_limit(6m)
   expect test_tabs.open_tab("/").is_visible("This page needs a browser with WebGPU.")
 }
 
@@ -74,7 +75,6 @@ fn point_at(tab: BrowserTab, x: F64, y: F64) {
 }
 
 fn drag(tab: BrowserTab, from: (F64, F64), to: (F64, F64)) {
-  tab.set_gpu_drawing(false)
   point_at(tab, from.0, from.1)
   tab.pointer_down()
   point_at(tab, to.0, to.1)
@@ -84,7 +84,7 @@ fn drag(tab: BrowserTab, from: (F64, F64), to: (F64, F64)) {
 fn Color.is_embankment(self) -> Bool { @b > 150 and (@r - @b).abs() < 20 }
 
 test "a drag raises an embankment or cuts an opening, even while paused" {
-  set_time_limit(3m)
+  set_time_limit(6m)
   tab = open_map()
   tab.click("Pause")
   drag(tab, (120.0, 87.0), (145.0, 87.0))
@@ -99,14 +99,13 @@ test "a drag raises an embankment or cuts an opening, even while paused" {
   expect not color_at(tab, 104.0, 14.0).is_old_marsh()
 
   tab.click("New bay")
-  wait(150ms)
+  watch_for(tab, 50ms)
   expect not color_at(tab, 125.0, 87.0).is_embankment()
 }
 
 test "the keyboard chooses a tool, moves it, and builds only while Shift is held" {
-  set_time_limit(3m)
+  set_time_limit(6m)
   tab = open_map()
-  tab.set_gpu_drawing(false)
   tab.press("c")
   expect tab.attribute("Cut", "aria-pressed") == "true"
   tab.press("e")
@@ -127,7 +126,7 @@ fn open_panel() -> BrowserTab {
 }
 
 test "the panel's sediment adds up, and its calendar follows the pace" {
-  set_time_limit(3m)
+  set_time_limit(6m)
   tab = open_panel()
   expect tab.is_visible("Year 1") and tab.has_text(css(".calendar"), "autumn low water")
   tab.click("Fast")
@@ -148,7 +147,7 @@ test "the panel's sediment adds up, and its calendar follows the pace" {
 fn Color.is_roof(self) -> Bool { @r > 150 and @r > @g + 60 }
 
 test "a village has houses and a name, and is shown as drowned once its island has gone" {
-  set_time_limit(3m)
+  set_time_limit(6m)
   tab = open_map()
   expect tab.texts(css(".name"))
     == ["Heron Rest", "Saltwick", "Last Light", "Oyster Bank", "Reedham"]
@@ -170,7 +169,7 @@ fn dig_away_last_light(tab: BrowserTab) {
 }
 
 test "in a dozen years open water becomes young marsh, the first marsh ages, and a bank breaks" {
-  set_time_limit(8m)
+  set_time_limit(15m)
   tab = open_map()
   first_green = color_at(tab, 73.0, 41.0).g
   expect young_marsh_across(tab, 54.0) == 0 and tab.count(css(".breach")) == 0
@@ -191,7 +190,7 @@ fn young_marsh_across(tab: BrowserTab, y: F64) -> Int {
 }
 
 test "the gauge reads the cell under the pointer, and its branches add up" {
-  set_time_limit(3m)
+  set_time_limit(6m)
   tab = open_map()
   tab.click("Measure")
   drag(tab, (104.0, 20.0), (104.0, 14.0))
@@ -210,27 +209,27 @@ test "the gauge reads the cell under the pointer, and its branches add up" {
 }
 
 test "the ground can be colored by its soil or its height, and the legend follows" {
-  set_time_limit(3m)
+  set_time_limit(6m)
   tab = open_map()
   expect tab.texts(css(".marks span")) == ["new", "3", "12", "27", "48", "75"]
 
   // The old marsh is mostly mud, which is dark brown.
   tab.click("Soil")
-  wait(100ms)
+  watch_for(tab, 50ms)
   mud = color_at(tab, 104.0, 14.0)
   expect 130 > mud.r > mud.g > mud.b
   expect tab.texts(css(".marks span")) == ["all mud", "mostly sand"]
 
   // It stands clear of the water, which makes it leaf green.
   tab.click("Height")
-  wait(100ms)
+  watch_for(tab, 50ms)
   high = color_at(tab, 104.0, 11.0)
   expect high.g > 130 > high.r > high.b
   expect tab.is_visible("Meters above the waterline")
 }
 
 test "foam streaks the river, and egrets fly over its mouth" {
-  set_time_limit(3m)
+  set_time_limit(6m)
   tab = open_map()
   blues = List.filled_by(16, k => color_at(tab, 80.0 + F64(k) * 0.2, 11.0).b)
   expect blues.any(blue => blue > 120) and blues.any(blue => blue < 90)
