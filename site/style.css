@@ -7,10 +7,9 @@ main { display: grid; grid-template-columns: 1fr 21.5rem; gap: 1.25rem; height: 
 
 /* The map is as large as fits, in the shape of the camera in draw/framing.stet. */
 .stage { container-type: size; display: grid; place-items: center; }
-.map { position: relative; width: min(100cqw, 100cqh * 156 / 111); aspect-ratio: 156 / 111; }
+.map { container-type: inline-size; position: relative; width: min(100cqw, 100cqh * 156 / 111); aspect-ratio: 156 / 111; }
 .map canvas { position: absolute; width: 100%; height: 100%; border-radius: 10px; touch-action: none; cursor: crosshair; }
 .map .alert { position: absolute; inset: 40% 15% auto; }
-.map { container-type: inline-size; }
 .pin { position: absolute; translate: -50% -50%; pointer-events: none; }
 
 .cursor { width: 1.3cqw; aspect-ratio: 1; border: 2px solid white; border-radius: 50%; box-shadow: 0 0 3px black; }
@@ -65,6 +64,10 @@ aside .gauge { grid-template-columns: 3.6rem 1fr; gap: 0.7rem; align-items: cent
 .budget p { display: flex; align-items: center; gap: 0.5em; line-height: 1.1; color: var(--muted-foreground); }
 .budget p::before { content: ""; width: 0.6em; height: 0.6em; border-radius: 50%; background: var(--swatch); }
 .budget p span { margin-left: auto; }
+
+dialog.guide { width: min(38rem, 92vw); }
+.guide > * { margin: 0 0 0.7rem; }
+.guide > :last-child { margin: 0; }
 
 @media (max-width: 46rem), (orientation: portrait) {
   main { grid-template-columns: minmax(0, 1fr); align-content: start; gap: 0.75rem; height: auto; min-height: 100dvh; padding: 0.5rem; }

@@ -5,6 +5,7 @@ import widgets/tooltips
 import ./controls { PaceButtons, ToolButtons }
 import ./figures { Calendar, MarshArea, SedimentBudget, Villages }
 import ./gauge { Gauge }
+import ./guide { Guide }
 import ./hand
 import ./legend { Legend }
 import ./map { BayMap }
@@ -16,7 +17,10 @@ view Page() {
   <main class="dark" on.keydown={controls.hear_key(event)}>
     <div class="stage"><BayMap/></div>
     <aside>
-      <h1>"A River’s Many Mouths"</h1>
+      <hgroup>
+        <h1>"A River’s Many Mouths"</h1>
+        <p>"Five villages are sinking. Send them mud."</p>
+      </hgroup>
       <div class="clock"><Calendar tick={session.report.tick}/><PaceButtons/></div>
       <section>
         <ToolButtons/>
@@ -28,6 +32,7 @@ view Page() {
       <MarshArea hectares={session.report.marsh_hectares} by_year={session.report.marsh_by_year}/>
       <SedimentBudget budget={session.report.budget}/>
       <footer class="row">
+        <Guide/>
         <button class="small" on.click={session.start_new_bay()}>"New bay"</button>
       </footer>
     </aside>

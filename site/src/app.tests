@@ -239,3 +239,18 @@ test "foam streaks the river, and egrets fly over its mouth" {
     expect color_at(tab, F64(bird.place.x), F64(bird.place.y)).b > 210
   }
 }
+
+test "the guide opens and closes, and the page fits a phone" {
+  set_time_limit(6m)
+  tab = open_panel()
+  tab.click("How a delta works")
+  expect tab.is_visible("Things to try")
+  tab.click("Back to the bay")
+  expect not tab.is_visible("Things to try")
+
+  tab.resize(360, 740)
+  expect not tab.overflows_horizontally(css("html"))
+  box = tab.bounding_box(css("canvas"))
+  expect box.width > 330.0
+  expect (box.width / box.height - F64(camera.size.x / camera.size.y)).abs() < 0.01
+}

@@ -4,9 +4,9 @@ import widgets/shortcuts { Command }
 import ./hand { Tool }
 import ./session { Pace }
 
-type Choice = tool(Tool) | toggle(Pace)
+pub type Choice = tool(Tool) | toggle(Pace)
 
-const commands: List<Command<Choice>> = [
+pub const commands: List<Command<Choice>> = [
   Command { id: :tool(:embank), label: "Embank", keys: "e" },
   Command { id: :tool(:cut), label: "Cut", keys: "c" },
   Command { id: :tool(:measure), label: "Measure", keys: "m" },
