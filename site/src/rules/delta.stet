@@ -68,11 +68,20 @@ pub fn Delta.step(edit self) {
   }
 
   @tick += 1
+  if river.is_breaking_banks(@tick) { @break_weakest_bank() }
+  @run_river()
+  @patches = List.filled_by(cell_count, cell => {
+    @patches[cell].grown(@freeboard(cell), @stream(cell).speed, @tick)
+  })
+}
+
+fn Delta.run_river(edit self) {
+  claim @patches == old @patches
+
   for inlet in coast.inlets {
     @ledger.deliver(inlet, river.inflow(@tick, coast.inlets.size))
   }
 
-  if river.is_breaking_banks(@tick) { @break_weakest_bank() }
   @find_levels()
   for cell in 0..cell_count {
     @grounds[cell].sink(@ledger.beds[cell])
@@ -81,38 +90,6 @@ pub fn Delta.step(edit self) {
   }
 
   @ledger.move_water(List.filled_by(cell_count, cell => @outlets_of(cell)))
-  @patches = List.filled_by(cell_count, cell => {
-    @patches[cell].grown(@freeboard(cell), @stream(cell).speed, @tick)
-  })
-}
-
-fn Delta.break_weakest_bank(edit self) {
-  @latest_breach = breach.weakest_bank(self)
-  gap = @latest_breach else return
-  for cell in grid.cells_along(gap.from, gap.to, breach.radius) { @clear(cell, breach_floor) }
-}
-
-pub fn Delta.embank(edit self, cell: Cell) {
-  claim marsh.has_not_grown(old @patches, @patches)
-
-  @grounds[cell].embank(@ledger.beds[cell])
-  @patches[cell] = Patch {}
-}
-
-pub fn Delta.dredge(edit self, cell: Cell) {
-  claim marsh.has_not_grown(old @patches, @patches)
-
-  @clear(cell, opening_floor)
-  @grounds[cell].dig_to(opening_floor, @ledger.beds[cell])
-}
-
-// Strips a cell bare, and stirs its bed into its water, down to the height `floor`.
-fn Delta.clear(edit self, cell: Cell, floor: F64) {
-  claim marsh.has_not_grown(old @patches, @patches)
-
-  @grounds[cell].embankment = 0.0
-  @patches[cell] = Patch {}
-  @erode(cell, cell, (@height(cell) - floor) * ground.liters_per_meter)
 }
 
 fn Delta.find_levels(edit self) {
@@ -158,4 +135,37 @@ fn Delta.erode(edit self, from: Cell, into: Cell, liters: F64) {
 pub fn Delta.outlets_of(self, cell: Cell) -> Outlets {
   if grid.is_edge(cell) or @ledger.flows[cell] == Flow {} { return [0; 6] }
   water.outlets(@waters, cell, neighbor => @height(neighbor))
+}
+
+// ## Floods and works
+
+fn Delta.break_weakest_bank(edit self) {
+  claim marsh.has_not_grown(old @patches, @patches)
+
+  @latest_breach = breach.weakest_bank(self)
+  gap = @latest_breach else return
+  for cell in grid.cells_along(gap.from, gap.to, breach.radius) { @clear(cell, breach_floor) }
+}
+
+pub fn Delta.embank(edit self, cell: Cell) {
+  claim marsh.has_not_grown(old @patches, @patches)
+
+  @grounds[cell].embank(@ledger.beds[cell])
+  @patches[cell] = Patch {}
+}
+
+pub fn Delta.dredge(edit self, cell: Cell) {
+  claim marsh.has_not_grown(old @patches, @patches)
+
+  @clear(cell, opening_floor)
+  @grounds[cell].dig_to(opening_floor, @ledger.beds[cell])
+}
+
+// Strips a cell bare, and stirs its bed into its water, down to the height `floor`.
+fn Delta.clear(edit self, cell: Cell, floor: F64) {
+  claim marsh.has_not_grown(old @patches, @patches)
+
+  @grounds[cell].embankment = 0.0
+  @patches[cell] = Patch {}
+  @erode(cell, cell, (@height(cell) - floor) * ground.liters_per_meter)
 }

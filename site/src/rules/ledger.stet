@@ -52,17 +52,14 @@ pub fn Ledger.move_water(edit self, outlets: [Outlets]) {
   require outlets.size == cell_count
   claim @beds == old @beds and @delivered == old @delivered
 
-  // Nothing is written off as lost unless it has reached the edge of the map.
-  claim if every cell: Cell { not grid.is_edge(cell) or (old @flows)[cell] == Flow {} } {
-    @offshore == old @offshore
-  }
+  // What's counted as lost is exactly what had reached the edge of the map.
+  claim totals([], @offshore) == totals(at_edges(old @flows, cell_count), old @offshore)
 
   var moved = List.filled(cell_count, Flow {}), offshore = @offshore
   for cell, flow in @flows {
     invariant moved.size == cell_count
     invariant totals(moved, offshore) == totals(@flows[..cell], @offshore)
-    invariant offshore == @offshore
-      or any done in 0..cell { grid.is_edge(done) and @flows[done] != Flow {} }
+    invariant totals([], offshore) == totals(at_edges(@flows, cell), @offshore)
 
     if grid.is_edge(cell) {
       offshore = offshore.joined(flow)
@@ -90,6 +87,15 @@ fn pass_on(edit moved: [Flow], cell: Cell, flow: Flow, outlets: Outlets) {
 
     moved[neighbor] = moved[neighbor].joined(branches[side])
   }
+}
+
+// The flows on the map's edge, among the first `count` cells.
+spec fn at_edges(flows: [Flow], count: Int) -> [Flow] {
+  require 0 <= count <= flows.size <= cell_count
+
+  if count == 0 { return [] }
+  earlier = at_edges(flows, count - 1)
+  if grid.is_edge(count - 1) { earlier + [flows[count - 1]] } else { earlier }
 }
 
 spec fn totals(flows: [Flow], extra: Flow) -> (Int, Int, Int) {

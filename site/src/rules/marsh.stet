@@ -18,6 +18,8 @@ pub data Patch { cover: Cover = 0, rooted_at: Int = 0 }
 
 // The marsh that's there before the first year, on ground at this height above the sea.
 pub fn Patch.at_start(height: F64, age_in_years: Int) -> Patch {
+  claim result.cover == 0 or is_near_waterline(height)
+
   cover = if lowest_plant <= height <= highest_plant { full_cover } else { 0 }
   Patch { cover, rooted_at: -age_in_years * river.ticks_per_year }
 }
