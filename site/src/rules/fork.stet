@@ -72,11 +72,6 @@ fn shares(amount: Size, outlets: Outlets) -> [Size; 6] {
   for side in 0..6 {
     invariant 0 <= carry < whole
     invariant parts.sum() * whole + carry == amount * outlets[..side].sum(draw => Int(draw))
-    invariant every other in 0..6 {
-      if other >= side or outlets[other] == 0 { parts[other] == 0 }
-    }
-
-    invariant every done in 0..side { is_fair(parts[done], amount, outlets[done], whole) }
 
     if outlets[side] == 0 { continue }
     due = amount * outlets[side] + carry

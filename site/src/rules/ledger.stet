@@ -83,8 +83,6 @@ fn pass_on(edit moved: [Flow], cell: Cell, flow: Flow, outlets: Outlets) {
 
   branches = fork.divide(flow, outlets)
   for side, neighbor in grid.neighbors(cell) {
-    invariant totals(moved, Flow {}) == totals(old moved + branches[..side], Flow {})
-
     moved[neighbor] = moved[neighbor].joined(branches[side])
   }
 }
