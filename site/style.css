@@ -67,7 +67,14 @@ aside .gauge { grid-template-columns: 3.6rem 1fr; gap: 0.7rem; align-items: cent
 
 dialog.guide { width: min(38rem, 92vw); }
 .guide > * { margin: 0 0 0.7rem; }
+.guide > p { color: inherit; }
 .guide > :last-child { margin: 0; }
+
+@media (max-height: 50rem) {
+  aside { gap: 0.45rem; }
+  aside section { gap: 0.2rem; }
+  aside .gauge { height: 4.2rem; }
+}
 
 @media (max-width: 46rem), (orientation: portrait) {
   main { grid-template-columns: minmax(0, 1fr); align-content: start; gap: 0.75rem; height: auto; min-height: 100dvh; padding: 0.5rem; }

@@ -36,6 +36,9 @@ data Color { r: Int, g: Int, b: Int }
 fn color_at(tab: BrowserTab, x: F64, y: F64) -> Color {
   (across, down) = pixel_of(tab, x, y)
   seen = tab.color_at(css("canvas"), across, down)
+
+  // The map has no black, and a blank canvas mustn't pass for something having gone.
+  expect Int(seen.r) + seen.g + seen.b > 0
   Color { r: seen.r, g: seen.g, b: seen.b }
 }
 
