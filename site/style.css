@@ -43,7 +43,7 @@ aside .gauge { grid-template-columns: 3.6rem 1fr; gap: 0.7rem; align-items: cent
 .legend svg { width: 100%; height: 0.65rem; }
 .marks { display: flex; justify-content: space-between; }
 
-.rising { --swatch: #a6dc6a; }
+.gaining { --swatch: #a6dc6a; }
 .sinking { --swatch: #ffb066; }
 .drowned { --swatch: #8fb4d0; }
 .villages ul { margin: 0; padding: 0; }
@@ -51,7 +51,7 @@ aside .gauge { grid-template-columns: 3.6rem 1fr; gap: 0.7rem; align-items: cent
 .villages em { font-style: normal; text-align: end; color: var(--swatch); }
 .name { padding: 0.1em 0.6em; border-radius: 1em; font: italic max(10px, 1.35cqw) var(--font-heading); white-space: nowrap; color: #fff6e6; background: #0b1822a0; }
 .name::before { content: "▼ " / ""; font: 0.75em var(--font-sans); color: var(--swatch); }
-.name.rising::before { content: "▲ " / ""; }
+.name.gaining::before { content: "▲ " / ""; }
 .name.drowned::before { content: "≈ " / ""; }
 
 .marsh svg { width: 100%; height: 2.2rem; fill: #4fa54899; }

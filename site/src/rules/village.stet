@@ -9,15 +9,19 @@ import ./marsh
 const names: [Str; 5] = ["Heron Rest", "Saltwick", "Last Light", "Oyster Bank", "Reedham"]
 pub const lot_count = 14
 
+// A village is gaining as soon as the shallows around it fill, well before its own lots flood.
+const surroundings_radius = 9.0
+
 // Turning by this much from one lot to the next spreads them evenly.
 const golden_angle = 2.4
 
 pub type House = unbuilt | lived_in | ruined
 pub data Lot { place: Place, house: House = :unbuilt }
 
-pub type Fortune = rising | sinking | drowned
+pub type Fortune = gaining | sinking | drowned
 
-// `usual_height` trails the ground's height by about a year, so a single flood can't mislead it.
+// `height` is the mean of its surroundings'. `usual_height` trails that by about a year, so that a
+// single flood can't mislead it.
 pub data Village {
   name: Text,
   place: Place,
@@ -44,13 +48,14 @@ fn Village.new(name: Str, place: Place, delta: Delta) -> Village {
 
 // Brings the village up to date with the ground under it. It's called at each tick.
 pub fn Village.review(edit self, delta: Delta) {
-  @height = 0.0
   for edit lot in @lots {
-    cell = grid.cell_at(lot.place)
-    lot.house = lot.house.on(delta.patches[cell])
-    @height += (delta.height(cell) - delta.grounds[cell].embankment) / F64(lot_count)
+    lot.house = lot.house.on(delta.patches[grid.cell_at(lot.place)])
   }
 
+  surroundings = grid.cells_along(@place, @place, surroundings_radius)
+  var total = 0.0
+  for cell in surroundings { total += delta.height(cell) - delta.grounds[cell].embankment }
+  @height = total / F64(surroundings.size)
   @usual_height += (@height - @usual_height) * 0.004
 }
 
@@ -64,5 +69,5 @@ pub fn Village.homes(self) -> Int { @lots.count(lot => lot.house == :lived_in) }
 
 pub fn Village.fortune(self) -> Fortune {
   if @homes() == 0 { return :drowned }
-  if @height > @usual_height { :rising } else { :sinking }
+  if @height > @usual_height { :gaining } else { :sinking }
 }

@@ -1,3 +1,4 @@
+import ./delta { run_for }
 import ./works { Stroke }
 
 test "every village starts with most of its homes, whatever the bay" {
@@ -17,10 +18,23 @@ test "a village drowns with its marsh, and is settled again when marsh returns" 
   expect village.fortune() == :drowned and village.lots[0].house == :ruined
 
   village.review(Delta(1))
-  expect village.fortune() == :rising and village.lots[0].house == :lived_in
+  expect village.fortune() == :gaining and village.lots[0].house == :lived_in
 }
 
 test "thin marsh keeps the houses that it has, but gets no new ones" {
   house: House = each(:unbuilt, :lived_in, :ruined)
   expect house.on(marsh.Patch { cover: 150 }) == house
+}
+
+test "a village that's sent the river gains ground, while the others sink" {
+  set_time_limit(2m)
+  var delta = Delta(1)
+  Stroke { work: :opening, from: vec2(80.0, 17.0), to: vec2(106.0, 24.0) }.apply(edit delta)
+  Stroke { work: :embankment, from: vec2(70.0, 8.0), to: vec2(74.0, 24.0) }.apply(edit delta)
+  Stroke { work: :embankment, from: vec2(74.0, 24.0), to: vec2(105.0, 30.0) }.apply(edit delta)
+  var villages = found_all(delta)
+  run_for(edit delta, 360)
+  for edit village in villages { village.review(delta) }
+  expect villages.map(village => village.fortune())
+    == [:sinking, :sinking, :sinking, :sinking, :gaining]
 }
