@@ -1,0 +1,88 @@
+// Checks what only shows over a century. It takes a few minutes, so the gate doesn't run it:
+//
+//     stet build slow/century.stet && tmp/century
+import random
+import vectors { vec2 }
+import /site/src/rules/coast
+import /site/src/rules/delta { Delta }
+import /site/src/rules/grid
+import /site/src/rules/river
+import /site/src/rules/works { Stroke, Work }
+
+fn run_for_years(edit delta: Delta, years: Size) {
+  for _ in 0..years * river.ticks_per_year { delta.step() }
+}
+
+// The flows along a half circle around the river's first mouth, a degree apart.
+fn flows_on_arc(delta: Delta) -> List<Int> {
+  List.filled_by(180, degrees => {
+    angle = F64(degrees) / 57.3
+    delta.ledger.flows[grid.cell_at(coast.mouth + vec2(angle.cos(), angle.sin()) * 35.0)].water
+  })
+}
+
+fn channel_count(flows: [Int]) -> Int {
+  var count = 0
+  for k in 1..flows.size {
+    if flows[k - 1] < 20_000 <= flows[k] { count += 1 }
+  }
+
+  count
+}
+
+fn check(what: Str, holds: Bool) {
+  Console.print("{if holds { "ok" } else { "FAILED" }}: {what}")
+  if not holds { panic("a check failed") }
+}
+
+fn watch_a_wild_river() {
+  var delta = Delta(1), bearings = List<Int>(), most_channels = 0, drowned_hectares = 0
+  for _ in 0..20 {
+    earlier = copy delta
+    run_for_years(edit delta, 5)
+    flows = flows_on_arc(delta)
+    bearings.push(flows.find(flows.max() else 0) else panic("the arc is empty"))
+    most_channels = max(most_channels, channel_count(flows))
+    for cell, patch in earlier.patches {
+      was_built = patch.is_established() and patch.rooted_at > 0
+      was_eroded = delta.ledger.beds[cell].total() < earlier.ledger.beds[cell].total()
+      if was_built and not was_eroded and delta.patches[cell].cover == 0 { drowned_hectares += 1 }
+    }
+  }
+
+  swing = (bearings[4..].max() else 0) - (bearings[4..].min() else 0)
+  check("the river had up to {most_channels} branches at once", most_channels >= 4)
+  check("its main channel swung through {swing} degrees", swing > 45)
+  check(
+    "{drowned_hectares} ha that it had built drowned without being eroded",
+    drowned_hectares > 1000,
+  )
+  check("{delta.marsh_hectares()} ha of marsh remain", delta.marsh_hectares() > 3000)
+}
+
+fn meddle_at_random() {
+  var delta = Delta(2), chance = random.new(1)
+  for _ in 0..40 {
+    for work in Work.all {
+      from = vec2(chance.float() * 160.0, chance.float() * 60.0)
+      Stroke { work, from, to: vec2(160.0 - from.x, chance.float() * 60.0) }.apply(edit delta)
+    }
+
+    run_for_years(edit delta, 1)
+  }
+
+  books = delta.ledger
+  check(
+    "the river found the sea past 80 random works",
+    books.offshore.water * 10 > books.delivered.water * 9,
+  )
+  check(
+    "every water level is a sensible number",
+    delta.waters.all(water => 0.0 <= water.level <= 3.0),
+  )
+}
+
+fn main() {
+  watch_a_wild_river()
+  meddle_at_random()
+}
