@@ -160,7 +160,9 @@ test "a village has houses and a name, and is shown as drowned once its island h
 
   dig_away_last_light(tab)
   watch_for(tab, 2s)
-  expect not color_at(tab, 90.1, 87.1).is_roof()
+  inside = color_at(tab, 90.1, 87.1)
+  toward_wall = List.filled_by(6, k => color_at(tab, 90.1, 87.3 + F64(k) * 0.12))
+  expect not inside.is_roof() and toward_wall.any(seen => seen.g < inside.g - 20)
   expect tab.texts(css(".villages em"))[2..4] == ["drowned", "sinking"]
   expect tab.texts(css(".villages h2 span")) == ["{60 - at_risk} homes"]
   expect tab.is_visible("Last Light has drowned. New marsh would bring its people back.")
@@ -256,4 +258,14 @@ test "the guide opens and closes, and the page fits a phone" {
   box = tab.bounding_box(css("canvas"))
   expect box.width > 330.0
   expect (box.width / box.height - F64(camera.size.x / camera.size.y)).abs() < 0.01
+}
+
+test "a village's name stands just below its island" {
+  set_time_limit(6m)
+  tab = open_map()
+  (map, name) =
+    (tab.bounding_box(css("canvas")), tab.bounding_box(css(".name", text: "Last Light")))
+  (across, down) = pixel_of(tab, 91.0, 95.0)
+  expect (name.x + name.width / 2.0 - map.x - across).abs() < 2.0
+  expect (name.y + name.height / 2.0 - map.y - down).abs() < 4.0
 }
