@@ -1,6 +1,7 @@
 import vectors { vec2 }
 import ./breach
 import ./delta { perched_channel, run_for }
+import ./coast
 
 fn water_near(delta: Delta, place: Place) -> Int {
   grid.cells_along(place, place, 8.0).sum(cell => delta.ledger.flows[cell].water)
@@ -79,4 +80,22 @@ test "nothing is built in the valley, or beyond the map" {
   Stroke { work: :embankment, from: vec2(-50.0, 4.0), to: vec2(250.0, 4.0) }.apply(edit delta)
   Stroke { work: :embankment, from: vec2(-50.0, 0.0), to: vec2(-50.0, 900.0) }.apply(edit delta)
   expect delta.grounds == Delta(1).grounds
+}
+
+// The cells that the river could spread to at its present level, or none if it could reach the sea.
+pub fn walled_in_cells(delta: Delta) -> List<grid.Cell>? {
+  var cells = copy coast.inlets, seen = Set.of(coast.inlets), next = 0
+  while cells.get(next) is some(cell) {
+    if grid.is_edge(cell) { return none }
+    for other in grid.neighbors(cell) {
+      if not seen.has(other) and delta.height(other) < delta.waters[cell].level {
+        seen.add(other)
+        cells.push(other)
+      }
+    }
+
+    next += 1
+  }
+
+  cells
 }
