@@ -99,3 +99,34 @@ pub fn walled_in_cells(delta: Delta) -> List<grid.Cell>? {
 
   cells
 }
+
+// A wall runs from the western hills to the eastern by way of these, and may cross itself.
+type Corners = List<(u8, u8)> where it.size <= 5
+
+test "behind a wall of any shape, water rises, drops its load and digs nothing" (
+  bay: u8,
+  corners: Corners,
+) {
+  set_time_limit(10m)
+  var delta = Delta(bay), from = vec2(0.0, 11.0)
+  for to in corners.map(((x, y)) => vec2(16.0 + F64(x) / 2.0, 70.0 - F64(y) / 4.5)) {
+    Stroke { work: :embankment, from, to }.apply(edit delta)
+    from = to
+  }
+
+  Stroke { work: :embankment, from, to: vec2(160.0, 11.0) }.apply(edit delta)
+  first = copy delta
+  for _ in 0..120 {
+    pond = walled_in_cells(delta) else return
+    beds = copy delta.ledger.beds
+    delta.step()
+    if walled_in_cells(delta) is none { return }
+    expect pond.count(cell => delta.ledger.beds[cell].total() < beds[cell].total()) == 0
+  }
+
+  (before, after) = (first.ledger.budget(), delta.ledger.budget())
+  expect after.on_bed - before.on_bed > (after.delivered - before.delivered) / 3
+  expect delta.ledger.flows.sum(flow => flow.water) < delta.ledger.delivered.water / 2
+  pond = walled_in_cells(first) else panic("the wall had a gap")
+  expect pond.all(cell => delta.waters[cell].level > first.waters[cell].level + 0.02)
+}
