@@ -6,6 +6,7 @@ import ./grid { Cell, cell_count }
 import ./ground { Ground }
 import ./ledger { Ledger }
 import ./marsh { Patch }
+import ./pond { Drainage }
 import ./river
 import ./silt { Stream }
 import ./water { Water }
@@ -83,10 +84,11 @@ fn Delta.run_river(edit self) {
   }
 
   @find_levels()
+  drainage = pond.find_drainage(@waters, List.filled_by(cell_count, cell => @height(cell)))
   for cell in 0..cell_count {
     @grounds[cell].sink(@ledger.beds[cell])
     @grounds[cell].gather_snags(@ledger.flows[cell])
-    if not grid.is_edge(cell) and @ledger.flows[cell] != Flow {} { @work_bed(cell) }
+    if not grid.is_edge(cell) and @ledger.flows[cell] != Flow {} { @work_bed(cell, drainage) }
   }
 
   @ledger.move_water(List.filled_by(cell_count, cell => @outlets_of(cell)))
@@ -113,14 +115,18 @@ fn Delta.stream(self, cell: Cell) -> Stream {
 }
 
 // Trades sediment between a cell's water, its bed and its banks.
-fn Delta.work_bed(edit self, cell: Cell) {
+fn Delta.work_bed(edit self, cell: Cell, drainage: [Drainage]) {
   stream = @stream(cell)
   @ledger.settle(cell, stream.settling())
   if stream.speed < silt.least_eroding_speed { return }
 
   if stream.depth > 0.0 { @grounds[cell].wash_out() }
+
+  // Ground is scoured only where water runs through.
+  if drainage[cell] != :open { return }
   @erode(cell, cell, stream.scouring())
   for bank in grid.neighbors(cell) {
+    if drainage[bank] == :held { continue }
     rise = @height(bank) - @height(cell)
     @erode(bank, cell, stream.undercutting(rise, @patches[bank].density()))
   }

@@ -26,6 +26,11 @@ pub fn is_edge(cell: Cell) -> Bool {
   cell < columns or cell >= cell_count - columns or column == 0 or column == columns - 1
 }
 
+// The cells that are one step in from the edge.
+pub const beside_edge: List<Cell> = List<Cell>
+  .filled_by(cell_count, cell => cell)
+  .filter(cell => not is_edge(cell) and neighbors(cell).any(is_edge))
+
 // These are in the order of `directions`.
 pub inline fn neighbors(cell: Cell) -> [Cell; 6] {
   require not is_edge(cell)
@@ -53,6 +58,30 @@ pub fn cells_along(from: Place, to: Place, radius: F64) -> List<Cell> {
   var found = List<Cell>()
   for cell in cell_at(from.min(to) - margin)..=cell_at(from.max(to) + margin) {
     if not is_edge(cell) and distance_to_line(center(cell), from, to) <= radius { found.push(cell) }
+  }
+
+  found
+}
+
+// Marks `starts`, and every unmarked cell that they lead to, and returns them all. The map's edge
+// has to be marked already.
+pub fn spread(
+  starts: [Cell],
+  edit is_marked: [Bool],
+  leads_to: fn(Cell, Cell) -> Bool,
+) -> List<Cell> {
+  var found: List<Cell> = starts, next = 0
+  for cell in starts { is_marked[cell] = true }
+  while next < found.size {
+    cell = found[next]
+    for other in neighbors(cell) {
+      if not is_marked[other] and leads_to(cell, other) {
+        is_marked[other] = true
+        found.push(other)
+      }
+    }
+
+    next += 1
   }
 
   found

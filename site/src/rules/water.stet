@@ -40,13 +40,17 @@ pub inline fn find_level(edit waters: [Water], cell: Cell, push: F64) {
 }
 
 // Water only runs down its own surface, and never onto ground that stands above it.
+pub fn Water.runs_to(self, other: Water, other_height: F64) -> Bool {
+  other.level < @level and other_height < @level
+}
+
 pub fn outlets(waters: [Water], cell: Cell, height_of: fn(Cell) -> F64) -> Outlets {
   require not grid.is_edge(cell)
 
   level = waters[cell].level
   var pulls = [0.0; 6], total = 0.0
   for side, neighbor in grid.neighbors(cell) {
-    if waters[neighbor].level < level and height_of(neighbor) < level {
+    if waters[cell].runs_to(waters[neighbor], height_of(neighbor)) {
       pulls[side] = (level - waters[neighbor].level) * waters[neighbor].ease
       total += pulls[side]
     }

@@ -1,0 +1,28 @@
+const inland: Cell = 30 * grid.columns + 80
+const seaward: Cell = 90 * grid.columns + 80
+
+// The surface falls to the south, between hills on the other three sides.
+fn sloping_waters() -> List<Water> {
+  List.filled_by(cell_count, cell => Water { level: 1.0 - grid.center(cell).y / 200.0, ease: 1.0 })
+}
+
+// A wall of this height runs along row 50.
+fn bay_with_wall(crest: F64) -> List<F64> {
+  List.filled_by(cell_count, cell => {
+    row = cell / grid.columns
+    if grid.is_edge(cell) and row < grid.rows - 1 { 5.0 } else if row == 50 { crest } else { -1.0 }
+  })
+}
+
+test "water is held behind a wall, unless it can pour over" {
+  found = find_drainage(sloping_waters(), bay_with_wall(1.6))
+  expect [found[inland], found[50 * grid.columns + 80], found[seaward]] == [:held, :open, :open]
+  expect find_drainage(sloping_waters(), bay_with_wall(0.7))[inland] == :open
+}
+
+test "an opening drains only the water that can run down to it" {
+  var heights = bay_with_wall(1.6)
+  heights[50 * grid.columns + 80] = -1.0
+  found = find_drainage(sloping_waters(), heights)
+  expect found[inland] == :open and found[inland - 40] == :held
+}
