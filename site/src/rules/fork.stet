@@ -16,6 +16,13 @@ pub fn Flow.joined(self, other: Flow) -> Flow {
   Flow { water: @water + other.water, sand: @sand + other.sand, mud: @mud + other.mud }
 }
 
+// Takes out what's wanted, or as much of it as there is.
+pub fn Flow.draw_off(edit self, wanted: Flow) -> Flow {
+  (water, sand, mud) = (min(wanted.water, @water), min(wanted.sand, @sand), min(wanted.mud, @mud))
+  self = Flow { water: @water - water, sand: @sand - sand, mud: @mud - mud }
+  Flow { water, sand, mud }
+}
+
 // How strongly each of a cell's sides draws its water. A side with 0 is closed.
 pub type Outlets = [u16; 6]
 

@@ -3,20 +3,31 @@
 import ./fork { Flow, Outlets, Sediment }
 import ./grid { Cell, cell_count }
 
+// A cell's water is either running through it, in `flows`, or lying `still` in a pond.
 pub type Ledger {
   pub readonly flows: List<Flow>,
+  pub readonly still: List<Flow>,
   pub readonly beds: List<Sediment>,
   pub readonly delivered: Flow = Flow {},
   pub readonly offshore: Flow = Flow {},
-} where flows.size == cell_count and beds.size == cell_count
+} where flows.size == cell_count and still.size == cell_count and beds.size == cell_count
   // All sediment delivered is in the water, on the bed or counted as lost offshore.
-  claim @delivered.sand == @flows.sum(f => f.sand) + @beds.sum(bed => bed.sand) + @offshore.sand
-  claim @delivered.mud == @flows.sum(f => f.mud) + @beds.sum(bed => bed.mud) + @offshore.mud
+  claim @delivered.sand
+    == @flows.sum(f => f.sand)
+      + @still.sum(f => f.sand)
+      + @beds.sum(bed => bed.sand)
+      + @offshore.sand
+  claim @delivered.mud
+    == @flows.sum(f => f.mud) + @still.sum(f => f.mud) + @beds.sum(bed => bed.mud) + @offshore.mud
   // No water appears or vanishes on its way to the sea.
-  claim @delivered.water == @flows.sum(f => f.water) + @offshore.water
+  claim @delivered.water == @flows.sum(f => f.water) + @still.sum(f => f.water) + @offshore.water
 
 pub fn Ledger.new() -> Ledger {
-  Ledger { flows: List.filled(cell_count, Flow {}), beds: List.filled(cell_count, Sediment {}) }
+  Ledger {
+    flows: List.filled(cell_count, Flow {}),
+    still: List.filled(cell_count, Flow {}),
+    beds: List.filled(cell_count, Sediment {}),
+  }
 }
 
 pub fn Ledger.deliver(edit self, cell: Cell, flow: Flow) {
@@ -45,6 +56,28 @@ pub fn Ledger.lift(edit self, from: Cell, into: Cell, wanted: Sediment) {
   (sand, mud) = (min(wanted.sand, bed.sand), min(wanted.mud, bed.mud))
   @flows[into] = Flow { ..flow, sand: flow.sand + sand, mud: flow.mud + mud }
   @beds[from] = Sediment { sand: bed.sand - sand, mud: bed.mud - mud }
+}
+
+// Stops a part of some cells' flows, and shares it evenly among the cells of a pond.
+pub fn Ledger.hold(edit self, stopping: [(Cell, Flow)], pond: [Cell]) {
+  require pond.size > 0
+  claim @beds == old @beds and @delivered == old @delivered and @offshore == old @offshore
+
+  var left = Flow {}
+  for (cell, wanted) in stopping { left = left.joined(@flows[cell].draw_off(wanted)) }
+  for k, cell in pond {
+    sharers = pond.size - k
+    share = Flow { water: left.water / sharers, sand: left.sand / sharers, mud: left.mud / sharers }
+    @still[cell] = @still[cell].joined(left.draw_off(share))
+  }
+}
+
+// Returns some of what lies still in a cell to its flow, or as much of it as there is.
+pub fn Ledger.release(edit self, cell: Cell, wanted: Flow) {
+  claim @beds == old @beds and @delivered == old @delivered and @offshore == old @offshore
+
+  freed = @still[cell].draw_off(wanted)
+  @flows[cell] = @flows[cell].joined(freed)
 }
 
 // Moves every flow on by one cell. Water that has no outlet waits where it is.
@@ -112,7 +145,10 @@ pub fn Ledger.budget(self) -> Budget {
 
   Budget {
     delivered: @delivered.sand + @delivered.mud,
-    in_water: @flows.sum(f => f.sand) + @flows.sum(f => f.mud),
+    in_water: @flows.sum(f => f.sand)
+      + @flows.sum(f => f.mud)
+      + @still.sum(f => f.sand)
+      + @still.sum(f => f.mud),
     on_bed: @beds.sum(bed => bed.sand) + @beds.sum(bed => bed.mud),
     offshore: @offshore.sand + @offshore.mud,
   }

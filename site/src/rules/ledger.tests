@@ -42,3 +42,20 @@ test "no more settles or is lifted than is there" {
   expect ledger.beds[cell] == Sediment { sand: 25 }
   expect ledger.flows[cell - 1] == Flow { sand: 5, mud: 10 }
 }
+
+test "what's held is shared evenly, lies still, and counts as in the water" {
+  var ledger = with_one_flow()
+  ledger.hold([(cell, Flow { water: 100, mud: 999 })], [cell - 2, cell - 1, cell])
+  ledger.move_water(List<Outlets>.filled(cell_count, [1, 0, 0, 0, 0, 0]))
+  expect ledger.still[cell - 2..=cell].map(f => (f.water, f.mud)) == [(33, 30), (33, 30), (34, 30)]
+  expect ledger.flows[cell + 1] == Flow { water: 500, sand: 30 }
+  expect ledger.budget() == Budget { delivered: 120, in_water: 120 }
+}
+
+test "no more is released than was held" {
+  var ledger = with_one_flow()
+  ledger.hold([(cell, muddy)], [cell])
+  ledger.release(cell, Flow { water: 999, mud: 10 })
+  expect ledger.flows[cell] == Flow { water: 600, mud: 10 }
+  expect ledger.still[cell] == Flow { sand: 30, mud: 80 }
+}
