@@ -88,10 +88,18 @@ fn Delta.run_river(edit self) {
   for cell in 0..cell_count {
     @grounds[cell].sink(@ledger.beds[cell])
     @grounds[cell].gather_snags(@ledger.flows[cell])
+    if @ledger.still[cell] != Flow {} { @settle_and_drain(cell, drainage[cell]) }
     if not grid.is_edge(cell) and @ledger.flows[cell] != Flow {} { @work_bed(cell, drainage) }
   }
 
-  @ledger.move_water(List.filled_by(cell_count, cell => @outlets_of(cell)))
+  outlets = List.filled_by(cell_count, cell => @outlets_of(cell))
+  for filling in pond.find_filling(self, drainage, outlets) {
+    @ledger.hold(filling.stopping, filling.cells)
+    rise = filling.rise()
+    for cell in filling.cells { @waters[cell].rise(rise) }
+  }
+
+  @ledger.move_water(outlets)
 }
 
 fn Delta.find_levels(edit self) {
@@ -103,7 +111,7 @@ fn Delta.find_levels(edit self) {
   inlet_push = river_push * river.strength(@tick) / F64(coast.inlets.size)
   for cell in 0..cell_count {
     if grid.is_edge(cell) { continue }
-    push = if coast.inlets.has(cell) { inlet_push } else { water.backing_up(@ledger.flows[cell]) }
+    push = if coast.inlets.has(cell) { inlet_push } else { 0.0 }
     water.find_level(edit @waters, cell, push)
   }
 }
@@ -114,13 +122,27 @@ fn Delta.stream(self, cell: Cell) -> Stream {
   Stream { flow, depth, speed, marsh: @patches[cell].density() }
 }
 
+// Still water drops its load, and starts to run again once it has a way out.
+fn Delta.settle_and_drain(edit self, cell: Cell, drainage: Drainage) {
+  dropped = silt.settling_from_still(@ledger.still[cell], -@freeboard(cell))
+  @ledger.release(cell, Flow { sand: dropped.sand, mud: dropped.mud })
+  @ledger.settle(cell, dropped)
+  if drainage == :open {
+    @ledger.release(cell, pond.draining(@ledger.still[cell], @waters[cell].level, @height(cell)))
+  }
+}
+
 // Trades sediment between a cell's water, its bed and its banks.
 fn Delta.work_bed(edit self, cell: Cell, drainage: [Drainage]) {
   stream = @stream(cell)
   @ledger.settle(cell, stream.settling())
   if stream.speed < silt.least_eroding_speed { return }
 
-  if stream.depth > 0.0 { @grounds[cell].wash_out() }
+  // Water that pours over a wall wears its far side too, though the level there is lower.
+  if @grounds[cell].embankment > 0.0
+      and grid.neighbors(cell).any(other => @waters[other].level > @height(cell)) {
+    @grounds[cell].wash_out()
+  }
 
   // Ground is scoured only where water runs through.
   if drainage[cell] != :open { return }

@@ -26,3 +26,19 @@ test "an opening drains only the water that can run down to it" {
   found = find_drainage(sloping_waters(), heights)
   expect found[inland] == :open and found[inland - 40] == :held
 }
+
+test "a channel runs on into a pond, a thin flow slows, and a dead end stops everything" {
+  thin = Flow { water: 156_250, sand: 500, mud: 1000 }
+  onward: Outlets = [1, 0, 0, 0, 0, 0]
+  expect coming_to_rest(Flow { ..thin, water: 500_000 }, onward, 0) == Flow {}
+  expect coming_to_rest(Flow { ..thin, water: 2_400_000 }, onward, 0).water == 1_200_000
+  expect coming_to_rest(thin, onward, 0) == Flow { water: 23_438, mud: 150 }
+  expect coming_to_rest(thin, [0; 6], 0) == thin
+}
+
+test "still water drains as its level falls, or as its bed fills" {
+  still = Flow { water: 500_000, mud: 2000 }
+  expect draining(still, 1.0, -2.0) == Flow {}
+  expect draining(still, 0.5, -2.0) == Flow { water: 1250, mud: 5 }
+  expect draining(still, 1.0, 1.2) == Flow { water: 2500, mud: 10 }
+}

@@ -28,15 +28,24 @@ pub fn speed(flow: Flow, depth: F64, ground: Ground) -> F64 {
 
 fn Stream.sand_capacity(self) -> F64 { F64(@flow.water) * sand_carried * @speed * @speed }
 
-// Only a little of the depth can fill in one tick, so the bed never builds above the water.
 pub fn Stream.settling(self) -> Sediment {
-  room = 0.1 * @depth * liters_per_meter
   sand = 0.3 * (F64(@flow.sand) - @sand_capacity())
 
   calm = 1.0 - (@speed / mud_speed).powi(2)
   cleared = mud_clearing * (1.0 + 2.0 * @marsh) / F64(@flow.water + 1)
   mud = F64(@flow.mud) * min(cleared, 0.5) * calm
 
+  within_room(sand, mud, @depth)
+}
+
+// What drops from the water that lies still in a cell. Its mud takes a few months.
+pub fn settling_from_still(still: Flow, depth: F64) -> Sediment {
+  within_room(0.3 * F64(still.sand), 0.02 * F64(still.mud), depth)
+}
+
+// Only a little of the depth can fill in one tick, so the bed never builds above the water.
+fn within_room(sand: F64, mud: F64, depth: F64) -> Sediment {
+  room = 0.1 * depth * liters_per_meter
   Sediment { sand: whole_liters(min(sand, room)), mud: whole_liters(min(mud, room)) }
 }
 

@@ -2,7 +2,7 @@
 // resistors: the river pushes in at one end, the sea holds the other at zero, and water passes
 // between two cells in proportion to the drop and to how easily it runs in both.
 import vectors { vec2 }
-import ./fork { Flow, Outlets }
+import ./fork { Outlets }
 import ./grid { Cell, Place }
 
 // The river can back up this far behind a dam, which is over any embankment but below the hills.
@@ -24,8 +24,7 @@ pub fn Water.follow_depth(edit self, height: F64, smoothness: F64) {
   @ease += 0.1 * (max((@level - height) * smoothness, seepage) - @ease)
 }
 
-// A cell that holds more than any channel carries is behind a dam, and pushes its own level up.
-pub fn backing_up(flow: Flow) -> F64 { 0.02 * (F64(flow.water) / 1e6 - 1.2).clamp(0.0, 2.0) }
+pub fn Water.rise(edit self, meters: F64) { @level = min(@level + meters, highest_level) }
 
 // Moves one cell's level toward where as much would leave as enters, or is pushed in.
 pub inline fn find_level(edit waters: [Water], cell: Cell, push: F64) {
