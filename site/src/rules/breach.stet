@@ -23,7 +23,14 @@ pub fn weakest_bank(delta: Delta) -> Breach? {
     }
   }
 
+  // A flood breaks out of a pond or into one, but has no strength within it.
+  is_by_sea = joined_to_sea(delta)
+  found.retain(way => is_by_sea[grid.cell_at(way.from)] or is_by_sea[grid.cell_at(way.to)])
   found.filter(way => way.slope >= least_slope).max_by(way => way.slope)
+}
+
+fn joined_to_sea(delta: Delta) -> List<Bool> {
+  grid.leading_to_edge((cell, next) => delta.height(next) < delta.waters[cell].level)
 }
 
 // Looks across the bank for open water that lies well below the channel.

@@ -27,7 +27,7 @@ pub fn is_edge(cell: Cell) -> Bool {
 }
 
 // The cells that are one step in from the edge.
-pub const beside_edge: List<Cell> = List<Cell>
+const beside_edge: List<Cell> = List<Cell>
   .filled_by(cell_count, cell => cell)
   .filter(cell => not is_edge(cell) and neighbors(cell).any(is_edge))
 
@@ -66,12 +66,12 @@ pub fn cells_along(from: Place, to: Place, radius: F64) -> List<Cell> {
 // Marks `starts`, and every unmarked cell that they lead to, and returns them all. The map's edge
 // has to be marked already.
 pub fn spread(
-  starts: [Cell],
+  take starts: List<Cell>,
   edit is_marked: [Bool],
   leads_to: fn(Cell, Cell) -> Bool,
 ) -> List<Cell> {
-  var found: List<Cell> = starts, next = 0
   for cell in starts { is_marked[cell] = true }
+  var found = starts, next = 0
   while next < found.size {
     cell = found[next]
     for other in neighbors(cell) {
@@ -85,6 +85,14 @@ pub fn spread(
   }
 
   found
+}
+
+// Whether each cell has a path to the map's edge, by steps from a cell to the next that are allowed.
+pub fn leading_to_edge(can_step: fn(Cell, Cell) -> Bool) -> List<Bool> {
+  var has_path = List.filled_by(cell_count, cell => is_edge(cell))
+  exits = beside_edge.filter(cell => neighbors(cell).any(next => is_edge(next) and can_step(cell, next)))
+  _ = spread(exits, edit has_path, (next, cell) => can_step(cell, next))
+  has_path
 }
 
 fn distance_to_line(place: Place, from: Place, to: Place) -> F64 {

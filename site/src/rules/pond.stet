@@ -26,17 +26,7 @@ const greatest_channel = 1_200_000.0
 pub type Drainage = open | held | dry
 
 pub fn find_drainage(waters: [Water], heights: [F64]) -> List<Drainage> {
-  var is_open = List.filled_by(cell_count, cell => grid.is_edge(cell))
-  outfalls = grid.beside_edge.filter(cell => {
-    grid.neighbors(cell).any(edge => {
-      grid.is_edge(edge) and waters[cell].runs_to(waters[edge], heights[edge])
-    })
-  })
-
-  _ = grid.spread(outfalls, edit is_open, (below, above) => {
-    waters[above].runs_to(waters[below], heights[below])
-  })
-
+  is_open = grid.leading_to_edge((cell, next) => waters[cell].runs_to(waters[next], heights[next]))
   List<Drainage>.filled_by(cell_count, cell => {
     if is_open[cell] { :open } else if heights[cell] < waters[cell].level { :held } else { :dry }
   })
@@ -81,7 +71,7 @@ fn coming_to_rest(flow: Flow, outlets: Outlets, tick: Size) -> Flow {
 
 // All the water above a hollow rises with it. Raised alone, it would become a hump that turned the
 // current back.
-fn with_all_upstream(delta: Delta, hollow: [Cell]) -> List<Cell> {
+fn with_all_upstream(delta: Delta, take hollow: List<Cell>) -> List<Cell> {
   var is_found = List.filled_by(cell_count, cell => grid.is_edge(cell))
   grid.spread(hollow, edit is_found, (below, above) => {
     delta.waters[above].level > delta.waters[below].level and delta.freeboard(above) < 0.0

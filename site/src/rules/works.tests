@@ -2,6 +2,7 @@ import vectors { vec2 }
 import ./breach
 import ./delta { perched_channel, run_for }
 import ./coast
+import ./river
 
 fn water_near(delta: Delta, place: Place) -> Int {
   grid.cells_along(place, place, 8.0).sum(cell => delta.ledger.flows[cell].water)
@@ -61,6 +62,15 @@ test "a flood can't break an embankment, so it takes the other bank" {
   for row in 0..grid.rows { delta.embank(row * grid.columns + 83) }
   gap = breach.weakest_bank(delta) else panic("both banks held")
   expect gap.to.x < gap.from.x
+}
+
+test "a flood breaks no bank inside a pond" {
+  var delta = Delta(71)
+  corner = vec2(16.0, 70.0 - 210.0 / 4.5)
+  Stroke { work: :embankment, from: vec2(0.0, 11.0), to: corner }.apply(edit delta)
+  Stroke { work: :embankment, from: corner, to: vec2(160.0, 11.0) }.apply(edit delta)
+  run_for(edit delta, 40)
+  expect river.is_breaking_banks(delta.tick) and delta.latest_breach is none
 }
 
 test "a river that's dammed from hill to hill rises, and washes the dam out" {
