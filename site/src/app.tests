@@ -213,6 +213,24 @@ test "the gauge reads the cell under the pointer, and its branches add up" {
   expect tab.count(css(".gauge line")) == branches.size
 }
 
+test "a pond is drawn calm and cloudy, and the gauge finds its water still" {
+  set_time_limit(10m)
+  tab = open_map()
+  tab.click("Pause")
+  corners = [(66.0, 8.0), (68.0, 42.0), (128.0, 42.0), (130.0, 8.0)]
+  for k in 1..4 { drag(tab, corners[k - 1], corners[k]) }
+  tab.click("Measure")
+  tab.click("Fast")
+  point_at(tab, 126.0, 22.0)
+  watch_for(tab, 2s)
+  expect tab.texts(css(".gauge p")) == ["The river’s water lies still here."]
+
+  // Foam or a spot would stand out from the rest, and the sea beyond the wall has cleared.
+  reds = List.filled_by(24, k => color_at(tab, 100.0 + F64(k), 39.0).r)
+  for k in 1..reds.size { expect (reds[k] - reds[k - 1]).abs() < 20 }
+  expect reds.all(red => color_at(tab, 110.0, 48.0).r + 20 < red < 150)
+}
+
 test "the ground can be colored by its soil or its height, and the legend follows" {
   set_time_limit(6m)
   tab = open_map()

@@ -19,7 +19,7 @@ pub fn Chart.of(delta: Delta) -> Chart {
     freeboards: List.filled_by(cell_count, cell => F32(delta.freeboard(cell))),
     lands: List.filled_by(cell_count, cell => land(delta, cell).to_bytes()),
     waters: List.filled_by(cell_count, cell => {
-      stream(delta.ledger.flows[cell], delta.outlets_of(cell)).to_bytes()
+      stream(delta.ledger.flows[cell], delta.ledger.still[cell], delta.outlets_of(cell)).to_bytes()
     }),
   }
 }
@@ -34,12 +34,12 @@ fn land(delta: Delta, cell: Cell) -> Rgba {
   rgba(F32(patch.density()), sqrt(min(years / oldest_years, 1)), embankment, sandiness)
 }
 
-fn stream(flow: Flow, outlets: Outlets) -> Rgba {
+fn stream(flow: Flow, pond: Flow, outlets: Outlets) -> Rgba {
   size = sqrt(min(F32(flow.water) / 500_000, 1))
   current = water.heading(outlets).to_f32() * (size * 0.49) + still
 
   // A trickle is diluted by the bay's own clear water, however muddy it is.
-  muddiness = F32(flow.mud) / (F32(flow.water) + 4000) / 5
+  muddiness = F32(flow.mud) / (F32(flow.water) + 4000) / 5 + F32(pond.mud) / 400_000
   rgba(current.x, current.y, min(muddiness, 1), size)
 }
 

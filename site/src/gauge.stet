@@ -42,6 +42,7 @@ fn describe_ground(found: Reading) -> Text {
 }
 
 fn describe_flow(found: Reading) -> Text {
+  if found.entering == 0 and found.has_still_water { return "The river’s water lies still here." }
   if found.entering == 0 { return "No river water reaches here." }
   if found.leaving.is_empty() { return "The water here is waiting for a way out." }
   branches = found.leaving.filter(flow => flow > 0).map(flow => flow.with_commas())

@@ -6,8 +6,8 @@ import ./grid { Cell }
 pub type Surface = hill | embankment | marsh(years: Int) | bare_ground | open_water
 
 // `entering` and `leaving` are in liters a second. `leaving` has a flow for each of the six sides,
-// and is empty if the water has no way out.
-pub data Reading { surface: Surface, freeboard: F64, entering: Int, leaving: List<Int> }
+// and is empty if the water has no way out. Water that lies still in a pond is in neither.
+pub data Reading { surface: Surface, freeboard: F64, has_still_water: Bool, entering: Int, leaving: List<Int> }
 
 pub fn Reading.at(delta: Delta, cell: Cell) -> Reading {
   claim result.leaving.is_empty() or result.leaving.sum() == result.entering
@@ -21,6 +21,7 @@ pub fn Reading.at(delta: Delta, cell: Cell) -> Reading {
   Reading {
     surface: surface_at(delta, cell),
     freeboard: delta.freeboard(cell),
+    has_still_water: delta.ledger.still[cell].water > 0 and delta.freeboard(cell) < 0.0,
     entering: flow.water,
     leaving,
   }
