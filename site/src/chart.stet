@@ -15,11 +15,12 @@ const oldest_years = 75
 pub data Chart { freeboards: List<F32>, lands: List<u32>, waters: List<u32> }
 
 pub fn Chart.of(delta: Delta) -> Chart {
+  outlets = delta.all_outlets()
   Chart {
     freeboards: List.filled_by(cell_count, cell => F32(delta.freeboard(cell))),
     lands: List.filled_by(cell_count, cell => land(delta, cell).to_bytes()),
     waters: List.filled_by(cell_count, cell => {
-      stream(delta.ledger.flows[cell], delta.ledger.still[cell], delta.outlets_of(cell)).to_bytes()
+      stream(delta.ledger.flows[cell], delta.ledger.still[cell], outlets[cell]).to_bytes()
     }),
   }
 }

@@ -56,6 +56,8 @@ pub fn Delta.new(seed: u32) -> Delta {
 
 pub fn Delta.height(self, cell: Cell) -> F64 { @grounds[cell].height(@ledger.beds[cell]) }
 
+fn Delta.heights(self) -> List<F64> { List.filled_by(cell_count, cell => @height(cell)) }
+
 // How far the ground is above the local waterline. It's negative under water.
 pub fn Delta.freeboard(self, cell: Cell) -> F64 { @height(cell) - @waters[cell].level }
 
@@ -84,7 +86,7 @@ fn Delta.run_river(edit self) {
   }
 
   @find_levels()
-  drainage = pond.find_drainage(@waters, List.filled_by(cell_count, cell => @height(cell)))
+  drainage = pond.find_drainage(@waters, @heights())
   for cell in 0..cell_count {
     @grounds[cell].sink(@ledger.beds[cell])
     @grounds[cell].gather_snags(@ledger.flows[cell])
@@ -92,7 +94,7 @@ fn Delta.run_river(edit self) {
     if not grid.is_edge(cell) and @ledger.flows[cell] != Flow {} { @work_bed(cell, drainage) }
   }
 
-  outlets = List.filled_by(cell_count, cell => @outlets_of(cell))
+  outlets = @all_outlets()
   for filling in pond.find_filling(self, drainage, outlets) {
     @ledger.hold(filling.stopping, filling.cells)
     rise = filling.rise()
@@ -147,9 +149,10 @@ fn Delta.work_bed(edit self, cell: Cell, drainage: [Drainage]) {
   // Ground is scoured only where water runs through.
   if drainage[cell] != :open { return }
   @erode(cell, cell, stream.scouring())
+  floor = @height(cell)
   for bank in grid.neighbors(cell) {
     if drainage[bank] == :held { continue }
-    rise = @height(bank) - @height(cell)
+    rise = @height(bank) - floor
     @erode(bank, cell, stream.undercutting(rise, @patches[bank].density()))
   }
 }
@@ -161,8 +164,17 @@ fn Delta.erode(edit self, from: Cell, into: Cell, liters: F64) {
 }
 
 pub fn Delta.outlets_of(self, cell: Cell) -> Outlets {
+  @outlets_over(cell, other => @height(other))
+}
+
+pub fn Delta.all_outlets(self) -> List<Outlets> {
+  heights = @heights()
+  List.filled_by(cell_count, cell => @outlets_over(cell, other => heights[other]))
+}
+
+fn Delta.outlets_over(self, cell: Cell, height_of: fn(Cell) -> F64) -> Outlets {
   if grid.is_edge(cell) or @ledger.flows[cell] == Flow {} { return [0; 6] }
-  water.outlets(@waters, cell, neighbor => @height(neighbor))
+  water.outlets(@waters, cell, height_of)
 }
 
 // ## Floods and works
