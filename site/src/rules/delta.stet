@@ -1,7 +1,7 @@
 // The whole bay, and what happens to it in one tick.
 import ./breach { Breach }
 import ./coast
-import ./fork { Flow, Outlets }
+import ./fork { Flow, Outlets, Sediment }
 import ./grid { Cell, cell_count }
 import ./ground { Ground }
 import ./ledger { Ledger }
@@ -86,8 +86,27 @@ fn Delta.run_river(edit self) {
   }
 
   @find_levels()
+  @carry_sediment()
+}
+
+fn Delta.carry_sediment(edit self) {
+  claim @patches == old @patches
+
+  // Water that's walled in takes nothing from the ground under it.
+  claim every cells: List<Cell> {
+    if pond.is_walled_in(cells, old @waters, old @heights()) {
+      every cell in cells {
+        if (old self).height(cell) < (old @waters)[cell].level {
+          @ledger.beds[cell].total() >= (old @ledger).beds[cell].total()
+        }
+      }
+    }
+  }
+
   drainage = pond.find_drainage(@waters, @heights())
   for cell in 0..cell_count {
+    invariant has_spared_held(drainage, (old @ledger).beds, @ledger.beds)
+
     @grounds[cell].sink(@ledger.beds[cell])
     @grounds[cell].gather_snags(@ledger.flows[cell])
     if @ledger.still[cell] != Flow {} { @settle_and_drain(cell, drainage[cell]) }
@@ -126,6 +145,10 @@ fn Delta.stream(self, cell: Cell) -> Stream {
 
 // Still water drops its load, and starts to run again once it has a way out.
 fn Delta.settle_and_drain(edit self, cell: Cell, drainage: Drainage) {
+  claim every other: Cell {
+    @ledger.beds[other].total() >= (old @ledger).beds[other].total()
+  }
+
   dropped = silt.settling_from_still(@ledger.still[cell], -@freeboard(cell))
   @ledger.release(cell, Flow { sand: dropped.sand, mud: dropped.mud })
   @ledger.settle(cell, dropped)
@@ -136,6 +159,9 @@ fn Delta.settle_and_drain(edit self, cell: Cell, drainage: Drainage) {
 
 // Trades sediment between a cell's water, its bed and its banks.
 fn Delta.work_bed(edit self, cell: Cell, drainage: [Drainage]) {
+  require drainage.size == cell_count
+  claim has_spared_held(drainage, (old @ledger).beds, @ledger.beds)
+
   stream = @stream(cell)
   @ledger.settle(cell, stream.settling())
   if stream.speed < silt.least_eroding_speed { return }
@@ -151,13 +177,27 @@ fn Delta.work_bed(edit self, cell: Cell, drainage: [Drainage]) {
   @erode(cell, cell, stream.scouring())
   floor = @height(cell)
   for bank in grid.neighbors(cell) {
+    invariant has_spared_held(drainage, (old @ledger).beds, @ledger.beds)
+
     if drainage[bank] == :held { continue }
     rise = @height(bank) - floor
     @erode(bank, cell, stream.undercutting(rise, @patches[bank].density()))
   }
 }
 
+spec fn has_spared_held(drainage: [Drainage], before: [Sediment], after: [Sediment]) -> Bool {
+  require drainage.size == cell_count and before.size == cell_count and after.size == cell_count
+
+  every cell: Cell {
+    drainage[cell] != :held or after[cell].total() >= before[cell].total()
+  }
+}
+
 fn Delta.erode(edit self, from: Cell, into: Cell, liters: F64) {
+  claim every cell: Cell {
+    cell == from or @ledger.beds[cell] == (old @ledger).beds[cell]
+  }
+
   if liters < 1.0 { return }
   bed = @ledger.beds[from]
   @ledger.lift(from, into, silt.scoop(bed, min(liters, @grounds[from].loose_liters(bed))))

@@ -66,16 +66,37 @@ pub fn cells_along(from: Place, to: Place, radius: F64) -> List<Cell> {
 // Marks `starts`, and every unmarked cell that they lead to, and returns them all. The map's edge
 // has to be marked already.
 pub fn spread(
-  take starts: List<Cell>,
+  starts: [Cell],
   edit is_marked: [Bool],
   leads_to: fn(Cell, Cell) -> Bool,
 ) -> List<Cell> {
+  require is_marked.size == cell_count
+
+  claim every group: List<Cell> {
+    if is_cut_off(group, starts, leads_to) {
+      every cell in group { is_marked[cell] == (old is_marked)[cell] }
+    }
+  }
+
   for cell in starts { is_marked[cell] = true }
-  var found = starts, next = 0
+  var found: List<Cell> = starts, next = 0
   while next < found.size {
+    invariant every group: List<Cell> {
+      if is_cut_off(group, starts, leads_to) {
+        every k in group { not found.has(k) and is_marked[k] == (old is_marked)[k] }
+      }
+    }
+
     cell = found[next]
     for other in neighbors(cell) {
+      invariant every group: List<Cell> {
+        if is_cut_off(group, starts, leads_to) {
+          every k in group { not found.has(k) and is_marked[k] == (old is_marked)[k] }
+        }
+      }
+
       if not is_marked[other] and leads_to(cell, other) {
+        prove is_edge(other) or neighbors(other).has(cell)
         is_marked[other] = true
         found.push(other)
       }
@@ -87,12 +108,34 @@ pub fn spread(
   found
 }
 
-// Whether each cell has a path to the map's edge, by steps from a cell to the next that are allowed.
+// Whether each cell has a path to the map's edge, by steps from a cell to the next that are
+// allowed.
 pub fn leading_to_edge(can_step: fn(Cell, Cell) -> Bool) -> List<Bool> {
+  claim result.size == cell_count
+  claim every group: List<Cell> {
+    if is_closed(group, can_step) {
+      every cell in group { not result[cell] }
+    }
+  }
+
   var has_path = List.filled_by(cell_count, cell => is_edge(cell))
-  exits = beside_edge.filter(cell => neighbors(cell).any(next => is_edge(next) and can_step(cell, next)))
+  exits =
+    beside_edge.filter(cell => neighbors(cell).any(next => is_edge(next) and can_step(cell, next)))
   _ = spread(exits, edit has_path, (next, cell) => can_step(cell, next))
   has_path
+}
+
+// No step leads from this group of cells to any other, and none of them is on the map's edge.
+pub spec fn is_closed(group: [Cell], can_step: fn(Cell, Cell) -> Bool) -> Bool {
+  every cell in group {
+    not is_edge(cell)
+      and every next in neighbors(cell) { group.has(next) or not can_step(cell, next) }
+  }
+}
+
+spec fn is_cut_off(group: [Cell], starts: [Cell], leads_to: fn(Cell, Cell) -> Bool) -> Bool {
+  is_closed(group, (inside, outside) => leads_to(outside, inside))
+    and not starts.any(cell => group.has(cell))
 }
 
 fn distance_to_line(place: Place, from: Place, to: Place) -> F64 {

@@ -64,8 +64,17 @@ pub fn Ledger.hold(edit self, stopping: [(Cell, Flow)], pond: [Cell]) {
   claim @beds == old @beds and @delivered == old @delivered and @offshore == old @offshore
 
   var left = Flow {}
-  for (cell, wanted) in stopping { left = left.joined(@flows[cell].draw_off(wanted)) }
+  for (cell, wanted) in stopping {
+    invariant totals(@flows, left) == totals(old @flows, Flow {})
+
+    left = left.joined(@flows[cell].draw_off(wanted))
+  }
+
+  spec gathered = left
   for k, cell in pond {
+    invariant totals(@still, left) == totals(old @still, gathered)
+    invariant k < pond.size or left == Flow {}
+
     sharers = pond.size - k
     share = Flow { water: left.water / sharers, sand: left.sand / sharers, mud: left.mud / sharers }
     @still[cell] = @still[cell].joined(left.draw_off(share))

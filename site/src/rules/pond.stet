@@ -25,7 +25,28 @@ const greatest_channel = 1_200_000.0
 // under water.
 pub type Drainage = open | held | dry
 
+// The ground all around these cells is at least as high as the water in them, whatever their shape.
+pub spec fn is_walled_in(cells: [Cell], waters: [Water], heights: [F64]) -> Bool {
+  require waters.size == cell_count and heights.size == cell_count
+
+  every cell in cells {
+    not grid.is_edge(cell) and every other in grid.neighbors(cell) {
+      cells.has(other) or heights[other] >= waters[cell].level
+    }
+  }
+}
+
 pub fn find_drainage(waters: [Water], heights: [F64]) -> List<Drainage> {
+  require waters.size == cell_count and heights.size == cell_count
+  claim result.size == cell_count
+  claim every cells: List<Cell> {
+    if is_walled_in(cells, waters, heights) {
+      every cell in cells {
+        if heights[cell] < waters[cell].level { result[cell] == :held }
+      }
+    }
+  }
+
   is_open = grid.leading_to_edge((cell, next) => waters[cell].runs_to(waters[next], heights[next]))
   List<Drainage>.filled_by(cell_count, cell => {
     if is_open[cell] { :open } else if heights[cell] < waters[cell].level { :held } else { :dry }
@@ -71,7 +92,7 @@ fn coming_to_rest(flow: Flow, outlets: Outlets, tick: Size) -> Flow {
 
 // All the water above a hollow rises with it. Raised alone, it would become a hump that turned the
 // current back.
-fn with_all_upstream(delta: Delta, take hollow: List<Cell>) -> List<Cell> {
+fn with_all_upstream(delta: Delta, hollow: [Cell]) -> List<Cell> {
   var is_found = List.filled_by(cell_count, cell => grid.is_edge(cell))
   grid.spread(hollow, edit is_found, (below, above) => {
     delta.waters[above].level > delta.waters[below].level and delta.freeboard(above) < 0.0

@@ -7,7 +7,13 @@ pub type Surface = hill | embankment | marsh(years: Int) | bare_ground | open_wa
 
 // `entering` and `leaving` are in liters a second. `leaving` has a flow for each of the six sides,
 // and is empty if the water has no way out. Water that lies still in a pond is in neither.
-pub data Reading { surface: Surface, freeboard: F64, has_still_water: Bool, entering: Int, leaving: List<Int> }
+pub data Reading {
+  surface: Surface,
+  freeboard: F64,
+  has_still_water: Bool,
+  entering: Int,
+  leaving: List<Int>,
+}
 
 pub fn Reading.at(delta: Delta, cell: Cell) -> Reading {
   claim result.leaving.is_empty() or result.leaving.sum() == result.entering
