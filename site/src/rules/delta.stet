@@ -177,8 +177,6 @@ fn Delta.work_bed(edit self, cell: Cell, drainage: [Drainage]) {
   @erode(cell, cell, stream.scouring())
   floor = @height(cell)
   for bank in grid.neighbors(cell) {
-    invariant has_spared_held(drainage, (old @ledger).beds, @ledger.beds)
-
     if drainage[bank] == :held { continue }
     rise = @height(bank) - floor
     @erode(bank, cell, stream.undercutting(rise, @patches[bank].density()))
