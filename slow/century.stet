@@ -82,7 +82,30 @@ fn meddle_at_random() {
   )
 }
 
+// A grown delta has marsh, lakes and perched channels, which the first year's bay hasn't.
+fn dam_a_grown_delta() {
+  var grown = Delta(3)
+  run_for_years(edit grown, 30)
+  for y in [20.0, 35.0, 50.0, 65.0] {
+    var delta = copy grown, years = 0, least_gain = Int.max_value()
+    Stroke { work: :embankment, from: vec2(0.0, y), to: vec2(160.0, y) }.apply(edit delta)
+
+    // What's already past the dam takes a year to leave.
+    while years < 20 {
+      before = copy delta.ledger
+      run_for_years(edit delta, 1)
+      years += 1
+      if years > 1 and delta.ledger.offshore.water - before.offshore.water > 300_000_000 { break }
+      least_gain = min(least_gain, delta.ledger.budget().on_bed - before.budget().on_bed)
+    }
+
+    check("behind a dam at {y}, the bed gained {least_gain} L or more a year", least_gain > 0)
+    check("the river was past that dam in {years} years", years < 20)
+  }
+}
+
 fn main() {
   watch_a_wild_river()
   meddle_at_random()
+  dam_a_grown_delta()
 }
