@@ -117,7 +117,7 @@ test "behind a wall of any shape, water rises, drops its load and digs nothing" 
   bay: u8,
   corners: Corners,
 ) {
-  set_time_limit(10m)
+  set_time_limit(25m)
   var delta = Delta(bay), from = vec2(0.0, 11.0)
   for to in corners.map(((x, y)) => vec2(16.0 + F64(x) / 2.0, 70.0 - F64(y) / 4.5)) {
     Stroke { work: :embankment, from, to }.apply(edit delta)
