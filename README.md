@@ -25,7 +25,7 @@ These are proved, for calls that return:
 
 - **All sediment delivered is in the water, on the bed or counted as lost offshore.** That holds to the liter, for sand and for mud separately, whatever anyone builds. What's counted as lost is exactly what reached the edge of the map. No water appears or vanishes either.
 - **Water that's walled in takes nothing from the ground under it,** whatever the wall's shape. That's proved of the part of each tick in which currents move sediment, for any cells that are ringed by ground at least as high as their water. That a flood breaks no bank inside a pond is only tested, and so is that a pond drops its load. A cut still digs wherever it's made.
-- **The flows leaving a fork add up exactly to the flow entering it,** for water, sand and mud. Every cell is a fork. Nothing leaves by a closed side, and each open side gets its share of the water to within a liter a second. If every side is closed, the water waits or joins a pond. Deciding which sides are open, and their shares, is only tested, and so is which neighbor gets each branch.
+- **The flows leaving a fork add up exactly to the flow entering it,** for water, sand and mud. Every cell is a fork. Nothing leaves by a closed side, and each open side gets its share of the water to within a liter a second. If every side is closed, the water waits. In a pond, what comes to rest is moved to the still water first, and the fork divides what runs on. Deciding which sides are open, and their shares, is only tested, and so is which neighbor gets each branch.
 - **Marsh grows only on ground near the waterline,** which means from half a meter below the local water level to a meter above it. Anywhere else it dies back at every tick, and neither tool can plant any. The rule for one patch also makes it grow on any calm ground that has just surfaced. Working out the water's level and speed is only tested.
 
 These are only tested:
