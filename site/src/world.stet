@@ -1,7 +1,9 @@
 // The page's only door to the rules. These functions run as Wasm, where the World stays.
 import ./chart { Chart }
 import ./rules/breach { Breach }
+import ./rules/coast
 import ./rules/delta { Delta }
+import ./rules/fork { Flow }
 import ./rules/grid { Place }
 import ./rules/ledger { Budget }
 import ./rules/reading { Reading }
@@ -14,8 +16,32 @@ const head_start = 150
 
 const years_remembered = 150
 
-// `marsh_by_year` has the hectares of marsh at the start of each recent year.
-pub unique type World { delta: Delta, villages: List<Village>, marsh_by_year: List<Int> = [] }
+// `marsh_by_year` has the hectares of marsh at the start of each recent year. `old_marsh` is what
+// had been delivered before the first.
+pub unique type World {
+  delta: Delta,
+  villages: List<Village>,
+  marsh_by_year: List<Int> = [],
+  old_marsh: ProofOnly<Flow>,
+}
+  // Whatever anyone does, what's delivered is the old marsh and all that the river has brought.
+  claim @delta.ledger.delivered.sand == @old_marsh.sand + brought_by(@delta.tick).sand
+  claim @delta.ledger.delivered.mud == @old_marsh.mud + brought_by(@delta.tick).mud
+  claim @delta.ledger.delivered.water == brought_by(@delta.tick).water
+
+spec data Total { water: Int, sand: Int, mud: Int }
+
+// All that has come in by the river's inlets, up to the end of this tick.
+spec fn brought_by(tick: Size) -> Total {
+  if tick == 0 { return Total { water: 0, sand: 0, mud: 0 } }
+  (earlier, inlets) = (brought_by(tick - 1), coast.inlets.size)
+  inflow = river.inflow(tick, inlets)
+  Total {
+    water: earlier.water + inlets * inflow.water,
+    sand: earlier.sand + inlets * inflow.sand,
+    mud: earlier.mud + inlets * inflow.mud,
+  }
+}
 
 // What the panel shows.
 pub data Report {
@@ -30,16 +56,24 @@ pub data Report {
 
 export fn begin(seed: u32) -> World {
   delta = Delta(seed)
-  var world = World { villages: village.found_all(delta), delta }
+  spec laid_down = delta.ledger.delivered
+  var world = World { villages: village.found_all(delta), delta, old_marsh: proof_only(laid_down) }
   advance(edit world, head_start)
   world
 }
 
 export fn advance(edit world: World, ticks: Size) {
+  claim world.delta.tick == (old world).delta.tick + ticks
+  claim world.old_marsh == (old world).old_marsh
+
   for _ in 0..ticks { world.step() }
 }
 
-export fn build(edit world: World, stroke: Stroke) { stroke.apply(edit world.delta) }
+export fn build(edit world: World, stroke: Stroke) {
+  claim ledger.is_shut((old world).delta.ledger, world.delta.ledger)
+
+  stroke.apply(edit world.delta)
+}
 
 export fn survey(world: World) -> Chart { Chart.of(world.delta) }
 
@@ -48,6 +82,8 @@ export fn measure(world: World, place: Place) -> Reading {
 }
 
 export fn report(world: World) -> Report {
+  claim result.budget == world.delta.ledger.budget()
+
   Report {
     tick: world.delta.tick,
     villages: world.villages,

@@ -28,6 +28,12 @@ pub type Delta {
 } where grounds.size == cell_count and waters.size == cell_count and patches.size == cell_count
 
 pub fn Delta.new(seed: u32) -> Delta {
+  // All that's been delivered before the first tick is on the bed.
+  claim result.tick == 0 and result.ledger.offshore == Flow {}
+  claim every cell: Cell {
+    result.ledger.flows[cell] == Flow {} and result.ledger.still[cell] == Flow {}
+  }
+
   grounds = List.filled_by(cell_count, cell => coast.ground_at(grid.center(cell), seed))
 
   // The old marsh came down the river too, so it's entered in the books like the rest.
@@ -64,6 +70,11 @@ pub fn Delta.freeboard(self, cell: Cell) -> F64 { @height(cell) - @waters[cell].
 pub fn Delta.marsh_hectares(self) -> Int { @patches.count(patch => patch.is_established()) }
 
 pub fn Delta.step(edit self) {
+  claim @tick == old @tick + 1
+
+  // What's counted as delivered is what the river brings in this tick.
+  claim has_delivered((old @ledger).delivered, @ledger.delivered, @tick, coast.inlets.size)
+
   // Marsh grows only on ground near the waterline, and dies back everywhere else.
   claim every cell: Cell {
     marsh.is_near_waterline(@freeboard(cell))
@@ -78,10 +89,21 @@ pub fn Delta.step(edit self) {
   })
 }
 
-fn Delta.run_river(edit self) {
-  claim @patches == old @patches
+// Whether `after` is `before`, and a tick's inflow at that many of the river's inlets.
+spec fn has_delivered(before: Flow, after: Flow, tick: Size, inlets: Int) -> Bool {
+  inflow = river.inflow(tick, coast.inlets.size)
+  after.water == before.water + inlets * inflow.water
+    and after.sand == before.sand + inlets * inflow.sand
+    and after.mud == before.mud + inlets * inflow.mud
+}
 
-  for inlet in coast.inlets {
+fn Delta.run_river(edit self) {
+  claim @patches == old @patches and @tick == old @tick
+  claim has_delivered((old @ledger).delivered, @ledger.delivered, @tick, coast.inlets.size)
+
+  for k, inlet in coast.inlets {
+    invariant has_delivered((old @ledger).delivered, @ledger.delivered, @tick, k)
+
     @ledger.deliver(inlet, river.inflow(@tick, coast.inlets.size))
   }
 
@@ -90,7 +112,8 @@ fn Delta.run_river(edit self) {
 }
 
 fn Delta.carry_sediment(edit self) {
-  claim @patches == old @patches
+  claim @patches == old @patches and @tick == old @tick
+  claim @ledger.delivered == (old @ledger).delivered
 
   // Water that's walled in takes nothing from the ground under it.
   claim every cells: List<Cell> {
@@ -218,6 +241,7 @@ fn Delta.outlets_over(self, cell: Cell, height_of: fn(Cell) -> F64) -> Outlets {
 // ## Floods and works
 
 fn Delta.break_weakest_bank(edit self) {
+  claim ledger.is_shut(old @ledger, @ledger) and @tick == old @tick
   claim marsh.has_not_grown(old @patches, @patches)
 
   @latest_breach = breach.weakest_bank(self)
@@ -226,6 +250,7 @@ fn Delta.break_weakest_bank(edit self) {
 }
 
 pub fn Delta.embank(edit self, cell: Cell) {
+  claim identical(@ledger, old @ledger) and @tick == old @tick
   claim marsh.has_not_grown(old @patches, @patches)
 
   @grounds[cell].embank(@ledger.beds[cell])
@@ -233,6 +258,7 @@ pub fn Delta.embank(edit self, cell: Cell) {
 }
 
 pub fn Delta.dredge(edit self, cell: Cell) {
+  claim ledger.is_shut(old @ledger, @ledger) and @tick == old @tick
   claim marsh.has_not_grown(old @patches, @patches)
 
   @clear(cell, opening_floor)

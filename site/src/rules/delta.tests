@@ -74,3 +74,16 @@ test "a breach digs through the bank, and puts what it dug in the water" {
   expect (delta.height(middle) + 1.3).abs() < 0.001
   expect (delta.ledger.flows[middle].mud - 19_000_000).abs() <= 1
 }
+
+// A flood is muddier as well as larger, so a year has an eighth more sediment than 240 usual ticks.
+test "in a year the river delivers 600 million of water, 945 of sand and 2,160 of mud" {
+  var delta = Delta(1)
+  before = copy delta.ledger.delivered
+  run_for(edit delta, river.ticks_per_year)
+  after = delta.ledger.delivered
+
+  // Each of five inlets rounds down by less than a liter in a tick.
+  expect 0 <= 600_000_000 - (after.water - before.water) < 1200
+  expect 0 <= 945_000_000 - (after.sand - before.sand) < 1200
+  expect 0 <= 2_160_000_000 - (after.mud - before.mud) < 1200
+}

@@ -146,11 +146,21 @@ spec fn totals(flows: [Flow], extra: Flow) -> (Int, Int, Int) {
   )
 }
 
+// Nothing came down the river or left the map between these two.
+pub spec fn is_shut(before: Ledger, after: Ledger) -> Bool {
+  after.delivered == before.delivered and after.offshore == before.offshore
+}
+
 // The figures that the page shows, in liters of sediment.
 pub data Budget { delivered: Int = 0, in_water: Int = 0, on_bed: Int = 0, offshore: Int = 0 }
 
 pub fn Ledger.budget(self) -> Budget {
   claim result.delivered == result.in_water + result.on_bed + result.offshore
+
+  // Each figure is the one that it's called. That leaves only one that "in the water" can be.
+  claim result.delivered == @delivered.sand + @delivered.mud
+  claim result.on_bed == @beds.sum(bed => bed.sand) + @beds.sum(bed => bed.mud)
+  claim result.offshore == @offshore.sand + @offshore.mud
 
   Budget {
     delivered: @delivered.sand + @delivered.mud,
