@@ -42,20 +42,29 @@ pub fn divide(flow: Flow, outlets: Outlets) -> [Flow; 6] {
     if outlets[side] == 0 { result[side] == Flow {} }
   }
 
-  // Each branch gets its fair share of the water, to within a liter a second.
+  // Each branch gets its fair share of the water, the sand and the mud, to within a liter.
   claim every side in 0..6 {
     is_fair(result[side].water, flow.water, outlets[side], total_draw(outlets))
+      and is_fair(result[side].sand, flow.sand, outlets[side], total_draw(outlets))
+      and is_fair(result[side].mud, flow.mud, outlets[side], total_draw(outlets))
   }
 
   water = shares(flow.water, outlets)
   sand = shares(flow.sand, outlets)
   mud = shares(flow.mud, outlets)
-  var branches = [Flow {}; 6]
+  var leaving = [Flow {}; 6]
   for side in 0..6 {
-    branches[side] = Flow { water: water[side], sand: sand[side], mud: mud[side] }
+    leaving[side] = Flow { water: water[side], sand: sand[side], mud: mud[side] }
   }
 
-  branches
+  leaving
+}
+
+// The same, or none if every side is closed.
+pub fn branches(flow: Flow, outlets: Outlets) -> [Flow; 6]? {
+  claim (result is none) == (total_draw(outlets) == 0)
+
+  if total_draw(outlets) == 0 { none } else { divide(flow, outlets) }
 }
 
 spec fn is_fair(share: Int, amount: Int, draw: Int, whole: Int) -> Bool {

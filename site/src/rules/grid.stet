@@ -41,6 +41,22 @@ pub inline fn neighbors(cell: Cell) -> [Cell; 6] {
   [cell + 1, below, below - 1, cell - 1, above - 1, above]
 }
 
+// Where a cell is, in half widths across the map and in rows down it.
+spec fn spot(cell: Cell) -> (Int, Int) { (cell % columns * 2 + cell / columns % 2, cell / columns) }
+
+// Each side's neighbor is the cell that lies that way: east, southeast and so on around.
+pub proof fn neighbors_go_clockwise(cell: Cell) {
+  require not is_edge(cell)
+
+  (x, y) = (spot(cell).0, spot(cell).1)
+  claim spot(neighbors(cell)[0]) == (x + 2, y)
+  claim spot(neighbors(cell)[1]) == (x + 1, y + 1)
+  claim spot(neighbors(cell)[2]) == (x - 1, y + 1)
+  claim spot(neighbors(cell)[3]) == (x - 2, y)
+  claim spot(neighbors(cell)[4]) == (x - 1, y - 1)
+  claim spot(neighbors(cell)[5]) == (x + 1, y - 1)
+}
+
 pub fn center(cell: Cell) -> Place {
   row = cell / columns
   vec2(F64(cell % columns) + F64(row % 2) * 0.5, F64(row) * row_spacing)

@@ -92,7 +92,12 @@ pub fn Ledger.release(edit self, cell: Cell, wanted: Flow) {
 // Moves every flow on by one cell. Water that has no outlet waits where it is.
 pub fn Ledger.move_water(edit self, outlets: [Outlets]) {
   require outlets.size == cell_count
-  claim @beds == old @beds and @delivered == old @delivered
+  claim @beds == old @beds and @still == old @still and @delivered == old @delivered
+
+  // Each cell ends up with just what the forks sent its way.
+  claim every to: Cell {
+    amounts(@flows[to]) == arriving(old @flows, outlets, to, cell_count)
+  }
 
   // What's counted as lost is exactly what had reached the edge of the map.
   claim totals([], @offshore) == totals(at_edges(old @flows, cell_count), old @offshore)
@@ -100,6 +105,7 @@ pub fn Ledger.move_water(edit self, outlets: [Outlets]) {
   var moved = List.filled(cell_count, Flow {}), offshore = @offshore
   for cell, flow in @flows {
     invariant moved.size == cell_count
+    invariant every to: Cell { amounts(moved[to]) == arriving(@flows, outlets, to, cell) }
     invariant totals(moved, offshore) == totals(@flows[..cell], @offshore)
     invariant totals([], offshore) == totals(at_edges(@flows, cell), @offshore)
 
@@ -117,16 +123,51 @@ pub fn Ledger.move_water(edit self, outlets: [Outlets]) {
 fn pass_on(edit moved: [Flow], cell: Cell, flow: Flow, outlets: Outlets) {
   require moved.size == cell_count and not grid.is_edge(cell)
   claim totals(moved, Flow {}) == totals(old moved, flow)
+  claim every to: Cell {
+    amounts(moved[to]) == plus(amounts((old moved)[to]), sent(cell, flow, outlets, to))
+  }
 
-  if fork.total_draw(outlets) == 0 {
+  branches = fork.branches(flow, outlets) else {
     moved[cell] = moved[cell].joined(flow)
     return
   }
 
-  branches = fork.divide(flow, outlets)
-  for side, neighbor in grid.neighbors(cell) {
+  around = grid.neighbors(cell)
+  for side, neighbor in around {
+    invariant totals(moved, Flow {}) == totals(old moved + branches[..side], Flow {})
+    invariant every to: Cell {
+      amounts(moved[to]) == plus(
+        amounts((old moved)[to]),
+        if around[..side].has(to) { sent(cell, flow, outlets, to) } else { Flow {} },
+      )
+    }
+
+    prove around.find(neighbor) == side and not around[..side].has(neighbor)
     moved[neighbor] = moved[neighbor].joined(branches[side])
   }
+}
+
+// What a fork sends to the cell `to`. That's a side's branch if `to` is the neighbor on that side.
+spec fn sent(from: Cell, flow: Flow, outlets: Outlets, to: Cell) -> Flow {
+  if grid.is_edge(from) { return Flow {} }
+  branches = fork.branches(flow, outlets) else return if to == from { flow } else { Flow {} }
+  side = grid.neighbors(from).find(to) else return Flow {}
+  branches[side]
+}
+
+// What the first `count` cells send to the cell `to`.
+spec fn arriving(flows: [Flow], outlets: [Outlets], to: Cell, count: Int) -> (Int, Int, Int) {
+  require 0 <= count <= cell_count and flows.size == cell_count and outlets.size == cell_count
+
+  if count == 0 { return (0, 0, 0) }
+  from = count - 1
+  plus(arriving(flows, outlets, to, from), sent(from, flows[from], outlets[from], to))
+}
+
+spec fn amounts(flow: Flow) -> (Int, Int, Int) { (flow.water, flow.sand, flow.mud) }
+
+spec fn plus(sum: (Int, Int, Int), flow: Flow) -> (Int, Int, Int) {
+  (sum.0 + flow.water, sum.1 + flow.sand, sum.2 + flow.mud)
 }
 
 // The flows on the map's edge, among the first `count` cells.

@@ -59,3 +59,15 @@ test "no more is released than was held" {
   expect ledger.flows[cell] == Flow { water: 600, mud: 10 }
   expect ledger.still[cell] == Flow { sand: 30, mud: 80 }
 }
+
+test "a branch lands one step away in its side's direction, from any cell" (from: Cell) {
+  if grid.is_edge(from) { return }
+  var ledger = Ledger()
+  ledger.deliver(from, Flow { water: 2100, sand: 210, mud: 21 })
+  ledger.move_water(List<Outlets>.filled(cell_count, [1, 2, 3, 4, 5, 6]))
+  for side, direction in grid.directions {
+    part = side + 1
+    expect ledger.flows[grid.cell_at(grid.center(from) + direction)]
+      == Flow { water: 100 * part, sand: 10 * part, mud: part }
+  }
+}

@@ -16,6 +16,8 @@ pub data Reading {
 }
 
 pub fn Reading.at(delta: Delta, cell: Cell) -> Reading {
+  claim result.entering == delta.ledger.flows[cell].water
+  claim result.leaving.is_empty() == (fork.total_draw(delta.outlets_of(cell)) == 0)
   claim result.leaving.is_empty() or result.leaving.sum() == result.entering
 
   (flow, outlets) = (delta.ledger.flows[cell], delta.outlets_of(cell))

@@ -46,6 +46,13 @@ pub fn Water.runs_to(self, other: Water, other_height: F64) -> Bool {
 pub fn outlets(waters: [Water], cell: Cell, height_of: fn(Cell) -> F64) -> Outlets {
   require not grid.is_edge(cell)
 
+  // No side is open uphill, or onto ground that stands above the water.
+  claim every side, neighbor in grid.neighbors(cell) {
+    if result[side] > 0 {
+      waters[neighbor].level < waters[cell].level and height_of(neighbor) < waters[cell].level
+    }
+  }
+
   level = waters[cell].level
   var pulls = [0.0; 6], total = 0.0
   for side, neighbor in grid.neighbors(cell) {
