@@ -10,14 +10,21 @@ const widest_bank = 20
 // This is in meters of drop for each cell of bank.
 const least_slope = 0.015
 
-pub const radius = 1.6
+const radius = 1.6
 
 pub data Breach { from: Place, to: Place, slope: F64, tick: Size }
+
+// The cells that it cuts through, which are a little wider than the line that was found.
+pub fn Breach.cells(self, delta: Delta) -> List<Cell> {
+  claim every cell in result { not delta.grounds[cell].is_firm() }
+
+  grid.cells_along(@from, @to, radius).filter(cell => not delta.grounds[cell].is_firm())
+}
 
 pub fn weakest_bank(delta: Delta) -> Breach? {
   var found = List<Breach>()
   for cell, flow in delta.ledger.flows {
-    if flow.water < least_flow { continue }
+    if flow.water < least_flow or delta.grounds[cell].is_firm() { continue }
     for direction in grid.directions {
       if way_out(delta, cell, direction) is some(way) { found.push(way) }
     }

@@ -246,7 +246,7 @@ fn Delta.break_weakest_bank(edit self) {
 
   @latest_breach = breach.weakest_bank(self)
   gap = @latest_breach else return
-  for cell in grid.cells_along(gap.from, gap.to, breach.radius) { @clear(cell, breach_floor) }
+  for cell in gap.cells(self) { @clear(cell, breach_floor) }
 }
 
 pub fn Delta.embank(edit self, cell: Cell) {

@@ -87,3 +87,5 @@ test "in a year the river delivers 600 million of water, 945 of sand and 2,160 o
   expect 0 <= 945_000_000 - (after.sand - before.sand) < 1200
   expect 0 <= 2_160_000_000 - (after.mud - before.mud) < 1200
 }
+
+pub fn flood(edit delta: Delta) { delta.break_weakest_bank() }

@@ -1,6 +1,6 @@
 import vectors { vec2 }
 import ./breach
-import ./delta { perched_channel, run_for }
+import ./delta { flood, perched_channel, run_for }
 import ./coast
 import ./river
 
@@ -139,4 +139,22 @@ test "behind a wall of any shape, water rises, drops its load and digs nothing" 
   expect delta.ledger.flows.sum(flow => flow.water) < delta.ledger.delivered.water / 2
   pond = walled_in_cells(first) else panic("the wall had a gap")
   expect pond.all(cell => delta.waters[cell].level > first.waters[cell].level + 0.02)
+}
+
+test "a flood that breaks out beside an embankment leaves it standing" {
+  var delta = perched_channel(0.5)
+  gap = breach.weakest_bank(delta) else panic("the bank held")
+  beside = grid.cell_at(gap.from + grid.directions[0] * 2.0 + grid.directions[1])
+  delta.embank(beside)
+  crest = delta.height(beside)
+  flood(edit delta)
+  expect delta.latest_breach == gap
+  expect delta.height(beside) == crest
+}
+
+test "no flood breaks out from the top of an embankment" {
+  var delta = perched_channel(2.0)
+  expect breach.weakest_bank(delta) is not none
+  for row in 0..grid.rows { delta.embank(row * grid.columns + 80) }
+  expect breach.weakest_bank(delta) is none
 }
