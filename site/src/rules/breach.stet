@@ -2,6 +2,7 @@
 // finds the place where the drop is steepest, and breaks through the bank there.
 import ./delta { Delta }
 import ./grid { Cell, Place }
+import ./pond
 
 // Only a cell with this much flow, in liters a second, has the strength to break a bank.
 const least_flow = 150_000
@@ -14,14 +15,40 @@ const radius = 1.6
 
 pub data Breach { from: Place, to: Place, slope: F64, tick: Size }
 
-// The cells that it cuts through, which are a little wider than the line that was found.
+// These cells are walled in by nothing but hills and embankments.
+pub spec fn is_floodproof(cells: [Cell], delta: Delta) -> Bool {
+  grid.is_closed(cells, (cell, next) => is_passable(delta, cell, next))
+}
+
+fn is_passable(delta: Delta, cell: Cell, next: Cell) -> Bool {
+  not delta.grounds[next].is_firm() or delta.height(next) < delta.waters[cell].level
+}
+
+// The cells that it cuts through, which are a little wider than the line that was found. A flood
+// can't move firm ground, or reach across it.
 pub fn Breach.cells(self, delta: Delta) -> List<Cell> {
   claim every cell in result { not delta.grounds[cell].is_firm() }
+  claim every cells: List<Cell> {
+    if is_floodproof(cells, delta) {
+      every cell in result { not cells.has(cell) }
+    }
+  }
 
-  grid.cells_along(@from, @to, radius).filter(cell => not delta.grounds[cell].is_firm())
+  is_exposed = grid.leading_to_edge((cell, next) => is_passable(delta, cell, next))
+  grid.cells_along(@from, @to, radius)
+    .filter(cell => is_exposed[cell] and not delta.grounds[cell].is_firm())
 }
 
 pub fn weakest_bank(delta: Delta) -> Breach? {
+  // No breach has both of its ends in walled-in water.
+  claim if result is some(gap) {
+    every cells: List<Cell> {
+      if pond.is_walled_in(cells, delta.waters, delta.heights()) {
+        not (cells.has(grid.cell_at(gap.from)) and cells.has(grid.cell_at(gap.to)))
+      }
+    }
+  }
+
   var found = List<Breach>()
   for cell, flow in delta.ledger.flows {
     if flow.water < least_flow or delta.grounds[cell].is_firm() { continue }

@@ -62,7 +62,7 @@ pub fn Delta.new(seed: u32) -> Delta {
 
 pub fn Delta.height(self, cell: Cell) -> F64 { @grounds[cell].height(@ledger.beds[cell]) }
 
-fn Delta.heights(self) -> List<F64> { List.filled_by(cell_count, cell => @height(cell)) }
+pub fn Delta.heights(self) -> List<F64> { List.filled_by(cell_count, cell => @height(cell)) }
 
 // How far the ground is above the local waterline. It's negative under water.
 pub fn Delta.freeboard(self, cell: Cell) -> F64 { @height(cell) - @waters[cell].level }
@@ -81,9 +81,21 @@ pub fn Delta.step(edit self) {
       or @patches[cell].cover <= max((old @patches)[cell].cover - 1, 0)
   }
 
-  @tick += 1
-  if river.is_breaking_banks(@tick) { @break_weakest_bank() }
-  @run_river()
+  // Water that's walled in takes nothing from the ground under it. On the day of a great flood,
+  // the wall has to be firm as well as high.
+  claim every cells: List<Cell> {
+    if pond.is_walled_in(cells, (old self).coming_waters(), old @heights())
+        and (not river.is_breaking_banks(@tick) or breach.is_floodproof(cells, old self)) {
+      every cell in cells {
+        if (old self).height(cell) < (old self).coming_waters()[cell].level {
+          @ledger.beds[cell].total() >= (old @ledger).beds[cell].total()
+        }
+      }
+    }
+  }
+
+  @begin_tick()
+  @carry_sediment()
   @patches = List.filled_by(cell_count, cell => {
     @patches[cell].grown(@freeboard(cell), @stream(cell).speed, @tick)
   })
@@ -97,8 +109,42 @@ spec fn has_delivered(before: Flow, after: Flow, tick: Size, inlets: Int) -> Boo
     and after.mud == before.mud + inlets * inflow.mud
 }
 
-fn Delta.run_river(edit self) {
-  claim @patches == old @patches and @tick == old @tick
+// The water as it will stand when the next tick's currents run.
+pub fn Delta.coming_waters(self) -> List<Water> {
+  claim result.size == cell_count
+
+  var next = copy self
+  next.begin_tick()
+  next.waters
+}
+
+fn Delta.begin_tick(edit self) {
+  claim marsh.has_not_grown(old @patches, @patches) and @tick == old @tick + 1
+  claim has_delivered((old @ledger).delivered, @ledger.delivered, @tick, coast.inlets.size)
+  claim every cell: Cell {
+    if not river.is_breaking_banks(@tick) or (old @grounds)[cell].is_firm() {
+      is_intact(cell, old self, self)
+    }
+  }
+
+  claim every cells: List<Cell> {
+    if breach.is_floodproof(cells, old self) {
+      every cell in cells { is_intact(cell, old self, self) }
+    }
+  }
+
+  @tick += 1
+  if river.is_breaking_banks(@tick) { @break_weakest_bank() }
+  @let_river_in()
+  @find_levels()
+}
+
+spec fn is_intact(cell: Cell, before: Delta, after: Delta) -> Bool {
+  identical(after.grounds[cell], before.grounds[cell])
+    and after.ledger.beds[cell] == before.ledger.beds[cell]
+}
+
+fn Delta.let_river_in(edit self) {
   claim has_delivered((old @ledger).delivered, @ledger.delivered, @tick, coast.inlets.size)
 
   for k, inlet in coast.inlets {
@@ -106,9 +152,6 @@ fn Delta.run_river(edit self) {
 
     @ledger.deliver(inlet, river.inflow(@tick, coast.inlets.size))
   }
-
-  @find_levels()
-  @carry_sediment()
 }
 
 fn Delta.carry_sediment(edit self) {
@@ -244,9 +287,25 @@ fn Delta.break_weakest_bank(edit self) {
   claim ledger.is_shut(old @ledger, @ledger) and @tick == old @tick
   claim marsh.has_not_grown(old @patches, @patches)
 
+  // No flood takes anything from a hill or an embankment, or from what they wall in.
+  claim every cell: Cell {
+    if (old @grounds)[cell].is_firm() { is_intact(cell, old self, self) }
+  }
+
+  claim every cells: List<Cell> {
+    if breach.is_floodproof(cells, old self) {
+      every cell in cells { is_intact(cell, old self, self) }
+    }
+  }
+
   @latest_breach = breach.weakest_bank(self)
   gap = @latest_breach else return
-  for cell in gap.cells(self) { @clear(cell, breach_floor) }
+  cut = gap.cells(self)
+  for cell in cut {
+    invariant every other: Cell { cut.has(other) or is_intact(other, old self, self) }
+
+    @clear(cell, breach_floor)
+  }
 }
 
 pub fn Delta.embank(edit self, cell: Cell) {
