@@ -27,7 +27,7 @@ fn is_passable(delta: Delta, cell: Cell, next: Cell) -> Bool {
 // The cells that it cuts through, which are a little wider than the line that was found. A flood
 // can't move firm ground, or reach across it.
 pub fn Breach.cells(self, delta: Delta) -> List<Cell> {
-  claim every cell in result { not delta.grounds[cell].is_firm() }
+  claim every cell in result { not grid.is_edge(cell) and not delta.grounds[cell].is_firm() }
   claim every cells: List<Cell> {
     if is_floodproof(cells, delta) {
       every cell in result { not cells.has(cell) }

@@ -75,6 +75,9 @@ pub fn Delta.step(edit self) {
   // What's counted as delivered is what the river brings in this tick.
   claim has_delivered((old @ledger).delivered, @ledger.delivered, @tick, coast.inlets.size)
 
+  // What's counted as lost is just what was on the map's edge as it began.
+  claim ledger.has_lost_edges(old @ledger, @ledger)
+
   // Marsh grows only on ground near the waterline, and dies back everywhere else.
   claim every cell: Cell {
     marsh.is_near_waterline(@freeboard(cell))
@@ -95,6 +98,8 @@ pub fn Delta.step(edit self) {
   }
 
   @begin_tick()
+  prove identical(@waters, (old self).coming_waters())
+  proof ledger.same_edges_lose_the_same((old @ledger).flows, @ledger.flows, cell_count)
   @carry_sediment()
   @patches = List.filled_by(cell_count, cell => {
     @patches[cell].grown(@freeboard(cell), @stream(cell).speed, @tick)
@@ -121,15 +126,14 @@ pub fn Delta.coming_waters(self) -> List<Water> {
 fn Delta.begin_tick(edit self) {
   claim marsh.has_not_grown(old @patches, @patches) and @tick == old @tick + 1
   claim has_delivered((old @ledger).delivered, @ledger.delivered, @tick, coast.inlets.size)
-  claim every cell: Cell {
-    if not river.is_breaking_banks(@tick) or (old @grounds)[cell].is_firm() {
-      is_intact(cell, old self, self)
-    }
-  }
-
+  claim @ledger.offshore == (old @ledger).offshore
+  claim ledger.has_same_edges((old @ledger).flows, @ledger.flows)
   claim every cells: List<Cell> {
-    if breach.is_floodproof(cells, old self) {
+    if not river.is_breaking_banks(@tick) or breach.is_floodproof(cells, old self) {
       every cell in cells { is_intact(cell, old self, self) }
+        and if pond.is_walled_in(cells, @waters, old @heights()) {
+          pond.is_walled_in(cells, @waters, @heights())
+        }
     }
   }
 
@@ -145,18 +149,21 @@ spec fn is_intact(cell: Cell, before: Delta, after: Delta) -> Bool {
 }
 
 fn Delta.let_river_in(edit self) {
+  claim ledger.has_same_edges((old @ledger).flows, @ledger.flows)
   claim has_delivered((old @ledger).delivered, @ledger.delivered, @tick, coast.inlets.size)
 
   for k, inlet in coast.inlets {
     invariant has_delivered((old @ledger).delivered, @ledger.delivered, @tick, k)
+    invariant ledger.has_same_edges((old @ledger).flows, @ledger.flows)
 
+    prove not grid.is_edge(inlet)
     @ledger.deliver(inlet, river.inflow(@tick, coast.inlets.size))
   }
 }
 
 fn Delta.carry_sediment(edit self) {
   claim @patches == old @patches and @tick == old @tick
-  claim @ledger.delivered == (old @ledger).delivered
+  claim @ledger.delivered == (old @ledger).delivered and ledger.has_lost_edges(old @ledger, @ledger)
 
   // Water that's walled in takes nothing from the ground under it.
   claim every cells: List<Cell> {
@@ -172,6 +179,7 @@ fn Delta.carry_sediment(edit self) {
   drainage = pond.find_drainage(@waters, @heights())
   for cell in 0..cell_count {
     invariant has_spared_held(drainage, (old @ledger).beds, @ledger.beds)
+    invariant ledger.is_shut(old @ledger, @ledger)
 
     @grounds[cell].sink(@ledger.beds[cell])
     @grounds[cell].gather_snags(@ledger.flows[cell])
@@ -186,6 +194,7 @@ fn Delta.carry_sediment(edit self) {
     for cell in filling.cells { @waters[cell].rise(rise) }
   }
 
+  proof ledger.same_edges_lose_the_same((old @ledger).flows, @ledger.flows, cell_count)
   @ledger.move_water(outlets)
 }
 
@@ -301,9 +310,11 @@ fn Delta.break_weakest_bank(edit self) {
   @latest_breach = breach.weakest_bank(self)
   gap = @latest_breach else return
   cut = gap.cells(self)
-  for cell in cut {
+  for k, cell in cut {
+    invariant ledger.is_shut(old @ledger, @ledger)
     invariant every other: Cell { cut.has(other) or is_intact(other, old self, self) }
 
+    prove not grid.is_edge(cut[k])
     @clear(cell, breach_floor)
   }
 }
@@ -317,6 +328,7 @@ pub fn Delta.embank(edit self, cell: Cell) {
 }
 
 pub fn Delta.dredge(edit self, cell: Cell) {
+  proved require not grid.is_edge(cell)
   claim ledger.is_shut(old @ledger, @ledger) and @tick == old @tick
   claim marsh.has_not_grown(old @patches, @patches)
 
@@ -326,6 +338,8 @@ pub fn Delta.dredge(edit self, cell: Cell) {
 
 // Strips a cell bare, and stirs its bed into its water, down to the height `floor`.
 fn Delta.clear(edit self, cell: Cell, floor: F64) {
+  proved require not grid.is_edge(cell)
+  claim ledger.is_shut(old @ledger, @ledger)
   claim marsh.has_not_grown(old @patches, @patches)
 
   @grounds[cell].embankment = 0.0

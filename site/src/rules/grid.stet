@@ -70,6 +70,8 @@ pub fn cell_at(place: Place) -> Cell {
 
 // The cells that are within `radius` of a line, apart from those on the map's edge.
 pub fn cells_along(from: Place, to: Place, radius: F64) -> List<Cell> {
+  claim every cell in result { not is_edge(cell) }
+
   margin = vec2(radius + 1.0, radius + 1.0)
   var found = List<Cell>()
   for cell in cell_at(from.min(to) - margin)..=cell_at(from.max(to) + margin) {
@@ -88,6 +90,7 @@ pub fn spread(
 ) -> List<Cell> {
   require is_marked.size == cell_count
 
+  claim every cell in result { not is_edge(cell) }
   claim every group: List<Cell> {
     if is_cut_off(group, starts, leads_to) {
       every cell in group { is_marked[cell] == (old is_marked)[cell] }
@@ -97,6 +100,7 @@ pub fn spread(
   for cell in starts { is_marked[cell] = true }
   var found: List<Cell> = starts, next = 0
   while next < found.size {
+    invariant next <= found.size and every k in 0..next { not is_edge(found[k]) }
     invariant every group: List<Cell> {
       if is_cut_off(group, starts, leads_to) {
         every k in group { not found.has(k) and is_marked[k] == (old is_marked)[k] }

@@ -21,6 +21,8 @@ pub type Ledger {
     == @flows.sum(f => f.mud) + @still.sum(f => f.mud) + @beds.sum(bed => bed.mud) + @offshore.mud
   // No water appears or vanishes on its way to the sea.
   claim @delivered.water == @flows.sum(f => f.water) + @still.sum(f => f.water) + @offshore.water
+  // No pond reaches the edge of the map.
+  claim every cell: Cell { not grid.is_edge(cell) or @still[cell] == Flow {} }
 
 pub fn Ledger.new() -> Ledger {
   Ledger {
@@ -61,7 +63,9 @@ pub fn Ledger.lift(edit self, from: Cell, into: Cell, wanted: Sediment) {
 // Stops a part of some cells' flows, and shares it evenly among the cells of a pond.
 pub fn Ledger.hold(edit self, stopping: [(Cell, Flow)], pond: [Cell]) {
   require pond.size > 0
+  proved require is_inland(stopping, pond)
   claim @beds == old @beds and @delivered == old @delivered and @offshore == old @offshore
+  claim has_same_edges(old @flows, @flows)
 
   var left = Flow {}
   for (cell, wanted) in stopping {
@@ -79,6 +83,10 @@ pub fn Ledger.hold(edit self, stopping: [(Cell, Flow)], pond: [Cell]) {
     share = Flow { water: left.water / sharers, sand: left.sand / sharers, mud: left.mud / sharers }
     @still[cell] = @still[cell].joined(left.draw_off(share))
   }
+}
+
+pub spec fn is_inland(stopping: [(Cell, Flow)], pond: [Cell]) -> Bool {
+  stopping.all(((cell, _)) => not grid.is_edge(cell)) and pond.all(cell => not grid.is_edge(cell))
 }
 
 // Returns some of what lies still in a cell to its flow, or as much of it as there is.
@@ -100,7 +108,7 @@ pub fn Ledger.move_water(edit self, outlets: [Outlets]) {
   }
 
   // What's counted as lost is exactly what had reached the edge of the map.
-  claim totals([], @offshore) == totals(at_edges(old @flows, cell_count), old @offshore)
+  claim has_lost_edges(old self, self)
 
   var moved = List.filled(cell_count, Flow {}), offshore = @offshore
   for cell, flow in @flows {
@@ -170,6 +178,24 @@ spec fn plus(sum: (Int, Int, Int), flow: Flow) -> (Int, Int, Int) {
   (sum.0 + flow.water, sum.1 + flow.sand, sum.2 + flow.mud)
 }
 
+// Whether what's been lost since `before` is just what was on the map's edge then.
+pub spec fn has_lost_edges(before: Ledger, after: Ledger) -> Bool {
+  totals([], after.offshore) == totals(at_edges(before.flows, cell_count), before.offshore)
+}
+
+pub spec fn has_same_edges(before: [Flow], after: [Flow]) -> Bool {
+  before.size == cell_count
+    and after.size == cell_count
+    and every cell: Cell { not grid.is_edge(cell) or after[cell] == before[cell] }
+}
+
+pub proof fn same_edges_lose_the_same(before: [Flow], after: [Flow], count: Int) {
+  require has_same_edges(before, after) and 0 <= count <= cell_count
+  claim at_edges(before, count) == at_edges(after, count)
+
+  if count > 0 { same_edges_lose_the_same(before, after, count - 1) }
+}
+
 // The flows on the map's edge, among the first `count` cells.
 spec fn at_edges(flows: [Flow], count: Int) -> [Flow] {
   require 0 <= count <= flows.size <= cell_count
@@ -187,9 +213,11 @@ spec fn totals(flows: [Flow], extra: Flow) -> (Int, Int, Int) {
   )
 }
 
-// Nothing came down the river or left the map between these two.
+// Nothing came down the river between these two, and nothing left the map or was put where it will.
 pub spec fn is_shut(before: Ledger, after: Ledger) -> Bool {
-  after.delivered == before.delivered and after.offshore == before.offshore
+  after.delivered == before.delivered
+    and after.offshore == before.offshore
+    and has_same_edges(before.flows, after.flows)
 }
 
 // The figures that the page shows, in liters of sediment.

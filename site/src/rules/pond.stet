@@ -4,6 +4,7 @@
 import ./delta { Delta }
 import ./fork { Flow, Outlets, whole_liters }
 import ./grid { Cell, cell_count }
+import ./ledger
 import ./river
 import ./water { Water }
 
@@ -58,6 +59,8 @@ pub data Pond { stopping: List<(Cell, Flow)>, cells: List<Cell> }
 
 // The ponds that water is running into.
 pub fn find_filling(delta: Delta, drainage: [Drainage], outlets: [Outlets]) -> List<Pond> {
+  claim every pond in result { ledger.is_inland(pond.stopping, pond.cells) }
+
   var ponds = List<Pond>(), is_done = drainage.map(kind => kind == :open)
   for start, flow in delta.ledger.flows {
     if is_done[start] or flow.water == 0 { continue }
