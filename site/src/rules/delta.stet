@@ -224,6 +224,15 @@ fn Delta.settle_and_drain(edit self, cell: Cell, drainage: Drainage) {
     @ledger.beds[other].total() >= (old @ledger).beds[other].total()
   }
 
+  // What's draining leaves the still water if there's a way out, and otherwise it all stays.
+  spec lying = (old @ledger).still[cell]
+  claim if drainage == :open {
+    draining = pond.draining(lying, @waters[cell].level, @height(cell))
+    @ledger.still[cell].water == max(lying.water - draining.water, 0)
+  } else {
+    @ledger.still[cell].water == lying.water
+  }
+
   dropped = silt.settling_from_still(@ledger.still[cell], -@freeboard(cell))
   @ledger.release(cell, Flow { sand: dropped.sand, mud: dropped.mud })
   @ledger.settle(cell, dropped)

@@ -1,3 +1,5 @@
+import vectors { vec2 }
+
 pub fn run_for(edit delta: Delta, ticks: Size) {
   for _ in 0..ticks { delta.step() }
 }
@@ -89,3 +91,18 @@ test "in a year the river delivers 600 million of water, 945 of sand and 2,160 o
 }
 
 pub fn flood(edit delta: Delta) { delta.break_weakest_bank() }
+
+test "still water runs again where it has a way out, and stays where it's walled in" {
+  var delta = Delta(1)
+  (free, ringed) = (grid.cell_at(vec2(60.0, 60.0)), grid.cell_at(vec2(100.0, 60.0)))
+  for cell in grid.neighbors(ringed) { delta.embank(cell) }
+  for cell in [free, ringed] {
+    delta.ledger.deliver(cell, Flow { water: 1_000_000 })
+    delta.ledger.hold([(cell, Flow { water: 1_000_000 })], [cell])
+  }
+
+  // About a 200th leaves in a tick, so a year leaves three tenths.
+  run_for(edit delta, river.ticks_per_year)
+  expect 280_000 < delta.ledger.still[free].water < 350_000
+  expect delta.ledger.still[ringed].water == 1_000_000
+}

@@ -110,6 +110,9 @@ pub fn Pond.rise(self) -> F64 {
 // What starts to run again from a cell that has a way out. It's a little of whatever no longer fits
 // above the sea and the ground, so a pond empties only as its level falls.
 pub fn draining(still: Flow, level: F64, height: F64) -> Flow {
+  // Once the level is down to the sea or the ground, every tick frees some, to the last liter.
+  claim if still.water > 0 and height <= 100.0 and level <= max(height, 0.0) { result.water > 0 }
+
   room = max(level - max(height, 0.0), 0.0) * water_per_meter
   if F64(still.water) <= room { return Flow {} }
   part_of(still, 0.005 * (1.0 - room / F64(still.water)))

@@ -158,3 +158,37 @@ test "no flood breaks out from the top of an embankment" {
   for row in 0..grid.rows { delta.embank(row * grid.columns + 80) }
   expect breach.weakest_bank(delta) is none
 }
+
+fn still_water(delta: Delta) -> Int { delta.ledger.still.sum(flow => flow.water) }
+
+// The wall is around the river's mouth and Reedham.
+test "an opened pond falls and gives up its still water, while a shut one goes on filling" {
+  set_time_limit(5m)
+  var shut = Delta(each(1, 2))
+  corners = [vec2(66.0, 8.0), vec2(68.0, 42.0), vec2(128.0, 42.0), vec2(130.0, 8.0)]
+  for k in 1..4 {
+    Stroke { work: :embankment, from: corners[k - 1], to: corners[k] }.apply(edit shut)
+  }
+
+  run_for(edit shut, river.ticks_per_year)
+  inside = grid.cell_at(vec2(100.0, 25.0))
+  (held, level) = (still_water(shut), shut.waters[inside].level)
+  expect held > 500_000_000
+
+  var opened = copy shut
+  Stroke { work: :opening, from: corners[1], to: corners[2] }.apply(edit opened)
+  run_for(edit opened, 1)
+
+  // It doesn't all come out at once.
+  expect still_water(opened) > held * 99 / 100
+  run_for(edit opened, river.ticks_per_year - 1)
+  before = copy opened.ledger
+  run_for(edit opened, river.ticks_per_year)
+  expect still_water(opened) < held * 2 / 3 and opened.waters[inside].level < level / 2.0
+
+  // In that second year, the sea got more than the river brought.
+  expect opened.ledger.offshore.water - before.offshore.water > 650_000_000
+
+  run_for(edit shut, 60)
+  expect still_water(shut) > held and shut.waters[inside].level > level
+}
