@@ -1,3 +1,4 @@
+import random
 import vectors { vec2 }
 import ./breach
 import ./delta { flood, perched_channel, run_for }
@@ -113,32 +114,92 @@ pub fn walled_in_cells(delta: Delta) -> List<grid.Cell>? {
 // A wall runs from the western hills to the eastern by way of these, and may cross itself.
 type Corners = List<(u8, u8)> where it.size <= 5
 
+fn route(corners: Corners) -> List<Stroke> {
+  inner = corners.map(((x, y)) => vec2(16.0 + F64(x) / 2.0, 70.0 - F64(y) / 4.5))
+  places = [vec2(0.0, 11.0)] + inner + [vec2(160.0, 11.0)]
+  List.filled_by(places.size - 1, k => Stroke {
+    work: :embankment,
+    from: places[k],
+    to: places[k + 1],
+  })
+}
+
+// No stroke builds on a hill, so a pond could soon get around the wall's end. This one goes on up.
+fn wall_off(edit delta: Delta, corners: Corners) {
+  for stroke in route(corners) {
+    stroke.apply(edit delta)
+    for cell in grid.cells_along(stroke.from, stroke.to, 1.0) {
+      if delta.grounds[cell].is_hill() { delta.embank(cell) }
+    }
+  }
+}
+
+// In every tick, the river has to be walled in, and no cell of its pond may lose any of its bed.
+fn run_behind_wall(edit delta: Delta, ticks: Size) {
+  for _ in 0..ticks {
+    pond = walled_in_cells(delta) else panic("the wall has a gap at tick {delta.tick}")
+    beds = copy delta.ledger.beds
+    delta.step()
+    expect pond.count(cell => delta.ledger.beds[cell].total() < beds[cell].total()) == 0
+  }
+}
+
 test "behind a wall of any shape, water rises, drops its load and digs nothing" (
   bay: u8,
   corners: Corners,
 ) {
   set_time_limit(25m)
-  var delta = Delta(bay), from = vec2(0.0, 11.0)
-  for to in corners.map(((x, y)) => vec2(16.0 + F64(x) / 2.0, 70.0 - F64(y) / 4.5)) {
-    Stroke { work: :embankment, from, to }.apply(edit delta)
-    from = to
-  }
-
-  Stroke { work: :embankment, from, to: vec2(160.0, 11.0) }.apply(edit delta)
+  var delta = Delta(bay)
+  wall_off(edit delta, corners)
   first = copy delta
-  for _ in 0..120 {
-    pond = walled_in_cells(delta) else return
-    beds = copy delta.ledger.beds
-    delta.step()
-    if walled_in_cells(delta) is none { return }
-    expect pond.count(cell => delta.ledger.beds[cell].total() < beds[cell].total()) == 0
-  }
+  run_behind_wall(edit delta, 120)
 
   (before, after) = (first.ledger.budget(), delta.ledger.budget())
   expect after.on_bed - before.on_bed > (after.delivered - before.delivered) / 3
   expect delta.ledger.flows.sum(flow => flow.water) < delta.ledger.delivered.water / 2
   pond = walled_in_cells(first) else panic("the wall had a gap")
   expect pond.all(cell => delta.waters[cell].level > first.waters[cell].level + 0.02)
+}
+
+test "a pond digs nothing until it gets around its wall over low hillside, and then it scours" {
+  set_time_limit(2m)
+  var delta = Delta(0)
+  for stroke in route([(202, 196), (112, 0), (170, 177), (198, 94)]) { stroke.apply(edit delta) }
+  pond = walled_in_cells(delta) else panic("the wall has a gap")
+  while delta.tick < river.ticks_per_year {
+    beds = copy delta.ledger.beds
+    delta.step()
+    lost = pond.count(cell => delta.ledger.beds[cell].total() < beds[cell].total())
+    if lost > 0 { break }
+  }
+
+  expect 60 < delta.tick < river.ticks_per_year and walled_in_cells(delta) is none
+}
+
+// A grown delta has marsh, lakes and perched channels, and its banks are ready to break.
+test "behind walls across a grown delta, not even a great flood digs anything" {
+  set_time_limit(10m)
+  bay: u32 = each(1, 3)
+  var grown = Delta(bay), chance = random.new(bay)
+  run_for(edit grown, 12 * river.ticks_per_year + 30)
+  for count in 0..12 {
+    corners = List.filled_by(count % 6, _ => (u8(chance.below(256)), u8(chance.below(256))))
+    var walled = copy grown
+    wall_off(edit walled, corners)
+    run_behind_wall(edit walled, 60)
+  }
+
+  // With no wall, that flood does dig.
+  run_for(edit grown, 10)
+  expect grown.latest_breach is some(gap) and gap.tick == grown.tick
+}
+
+test "a deep pond digs nothing either, in its third year" {
+  set_time_limit(5m)
+  var delta = Delta(each(1, 2))
+  wall_off(edit delta, [(0, 90), (255, 90)])
+  run_behind_wall(edit delta, 5 * river.ticks_per_year / 2)
+  expect delta.waters[grid.cell_at(coast.mouth)].level > 0.4
 }
 
 test "a flood that breaks out beside an embankment leaves it standing" {
