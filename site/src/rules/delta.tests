@@ -106,3 +106,48 @@ test "still water runs again where it has a way out, and stays where it's walled
   expect 280_000 < delta.ledger.still[free].water < 350_000
   expect delta.ledger.still[ringed].water == 1_000_000
 }
+
+fn from_mouth(cell: Cell) -> grid.Place { grid.center(cell) - coast.mouth }
+
+// The channels that cross a circle around the river's first mouth. Each ends at a bank of marsh,
+// and carries a twentieth of the usual river or more.
+fn branch_count(delta: Delta) -> Int {
+  ring = grid.cells_along(coast.mouth, coast.mouth, 15.0)
+    .filter(cell => from_mouth(cell).length() > 14.0)
+  var count = 0, water = 0
+  for cell in ring.sorted_by(cell => from_mouth(cell).x.atan2(from_mouth(cell).y)) {
+    if not delta.patches[cell].is_established() {
+      water += delta.ledger.flows[cell].water
+      continue
+    }
+
+    if water >= 125_000 { count += 1 }
+    water = 0
+  }
+
+  count
+}
+
+// The hectares near that mouth that are channel in one delta, and backwater or land in the other.
+fn channel_only_in(one: Delta, other: Delta) -> List<Cell> {
+  grid.cells_along(coast.mouth, coast.mouth, 22.0).filter(cell => {
+    one.ledger.flows[cell].water >= 60_000 and other.ledger.flows[cell].water < 15_000
+  })
+}
+
+// Each of the first eight bays passes. Some of these four fail without snags, breaches or
+// undercut banks.
+test "the river branches, and in thirty years chokes old channels and takes to new ones" {
+  set_time_limit(20m)
+  var delta = Delta(each(1, 2, 3, 4))
+  run_for(edit delta, 6 * river.ticks_per_year)
+  expect branch_count(delta) >= 3
+
+  young = copy delta
+  run_for(edit delta, 30 * river.ticks_per_year)
+  abandoned = channel_only_in(young, delta)
+  expect abandoned.count(cell => delta.ledger.beds[cell].total() > young.ledger.beds[cell].total())
+    >= 100
+  expect channel_only_in(delta, young).size >= 50
+  expect delta.waters.all(water => 0.0 <= water.level <= 3.0)
+}
