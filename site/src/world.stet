@@ -6,6 +6,7 @@ import ./rules/delta { Delta }
 import ./rules/fork { Flow }
 import ./rules/grid { Place }
 import ./rules/ledger { Budget }
+import ./rules/marsh
 import ./rules/reading { Reading }
 import ./rules/river
 import ./rules/village { Village }
@@ -71,6 +72,7 @@ export fn advance(edit world: World, ticks: Size) {
 
 export fn build(edit world: World, stroke: Stroke) {
   claim ledger.is_shut((old world).delta.ledger, world.delta.ledger)
+  claim marsh.has_not_grown((old world).delta.patches, world.delta.patches)
 
   stroke.apply(edit world.delta)
 }

@@ -67,6 +67,15 @@ pub fn Delta.heights(self) -> List<F64> { List.filled_by(cell_count, cell => @he
 // How far the ground is above the local waterline. It's negative under water.
 pub fn Delta.freeboard(self, cell: Cell) -> F64 { @height(cell) - @waters[cell].level }
 
+// Claims work that out for themselves, so that a slip above can't loosen them.
+spec fn above_water(delta: Delta, cell: Cell) -> F64 {
+  (bottom, bed) = (delta.grounds[cell], delta.ledger.beds[cell])
+  bottom.clay
+    + bottom.embankment
+    + F64(bed.sand + bed.mud) / 10_000_000.0
+    - delta.waters[cell].level
+}
+
 pub fn Delta.marsh_hectares(self) -> Int { @patches.count(patch => patch.is_established()) }
 
 pub fn Delta.step(edit self) {
@@ -80,8 +89,16 @@ pub fn Delta.step(edit self) {
 
   // Marsh grows only on ground near the waterline, and dies back everywhere else.
   claim every cell: Cell {
-    marsh.is_near_waterline(@freeboard(cell))
+    marsh.is_near_waterline(above_water(self, cell))
       or @patches[cell].cover <= max((old @patches)[cell].cover - 1, 0)
+  }
+
+  // It takes root on any calm ground that has just surfaced.
+  claim every cell: Cell {
+    if 0.0 <= above_water(self, cell) <= 1.0
+        and silt.speed(@ledger.flows[cell], -above_water(self, cell), @grounds[cell]) <= 0.5 {
+      @patches[cell].cover > 0
+    }
   }
 
   // Water that's walled in takes nothing from the ground under it. On the day of a great flood,

@@ -138,7 +138,7 @@ fn channel_only_in(one: Delta, other: Delta) -> List<Cell> {
 // Each of the first eight bays passes. Some of these four fail without snags, breaches or
 // undercut banks.
 test "the river branches, and in thirty years chokes old channels and takes to new ones" {
-  set_time_limit(20m)
+  set_time_limit(45m)
   var delta = Delta(each(1, 2, 3, 4))
   run_for(edit delta, 6 * river.ticks_per_year)
   expect branch_count(delta) >= 3

@@ -23,6 +23,13 @@ pub fn Stroke.apply(self, edit delta: Delta) {
   // Neither can plant marsh.
   claim marsh.has_not_grown((old delta).patches, delta.patches)
 
+  // Nothing is built or cut in the hills.
+  claim every cell: grid.Cell {
+    if (old delta).grounds[cell].is_hill() {
+      identical(delta.grounds[cell], (old delta).grounds[cell])
+    }
+  }
+
   for cell in grid.cells_along(@from, @to, @work.radius) {
     if grid.center(cell).y < valley_end_y or delta.grounds[cell].is_hill() { continue }
     match @work {
