@@ -151,3 +151,26 @@ test "the river branches, and in thirty years chokes old channels and takes to n
   expect channel_only_in(delta, young).size >= 50
   expect delta.waters.all(water => 0.0 <= water.level <= 3.0)
 }
+
+test "marsh takes root on a calm shoal, but not in a fast current or the open sea's waves" {
+  var delta = Delta(1)
+  shoals =
+    [vec2(60.0, 60.0), vec2(100.0, 60.0), vec2(80.0, 125.0)].map(place => grid.cell_at(place))
+  for cell in shoals { delta.grounds[cell].clay += -0.1 - delta.height(cell) }
+  for _ in 0..20 {
+    for cell in grid.neighbors(shoals[1]) { delta.ledger.deliver(cell, Flow { water: 1_000_000 }) }
+    delta.step()
+  }
+
+  expect shoals.map(cell => delta.patches[cell].cover) == [20, 0, 0]
+}
+
+// A wall of firm ground is what the claim of `step` asks for, so this shows that it can be met.
+test "a ring of embankments walls its water in, and is proof against floods" {
+  var delta = Delta(1)
+  middle = grid.cell_at(vec2(100.0, 60.0))
+  for cell in grid.neighbors(middle) { delta.embank(cell) }
+  expect delta.height(middle) < delta.coming_waters()[middle].level
+  claim pond.is_walled_in([middle], delta.coming_waters(), delta.heights())
+  claim breach.is_floodproof([middle], delta)
+}

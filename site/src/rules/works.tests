@@ -58,6 +58,16 @@ test "an opening removes an embankment" {
   expect (delta.height(grid.cell_at(place)) + 2.4).abs() < 0.001
 }
 
+test "a cut stirs the sediment that it meets into the water" {
+  var delta = Delta(1)
+  island = grid.cell_at(coast.islands[1])
+  bed = copy delta.ledger.beds[island]
+  Stroke { work: :opening, from: coast.islands[1], to: coast.islands[1] }.apply(edit delta)
+  stirred = delta.ledger.flows[island]
+  expect bed.total() > 10_000_000 and delta.ledger.beds[island].total() == 0
+  expect (stirred.water, stirred.sand, stirred.mud) == (0, bed.sand, bed.mud)
+}
+
 test "a flood can't break an embankment, so it takes the other bank" {
   var delta = perched_channel(0.5)
   for row in 0..grid.rows { delta.embank(row * grid.columns + 83) }
@@ -135,13 +145,17 @@ fn wall_off(edit delta: Delta, corners: Corners) {
 }
 
 // In every tick, the river has to be walled in, and no cell of its pond may lose any of its bed.
+// The wall mustn't be worn at all.
 fn run_behind_wall(edit delta: Delta, ticks: Size) {
+  wall = delta.grounds.map(ground => ground.embankment)
   for _ in 0..ticks {
     pond = walled_in_cells(delta) else panic("the wall has a gap at tick {delta.tick}")
     beds = copy delta.ledger.beds
     delta.step()
     expect pond.count(cell => delta.ledger.beds[cell].total() < beds[cell].total()) == 0
   }
+
+  expect delta.grounds.map(ground => ground.embankment) == wall
 }
 
 test "behind a wall of any shape, water rises, drops its load and digs nothing" (
