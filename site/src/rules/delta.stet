@@ -82,7 +82,7 @@ pub fn Delta.step(edit self) {
   claim @tick == old @tick + 1
 
   // What's counted as delivered is what the river brings in this tick.
-  claim has_delivered((old @ledger).delivered, @ledger.delivered, @tick, coast.inlets.size)
+  claim has_delivered((old @ledger).delivered, @ledger.delivered, @tick)
 
   // What's counted as lost is just what was on the map's edge as it began.
   claim ledger.has_lost_edges(old @ledger, @ledger)
@@ -101,7 +101,7 @@ pub fn Delta.step(edit self) {
     }
   }
 
-  // Water that's walled in takes nothing from the ground under it. On the day of a great flood,
+  // Water that's walled in takes nothing from the ground under it. In a great flood's tick,
   // the wall has to be firm as well as high.
   claim every cells: List<Cell> {
     if pond.is_walled_in(cells, (old self).coming_waters(), old @heights())
@@ -115,23 +115,22 @@ pub fn Delta.step(edit self) {
   }
 
   @begin_tick()
-  prove identical(@waters, (old self).coming_waters())
-  proof ledger.same_edges_lose_the_same((old @ledger).flows, @ledger.flows, cell_count)
   @carry_sediment()
   @patches = List.filled_by(cell_count, cell => {
     @patches[cell].grown(@freeboard(cell), @stream(cell).speed, @tick)
   })
 }
 
-// Whether `after` is `before`, and a tick's inflow at that many of the river's inlets.
-spec fn has_delivered(before: Flow, after: Flow, tick: Size, inlets: Int) -> Bool {
-  inflow = river.inflow(tick, coast.inlets.size)
+// Whether `after` is `before`, and a tick's inflow at each of the river's inlets.
+spec fn has_delivered(before: Flow, after: Flow, tick: Size) -> Bool {
+  inlets = coast.inlets.size
+  inflow = river.inflow(tick, inlets)
   after.water == before.water + inlets * inflow.water
     and after.sand == before.sand + inlets * inflow.sand
     and after.mud == before.mud + inlets * inflow.mud
 }
 
-// The water as it will stand when the next tick's currents run.
+// The water as it will stand when the next tick's currents run. This is for claims and tests.
 pub fn Delta.coming_waters(self) -> List<Water> {
   claim result.size == cell_count
 
@@ -142,7 +141,7 @@ pub fn Delta.coming_waters(self) -> List<Water> {
 
 fn Delta.begin_tick(edit self) {
   claim marsh.has_not_grown(old @patches, @patches) and @tick == old @tick + 1
-  claim has_delivered((old @ledger).delivered, @ledger.delivered, @tick, coast.inlets.size)
+  claim has_delivered((old @ledger).delivered, @ledger.delivered, @tick)
   claim @ledger.offshore == (old @ledger).offshore
   claim ledger.has_same_edges((old @ledger).flows, @ledger.flows)
   claim every cells: List<Cell> {
@@ -167,10 +166,9 @@ spec fn is_intact(cell: Cell, before: Delta, after: Delta) -> Bool {
 
 fn Delta.let_river_in(edit self) {
   claim ledger.has_same_edges((old @ledger).flows, @ledger.flows)
-  claim has_delivered((old @ledger).delivered, @ledger.delivered, @tick, coast.inlets.size)
+  claim has_delivered((old @ledger).delivered, @ledger.delivered, @tick)
 
-  for k, inlet in coast.inlets {
-    invariant has_delivered((old @ledger).delivered, @ledger.delivered, @tick, k)
+  for inlet in coast.inlets {
     invariant ledger.has_same_edges((old @ledger).flows, @ledger.flows)
 
     prove not grid.is_edge(inlet)
@@ -336,11 +334,9 @@ fn Delta.break_weakest_bank(edit self) {
   @latest_breach = breach.weakest_bank(self)
   gap = @latest_breach else return
   cut = gap.cells(self)
-  for k, cell in cut {
-    invariant ledger.is_shut(old @ledger, @ledger)
+  for cell in cut {
     invariant every other: Cell { cut.has(other) or is_intact(other, old self, self) }
 
-    prove not grid.is_edge(cut[k])
     @clear(cell, breach_floor)
   }
 }
