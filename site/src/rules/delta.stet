@@ -305,6 +305,16 @@ pub fn Delta.outlets_of(self, cell: Cell) -> Outlets {
 }
 
 pub fn Delta.all_outlets(self) -> List<Outlets> {
+  // Water is never sent uphill, or onto ground that stands above it.
+  claim result.size == cell_count
+  claim every cell: Cell {
+    grid.is_edge(cell) or every side, next in grid.neighbors(cell) {
+      if result[cell][side] > 0 {
+        @waters[next].level < @waters[cell].level and @height(next) < @waters[cell].level
+      }
+    }
+  }
+
   heights = @heights()
   List.filled_by(cell_count, cell => @outlets_over(cell, other => heights[other]))
 }
