@@ -23,25 +23,41 @@ There are limits to that:
 
 These are proved, for calls that return:
 
-- **All sediment delivered is in the water, on the bed or counted as lost offshore.** That holds to the liter, for sand and for mud separately, whatever anyone builds. What's counted as lost is exactly what reached the edge of the map. No water appears or vanishes either.
-- **Water that's walled in takes nothing from the ground under it,** whatever the wall's shape. That's proved of the part of each tick in which currents move sediment, for any cells that are ringed by ground at least as high as their water. That a flood breaks no bank inside a pond is only tested, and so is that a pond drops its load. A cut still digs wherever it's made.
-- **The flows leaving a fork add up exactly to the flow entering it,** for water, sand and mud. Every cell is a fork. Nothing leaves by a closed side, and each open side gets its share of the water to within a liter a second. If every side is closed, the water waits. In a pond, what comes to rest is moved to the still water first, and the fork divides what runs on. Deciding which sides are open, and their shares, is only tested, and so is which neighbor gets each branch.
-- **Marsh grows only on ground near the waterline,** which means from half a meter below the local water level to a meter above it. Anywhere else it dies back at every tick, and neither tool can plant any. The rule for one patch also makes it grow on any calm ground that has just surfaced. Working out the water's level and speed is only tested.
+- **All sediment delivered is in the water, on the bed or counted as lost offshore.** That holds to the liter, for sand and for mud separately, whatever anyone builds. No water appears or vanishes either.
+  - What's delivered is always the old marsh, and what the river has brought in every tick so far. How much it brings in a tick is only tested.
+  - What a tick counts as lost is exactly what was on the edge of the map as it began.
+  - Neither tool delivers or loses anything, and an embankment doesn't move a liter.
+  - The four figures that the page is given are those four amounts. That it shows them is only tested.
+- **Water that's walled in takes nothing from the ground under it,** whatever the wall's shape. That's proved of the whole tick, for any cells that are ringed by ground at least as high as their water. The level that counts is the one that's worked out in that tick, and working it out is only tested.
+  - In the one tick of a great flood, every sixth year, it's proved only if the ring is of embankments and hills, and stood as high as the water before the tick too. A flood may break a bank of sediment, and dig on both sides of it.
+  - A flood's breach takes nothing from a hill or an embankment, and never has both its ends in walled-in water.
+  - A cut still digs wherever it's made. That a pond drops its load is only tested.
+- **The flows leaving a fork add up exactly to the flow entering it,** for water, sand and mud. Every cell is a fork.
+  - Each open side gets its share of all three to within a liter, and nothing leaves by a closed side. If every side is closed, the water waits. In a pond, what comes to rest is moved to the still water first, and the fork divides what runs on.
+  - When the water moves, each branch goes to the neighbor on its own side, and a cell gets nothing else.
+  - No side is open uphill, or onto ground that stands above the water. That the other sides do open, and how large their shares are, is only tested.
+- **Marsh grows only on ground near the waterline,** which means from half a meter below the local water level to a meter above it. Anywhere else it dies back at every tick, and neither tool can plant any. It does take root on any calm ground that has just surfaced. Working out the water's level and speed is only tested. The marsh that a bay starts with is placed by the sea's level instead.
+- **Neither tool changes a hill.**
 
 These are only tested:
 
 - Sand drops nearer than mud does, new marsh rises, unfed ground sinks, old channels choke, and a flood breaks the thinner bank.
+- In each of four bays, the river has three branches or more after six years. Thirty years later it has silted up some of those channels, and runs in new ones.
 - Embankments keep water out, openings draw sediment, and a dam across the whole river is washed out.
-- Behind generated walls, held water rises, comes to rest and builds up its bed. In the first bay, a pond looks calm, the bed grows behind a wall with an opening, and the river finds the sea again.
+- Behind generated walls, held water rises, comes to rest and builds up its bed. It digs nothing there in a new bay's first half year, nor in a twelve-year-old delta during a great flood, nor behind one wall that stands for two and a half years. Those walls are carried on up the hills, so that none can leak.
+- An opened pond falls and gives up its still water, and a shut one keeps it. A part of that is proved: when a cell is drained, its still water falls by the amount that was worked out if it has a way out, and by nothing if it hasn't.
+- In the first bay, a pond looks calm, the bed grows behind a wall with an opening, and the river finds the sea again.
 - A village gains ground when it's sent the river, drowns with its marsh, and is settled again.
 - The page draws each kind of thing in its place, and the figures that it shows add up.
-- Over a century in one bay, the river branches and changes course, and marsh that it built drowns again. It also gets past dams across a grown delta. That's slow/century.stet.
+- Over a century in one bay, the main channel swings widely, and marsh that the river built drowns again. It also gets past dams across a grown delta. That's slow/century.stet, which the gate doesn't run.
+
+It isn't proved that a tick never panics. An index or a sum that the compiler can't show to be safe is checked at run time.
 
 ## What was decided
 
 - This is a toy for seeing how a delta behaves, and its rates were tuned by eye. Water moves one cell in a tick, which is far slower than life. Driftwood that slows old channels, and a flood every sixth year that may break a bank, are put in by hand. Branches, bars and lobes come by themselves.
 - The old marsh and islands count as sediment that was delivered before the first year.
-- Embankments are rock, and the bay's floor is hard clay. Neither is river sediment, so neither is in the budget. A cut stirs any sediment that it meets into the water.
+- Embankments are rock, and the bay's floor is hard clay. Neither is river sediment, so neither is in the budget. A cut stirs the sediment that it meets into the water, apart from what has sunk deep and packed hard, which stays on the lowered bed.
 - The ground's age is counted from when its marsh last took root. Nothing can be built in the hills, and nothing is saved between visits.
 
 ## The code
