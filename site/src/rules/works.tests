@@ -175,6 +175,22 @@ test "behind a wall of any shape, water rises, drops its load and digs nothing" 
   expect pond.all(cell => delta.waters[cell].level > first.waters[cell].level + 0.02)
 }
 
+test "a wall holds where it meets low hillside" {
+  set_time_limit(2m)
+  var delta = Delta(0)
+  for stroke in route([(202, 196), (112, 0), (170, 177), (198, 94)]) { stroke.apply(edit delta) }
+  run_behind_wall(edit delta, river.ticks_per_year)
+}
+
+test "a wall can be built on the shore at the head of the bay" {
+  var delta = Delta(8)
+  shore = grid.cells_along(vec2(0.0, 7.0), vec2(160.0, 7.0), 0.9)
+    .filter(cell => not delta.grounds[cell].is_hill() and (grid.center(cell).x - 82.0).abs() > 6.0)
+  expect not shore.is_empty()
+  Stroke { work: :embankment, from: vec2(0.0, 7.0), to: vec2(160.0, 7.0) }.apply(edit delta)
+  expect shore.all(cell => delta.height(cell) > 1.59)
+}
+
 test "a pond digs nothing until it gets around its wall over low hillside, and then it scours" {
   set_time_limit(2m)
   var delta = Delta(0)
