@@ -105,11 +105,15 @@ test "nothing is built in the valley, or beyond the map" {
 
 // The cells that the river could spread to at its present level, or none if it could reach the sea.
 pub fn walled_in_cells(delta: Delta) -> List<grid.Cell>? {
+  flooded_cells(delta, cell => delta.waters[cell].level)
+}
+
+fn flooded_cells(delta: Delta, level_at: fn(grid.Cell) -> F64) -> List<grid.Cell>? {
   var cells = copy coast.inlets, seen = Set.of(coast.inlets), next = 0
   while cells.get(next) is some(cell) {
     if grid.is_edge(cell) { return none }
     for other in grid.neighbors(cell) {
-      if not seen.has(other) and delta.height(other) < delta.waters[cell].level {
+      if not seen.has(other) and delta.height(other) < level_at(cell) {
         seen.add(other)
         cells.push(other)
       }
@@ -124,24 +128,34 @@ pub fn walled_in_cells(delta: Delta) -> List<grid.Cell>? {
 // A wall runs from the western hills to the eastern by way of these, and may cross itself.
 type Corners = List<(u8, u8)> where it.size <= 5
 
-fn route(corners: Corners) -> List<Stroke> {
-  inner = corners.map(((x, y)) => vec2(16.0 + F64(x) / 2.0, 70.0 - F64(y) / 4.5))
-  places = [vec2(0.0, 11.0)] + inner + [vec2(160.0, 11.0)]
-  List.filled_by(places.size - 1, k => Stroke {
-    work: :embankment,
-    from: places[k],
-    to: places[k + 1],
-  })
+fn places_of(corners: Corners) -> List<Place> {
+  corners.map(((x, y)) => vec2(16.0 + F64(x) / 2.0, 70.0 - F64(y) / 4.5))
 }
 
-// No stroke builds on a hill, so a pond could soon get around the wall's end. This one goes on up.
-fn wall_off(edit delta: Delta, corners: Corners) {
-  for stroke in route(corners) {
-    stroke.apply(edit delta)
-    for cell in grid.cells_along(stroke.from, stroke.to, 1.0) {
-      if delta.grounds[cell].is_hill() { delta.embank(cell) }
-    }
+pub fn draw(edit delta: Delta, work: Work, places: [Place]) {
+  for k in 1..places.size {
+    Stroke { work, from: places[k - 1], to: places[k] }.apply(edit delta)
   }
+}
+
+fn wall_off(edit delta: Delta, corners: Corners) {
+  draw(edit delta, :embankment, [vec2(0.0, 11.0)] + places_of(corners) + [vec2(160.0, 11.0)])
+}
+
+// Its ends are anywhere along the top of the map, on either side of the river.
+test "a wall from hill to hill would hold water up to its crest, in any bay" (
+  bay: u8,
+  west: u8,
+  east: u8,
+  corners: Corners,
+) {
+  set_time_limit(10m)
+  var delta = Delta(bay)
+  (from, to) = (76.0 - F64(west) * 0.29, 88.0 + F64(east) * 0.27)
+  places =
+    [vec2(from, 3.5), vec2(from, 11.0)] + places_of(corners) + [vec2(to, 11.0), vec2(to, 3.5)]
+  draw(edit delta, :embankment, places)
+  expect flooded_cells(delta, _ => 1.59) is not none
 }
 
 // In every tick, the river has to be walled in, and no cell of its pond may lose any of its bed.
@@ -178,7 +192,7 @@ test "behind a wall of any shape, water rises, drops its load and digs nothing" 
 test "a wall holds where it meets low hillside" {
   set_time_limit(2m)
   var delta = Delta(0)
-  for stroke in route([(202, 196), (112, 0), (170, 177), (198, 94)]) { stroke.apply(edit delta) }
+  wall_off(edit delta, [(202, 196), (112, 0), (170, 177), (198, 94)])
   run_behind_wall(edit delta, river.ticks_per_year)
 }
 
@@ -194,7 +208,7 @@ test "a wall can be built on the shore at the head of the bay" {
 test "a pond digs nothing until it gets around its wall over low hillside, and then it scours" {
   set_time_limit(2m)
   var delta = Delta(0)
-  for stroke in route([(202, 196), (112, 0), (170, 177), (198, 94)]) { stroke.apply(edit delta) }
+  wall_off(edit delta, [(202, 196), (112, 0), (170, 177), (198, 94)])
   pond = walled_in_cells(delta) else panic("the wall has a gap")
   while delta.tick < river.ticks_per_year {
     beds = copy delta.ledger.beds
