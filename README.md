@@ -11,12 +11,12 @@ Drag on the map to raise an **embankment** or **cut** an opening, and send a vil
 
 ## Water that's held back
 
-Water that can't run downhill to the sea is held, whether it's walled in or in a dead end far from an opening. It scours nothing. The river runs a little way into it and dies away, dropping its sand there, and its mud settles over the whole pond, which is drawn calm and cloudy. Until it settles, that mud counts as "In the water". The pond rises, and may drown marsh and homes, until it gets around its wall or pours over and washes it out.
+Water that can't run downhill to the sea is held, whether it's walled in or in a dead end far from an opening. It scours nothing. The river runs a little way into it and dies away, dropping its sand there, and its mud settles over the whole pond, which is drawn calm and cloudy. Until it settles, that mud counts as "In the water". The pond rises, and may drown marsh and homes, until it pours over its wall and washes it out, or gets around a wall that stops short.
 
 There are limits to that:
 
 - A pond rises about half a meter a year if it takes in the river's mouth and one village, and a larger one more slowly. So a wall around the whole bay can hold for well over ten years. Water and mud are shared over a pond at once, however far they have to go.
-- Once there's a way out, even a trickle over low hillside at the end of a wall, the water that can run to it is a river again, and scours as one. "On the bed" can fall for a year or two as a wall gives way, and a gauge there can read more than the river brings.
+- Once there's a way out, even a trickle past the end of a wall, the water that can run to it is a river again, and scours as one. "On the bed" can fall for a year or two as a wall gives way, and a gauge there can read more than the river brings.
 - A pond takes years to fall after it's opened, and tens of years by a narrow gap. Meanwhile it raises the bay outside, which can drown marsh there too.
 
 ## Its rules
@@ -37,14 +37,14 @@ These are proved, for calls that return:
   - When the water moves, each branch goes to the neighbor on its own side, and a cell gets nothing else.
   - No side is open uphill, or onto ground that stands above the water. That the other sides do open, and how large their shares are, is only tested.
 - **Marsh grows only on ground near the waterline,** which means from half a meter below the local water level to a meter above it. Anywhere else it dies back at every tick, and neither tool can plant any. It does take root on any calm ground that has just surfaced. Working out the water's level and speed is only tested. The marsh that a bay starts with is placed by the sea's level instead.
-- **Neither tool changes a hill.**
+- **Neither tool digs or raises a hill,** or moves the sediment on it. A wall can stand on low hillside, and a cut takes it off again.
 
 These are only tested:
 
 - Sand drops nearer than mud does, new marsh rises, unfed ground sinks, old channels choke, and a flood breaks the thinner bank.
 - In each of four bays, the river has three branches or more after six years. Thirty years later it has silted up some of those channels, and runs in new ones.
-- Embankments keep water out, openings draw sediment, and a dam across the whole river is washed out.
-- Behind generated walls, held water rises, comes to rest and builds up its bed. It digs nothing there in a new bay's first half year, nor in a twelve-year-old delta during a great flood, nor behind one wall that stands for two and a half years. Those walls are carried on up the hills, so that none can leak.
+- A wall that's drawn from hill to hill has no gap below its crest. Embankments keep the river out, openings draw sediment, and a dam across the whole river is washed out.
+- Behind generated walls, held water rises, comes to rest and builds up its bed. It digs nothing there in a new bay's first half year, nor in a twelve-year-old delta during a great flood, nor behind one wall that stands for two and a half years.
 - An opened pond falls and gives up its still water, and a shut one keeps it. A part of that is proved: when a cell is drained, its still water falls by the amount that was worked out if it has a way out, and by nothing if it hasn't.
 - In the first bay, a pond looks calm, the bed grows behind a wall with an opening, and the river finds the sea again.
 - A village gains ground when it's sent the river, drowns with its marsh, and is settled again.
@@ -58,7 +58,7 @@ It isn't proved that a tick never panics. An index or a sum that the compiler ca
 - This is a toy for seeing how a delta behaves, and its rates were tuned by eye. Water moves one cell in a tick, which is far slower than life. Driftwood that slows old channels, and a flood every sixth year that may break a bank, are put in by hand. Branches, bars and lobes come by themselves.
 - The old marsh and islands count as sediment that was delivered before the first year.
 - Embankments are rock, and the bay's floor is hard clay. Neither is river sediment, so neither is in the budget. A cut stirs the sediment that it meets into the water, apart from what has sunk deep and packed hard, which stays on the lowered bed.
-- The ground's age is counted from when its marsh last took root. Nothing can be built in the hills, and nothing is saved between visits.
+- The ground's age is counted from when its marsh last took root. Nothing can be built in the river's valley, above the head of the bay, and nothing is saved between visits.
 
 ## The code
 

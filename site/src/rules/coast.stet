@@ -55,6 +55,9 @@ pub fn old_sediment_at(place: Place, seed: u32) -> Sediment {
   Sediment { sand: whole_liters(liters * 0.2), mud: whole_liters(liters * 0.8) }
 }
 
+// The river and its banks, above the head of the bay.
+pub fn is_in_valley(place: Place) -> Bool { place.y < 8.0 and from_river(place) < 4.0 }
+
 // How many years old that ground is. Only what's around the river's mouth is young.
 pub fn age_at(place: Place) -> Int {
   (((place - mouth - vec2(0.0, 3.0)).length() - 16.0) * 2.5).to_int_clamped(0, 30)

@@ -364,6 +364,12 @@ pub fn Delta.dredge(edit self, cell: Cell) {
   claim ledger.is_shut(old @ledger, @ledger) and @tick == old @tick
   claim marsh.has_not_grown(old @patches, @patches)
 
+  // A cut takes a wall off a hillside, and goes no deeper.
+  if @grounds[cell].is_hill() {
+    @grounds[cell].embankment = 0.0
+    return
+  }
+
   @clear(cell, opening_floor)
   @grounds[cell].dig_to(opening_floor, @ledger.beds[cell])
 }

@@ -1,6 +1,8 @@
 // What people can do to the river.
+import ./coast
 import ./delta { Delta }
 import ./grid { Place }
+import ./ground { Ground }
 import ./ledger
 import ./marsh
 
@@ -9,9 +11,6 @@ pub table Work | radius: F64 {
   embankment   | 0.95
   opening      | 1.6
 }
-
-// The river's valley is left alone, so that it can always get in.
-const valley_end_y = 8.0
 
 pub data Stroke { work: Work, from: Place, to: Place }
 
@@ -23,18 +22,28 @@ pub fn Stroke.apply(self, edit delta: Delta) {
   // Neither can plant marsh.
   claim marsh.has_not_grown((old delta).patches, delta.patches)
 
-  // Nothing is built or cut in the hills.
-  claim every cell: grid.Cell {
-    if (old delta).grounds[cell].is_hill() {
-      identical(delta.grounds[cell], (old delta).grounds[cell])
-    }
-  }
+  // A wall may stand on a hill, but neither tool changes the hill itself, or the sediment on it.
+  claim has_spared_hills(old delta, delta)
 
   for cell in grid.cells_along(@from, @to, @work.radius) {
-    if grid.center(cell).y < valley_end_y or delta.grounds[cell].is_hill() { continue }
+    invariant has_spared_hills(old delta, delta)
+
+    // The river's valley is left alone, so that it can always get in.
+    if coast.is_in_valley(grid.center(cell)) { continue }
     match @work {
       :embankment => delta.embank(cell)
       :opening => delta.dredge(cell)
     }
   }
 }
+
+spec fn has_spared_hills(before: Delta, after: Delta) -> Bool {
+  every cell: grid.Cell {
+    if before.grounds[cell].is_hill() {
+      identical(without_wall(after.grounds[cell]), without_wall(before.grounds[cell]))
+        and after.ledger.beds[cell] == before.ledger.beds[cell]
+    }
+  }
+}
+
+spec fn without_wall(ground: Ground) -> Ground { Ground { ..ground, embankment: 0.0 } }

@@ -58,6 +58,18 @@ test "an opening removes an embankment" {
   expect (delta.height(grid.cell_at(place)) + 2.4).abs() < 0.001
 }
 
+test "a cut takes a wall off a hillside, and leaves the hill as it was" {
+  first = Delta(1)
+  var delta = copy first
+  line = [vec2(0.0, 11.0), vec2(160.0, 11.0)]
+  draw(edit delta, :embankment, line)
+  expect delta.grounds.any(ground => ground.is_hill() and ground.embankment > 0.0)
+  draw(edit delta, :opening, line)
+  for cell, ground in first.grounds {
+    if ground.is_hill() { expect delta.grounds[cell] == ground }
+  }
+}
+
 test "a cut stirs the sediment that it meets into the water" {
   var delta = Delta(1)
   island = grid.cell_at(coast.islands[1])
@@ -209,6 +221,12 @@ test "a pond digs nothing until it gets around its wall over low hillside, and t
   set_time_limit(2m)
   var delta = Delta(0)
   wall_off(edit delta, [(202, 196), (112, 0), (170, 177), (198, 94)])
+
+  // This wall stops at the foot of the hills.
+  for cell in 0..grid.cell_count {
+    if not grid.is_edge(cell) and delta.grounds[cell].is_hill() { delta.dredge(cell) }
+  }
+
   pond = walled_in_cells(delta) else panic("the wall has a gap")
   while delta.tick < river.ticks_per_year {
     beds = copy delta.ledger.beds
