@@ -80,6 +80,17 @@ test "a cut stirs the sediment that it meets into the water" {
   expect (stirred.water, stirred.sand, stirred.mud) == (0, bed.sand, bed.mud)
 }
 
+test "a second cut stirs up what has settled in the first" {
+  var delta = Delta(1)
+  line = [vec2(80.0, 17.0), vec2(106.0, 24.0)]
+  channel = grid.cells_along(line[0], line[1], Work.opening.radius)
+  draw(edit delta, :opening, line)
+  run_for(edit delta, river.ticks_per_year)
+  silted = channel.sum(cell => delta.ledger.beds[cell].total())
+  draw(edit delta, :opening, line)
+  expect silted > 100_000_000 and channel.sum(cell => delta.ledger.beds[cell].total()) < silted / 20
+}
+
 test "a flood can't break an embankment, so it takes the other bank" {
   var delta = perched_channel(0.5)
   for row in 0..grid.rows { delta.embank(row * grid.columns + 83) }
