@@ -1,4 +1,5 @@
 import vectors { vec2 }
+import ./works { Stroke, Work }
 
 pub fn run_for(edit delta: Delta, ticks: Size) {
   for _ in 0..ticks { delta.step() }
@@ -173,4 +174,33 @@ test "a ring of embankments walls its water in, and is proof against floods" {
   expect delta.height(middle) < delta.coming_waters()[middle].level
   claim pond.is_walled_in([middle], delta.coming_waters(), delta.heights())
   claim breach.is_floodproof([middle], delta)
+}
+
+// A stroke between two places on the map, and the ticks that pass after it.
+data Turn { work: Work, from: (u8, u8), to: (u8, u8), ticks: Int where 0 <= it <= 3 }
+type Turns = List<Turn> where it.size <= 4
+
+fn on_map(spot: (u8, u8)) -> grid.Place { vec2(F64(spot.0) / 1.6, F64(spot.1) / 2.2) }
+
+test "whatever has been built or cut, what has only just settled can be lifted again" (
+  bay: u8,
+  turns: Turns,
+) {
+  set_time_limit(10m)
+  var delta = Delta(bay)
+  for turn in turns {
+    Stroke { work: turn.work, from: on_map(turn.from), to: on_map(turn.to) }.apply(edit delta)
+    run_for(edit delta, turn.ticks)
+  }
+
+  for cell in 0..cell_count {
+    if delta.grounds[cell].embankment > 0.0 { continue }
+    before = delta.ledger.beds[cell].total()
+    delta.ledger.deliver(cell, Flow { mud: 1_000_000 })
+    delta.ledger.settle(cell, Sediment { mud: 1_000_000 })
+    delta.erode(cell, cell, 1_000_000.0)
+
+    // The sand and the mud are each rounded down.
+    expect 0 <= delta.ledger.beds[cell].total() - before <= 2
+  }
 }
