@@ -57,9 +57,11 @@ pub fn Ground.is_firm(self) -> Bool { @is_hill() or @embankment > 0.0 }
 
 pub fn Ground.embank(edit self, bed: Sediment) { @embankment += max(crest - @height(bed), 0.0) }
 
-// Digs into the clay itself, which people can do and the river can't.
+// Digs into the clay itself, which people can do and the river can't. The ground rests on the new
+// floor from then on, so whatever settles there is loose.
 pub fn Ground.dig_to(edit self, floor: F64, bed: Sediment) {
   @clay -= max(@height(bed) - floor, 0.0)
+  @resting_height = min(@resting_height, floor)
 }
 
 // An embankment only gives way once water pours over it, as it does if the whole river is dammed.
