@@ -20,6 +20,14 @@ pub fn Reading.at(delta: Delta, cell: Cell) -> Reading {
   claim result.leaving.is_empty() == (fork.total_draw(delta.outlets_of(cell)) == 0)
   claim result.leaving.is_empty() or result.leaving.sum() == result.entering
 
+  // A wall is always called a wall. Apart from that and marsh, what's under water is called water.
+  spec is_wall = delta.grounds[cell].embankment > 0.0
+  claim identical(result.freeboard, delta.freeboard(cell))
+  claim (result.surface == :embankment) == is_wall
+  claim (result.surface is :marsh(_)) == (not is_wall and delta.patches[cell].is_established())
+  claim if result.surface == :open_water { not (result.freeboard >= 0.0) }
+  claim if result.surface is :hill | :bare_ground { result.freeboard >= 0.0 }
+
   (flow, outlets) = (delta.ledger.flows[cell], delta.outlets_of(cell))
   var leaving = List<Int>()
   if fork.total_draw(outlets) > 0 {
