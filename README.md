@@ -38,6 +38,7 @@ These are proved, for calls that return:
   - No side is open uphill, or onto ground that stands above the water. That the other sides do open, and how large their shares are, is only tested.
 - **Marsh grows only on ground near the waterline,** which means from half a meter below the local water level to a meter above it. Anywhere else it dies back at every tick, and neither tool can plant any. It does take root on any calm ground that has just surfaced. Working out the water's level and speed is only tested. The marsh that a bay starts with is placed by the sea's level instead.
 - **Neither tool digs or raises a hill,** or moves the sediment on it. A wall can stand on low hillside, and a cut takes it off again.
+- **The gauge's reading calls a wall a wall,** even with marsh on it. Other ground is marsh if half of it is covered, and otherwise water just when it's below the water level. The words on the page are only tested.
 
 These are only tested:
 

@@ -45,9 +45,9 @@ pub fn Reading.at(delta: Delta, cell: Cell) -> Reading {
 
 fn surface_at(delta: Delta, cell: Cell) -> Surface {
   (ground, patch) = (delta.grounds[cell], delta.patches[cell])
+  if ground.embankment > 0.0 { return :embankment }
   if patch.is_established() { return :marsh(patch.years_old(delta.tick)) }
 
-  if ground.is_hill() { return :hill }
-  if ground.embankment > 0.0 { return :embankment }
-  if delta.freeboard(cell) >= 0.0 { :bare_ground } else { :open_water }
+  is_dry = delta.freeboard(cell) >= 0.0
+  if not is_dry { :open_water } else if ground.is_hill() { :hill } else { :bare_ground }
 }
