@@ -1,5 +1,6 @@
+import math
 import ./delta { run_for }
-import ./works { Stroke }
+import ./works { Stroke, draw }
 
 test "every village starts with most of its homes, whatever the bay" {
   for village in found_all(Delta(each(1, 2, 3, 4, 5, 96))) {
@@ -26,15 +27,38 @@ test "thin marsh keeps the houses that it has, but gets no new ones" {
   expect house.on(marsh.Patch { cover: 150 }) == house
 }
 
+fn send_river_to_reedham(edit delta: Delta) {
+  draw(edit delta, :opening, [vec2(80.0, 17.0), vec2(106.0, 24.0)])
+  draw(edit delta, :embankment, [vec2(70.0, 8.0), vec2(74.0, 24.0), vec2(105.0, 30.0)])
+}
+
 test "a village that's sent the river gains ground, while the others sink" {
   set_time_limit(2m)
   var delta = Delta(1)
-  Stroke { work: :opening, from: vec2(80.0, 17.0), to: vec2(106.0, 24.0) }.apply(edit delta)
-  Stroke { work: :embankment, from: vec2(70.0, 8.0), to: vec2(74.0, 24.0) }.apply(edit delta)
-  Stroke { work: :embankment, from: vec2(74.0, 24.0), to: vec2(105.0, 30.0) }.apply(edit delta)
+  send_river_to_reedham(edit delta)
   var villages = found_all(delta)
   run_for(edit delta, 360)
   for edit village in villages { village.review(delta) }
   expect villages.map(village => village.fortune())
     == [:sinking, :sinking, :sinking, :sinking, :gaining]
+}
+
+fn ring(edit delta: Delta, center: Place, radius: F64) {
+  corners = List.filled_by(25, k => {
+    angle = F64(k) * math.tau / 24.0
+    center + vec2(angle.cos(), angle.sin()) * radius
+  })
+
+  draw(edit delta, :embankment, corners)
+}
+
+test "a village that's ringed by a wall still sinks, though the river is sent to it" {
+  set_time_limit(2m)
+  var delta = Delta(1)
+  send_river_to_reedham(edit delta)
+  ring(edit delta, coast.islands[4], 6.5)
+  var village = Village("Reedham", coast.islands[4], delta)
+  run_for(edit delta, 360)
+  village.review(delta)
+  expect village.fortune() == :sinking
 }
