@@ -176,6 +176,11 @@ test "a ring of embankments walls its water in, and is proof against floods" {
   claim breach.is_floodproof([middle], delta)
 }
 
+pub fn drop_mud(edit delta: Delta, cell: Cell, liters: Size) {
+  delta.ledger.deliver(cell, Flow { mud: liters })
+  delta.ledger.settle(cell, Sediment { mud: liters })
+}
+
 // A stroke between two places on the map, and the ticks that pass after it.
 data Turn { work: Work, from: (u8, u8), to: (u8, u8), ticks: Int where 0 <= it <= 3 }
 type Turns = List<Turn> where it.size <= 4
@@ -196,8 +201,7 @@ test "whatever has been built or cut, what has only just settled can be lifted a
   for cell in 0..cell_count {
     if delta.grounds[cell].embankment > 0.0 { continue }
     before = delta.ledger.beds[cell].total()
-    delta.ledger.deliver(cell, Flow { mud: 1_000_000 })
-    delta.ledger.settle(cell, Sediment { mud: 1_000_000 })
+    drop_mud(edit delta, cell, 1_000_000)
     delta.erode(cell, cell, 1_000_000.0)
 
     // The sand and the mud are each rounded down.

@@ -1,5 +1,5 @@
 import math
-import ./delta { run_for }
+import ./delta { drop_mud, run_for }
 import ./works { Stroke, draw }
 
 test "every village starts with most of its homes, whatever the bay" {
@@ -61,4 +61,26 @@ test "a village that's ringed by a wall still sinks, though the river is sent to
   run_for(edit delta, 360)
   village.review(delta)
   expect village.fortune() == :sinking
+}
+
+test "a village gains by mud that lands near it just when no wall shuts that out" (
+  bay: u8,
+  island: u8,
+  size: u8,
+  spot: u16,
+  is_ringed: Bool,
+) {
+  set_time_limit(10m)
+  var delta = Delta(bay)
+  (center, radius) = (coast.islands[island % 5], 6.5 + F64(size) / 200.0)
+  var village = Village("Ely", center, delta)
+  if is_ringed { ring(edit delta, center, radius) }
+
+  nearby =
+    grid.cells_along(center, center, 9.0).filter(cell => delta.grounds[cell].embankment == 0.0)
+  cell = nearby[Int(spot) % nearby.size]
+  drop_mud(edit delta, cell, 100_000)
+  village.review(delta)
+  is_shut_out = is_ringed and (grid.center(cell) - center).length() > radius
+  expect village.fortune() == if is_shut_out { :sinking } else { :gaining }
 }
