@@ -48,7 +48,7 @@ These are only tested:
 - Behind generated walls, held water rises, comes to rest and builds up its bed. It digs nothing there in a new bay's first half year, nor in a twelve-year-old delta during a great flood, nor behind one wall that stands for two and a half years.
 - An opened pond falls and gives up its still water, and a shut one keeps it. A part of that is proved: when a cell is drained, its still water falls by the amount that was worked out if it has a way out, and by nothing if it hasn't.
 - In the first bay, a pond looks calm, the bed grows behind a wall with an opening, and the river finds the sea again.
-- A village gains ground when it's sent the river, drowns with its marsh, and is settled again.
+- A village gains ground when it's sent the river, drowns with its marsh, and is settled again. It's called gaining while the ground within 900 m is rising, apart from any that a wall shuts off from it.
 - The page draws each kind of thing in its place, and the figures that it shows add up.
 - Over a century in one bay, the main channel swings widely, and marsh that the river built drowns again. It also gets past dams across a grown delta. That's slow/century.stet, which the gate doesn't run.
 

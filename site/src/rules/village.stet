@@ -3,7 +3,7 @@
 import vectors { vec2 }
 import ./coast
 import ./delta { Delta }
-import ./grid { Place }
+import ./grid { Cell, Place }
 import ./marsh
 
 const names: [Str; 5] = ["Heron Rest", "Saltwick", "Last Light", "Oyster Bank", "Reedham"]
@@ -20,14 +20,14 @@ pub data Lot { place: Place, house: House = :unbuilt }
 
 pub type Fortune = gaining | sinking | drowned
 
-// `height` is the mean of its surroundings'. `usual_height` trails that by about a year, so that a
-// single flood can't mislead it.
+// `usual_heights` trail those of its surroundings by about a year, so that a single flood can't
+// mislead it. `gain` is how far above them the ground is now, in all the cells that count.
 pub data Village {
   name: Text,
   place: Place,
   lots: List<Lot>,
-  height: F64 = 0.0,
-  usual_height: F64 = 0.0,
+  usual_heights: List<F64> = [],
+  gain: F64 = 0.0,
 }
 
 pub fn found_all(delta: Delta) -> List<Village> {
@@ -40,10 +40,16 @@ fn Village.new(name: Str, place: Place, delta: Delta) -> Village {
     Lot { place: place + vec2(angle.cos(), angle.sin()) * (1.45 * (F64(k) + 0.4).sqrt()) }
   })
 
-  var village = Village { name, place, lots }
+  usual_heights = surroundings(place).map(cell => natural_height(delta, cell))
+  var village = Village { name, place, lots, usual_heights }
   village.review(delta)
-  village.usual_height = village.height
   village
+}
+
+fn surroundings(place: Place) -> List<Cell> { grid.cells_along(place, place, surroundings_radius) }
+
+fn natural_height(delta: Delta, cell: Cell) -> F64 {
+  delta.height(cell) - delta.grounds[cell].embankment
 }
 
 // Brings the village up to date with the ground under it. It's called at each tick.
@@ -52,11 +58,24 @@ pub fn Village.review(edit self, delta: Delta) {
     lot.house = lot.house.on(delta.patches[grid.cell_at(lot.place)])
   }
 
-  surroundings = grid.cells_along(@place, @place, surroundings_radius)
-  var total = 0.0
-  for cell in surroundings { total += delta.height(cell) - delta.grounds[cell].embankment }
-  @height = total / F64(surroundings.size)
-  @usual_height += (@height - @usual_height) * 0.004
+  nearby = surroundings(@place)
+  counts = @unwalled(nearby, delta)
+  @gain = 0.0
+  for k, cell in nearby {
+    rise = natural_height(delta, cell) - @usual_heights[k]
+    @usual_heights[k] += rise * 0.004
+    if counts[k] { @gain += rise }
+  }
+}
+
+// Whether each of these cells has a way to a lot that crosses no embankment. Mud that lands behind
+// one does the village no good.
+fn Village.unwalled(self, cells: [Cell], delta: Delta) -> List<Bool> {
+  var is_marked = List.filled(grid.cell_count, true)
+  for cell in cells { is_marked[cell] = delta.grounds[cell].embankment > 0.0 }
+  starts = @lots.map(lot => grid.cell_at(lot.place)).filter(cell => not is_marked[cell])
+  _ = grid.spread(starts, edit is_marked, (_, _) => true)
+  cells.map(cell => is_marked[cell] and delta.grounds[cell].embankment == 0.0)
 }
 
 // People wait for full cover before they build, and stay till half of it has gone.
@@ -69,5 +88,5 @@ pub fn Village.homes(self) -> Int { @lots.count(lot => lot.house == :lived_in) }
 
 pub fn Village.fortune(self) -> Fortune {
   if @homes() == 0 { return :drowned }
-  if @height > @usual_height { :gaining } else { :sinking }
+  if @gain > 0.0 { :gaining } else { :sinking }
 }
