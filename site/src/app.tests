@@ -118,6 +118,43 @@ test "the keyboard chooses a tool, moves it, and builds only while Shift is held
   expect color_at(tab, 89.5, 62.0).is_embankment() and not color_at(tab, 84.0, 59.0).is_embankment()
 }
 
+// What the gauge calls the ground at a place.
+fn ground_at(tab: BrowserTab, x: F64, y: F64) -> Text {
+  point_at(tab, x, y)
+  wait(100ms)
+  tab.texts(css(".gauge h2"))[0]
+}
+
+fn touch(tab: BrowserTab, x: F64, y: F64, finger: Int) {
+  (across, down) = pixel_of(tab, x, y)
+  tab.finger_down(css("canvas"), across, down, finger: finger)
+}
+
+test "a hand that rests on the map builds no wall to the mouse" {
+  set_time_limit(6m)
+  tab = open_map()
+  tab.click("Pause")
+  touch(tab, 110.0, 87.0, 1)
+  point_at(tab, 140.0, 87.0)
+  tab.finger_up()
+  expect ground_at(tab, 110.0, 87.0) == "Embankment"
+  expect ground_at(tab, 125.0, 87.0).starts_with("Water")
+}
+
+test "a finger goes on building when another is lifted" {
+  set_time_limit(6m)
+  tab = open_map()
+  tab.click("Pause")
+  touch(tab, 30.0, 87.0, 1)
+  touch(tab, 110.0, 87.0, 2)
+  tab.finger_up(finger: 1)
+  (across, down) = pixel_of(tab, 140.0, 87.0)
+  tab.finger_move(css("canvas"), across, down, finger: 2)
+  tab.finger_up(finger: 2)
+  expect ground_at(tab, 125.0, 87.0) == "Embankment"
+  expect ground_at(tab, 70.0, 87.0).starts_with("Water")
+}
+
 fn number_in(text: Str) -> Int {
   text.cut(' ').0.replace(",", "").to_int() else panic("no number")
 }
