@@ -1,6 +1,5 @@
 // The tool that the person holds, and where on the map it is.
-import ./draw/framing
-import ./rules/grid { Place }
+import ./grip { Gesture, Grip }
 import ./rules/works { Stroke, Work }
 
 pub table Tool | label: Str | work: Work? | hint: Str {
@@ -10,8 +9,8 @@ pub table Tool | label: Str | work: Work? | hint: Str {
 }
 
 pub var tool = Tool.embank
-pub var place: Place? = none
-var is_pressed = false
+var grip = Grip()
+pub live place = @grip.place
 var strokes: List<Stroke> = []
 
 // Hands over what has been drawn since the last call.
@@ -19,27 +18,7 @@ pub fn collect_strokes() -> List<Stroke> { replace(edit @strokes, []) }
 
 pub fn choose(chosen: Tool) { @tool = chosen }
 
-pub fn press(at: Place) {
-  (@place, @is_pressed) = (at, true)
-  move_to(at)
-}
-
-pub fn move_to(to: Place) {
-  if @is_pressed and @tool.work is some(work) {
-    @strokes.push(Stroke { work, from: @place else to, to })
-  }
-
-  @place = to
-}
-
-pub fn release() { @is_pressed = false }
-
-pub fn leave() { (@place, @is_pressed) = (none, false) }
-
-// Moves by the keyboard, starting from the middle of the map.
-pub fn nudge(step: Place, is_working: Bool) {
-  from = @place else framing.place_at(0.5, 0.5)
-  if is_working { press(from) }
-  move_to(framing.nearest_in_view(from + step))
-  release()
+pub fn follow(gesture: Gesture) {
+  line = @grip.follow(gesture) else return
+  if @tool.work is some(work) { @strokes.push(Stroke { work, from: line.from, to: line.to }) }
 }

@@ -5,6 +5,7 @@ import graphics
 import vectors { vec2 }
 import ./draw/framing
 import ./draw/scene { Scene }
+import ./grip { Pointer }
 import ./hand
 import ./legend
 import ./rules/grid { Place }
@@ -12,9 +13,6 @@ import ./session
 
 var screen: HTMLCanvasElement? = none
 var has_gpu: Bool? = none
-
-// Only the latest finger draws, or two would build a wall between them.
-var latest_pointer = 0
 
 // A browser may take its GPU away, as after a long sleep, and then have none for a while.
 task find_gpu {
@@ -50,10 +48,7 @@ fn place_of(event: PointerEvent) -> Place {
   framing.place_at(event.x / max(event.width, 1.0), event.y / max(event.height, 1.0))
 }
 
-fn press(event: PointerEvent) {
-  @latest_pointer = event.id
-  if event.button == 0 { hand.press(place_of(event)) }
-}
+fn pointer_of(event: PointerEvent) -> Pointer { Pointer { id: event.id, is_finger: event.touch } }
 
 fn hear_arrow(event: KeyEvent) {
   step = match event.key {
@@ -65,7 +60,7 @@ fn hear_arrow(event: KeyEvent) {
   }
 
   event.prevent_default()
-  hand.nudge(step, event.shift)
+  hand.follow(:nudge(step, event.shift))
 }
 
 // Markup that's centered on a place on the map.
@@ -82,13 +77,13 @@ pub view BayMap() {
       aria-label="A map of the delta. The arrow keys move your tool, and holding Shift uses it."
       tabindex="0"
       on.mount={@screen = element}
-      on.pointerdown={press(event)}
-      on.pointermove={
-        if not event.touch or event.id == @latest_pointer { hand.move_to(place_of(event)) }
+      on.pointerdown={
+        if event.button == 0 { hand.follow(:press(pointer_of(event), place_of(event))) }
       }
-      on.pointerup={hand.release()}
-      on.pointercancel={hand.release()}
-      on.pointerleave={if not event.touch { hand.leave() }}
+      on.pointermove={hand.follow(:move(pointer_of(event), place_of(event)))}
+      on.pointerup={hand.follow(:lift(pointer_of(event)))}
+      on.pointercancel={hand.follow(:lift(pointer_of(event)))}
+      on.pointerleave={hand.follow(:leave(pointer_of(event)))}
       on.keydown={hear_arrow(event)}
     ></canvas>
     for village in session.report.villages key village.name {
