@@ -12,7 +12,9 @@ pub type Gesture =
   | leave(Pointer)
   | nudge(step: Place, is_working: Bool)
 
-pub type Grip { pub readonly place: Place? = none, is_pressed: Bool = false, latest: Int = 0 }
+// `holder` is the pointer that's drawing. While there's one, the others can't move the tool or put
+// it down, or two would build a wall between them.
+pub type Grip { pub readonly place: Place? = none, holder: Pointer? = none }
 
 pub fn Grip.new() -> Grip { Grip {} }
 
@@ -20,26 +22,28 @@ pub fn Grip.new() -> Grip { Grip {} }
 pub fn Grip.follow(edit self, gesture: Gesture) -> Line? {
   match gesture {
     :press(pointer, at) => {
-      (@place, @is_pressed, @latest) = (at, true, pointer.id)
-      return @move_to(at)
+      self = Grip { place: at, holder: pointer }
+      return Line { from: at, to: at }
     }
-    :move(pointer, to) => if not pointer.is_finger or pointer.id == @latest { return @move_to(to) }
-    :lift(_) => @is_pressed = false
-    :leave(pointer) => if not pointer.is_finger { (@place, @is_pressed) = (none, false) }
+    :move(pointer, to) => {
+      if not @obeys(pointer) { return none }
+      from = replace(edit @place, to) else to
+      if @holder is not none { return Line { from, to } }
+    }
+    :lift(pointer) => if @obeys(pointer) { @holder = none }
+
+    // The tool stays where a finger left it, so that the gauge can be read.
+    :leave(pointer) => if @obeys(pointer) and not pointer.is_finger { self = Grip {} }
     :nudge(step, is_working) => {
       // The keyboard starts from the middle of the map.
       from = @place else framing.place_at(0.5, 0.5)
-      if is_working { (@place, @is_pressed) = (from, true) }
-      line = @move_to(framing.nearest_in_view(from + step))
-      @is_pressed = false
-      return line
+      to = framing.nearest_in_view(from + step)
+      self = Grip { place: to }
+      if is_working { return Line { from, to } }
     }
   }
 
   none
 }
 
-fn Grip.move_to(edit self, to: Place) -> Line? {
-  from = replace(edit @place, to) else to
-  if @is_pressed { Line { from, to } } else { none }
-}
+fn Grip.obeys(self, pointer: Pointer) -> Bool { @holder is none or @holder == pointer }
