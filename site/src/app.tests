@@ -125,6 +125,24 @@ fn ground_at(tab: BrowserTab, x: F64, y: F64) -> Text {
   tab.texts(css(".gauge h2"))[0]
 }
 
+test "the keyboard can read a single cell that the mouse can" {
+  set_time_limit(6m)
+  tab = open_map()
+  tab.click("Pause")
+  drag(tab, (81.0, 58.888), (81.0, 58.888))
+  expect ground_at(tab, 81.0, 58.888) == "Embankment"
+
+  tab.hover("Pause")
+  var seen = List<Text>()
+  for _ in 0..4 {
+    tab.press_in(css("canvas"), "right")
+    wait(100ms)
+    seen.extend(tab.texts(css(".gauge h2")))
+  }
+
+  expect seen.has("Embankment")
+}
+
 fn touch(tab: BrowserTab, x: F64, y: F64, finger: Int) {
   (across, down) = pixel_of(tab, x, y)
   tab.finger_down(css("canvas"), across, down, finger: finger)
