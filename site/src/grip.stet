@@ -1,4 +1,5 @@
 // Where the tool is on the map, and the lines that pointers and keys draw with it.
+import vectors { vec2 }
 import ./draw/framing
 import ./rules/grid { Place }
 
@@ -47,3 +48,14 @@ pub fn Grip.follow(edit self, gesture: Gesture) -> Line? {
 }
 
 fn Grip.obeys(self, pointer: Pointer) -> Bool { @holder is none or @holder == pointer }
+
+// How far a key moves the tool, if it's an arrow.
+pub fn arrow_step(key: Str) -> Place? {
+  match key {
+    "ArrowLeft" => vec2(-2.0, 0.0)
+    "ArrowRight" => vec2(2.0, 0.0)
+    "ArrowUp" => vec2(0.0, -2.0)
+    "ArrowDown" => vec2(0.0, 2.0)
+    else => none
+  }
+}

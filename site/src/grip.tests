@@ -1,5 +1,3 @@
-import vectors { vec2 }
-
 type Device = mouse | pen | finger | thumb
 type Act = press | move | lift | leave | arrow_key
 data Step { device: Device, act: Act, x: u8, y: u8 }
@@ -35,4 +33,30 @@ test "of several pointers, the last to press draws its own whole path, and nothi
       }
     }
   }
+}
+
+fn on_map(spot: (u8, u8)) -> Place { framing.place_at(F64(spot.0) / 255.0, F64(spot.1) / 255.0) }
+
+fn Grip.cell(self) -> grid.Cell { grid.cell_at(@place else panic("the tool is off the map")) }
+
+test "the arrow keys reach any cell that a mouse can point at, from anywhere" (
+  start: (u8, u8),
+  goal: (u8, u8),
+) {
+  var grip = Grip { place: on_map(start) }
+  cell = grid.cell_at(on_map(goal))
+  for _ in 0..grid.rows + grid.columns {
+    rows_left = cell / grid.columns - grip.cell() / grid.columns
+    key = if grip.cell() == cell {
+      break
+    } else if rows_left != 0 {
+      if rows_left > 0 { "ArrowDown" } else { "ArrowUp" }
+    } else {
+      if cell > grip.cell() { "ArrowRight" } else { "ArrowLeft" }
+    }
+
+    _ = grip.follow(:nudge(arrow_step(key) else panic("not an arrow"), false))
+  }
+
+  expect grip.cell() == cell
 }

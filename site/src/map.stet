@@ -51,14 +51,7 @@ fn place_of(event: PointerEvent) -> Place {
 fn pointer_of(event: PointerEvent) -> Pointer { Pointer { id: event.id, is_finger: event.touch } }
 
 fn hear_arrow(event: KeyEvent) {
-  step = match event.key {
-    "ArrowLeft" => vec2(-2.0, 0.0)
-    "ArrowRight" => vec2(2.0, 0.0)
-    "ArrowUp" => vec2(0.0, -2.0)
-    "ArrowDown" => vec2(0.0, 2.0)
-    else => return
-  }
-
+  step = grip.arrow_step(event.key) else return
   event.prevent_default()
   hand.follow(:nudge(step, event.shift))
 }
