@@ -112,8 +112,8 @@ test "the keyboard chooses a tool, moves it, and builds only while Shift is held
   tab.press("c")
   expect tab.attribute("Cut", "aria-pressed") == "true"
   tab.press("e")
-  for _ in 0..5 { tab.press_in(css("canvas"), "right") }
-  for _ in 0..3 { tab.press_in(css("canvas"), "shift+down") }
+  for _ in 0..10 { tab.press_in(css("canvas"), "right") }
+  for _ in 0..7 { tab.press_in(css("canvas"), "shift+down") }
   watch_for(tab, 50ms)
   expect color_at(tab, 89.5, 62.0).is_embankment() and not color_at(tab, 84.0, 59.0).is_embankment()
 }

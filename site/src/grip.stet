@@ -49,13 +49,13 @@ pub fn Grip.follow(edit self, gesture: Gesture) -> Line? {
 
 fn Grip.obeys(self, pointer: Pointer) -> Bool { @holder is none or @holder == pointer }
 
-// How far a key moves the tool, if it's an arrow.
+// An arrow key moves the tool by one cell, so that it can reach them all.
 pub fn arrow_step(key: Str) -> Place? {
   match key {
-    "ArrowLeft" => vec2(-2.0, 0.0)
-    "ArrowRight" => vec2(2.0, 0.0)
-    "ArrowUp" => vec2(0.0, -2.0)
-    "ArrowDown" => vec2(0.0, 2.0)
+    "ArrowLeft" => vec2(-1.0, 0.0)
+    "ArrowRight" => vec2(1.0, 0.0)
+    "ArrowUp" => vec2(0.0, -grid.row_spacing)
+    "ArrowDown" => vec2(0.0, grid.row_spacing)
     else => none
   }
 }

@@ -53,7 +53,9 @@ fn pointer_of(event: PointerEvent) -> Pointer { Pointer { id: event.id, is_finge
 fn hear_arrow(event: KeyEvent) {
   step = grip.arrow_step(event.key) else return
   event.prevent_default()
-  hand.follow(:nudge(step, event.shift))
+
+  // A key that's held down crosses the map faster.
+  hand.follow(:nudge(if event.repeat { step * 2.0 } else { step }, event.shift))
 }
 
 // Markup that's centered on a place on the map.
