@@ -143,6 +143,27 @@ test "the keyboard can read a single cell that the mouse can" {
   expect seen.has("Embankment")
 }
 
+test "a new bay or a reload asks first, once something has been built" {
+  set_time_limit(6m)
+  tab = open_map()
+  tab.click("Pause")
+  first_marsh = tab.texts(css(".marsh span"))
+  tab.click("New bay")
+  wait(100ms)
+  expect tab.texts(css(".marsh span")) != first_marsh
+
+  drag(tab, (120.0, 87.0), (145.0, 87.0))
+  wait(100ms)
+  tab.click("New bay")
+  wait(100ms)
+  expect tab.is_visible("Leave this bay?")
+  tab.click("Stay")
+  expect ground_at(tab, 125.0, 87.0) == "Embankment"
+
+  tab.reload()
+  expect tab.browser_messages() == ["Leave site?"]
+}
+
 fn touch(tab: BrowserTab, x: F64, y: F64, finger: Int) {
   (across, down) = pixel_of(tab, x, y)
   tab.finger_down(css("canvas"), across, down, finger: finger)
