@@ -59,7 +59,7 @@ It isn't proved that a tick never panics. An index or a sum that the compiler ca
 - This is a toy for seeing how a delta behaves, and its rates were tuned by eye. Water moves one cell in a tick, which is far slower than life. Driftwood that slows old channels, and a flood every sixth year that may break a bank, are put in by hand. Branches, bars and lobes come by themselves.
 - The old marsh and islands count as sediment that was delivered before the first year.
 - Embankments are rock, and the bay's floor is hard clay. Neither is river sediment, so neither is in the budget. A cut stirs the sediment that it meets into the water, apart from what has sunk deep and packed hard, which stays on the lowered bed. What settles in a cut afterward is loose, and sinks toward the cut's floor.
-- The ground's age is counted from when its marsh last took root. Nothing can be built in the river's valley, above the head of the bay, and nothing is saved between visits.
+- The ground's age is counted from when its marsh last took root. Nothing can be built in the river's valley, above the head of the bay, and nothing is saved between visits. Once something has been built or cut, the page asks before a new bay or a reload.
 
 ## The code
 

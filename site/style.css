@@ -28,7 +28,7 @@ section > .segmented > button { flex: 1; }
 .segmented > [aria-pressed="true"] { background: #e6bb7e; color: #241706; }
 .hint { font-size: 0.95em; color: var(--muted-foreground); }
 aside > footer { margin-top: auto; }
-h2 { display: flex; justify-content: space-between; margin: 0; font: 600 1em var(--font-sans); font-variant-numeric: inherit; }
+aside h2 { display: flex; justify-content: space-between; margin: 0; font: 600 1em var(--font-sans); font-variant-numeric: inherit; }
 
 .clock { display: flex; justify-content: space-between; align-items: center; }
 .calendar { display: grid; line-height: 1.3; }

@@ -1,5 +1,6 @@
 // The page: a map of the bay, and a panel beside it.
 import site
+import widgets/dialog
 import widgets/toasts
 import widgets/tooltips
 import ./controls { PaceButtons, ToolButtons }
@@ -36,6 +37,7 @@ view Page() {
         <button class="small" on.click={session.start_new_bay()}>"New bay"</button>
       </footer>
     </aside>
+    <dialog.ConfirmDialog/>
     <toasts.ToastList/>
     <tooltips.Tooltips/>
   </main>

@@ -102,8 +102,13 @@ test "a drag raises an embankment or cuts an opening, even while paused" {
   expect not color_at(tab, 104.0, 14.0).is_old_marsh()
 
   tab.click("New bay")
+  tab.click("Leave")
   watch_for(tab, 50ms)
   expect not color_at(tab, 125.0, 87.0).is_embankment()
+
+  // This bay has no works to ask about.
+  tab.reload()
+  expect tab.browser_messages().is_empty()
 }
 
 test "the keyboard chooses a tool, moves it, and builds only while Shift is held" {

@@ -1,4 +1,6 @@
 // The page's state. One task owns the world, and publishes what the rest of the page shows of it.
+import router
+import widgets/dialog
 import widgets/toasts
 import ./chart { Chart }
 import ./hand
@@ -15,19 +17,45 @@ pub table Pace | label: Str | ticks_per_second: F64 {
 pub var pace = Pace.steady
 var seed: u32 = 1
 
+// Whether anything has been built or cut in this bay. Nothing is saved, so leaving would lose it.
+var has_works = false
+
 pub var latest_chart: Chart? = none
 pub var report = Report {}
 pub var latest_reading: Reading? = none
 
 pub fn set_pace(chosen: Pace) { @pace = chosen }
 
-pub fn start_new_bay() { @seed = @seed +% 1 }
+pub action start_new_bay() {
+  skip if running
+
+  if @has_works {
+    is_sure = await dialog.confirm(
+      "Leave this bay?",
+      detail: "Its embankments, its cuts and its delta will be gone for good.",
+      accept: "Leave",
+      decline: "Stay",
+      is_destructive: true,
+    )
+
+    if not is_sure { return }
+  }
+
+  @seed = @seed +% 1
+}
+
+task guard_works {
+  run while @has_works
+
+  await router.ask_before_leaving("Leave this bay?")
+}
 
 task run_world {
   restart on @seed
 
   // Nothing about the last bay is news in this one.
   @report = Report {}
+  @has_works = false
   var bay = world.begin(@seed), ticks_due = 0.0
   publish(bay)
   var last_frame = await Window.next_frame()
@@ -41,6 +69,7 @@ task run_world {
 
     strokes = hand.collect_strokes()
     for stroke in strokes { world.build(edit bay, stroke) }
+    if not strokes.is_empty() { @has_works = true }
     world.advance(edit bay, ticks)
     if ticks > 0 or not strokes.is_empty() { publish(bay) }
     @latest_reading = hand.place.map(place => world.measure(bay, place))
