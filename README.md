@@ -34,7 +34,7 @@ These are proved, for calls that return:
   - A cut still digs wherever it's made. That a pond drops its load is only tested.
 - **The flows leaving a fork add up exactly to the flow entering it,** for water, sand and mud. Every cell is a fork.
   - Each open side gets its share of all three to within a liter, and nothing leaves by a closed side. If every side is closed, the water waits. In a pond, what comes to rest is moved to the still water first, and the fork divides what runs on.
-  - When the water moves, each branch goes to the neighbor on its own side, and a cell gets nothing else.
+  - The water moves just once in a tick, by the sides that were worked out for it. Each branch goes to the neighbor on its own side, and a cell gets nothing else.
   - No side is open uphill, or onto ground that stands above the water. That the other sides do open, and how large their shares are, is only tested.
 - **Marsh grows only on ground near the waterline,** which means from half a meter below the local water level to a meter above it. Anywhere else it dies back at every tick, and neither tool can plant any. It does take root on any calm ground that has just surfaced. Working out the water's level and speed is only tested. The marsh that a bay starts with is placed by the sea's level instead.
 - **Neither tool digs or raises a hill,** or moves the sediment on it. A wall can stand on low hillside, and a cut takes it off again.

@@ -87,6 +87,10 @@ pub fn Delta.step(edit self) {
   // What's counted as lost is just what was on the map's edge as it began.
   claim ledger.has_lost_edges(old @ledger, @ledger)
 
+  // The water moves once, and by the outlets that were worked out for it.
+  claim Ledger.move_water.calls.size == 1
+  claim before Ledger.move_water(_, used) { last Delta.all_outlets returned used }
+
   // Marsh grows only on ground near the waterline, and dies back everywhere else.
   claim every cell: Cell {
     marsh.is_near_waterline(above_water(self, cell))
