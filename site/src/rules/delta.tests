@@ -108,6 +108,17 @@ test "still water runs again where it has a way out, and stays where it's walled
   expect delta.ledger.still[ringed].water == 1_000_000
 }
 
+test "still water drops its sand sooner than its mud, and sets none of it running" {
+  var delta = Delta(1)
+  (cell, load) = (grid.cell_at(vec2(60.0, 60.0)), Flow { water: 5000, sand: 1000, mud: 1000 })
+  bed = copy delta.ledger.beds[cell]
+  delta.ledger.deliver(cell, load)
+  delta.ledger.hold([(cell, load)], [cell])
+  delta.settle_and_drain(cell, :held)
+  expect delta.ledger.beds[cell] == Sediment { sand: bed.sand + 300, mud: bed.mud + 20 }
+  expect delta.ledger.flows[cell] == Flow {}
+}
+
 fn from_mouth(cell: Cell) -> grid.Place { grid.center(cell) - coast.mouth }
 
 // The channels that cross a circle around the river's first mouth. Each ends at a bank of marsh,
