@@ -9,6 +9,17 @@ Drag on the map to raise an **embankment** or **cut** an opening, and send a vil
     stet test
     stet build slow/century.stet && tmp/century    # the checks that take minutes
 
+## Open questions
+
+The spec doesn't settle these, so each says what happens today.
+
+1. **Should a ring of embankments keep the water's level down inside it?** It keeps the river and its mud out, but the level inside creeps toward the one outside, as if by seepage, though no water is counted as entering. In a pond, that's about 17 cm in three years.
+2. **Should the gauge show what comes to rest in a pond?** It divides all that enters a cell among its sides. In a pond, a part of that stops instead: up to three tenths of a thin flow, and more of one that's too large for a channel.
+3. **Should ground keep its age when its marsh dies and comes back?** Its age starts again, so old marsh that a pond has drowned is later colored as new.
+4. **Should a wall be able to go higher?** Every crest is 1.6 m above the sea. So a pond that tops its own wall also tops a ring inside it. And behind a wall that's mended for ten years the ground itself gets that high, and nothing more can be built on it.
+5. **Should a cut clear driftwood?** It doesn't, so an old channel that's dug out is still slow.
+6. **Should a bay be saved, or a stroke undone?** Neither is. Once something has been built or cut, the page asks before a new bay or a reload.
+
 ## Water that's held back
 
 Water that can't run downhill to the sea is held, whether it's walled in or in a dead end far from an opening. It scours nothing. The river runs a little way into it and dies away, dropping its sand there, and its mud settles over the whole pond, which is drawn calm and cloudy. Until it settles, that mud counts as "In the water". The pond rises, and may drown marsh and homes, until it pours over its wall and washes it out, or gets around a wall that stops short.
@@ -23,32 +34,33 @@ There are limits to that:
 
 These are proved, for calls that return:
 
-- **All sediment delivered is in the water, on the bed or counted as lost offshore.** That holds to the liter, for sand and for mud separately, whatever anyone builds. No water appears or vanishes either.
+- **All sediment delivered is in the water, on the bed or counted as lost offshore.** That holds to the liter, for sand and for mud separately, whatever anyone builds. No water appears or vanishes from the books either, but the water's level is worked out apart from them.
   - What's delivered is always the old marsh, and what the river has brought in every tick so far. How much it brings in a tick is only tested.
   - What a tick counts as lost is exactly what was on the edge of the map as it began.
   - Neither tool delivers or loses anything, and an embankment doesn't move a liter.
   - The four figures that the page is given are those four amounts. That it shows them is only tested.
-- **Water that's walled in takes nothing from the ground under it,** whatever the wall's shape. That's proved of the whole tick, for any cells that are ringed by ground at least as high as their water. The level that counts is the one that's worked out in that tick, and working it out is only tested.
+- **Water that's walled in takes no sediment from the ground under it,** whatever the wall's shape. That's proved of the whole tick, for any cells that are ringed by ground at least as high as their water. The level that counts is the one that's worked out in that tick, and working it out is only tested.
   - In the one tick of a great flood, every sixth year, it's proved only if the ring is of embankments and hills, and stood as high as the water before the tick too. A flood may break a bank of sediment, and dig on both sides of it.
   - A flood's breach takes nothing from a hill or an embankment, and never has both its ends in walled-in water.
-  - A cut still digs wherever it's made. That a pond drops its load is only tested.
+  - A current in a pond can still wear away a wall that it runs over, which is rock. A cut still digs wherever it's made. That a pond drops its load is only tested.
 - **The flows leaving a fork add up exactly to the flow entering it,** for water, sand and mud. Every cell is a fork.
   - Each open side gets its share of all three to within a liter, and nothing leaves by a closed side. If every side is closed, the water waits. In a pond, what comes to rest is moved to the still water first, and the fork divides what runs on.
   - The water moves just once in a tick, by the sides that were worked out for it. Each branch goes to the neighbor on its own side, and a cell gets nothing else.
-  - No side is open uphill, or onto ground that stands above the water. That the other sides do open, and how large their shares are, is only tested.
+  - No side is open uphill, or onto ground that stands above the water, by the levels just before ponds rise in that tick. That the other sides do open, and how large their shares are, is only tested.
 - **Marsh grows only on ground near the waterline,** which means from half a meter below the local water level to a meter above it. Anywhere else it dies back at every tick, and neither tool can plant any. It does take root on any calm ground that has just surfaced. Working out the water's level and speed is only tested. The marsh that a bay starts with is placed by the sea's level instead.
-- **Neither tool digs or raises a hill,** or moves the sediment on it. A wall can stand on low hillside, and a cut takes it off again.
+- **Neither tool digs or raises a hill,** or moves the sediment on it. That a wall can stand on low hillside, and a cut takes it off again, is only tested.
 - **The gauge's reading calls a wall a wall,** even with marsh on it. Other ground is marsh if half of it is covered, and otherwise water just when it's below the water level. The words on the page are only tested.
 
 These are only tested:
 
 - Sand drops nearer than mud does, new marsh rises, unfed ground sinks, old channels choke, and a flood breaks the thinner bank.
 - In each of four bays, the river has three branches or more after six years. Thirty years later it has silted up some of those channels, and runs in new ones.
-- A wall that's drawn from hill to hill has no gap below its crest. Embankments keep the river out, openings draw sediment, and a dam across the whole river is washed out.
+- A wall that's drawn from hill to hill, below the river's valley, has no gap under its crest. Embankments keep the river out, openings draw sediment, fresh sediment can be scoured wherever there's no wall, and a dam across the whole river is washed out.
 - Behind generated walls, held water rises, comes to rest and builds up its bed. It digs nothing there in a new bay's first half year, nor in a twelve-year-old delta during a great flood, nor behind one wall that stands for two and a half years.
 - An opened pond falls and gives up its still water, and a shut one keeps it. A part of that is proved: when a cell is drained, its still water falls by the amount that was worked out if it has a way out, and by nothing if it hasn't.
 - In the first bay, a pond looks calm, the bed grows behind a wall with an opening, and the river finds the sea again.
 - A village gains ground when it's sent the river, drowns with its marsh, and is settled again. It's called gaining while the ground within 900 m is rising, apart from any that a wall shuts off from it.
+- The pointer that pressed last draws its own path and nothing else, and the arrow keys reach every cell.
 - The page draws each kind of thing in its place, and the figures that it shows add up.
 - Over a century in one bay, the main channel swings widely, and marsh that the river built drowns again. It also gets past dams across a grown delta. That's slow/century.stet, which the gate doesn't run.
 
@@ -59,7 +71,7 @@ It isn't proved that a tick never panics. An index or a sum that the compiler ca
 - This is a toy for seeing how a delta behaves, and its rates were tuned by eye. Water moves one cell in a tick, which is far slower than life. Driftwood that slows old channels, and a flood every sixth year that may break a bank, are put in by hand. Branches, bars and lobes come by themselves.
 - The old marsh and islands count as sediment that was delivered before the first year.
 - Embankments are rock, and the bay's floor is hard clay. Neither is river sediment, so neither is in the budget. A cut stirs the sediment that it meets into the water, apart from what has sunk deep and packed hard, which stays on the lowered bed. What settles in a cut afterward is loose, and sinks toward the cut's floor.
-- The ground's age is counted from when its marsh last took root. Nothing can be built in the river's valley, above the head of the bay, and nothing is saved between visits. Once something has been built or cut, the page asks before a new bay or a reload.
+- The ground's age is counted from when its marsh last took root. Nothing can be built in the river's valley, above the head of the bay.
 
 ## The code
 
@@ -68,6 +80,6 @@ It's all in site/src.
 - **rules/** is the world. Start with delta.stet, which has the tick. Floating-point physics only proposes how much should move, and ledger.stet and fork.stet move it, in whole liters. pond.stet decides which water is held.
 - **world.stet** runs the rules as Wasm, and session.stet paces them.
 - **draw/** has the shaders, and scene.stet puts them together.
-- The rest is the page, starting at app.stet.
+- The rest is the page, starting at app.stet. grip.stet turns pointers and keys into lines.
 
 The page uses Stet's look, icons, dialog, tabs, toasts, tooltips and shortcuts. It leaves out extra/zoomable, whose drag pans where ours builds, and extra/data_table, since the five villages are a row of meters with nothing to sort or filter.
