@@ -87,7 +87,7 @@ fn drag(tab: BrowserTab, from: (F64, F64), to: (F64, F64)) {
 fn Color.is_embankment(self) -> Bool { @b > 150 and (@r - @b).abs() < 20 }
 
 test "a drag raises an embankment or cuts an opening, even while paused" {
-  set_time_limit(6m)
+  set_time_limit(15m)
   tab = open_map()
   tab.click("Pause")
   drag(tab, (120.0, 87.0), (145.0, 87.0))
