@@ -9,16 +9,21 @@ Drag on the map to raise an **embankment** or **cut** an opening, and send a vil
     stet test
     stet build slow/century.stet && tmp/century    # the checks that take minutes
 
-## Open questions
+## Experiments
 
-The spec doesn't settle these, so each says what happens today.
+An experiment is a bay's number and its works. A work is one drag, or one run of arrow keys with Shift held. Each part of it happens at the moment it was drawn, and parts at the same moment happen in the order drawn.
 
-1. **Should a ring of embankments keep the water's level down inside it?** It keeps the river and its mud out, but the level inside creeps toward the one outside, as if by seepage, though no water is counted as entering. In a pond, that's about 17 cm in three years.
-2. **Should the gauge show what comes to rest in a pond?** It divides all that enters a cell among its sides. In a pond, a part of that stops instead: up to three tenths of a thin flow, and more of one that's too large for a channel.
-3. **Should ground keep its age when its marsh dies and comes back?** Its age starts again, so old marsh that a pond has drowned is later colored as new.
-4. **Should a wall be able to go higher?** Every crest is 1.6 m above the sea. So a pond that tops its own wall also tops a ring inside it. And behind a wall that's mended for ten years the ground itself gets that high, and nothing more can be built on it.
-5. **Should a cut clear driftwood?** It doesn't, so an old channel that's dug out is still slow.
-6. **Should a bay be saved, or a stroke undone?** Neither is. Once something has been built or cut, the page asks before a new bay or a reload.
+- **Compare.** Once there's a work, the panel gives the homes, the marsh and what's lost offshore beside those of the same bay left alone. A switch puts that bay on the map, in the gauge and in the budget, and the tools then build nothing.
+- **Go back** to the start of this year or an earlier one, and arrive paused. Works at exactly that moment are done. Later ones are drawn faintly, and happen again when their time comes. Drawing in the past drops none of them.
+- **Remove** any work in the list. If it had begun, the bay goes back to that moment without it. Undo removes the one that was drawn last.
+- **Keep.** A reload brings the experiment back at the same moment, paused, and asks first only if there are works that the browser can't keep. It can also be saved as a file, and opened anywhere.
+- **Waiting.** While the bay goes back or catches up, it shows its progress, tells no news and builds nothing that's drawn. It can be stopped where it is, with every work kept.
+
+These must always hold:
+
+- The same bay and works give the same delta at the same moment, to the liter, with the same villages and history, however that moment was reached.
+- The bay left alone is exactly what would have been seen if nothing had been built or cut.
+- In both bays, at every moment shown, the sediment and the forks add up, and marsh grows only near the waterline.
 
 ## Water that's held back
 
@@ -29,6 +34,8 @@ There are limits to that:
 - A pond rises about half a meter a year if it takes in the river's mouth and one village, and a larger one more slowly. So a wall around the whole bay can hold for well over ten years. Water and mud are shared over a pond at once, however far they have to go.
 - Once there's a way out, even a trickle past the end of a wall, the water that can run to it is a river again, and scours as one. "On the bed" can fall for a year or two as a wall gives way, and a gauge there can read more than the river brings.
 - A pond takes years to fall after it's opened, and tens of years by a narrow gap. Meanwhile it raises the bay outside, which can drown marsh there too.
+- A ring of embankments keeps the river and its mud out, but not the water's level. The level inside creeps toward the one outside, as if by seepage, though no water is counted as entering. In a pond, that's about 17 cm in three years.
+- The gauge divides all that enters a cell among its sides, and doesn't show the part that comes to rest in a pond. That's up to three tenths of a thin flow, and more of one that's too large for a channel.
 
 ## Its rules
 
@@ -71,7 +78,10 @@ It isn't proved that a tick never panics. An index or a sum that the compiler ca
 - This is a toy for seeing how a delta behaves, and its rates were tuned by eye. Water moves one cell in a tick, which is far slower than life. Driftwood that slows old channels, and a flood every sixth year that may break a bank, are put in by hand. Branches, bars and lobes come by themselves.
 - The old marsh and islands count as sediment that was delivered before the first year.
 - Embankments are rock, and the bay's floor is hard clay. Neither is river sediment, so neither is in the budget. A cut stirs the sediment that it meets into the water, apart from what has sunk deep and packed hard, which stays on the lowered bed. What settles in a cut afterward is loose, and sinks toward the cut's floor.
-- The ground's age is counted from when its marsh last took root. Nothing can be built in the river's valley, above the head of the bay.
+- The ground's age is counted from when its marsh last took root. So old marsh that a pond has drowned is colored as new when it comes back.
+- Nothing can be built in the river's valley, above the head of the bay.
+- Every wall's crest is 1.6 m above the sea. So a pond that tops its own wall also tops a ring inside it. And behind a wall that's mended for ten years the ground itself gets that high, and nothing more can be built on it.
+- A cut doesn't clear driftwood, so an old channel that's dug out is still slow.
 
 ## The code
 
