@@ -7,7 +7,7 @@ import /site/src/rules/coast
 import /site/src/rules/delta { Delta }
 import /site/src/rules/grid
 import /site/src/rules/river
-import /site/src/rules/works { Stroke, Work }
+import /site/src/rules/works { Kind, Stroke }
 
 fn run_for_years(edit delta: Delta, years: Size) {
   for _ in 0..years * river.ticks_per_year { delta.step() }
@@ -63,9 +63,9 @@ fn watch_a_wild_river() {
 fn meddle_at_random() {
   var delta = Delta(2), chance = random.new(1)
   for _ in 0..40 {
-    for work in Work.all {
+    for kind in Kind.all {
       from = vec2(chance.float() * 160.0, chance.float() * 60.0)
-      Stroke { work, from, to: vec2(160.0 - from.x, chance.float() * 60.0) }.apply(edit delta)
+      Stroke { kind, from, to: vec2(160.0 - from.x, chance.float() * 60.0) }.apply(edit delta)
     }
 
     run_for_years(edit delta, 1)
@@ -88,7 +88,7 @@ fn dam_a_grown_delta() {
   run_for_years(edit grown, 30)
   for y in [20.0, 35.0, 50.0, 65.0] {
     var delta = copy grown, years = 0, least_gain = Int.max_value()
-    Stroke { work: :embankment, from: vec2(0.0, y), to: vec2(160.0, y) }.apply(edit delta)
+    Stroke { kind: :embankment, from: vec2(0.0, y), to: vec2(160.0, y) }.apply(edit delta)
 
     // What's already past the dam takes a year to leave.
     while years < 20 {

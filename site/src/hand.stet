@@ -1,8 +1,8 @@
 // The tool that the person holds, and where on the map it is.
 import ./grip { Gesture, Grip }
-import ./rules/works { Stroke, Work }
+import ./rules/works { Kind, Stroke }
 
-pub table Tool | label: Str | work: Work? | hint: Str {
+pub table Tool | label: Str | kind: Kind? | hint: Str {
   embank       | "Embank"   | :embankment | "Drag on the map to raise a wall that turns the river."
   cut          | "Cut"      | :opening    | "Drag from a channel to a village to send it mud."
   measure      | "Measure"  | none        | "Point anywhere to see how the water divides there."
@@ -20,5 +20,5 @@ pub fn choose(chosen: Tool) { @tool = chosen }
 
 pub fn follow(gesture: Gesture) {
   line = @grip.follow(gesture) else return
-  if @tool.work is some(work) { @strokes.push(Stroke { work, from: line.from, to: line.to }) }
+  if @tool.kind is some(kind) { @strokes.push(Stroke { kind, from: line.from, to: line.to }) }
 }

@@ -9,7 +9,7 @@ const across_the_bay = [vec2(1.5, 40.0), vec2(157.5, 40.0)]
 fn first_bay_with_wall(corners: [Place]) -> World {
   var world = begin(1)
   for k in 1..corners.size {
-    build(edit world, Stroke { work: :embankment, from: corners[k - 1], to: corners[k] })
+    build(edit world, Stroke { kind: :embankment, from: corners[k - 1], to: corners[k] })
   }
 
   world
@@ -79,7 +79,7 @@ test "the bed grows behind a wall across the bay, and then the river finds the s
 test "the river runs out by an opening in that wall, and the bed still grows" {
   set_time_limit(6m)
   var world = first_bay_with_wall(across_the_bay)
-  build(edit world, Stroke { work: :opening, from: vec2(124.0, 37.0), to: vec2(124.0, 43.0) })
+  build(edit world, Stroke { kind: :opening, from: vec2(124.0, 37.0), to: vec2(124.0, 43.0) })
   for _ in 0..3 { expect gain_in_a_year(edit world) > 0 }
   expect measure(world, vec2(124.0, 40.0)).entering > 300_000
   expect reaches_the_sea_within(edit world, 1)

@@ -1,5 +1,5 @@
 import vectors { vec2 }
-import ./works { Stroke, Work }
+import ./works { Kind, Stroke }
 
 pub fn run_for(edit delta: Delta, ticks: Size) {
   for _ in 0..ticks { delta.step() }
@@ -193,7 +193,7 @@ pub fn drop_mud(edit delta: Delta, cell: Cell, liters: Size) {
 }
 
 // A stroke between two places on the map, and the ticks that pass after it.
-data Turn { work: Work, from: (u8, u8), to: (u8, u8), ticks: Int where 0 <= it <= 3 }
+data Turn { kind: Kind, from: (u8, u8), to: (u8, u8), ticks: Int where 0 <= it <= 3 }
 type Turns = List<Turn> where it.size <= 4
 
 fn on_map(spot: (u8, u8)) -> grid.Place { vec2(F64(spot.0) / 1.6, F64(spot.1) / 2.2) }
@@ -205,7 +205,7 @@ test "whatever has been built or cut, what has only just settled can be lifted a
   set_time_limit(10m)
   var delta = Delta(bay)
   for turn in turns {
-    Stroke { work: turn.work, from: on_map(turn.from), to: on_map(turn.to) }.apply(edit delta)
+    Stroke { kind: turn.kind, from: on_map(turn.from), to: on_map(turn.to) }.apply(edit delta)
     run_for(edit delta, turn.ticks)
   }
 

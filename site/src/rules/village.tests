@@ -12,7 +12,7 @@ test "a village drowns with its marsh, and is settled again when marsh returns" 
   var delta = Delta(1)
   var village = Village("Saltwick", coast.islands[1], delta)
   for lot in village.lots {
-    Stroke { work: :opening, from: lot.place, to: lot.place }.apply(edit delta)
+    Stroke { kind: :opening, from: lot.place, to: lot.place }.apply(edit delta)
   }
 
   village.review(delta)

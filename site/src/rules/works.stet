@@ -7,17 +7,17 @@ import ./ledger
 import ./marsh
 
 // An embankment is wide enough that no line of it, at any angle, has a gap.
-pub table Work | radius: F64 {
+pub table Kind | radius: F64 {
   embankment   | 0.95
   opening      | 1.6
 }
 
-pub data Stroke { work: Work, from: Place, to: Place }
+pub data Stroke { kind: Kind, from: Place, to: Place }
 
 pub fn Stroke.apply(self, edit delta: Delta) {
   // Neither tool delivers or loses anything, and an embankment doesn't move a liter.
   claim ledger.is_shut((old delta).ledger, delta.ledger) and delta.tick == (old delta).tick
-  claim if @work == :embankment { identical(delta.ledger, (old delta).ledger) }
+  claim if @kind == :embankment { identical(delta.ledger, (old delta).ledger) }
 
   // Neither can plant marsh.
   claim marsh.has_not_grown((old delta).patches, delta.patches)
@@ -25,12 +25,12 @@ pub fn Stroke.apply(self, edit delta: Delta) {
   // A wall may stand on a hill, but neither tool changes the hill itself, or the sediment on it.
   claim has_spared_hills(old delta, delta)
 
-  for cell in grid.cells_along(@from, @to, @work.radius) {
+  for cell in grid.cells_along(@from, @to, @kind.radius) {
     invariant has_spared_hills(old delta, delta)
 
     // The river's valley is left alone, so that it can always get in.
     if coast.is_in_valley(grid.center(cell)) { continue }
-    match @work {
+    match @kind {
       :embankment => delta.embank(cell)
       :opening => delta.dredge(cell)
     }

@@ -16,7 +16,7 @@ fn sediment_near(delta: Delta, place: Place) -> Int {
 test "an embankment at any angle leaves no gap" (turn: u8, offset: u8) {
   along = vec2(F64(turn).cos(), F64(turn).sin())
   middle = vec2(80.0, 60.0) + F64(offset) / 97.0
-  wall = grid.cells_along(middle - along * 9.0, middle + along * 9.0, Work.embankment.radius)
+  wall = grid.cells_along(middle - along * 9.0, middle + along * 9.0, Kind.embankment.radius)
   for cell in grid.cells_along(middle, middle, 6.0) {
     side = along.cross(grid.center(cell) - middle)
     for other in grid.neighbors(cell) {
@@ -30,7 +30,7 @@ test "a ring of embankments keeps the river out" {
   var delta = Delta(1)
   corners = [vec2(45.0, 20.0), vec2(68.0, 22.0), vec2(66.0, 44.0), vec2(44.0, 41.0)]
   for k, from in corners {
-    Stroke { work: :embankment, from, to: corners[(k + 1) % 4] }.apply(edit delta)
+    Stroke { kind: :embankment, from, to: corners[(k + 1) % 4] }.apply(edit delta)
   }
 
   run_for(edit delta, 150)
@@ -42,7 +42,7 @@ test "an opening sends sediment to a bay that had little" {
   set_time_limit(2m)
   var opened = Delta(1), untouched = Delta(1)
   bay = vec2(107.0, 23.0)
-  Stroke { work: :opening, from: vec2(80.0, 17.0), to: bay }.apply(edit opened)
+  Stroke { kind: :opening, from: vec2(80.0, 17.0), to: bay }.apply(edit opened)
   run_for(edit opened, 300)
   run_for(edit untouched, 300)
   expect sediment_near(opened, bay) > sediment_near(untouched, bay) + 100_000_000
@@ -51,9 +51,9 @@ test "an opening sends sediment to a bay that had little" {
 test "an opening removes an embankment" {
   var delta = Delta(1)
   place = vec2(70.0, 70.0)
-  Stroke { work: :embankment, from: place, to: place }.apply(edit delta)
+  Stroke { kind: :embankment, from: place, to: place }.apply(edit delta)
   expect delta.height(grid.cell_at(place)) > 1.5
-  Stroke { work: :opening, from: place, to: place }.apply(edit delta)
+  Stroke { kind: :opening, from: place, to: place }.apply(edit delta)
   expect delta.grounds.all(ground => ground.embankment == 0.0)
   expect (delta.height(grid.cell_at(place)) + 2.4).abs() < 0.001
 }
@@ -74,7 +74,7 @@ test "a cut stirs the sediment that it meets into the water" {
   var delta = Delta(1)
   island = grid.cell_at(coast.islands[1])
   bed = copy delta.ledger.beds[island]
-  Stroke { work: :opening, from: coast.islands[1], to: coast.islands[1] }.apply(edit delta)
+  Stroke { kind: :opening, from: coast.islands[1], to: coast.islands[1] }.apply(edit delta)
   stirred = delta.ledger.flows[island]
   expect bed.total() > 10_000_000 and delta.ledger.beds[island].total() == 0
   expect (stirred.water, stirred.sand, stirred.mud) == (0, bed.sand, bed.mud)
@@ -83,7 +83,7 @@ test "a cut stirs the sediment that it meets into the water" {
 test "a second cut stirs up what has settled in the first" {
   var delta = Delta(1)
   line = [vec2(80.0, 17.0), vec2(106.0, 24.0)]
-  channel = grid.cells_along(line[0], line[1], Work.opening.radius)
+  channel = grid.cells_along(line[0], line[1], Kind.opening.radius)
   draw(edit delta, :opening, line)
   run_for(edit delta, river.ticks_per_year)
   silted = channel.sum(cell => delta.ledger.beds[cell].total())
@@ -101,8 +101,8 @@ test "a flood can't break an embankment, so it takes the other bank" {
 test "a flood breaks no bank inside a pond" {
   var delta = Delta(71)
   corner = vec2(16.0, 70.0 - 210.0 / 4.5)
-  Stroke { work: :embankment, from: vec2(0.0, 11.0), to: corner }.apply(edit delta)
-  Stroke { work: :embankment, from: corner, to: vec2(160.0, 11.0) }.apply(edit delta)
+  Stroke { kind: :embankment, from: vec2(0.0, 11.0), to: corner }.apply(edit delta)
+  Stroke { kind: :embankment, from: corner, to: vec2(160.0, 11.0) }.apply(edit delta)
   run_for(edit delta, 40)
   expect river.is_breaking_banks(delta.tick) and delta.latest_breach is none
 }
@@ -110,7 +110,7 @@ test "a flood breaks no bank inside a pond" {
 test "a river that's dammed from hill to hill rises, and washes the dam out" {
   set_time_limit(2m)
   var delta = Delta(1)
-  Stroke { work: :embankment, from: vec2(0.0, 11.0), to: vec2(160.0, 11.0) }.apply(edit delta)
+  Stroke { kind: :embankment, from: vec2(0.0, 11.0), to: vec2(160.0, 11.0) }.apply(edit delta)
   dam_size = delta.grounds.count(ground => ground.embankment > 0.0)
   run_for(edit delta, 20)
   expect water_near(delta, vec2(80.0, 21.0)) == 0
@@ -121,8 +121,8 @@ test "a river that's dammed from hill to hill rises, and washes the dam out" {
 
 test "nothing is built in the valley, or beyond the map" {
   var delta = Delta(1)
-  Stroke { work: :embankment, from: vec2(-50.0, 4.0), to: vec2(250.0, 4.0) }.apply(edit delta)
-  Stroke { work: :embankment, from: vec2(-50.0, 0.0), to: vec2(-50.0, 900.0) }.apply(edit delta)
+  Stroke { kind: :embankment, from: vec2(-50.0, 4.0), to: vec2(250.0, 4.0) }.apply(edit delta)
+  Stroke { kind: :embankment, from: vec2(-50.0, 0.0), to: vec2(-50.0, 900.0) }.apply(edit delta)
   expect delta.grounds == Delta(1).grounds
 }
 
@@ -155,9 +155,9 @@ fn places_of(corners: Corners) -> List<Place> {
   corners.map(((x, y)) => vec2(16.0 + F64(x) / 2.0, 70.0 - F64(y) / 4.5))
 }
 
-pub fn draw(edit delta: Delta, work: Work, places: [Place]) {
+pub fn draw(edit delta: Delta, kind: Kind, places: [Place]) {
   for k in 1..places.size {
-    Stroke { work, from: places[k - 1], to: places[k] }.apply(edit delta)
+    Stroke { kind, from: places[k - 1], to: places[k] }.apply(edit delta)
   }
 }
 
@@ -224,7 +224,7 @@ test "a wall can be built on the shore at the head of the bay" {
   shore = grid.cells_along(vec2(0.0, 7.0), vec2(160.0, 7.0), 0.9)
     .filter(cell => not delta.grounds[cell].is_hill() and (grid.center(cell).x - 82.0).abs() > 6.0)
   expect not shore.is_empty()
-  Stroke { work: :embankment, from: vec2(0.0, 7.0), to: vec2(160.0, 7.0) }.apply(edit delta)
+  Stroke { kind: :embankment, from: vec2(0.0, 7.0), to: vec2(160.0, 7.0) }.apply(edit delta)
   expect shore.all(cell => delta.height(cell) > 1.59)
 }
 
@@ -301,7 +301,7 @@ test "an opened pond falls and gives up its still water, while a shut one goes o
   var shut = Delta(each(1, 2))
   corners = [vec2(66.0, 8.0), vec2(68.0, 42.0), vec2(128.0, 42.0), vec2(130.0, 8.0)]
   for k in 1..4 {
-    Stroke { work: :embankment, from: corners[k - 1], to: corners[k] }.apply(edit shut)
+    Stroke { kind: :embankment, from: corners[k - 1], to: corners[k] }.apply(edit shut)
   }
 
   run_for(edit shut, river.ticks_per_year)
@@ -310,7 +310,7 @@ test "an opened pond falls and gives up its still water, while a shut one goes o
   expect held > 500_000_000
 
   var opened = copy shut
-  Stroke { work: :opening, from: corners[1], to: corners[2] }.apply(edit opened)
+  Stroke { kind: :opening, from: corners[1], to: corners[2] }.apply(edit opened)
   run_for(edit opened, 1)
 
   // It doesn't all come out at once.
