@@ -13,7 +13,7 @@ import ./rules/village { Village }
 import ./rules/works { Stroke }
 
 // The river runs this long before it's first shown, so that its mud has reached the bay.
-const head_start = 150
+pub const head_start = 150
 
 const years_remembered = 150
 

@@ -1,4 +1,5 @@
 // What people can do to the river.
+import json { Json }
 import ./coast
 import ./delta { Delta }
 import ./grid { Place }
@@ -11,6 +12,8 @@ pub table Kind | radius: F64 {
   embankment   | 0.95
   opening      | 1.6
 }
+
+pub Kind is Json
 
 pub data Stroke { kind: Kind, from: Place, to: Place }
 

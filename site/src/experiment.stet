@@ -1,0 +1,64 @@
+// An experiment is a bay's number and its works. With the moment that it has reached, that's all
+// that has to be kept or handed in, since the rules give the same delta from it every time.
+import json { Json }
+import ./rules/grid { Place }
+import ./rules/river
+import ./rules/works { Kind, Stroke }
+import ./world
+
+// A moment at which the bay can be seen, and drawn in.
+pub type Tick = Size where it >= world.head_start
+
+// Year 1 starts when the bay is first shown.
+pub fn start_of(year: Int) -> Tick { max((year - 1) * river.ticks_per_year, world.head_start) }
+
+pub data Part is Json { tick: Tick, from: Place, to: Place }
+
+// One drag, or one run of arrow keys.
+pub type Work { pub readonly kind: Kind, pub readonly parts: List<Part> } where parts.size > 0
+  claim every k in 1..@parts.size { @parts[k - 1].tick <= @parts[k].tick }
+
+pub Work is Json
+
+pub fn Work.start(self) -> Tick { @parts[0].tick }
+
+fn Work.end(self) -> Tick { @parts[@parts.size - 1].tick }
+
+// `works` are in the order that they were drawn, which needn't be the order of time.
+pub data Experiment { bay: u32, moment: Tick, works: List<Work> }
+pub Experiment is Json { is_saved = true }
+
+pub fn Experiment.new(bay: u32) -> Experiment { Experiment { bay, moment: start_of(1), works: [] } }
+
+pub fn Experiment.to_text(self) -> Text { json.encode(self) }
+
+// This is none for anything but a whole, valid experiment.
+pub fn Experiment.from_text(text: Str) -> Experiment? { json.try_decode<Experiment>(text) }
+
+// What's built at one moment, in the order that it was drawn.
+pub fn strokes_at(works: [Work], tick: Size) -> List<Stroke> {
+  works.flat_map(work => {
+    work.parts
+      .filter(part => part.tick == tick)
+      .map(part => Stroke { kind: work.kind, from: part.from, to: part.to })
+  })
+}
+
+// Adds a stroke at the present moment. One that continues a drag joins the last work, unless the
+// tool has changed or the bay has gone back since.
+pub fn Experiment.add(edit self, stroke: Stroke, is_continuing: Bool) {
+  part = Part { tick: @moment, from: stroke.from, to: stroke.to }
+  if is_continuing
+      and @works.last() is some(last)
+      and last.kind == stroke.kind
+      and last.end() <= @moment {
+    @works[@works.size - 1].parts.push(part)
+  } else {
+    @works.push(Work { kind: stroke.kind, parts: [part] })
+  }
+}
+
+// Where each work is in `works`, in order of time.
+pub fn by_time(works: [Work]) -> List<Size> {
+  List<Size>.filled_by(works.size, index => index).sorted_by(index => works[index].start())
+}

@@ -1,0 +1,87 @@
+import vectors { vec2 }
+
+fn dot(kind: Kind, x: F64) -> Stroke { Stroke { kind, from: vec2(x, 9.0), to: vec2(x, 9.0) } }
+
+fn Experiment.add_at(edit self, moment: Tick, stroke: Stroke, is_continuing: Bool = false) {
+  @moment = moment
+  @add(stroke, is_continuing)
+}
+
+expect [1, 2, 6].map(year => start_of(year)) == [150, 240, 1200]
+
+test "a drag is one work however long it takes, until the tool changes" {
+  var plan = Experiment(1)
+  plan.add_at(230, dot(:embankment, 1.0))
+  plan.add_at(250, dot(:embankment, 2.0), is_continuing: true)
+  plan.add_at(250, dot(:opening, 3.0), is_continuing: true)
+  plan.add_at(250, dot(:opening, 4.0))
+  expect plan.works.map(work => (work.kind, work.start(), work.parts.size))
+    == [(:embankment, 230, 2), (:opening, 250, 1), (:opening, 250, 1)]
+}
+
+test "works are listed in order of time, and ties in the order drawn" {
+  var plan = Experiment(1)
+  for moment in [480, 150, 480, 240] { plan.add_at(moment, dot(:opening, 1.0)) }
+  expect by_time(plan.works) == [1, 3, 0, 2]
+}
+
+// A pointer's place is always a finite number.
+data Mark {
+  moment: Int where 150 <= it < 154,
+  kind: Kind,
+  x: F64 where it.is_finite(),
+  is_continuing: Bool,
+}
+
+fn drawn(marks: [Mark]) -> Experiment {
+  var plan = Experiment(1)
+  for mark in marks {
+    plan.add_at(mark.moment, dot(mark.kind, mark.x), mark.is_continuing)
+  }
+
+  plan
+}
+
+test "each part happens at the moment it was drawn, in the order drawn" (marks: List<Mark>) {
+  for tick in 150..154 {
+    wanted = marks.filter(mark => mark.moment == tick).map(mark => dot(mark.kind, mark.x))
+    expect strokes_at(drawn(marks).works, tick) == wanted
+  }
+}
+
+test "an experiment reads back from its text, and no shorter part of that is one" (
+  marks: List<Mark>,
+  cut: u16,
+) {
+  plan = drawn(marks)
+  text = plan.to_text()
+  expect Experiment.from_text(text) == plan
+  expect Experiment.from_text(text.first_bytes(cut % text.size)) is none
+}
+
+const sample = """
+  \{"bay":1,"moment":1200,"works":[\{"kind":"opening","parts":[
+  \{"tick":480,"from":\{"x":124,"y":37},"to":\{"x":124,"y":40}},
+  \{"tick":481,"from":\{"x":124,"y":40},"to":\{"x":124,"y":43}}]}]}
+  """
+
+test "a text that isn't a valid experiment is refused" {
+  expect Experiment.from_text(sample)?.moment == 1200
+  for text in ["", "The river is long and muddy.", `{}`, "[]", "null", sample + sample] {
+    expect Experiment.from_text(text) is none
+  }
+
+  for (good, bad) in [
+    (`"bay":1`, `"bay":-1`),
+    ("1200", "149"),
+    ("1200", "1200.5"),
+    ("480", "149"),
+    ("481", "479"),
+    ("opening", "bridge"),
+    ("37", "1e999"),
+    ("37", "null"),
+    (`"works":[`, `"works":[{"kind":"opening","parts":[]},`),
+  ] {
+    expect Experiment.from_text(sample.replace(good, bad)) is none
+  }
+}
