@@ -12,7 +12,7 @@ import ./legend { Legend }
 import ./map { BayMap }
 import ./session
 
-const config = site.Config { wasm: ["site/src/world"] }
+const config = site.Config { wasm: ["site/src/lab"] }
 
 view Page() {
   <main class="dark" on.keydown={controls.hear_key(event)}>

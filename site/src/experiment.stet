@@ -15,10 +15,15 @@ pub fn start_of(year: Int) -> Tick { max((year - 1) * river.ticks_per_year, worl
 pub data Part is Json { tick: Tick, from: Place, to: Place }
 
 // One drag, or one run of arrow keys.
-pub type Work { pub readonly kind: Kind, pub readonly parts: List<Part> } where parts.size > 0
-  claim every k in 1..@parts.size { @parts[k - 1].tick <= @parts[k].tick }
+pub data Work is Json { kind: Kind, parts: List<Part> } where parts.size > 0 and is_in_order(parts)
 
-pub Work is Json
+fn is_in_order(parts: [Part]) -> Bool {
+  for k in 1..parts.size {
+    if parts[k].tick < parts[k - 1].tick { return false }
+  }
+
+  true
+}
 
 pub fn Work.start(self) -> Tick { @parts[0].tick }
 

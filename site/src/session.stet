@@ -3,10 +3,12 @@ import router
 import widgets/dialog
 import widgets/toasts
 import ./chart { Chart }
+import ./experiment { Experiment }
 import ./hand
+import ./lab { Lab }
 import ./news
 import ./rules/reading { Reading }
-import ./world { Report, World }
+import ./world { Report }
 
 pub table Pace | label: Str | ticks_per_second: F64 {
   paused       | "Pause"    | 0.0
@@ -56,8 +58,8 @@ task run_world {
   // Nothing about the last bay is news in this one.
   @report = Report {}
   @has_works = false
-  var bay = world.begin(@seed), ticks_due = 0.0
-  publish(bay)
+  var bench = lab.open(Experiment(@seed)), ticks_due = 0.0
+  publish(bench)
   var last_frame = await Window.next_frame()
   loop {
     // A slow machine gets a slower world, rather than ever more ticks to catch up on.
@@ -68,16 +70,16 @@ task run_world {
     ticks_due -= F64(ticks)
 
     strokes = hand.collect_strokes()
-    for stroke in strokes { world.build(edit bay, stroke) }
+    for stroke in strokes { _ = lab.draw(edit bench, stroke, false) }
     if not strokes.is_empty() { @has_works = true }
-    world.advance(edit bay, ticks)
-    if ticks > 0 or not strokes.is_empty() { publish(bay) }
-    @latest_reading = hand.place.map(place => world.measure(bay, place))
+    lab.advance(edit bench, ticks)
+    if ticks > 0 or not strokes.is_empty() { publish(bench) }
+    @latest_reading = hand.place.map(place => lab.measure(bench, :built, place))
   }
 }
 
-fn publish(bay: World) {
-  @latest_chart = world.survey(bay)
-  previous = replace(edit @report, world.report(bay))
+fn publish(bench: Lab) {
+  @latest_chart = lab.survey(bench, :built)
+  previous = replace(edit @report, lab.report(bench, :built))
   for line in news.between(previous, @report) { toasts.show(line) }
 }

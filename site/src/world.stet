@@ -1,4 +1,4 @@
-// The page's only door to the rules. These functions run as Wasm, where the World stays.
+// One bay at one moment: its delta, its villages and its history.
 import ./chart { Chart }
 import ./rules/breach { Breach }
 import ./rules/coast
@@ -19,8 +19,8 @@ const years_remembered = 150
 
 // `marsh_by_year` has the hectares of marsh at the start of each recent year. `old_marsh` is what
 // had been delivered before the first.
-pub unique type World {
-  delta: Delta,
+pub type World {
+  pub readonly delta: Delta,
   villages: List<Village>,
   marsh_by_year: List<Int> = [],
   old_marsh: ProofOnly<Flow>,
@@ -55,7 +55,7 @@ pub data Report {
   marsh_by_year: List<Int> = [],
 }
 
-export fn begin(seed: u32) -> World {
+pub fn begin(seed: u32) -> World {
   delta = Delta(seed)
   spec laid_down = delta.ledger.delivered
   var world = World { villages: village.found_all(delta), delta, old_marsh: proof_only(laid_down) }
@@ -63,27 +63,27 @@ export fn begin(seed: u32) -> World {
   world
 }
 
-export fn advance(edit world: World, ticks: Size) {
+pub fn advance(edit world: World, ticks: Size) {
   claim world.delta.tick == (old world).delta.tick + ticks
   claim world.old_marsh == (old world).old_marsh
 
   for _ in 0..ticks { world.step() }
 }
 
-export fn build(edit world: World, stroke: Stroke) {
+pub fn build(edit world: World, stroke: Stroke) {
   claim ledger.is_shut((old world).delta.ledger, world.delta.ledger)
   claim marsh.has_not_grown((old world).delta.patches, world.delta.patches)
 
   stroke.apply(edit world.delta)
 }
 
-export fn survey(world: World) -> Chart { Chart.of(world.delta) }
+pub fn survey(world: World) -> Chart { Chart.of(world.delta) }
 
-export fn measure(world: World, place: Place) -> Reading {
+pub fn measure(world: World, place: Place) -> Reading {
   Reading.at(world.delta, grid.cell_at(place))
 }
 
-export fn report(world: World) -> Report {
+pub fn report(world: World) -> Report {
   claim result.budget == world.delta.ledger.budget()
 
   Report {

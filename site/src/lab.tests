@@ -1,0 +1,105 @@
+import random
+import vectors { vec2 }
+import ./rules/works { Kind }
+import ./world { World }
+
+const wall = Stroke { kind: :embankment, from: vec2(1.5, 40.0), to: vec2(157.5, 40.0) }
+const cut = Stroke { kind: :opening, from: vec2(124.0, 37.0), to: vec2(124.0, 43.0) }
+
+fn finish_catching_up(edit lab: Lab) {
+  while is_catching_up(lab) { advance(edit lab, 7) }
+}
+
+// The slow, plain way: one bay from its start, with no checkpoints.
+fn replayed(first: World, drawn: [(Int, Stroke)], moment: Int) -> World {
+  var bay = first
+  loop {
+    for (tick, stroke) in drawn {
+      if tick == bay.delta.tick { world.build(edit bay, stroke) }
+    }
+
+    if bay.delta.tick == moment { return bay }
+    world.advance(edit bay, 1)
+  }
+}
+
+// A failed `expect` on the bays themselves would print every cell.
+fn is_same(one: World, other: World) -> Bool {
+  one.delta == other.delta and world.report(one) == world.report(other)
+}
+
+test "whatever is done around the turn of a year, both bays are as if played straight through" {
+  set_time_limit(10m)
+  var lab = open(Experiment { ..Experiment(1), moment: 232 }), chance = random.new(1)
+  finish_catching_up(edit lab)
+  first = copy lab.bays.built
+
+  // Each work here has one stroke, and they're close enough to cross.
+  var drawn = List<(Int, Stroke)>(), moment = 232
+  for _ in 0..60 {
+    match chance.below(6) {
+      0 | 1 => {
+        ticks = chance.below(9)
+        advance(edit lab, ticks)
+        moment += ticks
+      }
+      2 | 3 => {
+        from = vec2(70.0 + chance.float() * 20.0, 20.0)
+        stroke = Stroke { kind: Kind.all[chance.below(2)], from, to: vec2(160.0 - from.x, 30.0) }
+        expect draw(edit lab, stroke, false)
+        drawn.push((moment, stroke))
+      }
+      4 => {
+        moment = min(moment, [232, 239, 240, 241][chance.below(4)])
+        go_back(edit lab, moment)
+      }
+      else => if not drawn.is_empty() {
+        index = chance.below(drawn.size)
+        (start, _) = drawn.remove(index)
+        expect remove(edit lab, index) == (start <= moment)
+        moment = min(moment, start)
+      }
+    }
+
+    finish_catching_up(edit lab)
+    expect is_same(lab.bays.on(:built), replayed(first, drawn, moment))
+    expect is_same(lab.bays.on(:alone), replayed(first, [], moment))
+  }
+}
+
+test "catching up builds nothing that's drawn, and can be stopped with every work kept" {
+  set_time_limit(6m)
+  var plan = Experiment(1)
+  plan.add(wall, false)
+  plan.moment = 160
+  plan.add(cut, false)
+  var lab = open(plan)
+  advance(edit lab, 4)
+  expect not draw(edit lab, cut, false) and plan_of(lab) == plan
+
+  stop(edit lab)
+  expect not is_catching_up(lab) and plan_of(lab) == Experiment { ..plan, moment: 154 }
+  expect measure(lab, :built, vec2(124.0, 40.0)).surface == :embankment
+  advance(edit lab, 6)
+  expect measure(lab, :built, vec2(124.0, 40.0)).surface == :open_water
+}
+
+test "a work that's removed while catching up ends the wait at the moment it began" {
+  set_time_limit(6m)
+  var plan = Experiment { ..Experiment(1), moment: 155 }
+  plan.add(wall, false)
+  var lab = open(Experiment { ..plan, moment: 900 })
+  expect remove(edit lab, 0)
+  advance(edit lab, 100)
+  expect report(lab, :built).tick == 155 and report(lab, :built) == report(lab, :alone)
+}
+
+test "the last century has a checkpoint every three years, and all of time has few" {
+  var years: List<Size> = [0]
+  for now in 1..=5000 {
+    years.retain(year => is_worth_keeping(year, now))
+    years.push(now)
+    expect years[0] == 0 and years.size <= if now <= 100 { 38 } else { 65 }
+    for k in 1..years.size { expect years[k] <= now - 100 or years[k] - years[k - 1] <= 3 }
+  }
+}
