@@ -6,8 +6,8 @@ body { margin: 0; }
 main { display: grid; grid-template-columns: 1fr 21.5rem; gap: 1.25rem; height: 100dvh; padding: 0.75rem; background: #0b1822; }
 
 /* The map is as large as fits, in the shape of the camera in draw/framing.stet. */
-.stage { container-type: size; display: grid; place-items: center; }
-.map { container-type: inline-size; position: relative; width: min(100cqw, 100cqh * 156 / 111); aspect-ratio: 156 / 111; }
+.stage { container-type: size; display: grid; place-content: center; grid-template-columns: min(100cqw, (100cqh - 4rem) * 156 / 111); }
+.map { container-type: inline-size; position: relative; aspect-ratio: 156 / 111; }
 .map canvas { position: absolute; width: 100%; height: 100%; border-radius: 10px; touch-action: none; cursor: crosshair; }
 .map .alert { position: absolute; inset: 40% 15% auto; }
 .pin { position: absolute; translate: -50% -50%; pointer-events: none; }
@@ -39,7 +39,10 @@ aside .gauge { grid-template-columns: 3.6rem 1fr; gap: 0.7rem; align-items: cent
 .gauge line { stroke: #e6bb7e; stroke-linecap: round; }
 .gauge p { height: 2lh; font-size: 0.9em; line-height: 1.3; color: var(--muted-foreground); }
 
-.legend [role="tabpanel"] { display: grid; gap: 0.15rem; margin: 0; padding: 0; font-size: 0.9em; color: var(--muted-foreground); }
+.legend { display: flex; justify-content: space-between; align-items: center; gap: 1.5rem; height: 4rem; padding: 0.4rem 0.25rem 0; }
+.legend [role="tablist"] { flex: none; }
+.legend [role="tabpanel"] { flex: 0 1 22rem; display: grid; gap: 0.15rem; margin: 0; padding: 0; font-size: 0.9em; line-height: 1.3; color: var(--muted-foreground); }
+.legend p { margin: 0; }
 .legend svg { width: 100%; height: 0.65rem; }
 .marks { display: flex; justify-content: space-between; }
 
@@ -65,6 +68,14 @@ aside .gauge { grid-template-columns: 3.6rem 1fr; gap: 0.7rem; align-items: cent
 .budget p::before { content: ""; width: 0.6em; height: 0.6em; border-radius: 50%; background: var(--swatch); }
 .budget p span { margin-left: auto; }
 
+.embankment { --swatch: #e4e0d8; }
+.opening { --swatch: #6fe0e8; }
+aside > .notebook { flex: 1 0 7rem; display: flex; flex-direction: column; padding-top: 0.5rem; border-top: 1px solid #ffffff18; }
+.notebook ol { flex: 1 1 0; margin: 0; padding: 0; overflow-y: auto; }
+.notebook li { display: flex; align-items: center; gap: 0.5em; height: 1.7rem; padding-left: 0.4rem; border-radius: 6px; }
+.notebook li::before { content: ""; width: 1em; height: 0.25em; border-radius: 1em; background: var(--swatch); }
+.notebook li small { margin-left: auto; }
+
 dialog.guide { width: min(38rem, 92vw); }
 .guide > * { margin: 0 0 0.7rem; }
 .guide > p { color: inherit; }
@@ -78,5 +89,5 @@ dialog.guide { width: min(38rem, 92vw); }
 
 @media (max-width: 46rem), (orientation: portrait) {
   main { grid-template-columns: minmax(0, 1fr); align-content: start; gap: 0.75rem; height: auto; min-height: 100dvh; padding: 0.5rem; }
-  .stage { aspect-ratio: 156 / 111; }
+  .stage { container-type: normal; grid-template-columns: minmax(0, 1fr); }
 }

@@ -8,7 +8,7 @@ with test_tabs
 fn open_map() -> BrowserTab {
   tab = open_blank_tab()
   tab.add_gpu()
-  tab.resize(1100, 520)
+  tab.resize(1100, 584)
   tab.set_frame_rate(20)
   tab.visit("/")
   wait(150ms)
@@ -72,12 +72,12 @@ test "a browser with no GPU is told so" {
   expect test_tabs.open_tab("/").is_visible("This page needs a browser with WebGPU.")
 }
 
-fn point_at(tab: BrowserTab, x: F64, y: F64) {
+pub fn point_at(tab: BrowserTab, x: F64, y: F64) {
   (across, down) = pixel_of(tab, x, y)
   tab.point_at(css("canvas"), across, down)
 }
 
-fn drag(tab: BrowserTab, from: (F64, F64), to: (F64, F64)) {
+pub fn drag(tab: BrowserTab, from: (F64, F64), to: (F64, F64)) {
   point_at(tab, from.0, from.1)
   tab.pointer_down()
   point_at(tab, to.0, to.1)
@@ -124,7 +124,7 @@ test "the keyboard chooses a tool, moves it, and builds only while Shift is held
 }
 
 // What the gauge calls the ground at a place.
-fn ground_at(tab: BrowserTab, x: F64, y: F64) -> Text {
+pub fn ground_at(tab: BrowserTab, x: F64, y: F64) -> Text {
   point_at(tab, x, y)
   wait(100ms)
   tab.texts(css(".gauge h2"))[0]
@@ -203,7 +203,7 @@ fn number_in(text: Str) -> Int {
   text.cut(' ').0.replace(",", "").to_int() else panic("no number")
 }
 
-fn open_panel() -> BrowserTab {
+pub fn open_panel() -> BrowserTab {
   tab = test_tabs.open_tab("/")
   tab.set_frame_rate(20)
   tab

@@ -3,11 +3,11 @@ import ./rules/ledger { Budget }
 import ./rules/river
 import ./rules/village { Village, lot_count }
 
-pub view Calendar(tick: Size) {
+pub view Calendar(bay: u32, tick: Size) {
   cubic_meters = (river.usual_water * river.strength(tick) / 1000.0).to_int_clamped()
 
   <div class="calendar">
-    <strong>"Year {river.year(tick)}"</strong>
+    <p><strong>"Year {river.year(tick)}"</strong>" in "<span>"Bay {bay}"</span></p>
     <small>"{cubic_meters.with_commas()} m³/s, {river.season(tick)}"</small>
   </div>
 }

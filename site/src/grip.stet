@@ -12,10 +12,17 @@ pub type Gesture =
   | lift(Pointer)
   | leave(Pointer)
   | nudge(step: Place, is_working: Bool)
+  | end_run
 
 // `holder` is the pointer that's drawing. While there's one, the others can't move the tool or put
-// it down, or two would build a wall between them.
-pub type Grip { pub readonly place: Place? = none, holder: Pointer? = none }
+// it down, or two would build a wall between them. `drags` counts the presses so far, and the runs
+// of arrow keys, so that the lines of each can be told from the rest.
+pub type Grip {
+  pub readonly place: Place? = none,
+  pub readonly drags: Int = 0,
+  holder: Pointer? = none,
+  is_in_run: Bool = false,
+}
 
 pub fn Grip.new() -> Grip { Grip {} }
 
@@ -23,7 +30,7 @@ pub fn Grip.new() -> Grip { Grip {} }
 pub fn Grip.follow(edit self, gesture: Gesture) -> Line? {
   match gesture {
     :press(pointer, at) => {
-      self = Grip { place: at, holder: pointer }
+      self = Grip { place: at, drags: @drags + 1, holder: pointer }
       return Line { from: at, to: at }
     }
     :move(pointer, to) => {
@@ -34,14 +41,18 @@ pub fn Grip.follow(edit self, gesture: Gesture) -> Line? {
     :lift(pointer) => if @obeys(pointer) { @holder = none }
 
     // The tool stays where a finger left it, so that the gauge can be read.
-    :leave(pointer) => if @obeys(pointer) and not pointer.is_finger { self = Grip {} }
+    :leave(pointer) => if @obeys(pointer) and not pointer.is_finger {
+      (@place, @holder) = (none, none)
+    }
     :nudge(step, is_working) => {
       // The keyboard starts from the middle of the map.
       from = @place else framing.place_at(0.5, 0.5)
       to = framing.nearest_in_view(from + step)
-      self = Grip { place: to }
+      if is_working and not @is_in_run { @drags += 1 }
+      self = Grip { place: to, drags: @drags, is_in_run: is_working }
       if is_working { return Line { from, to } }
     }
+    :end_run => @is_in_run = false
   }
 
   none

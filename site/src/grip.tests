@@ -60,3 +60,27 @@ test "the arrow keys reach any cell that a mouse can point at, from anywhere" (
 
   expect grip.cell() == cell
 }
+
+test "a run of arrow keys is one drag, until Shift is let go or something else takes over" {
+  (mouse, step) = (Pointer { id: 0, is_finger: false }, vec2(1.0, 0.0))
+  gestures: List<(Gesture, Int)> = [
+    (:nudge(step, true), 1),
+    (:move(mouse, step), 1),
+    (:leave(mouse), 1),
+    (:nudge(step, true), 1),
+    (:end_run, 1),
+    (:nudge(step, true), 2),
+    (:nudge(step, false), 2),
+    (:nudge(step, true), 3),
+    (:press(mouse, step), 4),
+    (:end_run, 4),
+    (:move(mouse, step), 4),
+    (:nudge(step, true), 5),
+  ]
+
+  var grip = Grip()
+  for (gesture, drags) in gestures {
+    _ = grip.follow(gesture)
+    expect grip.drags == drags
+  }
+}

@@ -1,6 +1,7 @@
 // The tool that the person holds, and where on the map it is.
 import ./grip { Gesture, Grip }
 import ./rules/works { Kind, Stroke }
+import ./session
 
 pub table Tool | label: Str | kind: Kind? | hint: Str {
   embank       | "Embank"   | :embankment | "Drag on the map to raise a wall that turns the river."
@@ -11,14 +12,12 @@ pub table Tool | label: Str | kind: Kind? | hint: Str {
 pub var tool = Tool.embank
 var grip = Grip()
 pub live place = @grip.place
-var strokes: List<Stroke> = []
-
-// Hands over what has been drawn since the last call.
-pub fn collect_strokes() -> List<Stroke> { replace(edit @strokes, []) }
 
 pub fn choose(chosen: Tool) { @tool = chosen }
 
 pub fn follow(gesture: Gesture) {
   line = @grip.follow(gesture) else return
-  if @tool.kind is some(kind) { @strokes.push(Stroke { kind, from: line.from, to: line.to }) }
+  if @tool.kind is some(kind) {
+    session.draw(Stroke { kind, from: line.from, to: line.to }, @grip.drags)
+  }
 }

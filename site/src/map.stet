@@ -80,6 +80,8 @@ pub view BayMap() {
       on.pointercancel={hand.follow(:lift(pointer_of(event)))}
       on.pointerleave={hand.follow(:leave(pointer_of(event)))}
       on.keydown={hear_arrow(event)}
+      on.keyup={if not event.shift { hand.follow(:end_run) }}
+      on.blur={hand.follow(:end_run)}
     ></canvas>
     for village in session.report.villages key village.name {
       <Pin place={village.place + vec2(0.0, 8.0)}>

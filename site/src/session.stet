@@ -1,13 +1,14 @@
-// The page's state. One task owns the world, and publishes what the rest of the page shows of it.
+// The page's state. One task owns the lab, and publishes what the rest of the page shows of it.
 import router
 import widgets/dialog
 import widgets/toasts
 import ./chart { Chart }
-import ./experiment { Experiment }
+import ./experiment { Experiment, Work }
 import ./hand
 import ./lab { Lab }
 import ./news
 import ./rules/reading { Reading }
+import ./rules/works { Stroke }
 import ./world { Report }
 
 pub table Pace | label: Str | ticks_per_second: F64 {
@@ -16,22 +17,29 @@ pub table Pace | label: Str | ticks_per_second: F64 {
   fast         | "Fast"     | 120.0
 }
 
+// What the person has asked of the lab. These are carried out in turn, at the next frame.
+type Order = open(Experiment) | draw(stroke: Stroke, drag: Int)
+
 pub var pace = Pace.steady
-var seed: u32 = 1
+var orders: List<Order> = []
 
-// Whether anything has been built or cut in this bay. Nothing is saved, so leaving would lose it.
-var has_works = false
+// The drag that drew the last work, for as long as it can add to it.
+var open_drag: Int? = none
 
+pub var bay: u32 = 1
+pub var works: List<Work> = []
 pub var latest_chart: Chart? = none
 pub var report = Report {}
 pub var latest_reading: Reading? = none
 
 pub fn set_pace(chosen: Pace) { @pace = chosen }
 
+pub fn draw(stroke: Stroke, drag: Int) { @orders.push(:draw(stroke, drag)) }
+
 pub action start_new_bay() {
   skip if running
 
-  if @has_works {
+  if not @works.is_empty() {
     is_sure = await dialog.confirm(
       "Leave this bay?",
       detail: "Its embankments, its cuts and its delta will be gone for good.",
@@ -43,22 +51,18 @@ pub action start_new_bay() {
     if not is_sure { return }
   }
 
-  @seed = @seed +% 1
+  @orders.push(:open(Experiment(@bay +% 1)))
 }
 
 task guard_works {
-  run while @has_works
+  run while not @works.is_empty()
 
   await router.ask_before_leaving("Leave this bay?")
 }
 
-task run_world {
-  restart on @seed
-
-  // Nothing about the last bay is news in this one.
-  @report = Report {}
-  @has_works = false
-  var bench = lab.open(Experiment(@seed)), ticks_due = 0.0
+task run_lab {
+  var bench = lab.open(Experiment(1)), ticks_due = 0.0
+  publish_plan(bench)
   publish(bench)
   var last_frame = await Window.next_frame()
   loop {
@@ -69,13 +73,31 @@ task run_world {
     ticks = ticks_due.to_int_clamped(0, 100)
     ticks_due -= F64(ticks)
 
-    strokes = hand.collect_strokes()
-    for stroke in strokes { _ = lab.draw(edit bench, stroke, false) }
-    if not strokes.is_empty() { @has_works = true }
+    given = replace(edit @orders, [])
+    for order in given { obey(edit bench, order) }
+    if not given.is_empty() { publish_plan(bench) }
     lab.advance(edit bench, ticks)
-    if ticks > 0 or not strokes.is_empty() { publish(bench) }
+    if ticks > 0 or not given.is_empty() { publish(bench) }
     @latest_reading = hand.place.map(place => lab.measure(bench, :built, place))
   }
+}
+
+fn obey(edit bench: Lab, order: Order) {
+  match order {
+    :open(plan) => {
+      bench = lab.open(plan)
+      @open_drag = none
+
+      // Nothing about the last bay is news in this one.
+      @report = Report {}
+    }
+    :draw(stroke, drag) => if lab.draw(edit bench, stroke, @open_drag == drag) { @open_drag = drag }
+  }
+}
+
+fn publish_plan(bench: Lab) {
+  plan = lab.plan_of(bench)
+  (@bay, @works) = (plan.bay, plan.works)
 }
 
 fn publish(bench: Lab) {
