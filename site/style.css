@@ -12,6 +12,15 @@ main { display: grid; grid-template-columns: 1fr 21.5rem; gap: 1.25rem; height: 
 .map .alert { position: absolute; inset: 40% 15% auto; }
 .pin { position: absolute; translate: -50% -50%; pointer-events: none; }
 
+.traces { position: absolute; width: 100%; height: 100%; fill: none; stroke-linecap: round; pointer-events: none; }
+.traces path { stroke: var(--swatch); }
+.to-come { opacity: 0.4; }
+
+/* It fades in late, so that a short wait doesn't flash. */
+.waiting { position: absolute; left: 50%; bottom: 1rem; translate: -50%; display: flex; align-items: center; gap: 0.8rem; width: min(30rem, 94%); padding: 0.5rem 0.5rem 0.5rem 1rem; border-radius: 10px; white-space: nowrap; background: #0b1822e0; animation: appear 0.2s 0.2s backwards; }
+.waiting progress { flex: 1; min-width: 0; }
+@keyframes appear { from { opacity: 0; } }
+
 .cursor { width: 1.3cqw; aspect-ratio: 1; border: 2px solid white; border-radius: 50%; box-shadow: 0 0 3px black; }
 .cursor-cut { width: 2.2cqw; border-style: dashed; }
 
@@ -71,10 +80,16 @@ aside .gauge { grid-template-columns: 3.6rem 1fr; gap: 0.7rem; align-items: cent
 .embankment { --swatch: #e4e0d8; }
 .opening { --swatch: #6fe0e8; }
 aside > .notebook { flex: 1 0 7rem; display: flex; flex-direction: column; padding-top: 0.5rem; border-top: 1px solid #ffffff18; }
+.notebook header { display: flex; align-items: center; gap: 0.4rem; }
+.notebook h2 { flex: 1; }
 .notebook ol { flex: 1 1 0; margin: 0; padding: 0; overflow-y: auto; }
 .notebook li { display: flex; align-items: center; gap: 0.5em; height: 1.7rem; padding-left: 0.4rem; border-radius: 6px; }
 .notebook li::before { content: ""; width: 1em; height: 0.25em; border-radius: 1em; background: var(--swatch); }
 .notebook li small { margin-left: auto; }
+
+/* Each decade is a column, so a century fits at a glance. */
+.years > p { margin: 0; padding: 0.3rem 0.6rem; font-size: 0.9em; color: var(--muted-foreground); }
+.years > div { display: grid; grid-auto-flow: column; grid-template-rows: repeat(10, auto); max-width: min(36rem, 90vw); overflow-x: auto; font-variant-numeric: tabular-nums; }
 
 dialog.guide { width: min(38rem, 92vw); }
 .guide > * { margin: 0 0 0.7rem; }

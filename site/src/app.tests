@@ -25,7 +25,7 @@ fn watch_for(tab: BrowserTab, time: Duration) {
 }
 
 // The pixel of the canvas that shows a place on the grid.
-fn pixel_of(tab: BrowserTab, x: F64, y: F64) -> (F64, F64) {
+pub fn pixel_of(tab: BrowserTab, x: F64, y: F64) -> (F64, F64) {
   box = tab.bounding_box(css("canvas"))
   part = (vec2(F32(x), F32(y)) - camera.top_left) / camera.size
   (F64(part.x) * box.width, F64(part.y) * box.height)

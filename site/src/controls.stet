@@ -1,10 +1,12 @@
-// The buttons and keys that choose a tool and set the pace.
+// The buttons and keys that choose a tool, set the pace and go back.
 import icons { Icon }
+import widgets/menus
 import widgets/shortcuts { Command }
 import ./hand { Tool }
+import ./rules/river
 import ./session { Pace }
 
-pub type Choice = tool(Tool) | toggle(Pace)
+pub type Choice = tool(Tool) | toggle(Pace) | go_back | stop
 
 pub const commands: List<Command<Choice>> = [
   Command { id: :tool(:embank), label: "Embank", keys: "e" },
@@ -12,6 +14,8 @@ pub const commands: List<Command<Choice>> = [
   Command { id: :tool(:measure), label: "Measure", keys: "m" },
   Command { id: :toggle(:paused), label: "Pause or play", keys: "p" },
   Command { id: :toggle(:fast), label: "Fast or steady", keys: "f" },
+  Command { id: :go_back, label: "Go back", keys: "g" },
+  Command { id: :stop, label: "Stop waiting", keys: "escape" },
 ]
 
 var listener = shortcuts.Listener()
@@ -20,6 +24,8 @@ pub fn hear_key(event: KeyEvent) {
   match @listener.press(event, commands) else return {
     :tool(tool) => hand.choose(tool)
     :toggle(pace) => session.set_pace(if session.pace == pace { :steady } else { pace })
+    :go_back => menus.open_menu("go-back")
+    :stop => session.stop_waiting()
   }
 }
 
@@ -55,4 +61,20 @@ pub view PaceButtons() {
       </button>
     }
   </div>
+}
+
+pub view GoBackMenu() {
+  live this_year = river.year(session.report.tick)
+
+  <menus.Menu id="go-back" class="small" popup_class="years" popup_label="Go back to the start of">
+    view label() { <Icon name={icons.rewind}/>"Go back" }
+    <p aria-hidden="true">"To the start of year"</p>
+    <div role="group">
+      for year in 1..=@this_year {
+        <menus.MenuItem aria-label="Year {year}" on.click={session.go_back(year)}>
+          "{year}"
+        </menus.MenuItem>
+      }
+    </div>
+  </menus.Menu>
 }

@@ -20,6 +20,8 @@ export fn open(take plan: Experiment) -> Lab {
 
 export fn plan_of(lab: Lab) -> Experiment { lab.plan }
 
+export fn moment_of(lab: Lab) -> Tick { lab.plan.moment }
+
 export fn is_catching_up(lab: Lab) -> Bool { lab.bays.tick() < lab.plan.moment }
 
 // Catching up stops at the experiment's moment, even if there are ticks to spare.

@@ -10,6 +10,8 @@ import ./hand
 import ./legend
 import ./rules/grid { Place }
 import ./session
+import ./traces { Traces }
+import ./waiting { Progress }
 
 var screen: HTMLCanvasElement? = none
 var has_gpu: Bool? = none
@@ -83,6 +85,7 @@ pub view BayMap() {
       on.keyup={if not event.shift { hand.follow(:end_run) }}
       on.blur={hand.follow(:end_run)}
     ></canvas>
+    <Traces/>
     for village in session.report.villages key village.name {
       <Pin place={village.place + vec2(0.0, 8.0)}>
         <span class="name {village.fortune().name}">{village.name}</span>
@@ -94,6 +97,7 @@ pub view BayMap() {
     if hand.place is some(place) {
       <Pin place={place}><div class="cursor cursor-{hand.tool.name}"></div></Pin>
     }
+    if session.wait is some(wait) { <Progress wait={wait}/> }
     if @has_gpu == false {
       <p class="alert">"This page needs a browser with WebGPU."</p>
     }

@@ -1,4 +1,5 @@
 // The list of works, in order of time.
+import ./controls { GoBackMenu }
 import ./experiment { Work }
 import ./rules/river
 import ./rules/works { Kind }
@@ -13,7 +14,7 @@ pub view Notebook() {
   live in_order = experiment.by_time(session.works)
 
   <section class="notebook">
-    <h2>"Works"</h2>
+    <header><h2>"Works"</h2><GoBackMenu/></header>
     if session.works.is_empty() {
       <p class="hint">
         "None yet. Build or cut something, and compare it with the bay left alone."

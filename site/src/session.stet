@@ -3,7 +3,7 @@ import router
 import widgets/dialog
 import widgets/toasts
 import ./chart { Chart }
-import ./experiment { Experiment, Work }
+import ./experiment { Experiment, Tick, Work }
 import ./hand
 import ./lab { Lab }
 import ./news
@@ -17,8 +17,14 @@ pub table Pace | label: Str | ticks_per_second: F64 {
   fast         | "Fast"     | 120.0
 }
 
+// Catching up runs twice as many ticks in a frame as Fast ever does, and still hears Stop promptly.
+const catching_up_ticks = 12
+
+// The ticks that the bay set out from, has reached, and is catching up to.
+pub data Wait { from: Size, reached: Size, to: Size }
+
 // What the person has asked of the lab. These are carried out in turn, at the next frame.
-type Order = open(Experiment) | draw(stroke: Stroke, drag: Int)
+type Order = open(Experiment) | draw(stroke: Stroke, drag: Int) | go_back(Tick) | stop
 
 pub var pace = Pace.steady
 var orders: List<Order> = []
@@ -28,6 +34,7 @@ var open_drag: Int? = none
 
 pub var bay: u32 = 1
 pub var works: List<Work> = []
+pub var wait: Wait? = none
 pub var latest_chart: Chart? = none
 pub var report = Report {}
 pub var latest_reading: Reading? = none
@@ -35,6 +42,17 @@ pub var latest_reading: Reading? = none
 pub fn set_pace(chosen: Pace) { @pace = chosen }
 
 pub fn draw(stroke: Stroke, drag: Int) { @orders.push(:draw(stroke, drag)) }
+
+pub fn go_back(year: Int) {
+  @pace = :paused
+  @orders.push(:go_back(experiment.start_of(year)))
+}
+
+pub fn stop_waiting() {
+  if @wait is none { return }
+  @pace = :paused
+  @orders.push(:stop)
+}
 
 pub action start_new_bay() {
   skip if running
@@ -66,18 +84,25 @@ task run_lab {
   publish(bench)
   var last_frame = await Window.next_frame()
   loop {
-    // A slow machine gets a slower world, rather than ever more ticks to catch up on.
     now = await Window.next_frame()
+    given = replace(edit @orders, [])
+    for order in given { obey(edit bench, order) }
+    if not given.is_empty() { publish_plan(bench) }
+
+    // A slow machine gets a slower world, rather than ever more ticks to catch up on.
     ticks_due += min(now - last_frame, 50.0) / 1000.0 * @pace.ticks_per_second
     last_frame = now
     ticks = ticks_due.to_int_clamped(0, 100)
     ticks_due -= F64(ticks)
 
-    given = replace(edit @orders, [])
-    for order in given { obey(edit bench, order) }
-    if not given.is_empty() { publish_plan(bench) }
-    lab.advance(edit bench, ticks)
-    if ticks > 0 or not given.is_empty() { publish(bench) }
+    if lab.is_catching_up(bench) {
+      lab.advance(edit bench, catching_up_ticks)
+      publish(bench)
+    } else if ticks > 0 or not given.is_empty() {
+      lab.advance(edit bench, ticks)
+      publish(bench, ticks_played: ticks)
+    }
+
     @latest_reading = hand.place.map(place => lab.measure(bench, :built, place))
   }
 }
@@ -92,6 +117,11 @@ fn obey(edit bench: Lab, order: Order) {
       @report = Report {}
     }
     :draw(stroke, drag) => if lab.draw(edit bench, stroke, @open_drag == drag) { @open_drag = drag }
+    :go_back(moment) => {
+      lab.go_back(edit bench, moment)
+      @open_drag = none
+    }
+    :stop => lab.stop(edit bench)
   }
 }
 
@@ -100,8 +130,15 @@ fn publish_plan(bench: Lab) {
   (@bay, @works) = (plan.bay, plan.works)
 }
 
-fn publish(bench: Lab) {
+fn publish(bench: Lab, ticks_played: Size = 0) {
   @latest_chart = lab.survey(bench, :built)
   previous = replace(edit @report, lab.report(bench, :built))
-  for line in news.between(previous, @report) { toasts.show(line) }
+  (reached, to) = (@report.tick, lab.moment_of(bench))
+  from = min(@wait?.from else reached, reached)
+  @wait = if reached < to { Wait { from, reached, to } } else { none }
+
+  // Only what the bay has just been played through is news.
+  if reached == previous.tick + ticks_played {
+    for line in news.between(previous, @report) { toasts.show(line) }
+  }
 }

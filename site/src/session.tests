@@ -1,12 +1,59 @@
 // Experiments, as a student runs them on the page.
-import test_tabs { BrowserTab, css, wait }
-import ./app { drag, open_panel, point_at }
+import test_tabs { BrowserTab, becomes_true, css, role, wait }
+import ./app { drag, ground_at, open_panel, point_at }
 
 with test_tabs
 
 fn listed(tab: BrowserTab) -> List<Text> {
   wait(100ms)
   tab.texts(css(".notebook li"))
+}
+
+fn is_waiting(tab: BrowserTab) -> Bool { tab.count(role(:progressbar)) > 0 }
+
+fn arrive(tab: BrowserTab) {
+  wait(100ms)
+  expect becomes_true(10s, () => not is_waiting(tab))
+  expect tab.attribute("Pause", "aria-pressed") == "true"
+}
+
+fn return_to(tab: BrowserTab, year: Int) {
+  tab.click("Go back")
+  tab.click(role(:menuitem, "Year {year}"))
+  arrive(tab)
+}
+
+fn year_shown(tab: BrowserTab) -> Text { tab.texts(css(".calendar strong"))[0] }
+
+// Plays a little way into a year, and goes back to its start.
+fn play_to(tab: BrowserTab, year: Int, pace: Str = "Fast") {
+  tab.click(pace)
+  expect becomes_true(2m, () => year_shown(tab) == "Year {year}")
+  return_to(tab, year)
+}
+
+fn open_at_first_moment() -> BrowserTab {
+  tab = open_panel()
+  return_to(tab, 1)
+  tab
+}
+
+fn draw_the_wall(tab: BrowserTab) {
+  tab.click("Embank")
+  drag(tab, (1.5, 40.0), (157.5, 40.0))
+}
+
+fn draw_the_cut(tab: BrowserTab) {
+  tab.click("Cut")
+  drag(tab, (124.0, 37.0), (124.0, 43.0))
+}
+
+// Every figure on the panel, with the marsh's history.
+fn figures(tab: BrowserTab) -> List<Text> {
+  wait(100ms)
+  var found = tab.texts(css(".calendar, .villages, .marsh, .budget"))
+  found.push(tab.attribute(css(".marsh polygon"), "points") else panic("no chart"))
+  found
 }
 
 test "each drag, and each run of arrow keys, is listed as one work" {
@@ -31,4 +78,31 @@ test "each drag, and each run of arrow keys, is listed as one work" {
   point_at(tab, 40.0, 90.0)
   tab.pointer_up()
   expect listed(tab) == ["Embankment Year 1", "Cut Year 1", "Cut Year 1", "Cut Year 1"]
+}
+
+test "a later work is drawn faintly, and happens again, even after drawing in the past" {
+  set_time_limit(6m)
+  tab = open_at_first_moment()
+  draw_the_wall(tab)
+  at_first = figures(tab)
+  play_to(tab, 2)
+  draw_the_cut(tab)
+  expect listed(tab) == ["Embankment Year 1", "Cut Year 2"] and tab.count(css(".to-come")) == 0
+
+  // This is all by the keyboard.
+  tab.press("g")
+  expect tab.texts(role(:menuitem)) == ["1", "2"]
+  tab.press("home")
+  tab.press("enter")
+  arrive(tab)
+  expect figures(tab) == at_first and ground_at(tab, 124.0, 40.0) == "Embankment"
+  faint = tab.bounding_box(css(".to-come .opening"))
+  (map, (across, down)) = (tab.bounding_box(css("canvas")), app.pixel_of(tab, 124.0, 40.0))
+  expect (faint.x + faint.width / 2.0 - map.x - across).abs() < 1.0
+  expect (faint.y + faint.height / 2.0 - map.y - down).abs() < 1.0
+
+  drag(tab, (30.0, 90.0), (40.0, 90.0))
+  expect listed(tab) == ["Embankment Year 1", "Cut Year 1", "Cut Year 2"]
+  play_to(tab, 2, pace: "Play")
+  expect ground_at(tab, 124.0, 40.0).starts_with("Water") and tab.count(css(".to-come")) == 0
 }

@@ -1,0 +1,26 @@
+// Lines over the map, for the works that are still to come.
+import ./draw/framing { camera }
+import ./experiment { Part, Work }
+import ./session
+
+pub view Traces() {
+  (corner, size) = (camera.top_left.to_f64(), camera.size.to_f64())
+
+  <svg class="traces" viewBox="{corner.x} {corner.y} {size.x} {size.y}" aria-hidden="true">
+    for index, work in session.works key index {
+      done = work.parts.partition_point(part => part.tick <= session.report.tick)
+      if done < work.parts.size { <Trace work={work} first={done} class="to-come"/> }
+    }
+  </svg>
+}
+
+// A work from its `first` part on, as wide as it's built.
+view Trace(work: Work, first: Size, ...g) {
+  live path = outline(work.parts[first..])
+
+  <g ...><path class={work.kind.name} d={@path} stroke-width={work.kind.radius * 2.0}/></g>
+}
+
+fn outline(parts: [Part]) -> Text {
+  parts.map(part => "M{part.from.x} {part.from.y}L{part.to.x} {part.to.y}").join("")
+}
