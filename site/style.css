@@ -15,6 +15,7 @@ main { display: grid; grid-template-columns: 1fr 21.5rem; gap: 1.25rem; height: 
 .traces { position: absolute; width: 100%; height: 100%; fill: none; stroke-linecap: round; pointer-events: none; }
 .traces path { stroke: var(--swatch); }
 .to-come { opacity: 0.4; }
+.traces .marked path { stroke: #ffe14d; filter: drop-shadow(0 0 0.5px black); opacity: 0.85; }
 
 /* It fades in late, so that a short wait doesn't flash. */
 .waiting { position: absolute; left: 50%; bottom: 1rem; translate: -50%; display: flex; align-items: center; gap: 0.8rem; width: min(30rem, 94%); padding: 0.5rem 0.5rem 0.5rem 1rem; border-radius: 10px; white-space: nowrap; background: #0b1822e0; animation: appear 0.2s 0.2s backwards; }
@@ -84,6 +85,8 @@ aside > .notebook { flex: 1 0 7rem; display: flex; flex-direction: column; paddi
 .notebook h2 { flex: 1; }
 .notebook ol { flex: 1 1 0; margin: 0; padding: 0; overflow-y: auto; }
 .notebook li { display: flex; align-items: center; gap: 0.5em; height: 1.7rem; padding-left: 0.4rem; border-radius: 6px; }
+.notebook li:hover, .notebook li:focus-within { --swatch: #ffe14d; background: #ffffff0c; }
+.notebook li button { width: 1.6rem; height: 1.6rem; min-height: 0; outline-offset: -2px; }
 .notebook li::before { content: ""; width: 1em; height: 0.25em; border-radius: 1em; background: var(--swatch); }
 .notebook li small { margin-left: auto; }
 

@@ -6,7 +6,7 @@ import ./hand { Tool }
 import ./rules/river
 import ./session { Pace }
 
-pub type Choice = tool(Tool) | toggle(Pace) | go_back | stop
+pub type Choice = tool(Tool) | toggle(Pace) | go_back | undo | stop
 
 pub const commands: List<Command<Choice>> = [
   Command { id: :tool(:embank), label: "Embank", keys: "e" },
@@ -15,6 +15,7 @@ pub const commands: List<Command<Choice>> = [
   Command { id: :toggle(:paused), label: "Pause or play", keys: "p" },
   Command { id: :toggle(:fast), label: "Fast or steady", keys: "f" },
   Command { id: :go_back, label: "Go back", keys: "g" },
+  Command { id: :undo, label: "Undo", keys: "mod+z" },
   Command { id: :stop, label: "Stop waiting", keys: "escape" },
 ]
 
@@ -25,6 +26,7 @@ pub fn hear_key(event: KeyEvent) {
     :tool(tool) => hand.choose(tool)
     :toggle(pace) => session.set_pace(if session.pace == pace { :steady } else { pace })
     :go_back => menus.open_menu("go-back")
+    :undo => session.undo()
     :stop => session.stop_waiting()
   }
 }

@@ -13,6 +13,7 @@ pub type Gesture =
   | leave(Pointer)
   | nudge(step: Place, is_working: Bool)
   | end_run
+  | let_go
 
 // `holder` is the pointer that's drawing. While there's one, the others can't move the tool or put
 // it down, or two would build a wall between them. `drags` counts the presses so far, and the runs
@@ -53,6 +54,7 @@ pub fn Grip.follow(edit self, gesture: Gesture) -> Line? {
       if is_working { return Line { from, to } }
     }
     :end_run => @is_in_run = false
+    :let_go => (@holder, @is_in_run) = (none, false)
   }
 
   none

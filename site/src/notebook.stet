@@ -1,4 +1,5 @@
-// The list of works, in order of time.
+// The list of works, in order of time, and the buttons that take them back.
+import icons { Icon }
 import ./controls { GoBackMenu }
 import ./experiment { Work }
 import ./rules/river
@@ -10,24 +11,62 @@ table name_of(kind: Kind) -> Str {
   :opening    => "Cut"
 }
 
-pub view Notebook() {
-  live in_order = experiment.by_time(session.works)
+live in_order = experiment.by_time(session.works)
 
+// Rows go by their position, so when one is removed the next takes over its focus and the pointer.
+var pointed_row: Size? = none
+var focused_row: Size? = none
+
+// The works to mark on the map, by their places in `session.works`.
+pub live marked = [@pointed_row, @focused_row].filter_map(row => copy @in_order.get(try row))
+
+// The last row isn't told that it has lost either of them as it goes.
+task forget_lost_rows {
+  restart on @in_order.size
+
+  if (@pointed_row else 0) >= @in_order.size { @pointed_row = none }
+  if (@focused_row else 0) >= @in_order.size { @focused_row = none }
+}
+
+pub view Notebook() {
   <section class="notebook">
-    <header><h2>"Works"</h2><GoBackMenu/></header>
+    <header>
+      <h2>"Works"</h2>
+      <GoBackMenu/>
+      <button class="small" disabled={session.works.is_empty()} on.click={session.undo()}>
+        <Icon name={icons.undo_2}/>"Undo"
+      </button>
+    </header>
     if session.works.is_empty() {
       <p class="hint">
         "None yet. Build or cut something, and compare it with the bay left alone."
       </p>
     }
-    <ol aria-label="Works">
-      for row, index in @in_order key row { <Entry work={session.works[index]}/> }
+    <ol aria-label="Works" tabindex="-1">
+      for row, index in @in_order key row {
+        <Entry row={row} work={session.works[index]} on.remove={session.remove(index)}/>
+      }
     </ol>
   </section>
 }
 
-view Entry(work: Work) {
-  <li class={work.kind.name}>
-    "{name_of(work.kind)} " <small>"Year {river.year(work.start())}"</small>
+view Entry(row: Size, work: Work, on.remove) {
+  (name, year) = (name_of(work.kind), river.year(work.start()))
+
+  <li
+    class={work.kind.name}
+    on.pointerenter={@pointed_row = row}
+    on.pointerleave={@pointed_row = none}
+  >
+    "{name} " <small>"Year {year}"</small>
+    <button
+      class="ghost icon small"
+      aria-label="Remove work {row + 1}: {name}, Year {year}"
+      on.focus={@focused_row = row}
+      on.blur={@focused_row = none}
+      on.click={on.remove()}
+    >
+      <Icon name={icons.x}/>
+    </button>
   </li>
 }

@@ -24,13 +24,19 @@ const catching_up_ticks = 12
 pub data Wait { from: Size, reached: Size, to: Size }
 
 // What the person has asked of the lab. These are carried out in turn, at the next frame.
-type Order = open(Experiment) | draw(stroke: Stroke, drag: Int) | go_back(Tick) | stop
+type Order =
+  | open(Experiment)
+  | draw(stroke: Stroke, drag: Int)
+  | go_back(Tick)
+  | remove(index: Size)
+  | undo
+  | stop
 
 pub var pace = Pace.steady
 var orders: List<Order> = []
 
-// The drag that drew the last work, for as long as it can add to it.
-var open_drag: Int? = none
+// The drag that drew the latest stroke.
+var last_drag: Int? = none
 
 pub var bay: u32 = 1
 pub var works: List<Work> = []
@@ -43,10 +49,23 @@ pub fn set_pace(chosen: Pace) { @pace = chosen }
 
 pub fn draw(stroke: Stroke, drag: Int) { @orders.push(:draw(stroke, drag)) }
 
+// What's left of a drag mustn't be built at another moment, or join another work.
+fn interrupt(take order: Order) {
+  hand.follow(:let_go)
+  @orders.push(order)
+}
+
 pub fn go_back(year: Int) {
   @pace = :paused
-  @orders.push(:go_back(experiment.start_of(year)))
+  interrupt(:go_back(experiment.start_of(year)))
 }
+
+pub fn remove(index: Size) {
+  // Until an order that shortens the list has been carried out, `index` is out of date.
+  if not @orders.any(order => order is :open(_) | :remove(_) | :undo) { interrupt(:remove(index)) }
+}
+
+pub fn undo() { interrupt(:undo) }
 
 pub fn stop_waiting() {
   if @wait is none { return }
@@ -69,7 +88,7 @@ pub action start_new_bay() {
     if not is_sure { return }
   }
 
-  @orders.push(:open(Experiment(@bay +% 1)))
+  interrupt(:open(Experiment(@bay +% 1)))
 }
 
 task guard_works {
@@ -111,18 +130,23 @@ fn obey(edit bench: Lab, order: Order) {
   match order {
     :open(plan) => {
       bench = lab.open(plan)
-      @open_drag = none
 
       // Nothing about the last bay is news in this one.
       @report = Report {}
     }
-    :draw(stroke, drag) => if lab.draw(edit bench, stroke, @open_drag == drag) { @open_drag = drag }
-    :go_back(moment) => {
-      lab.go_back(edit bench, moment)
-      @open_drag = none
+    :draw(stroke, drag) => if lab.draw(edit bench, stroke, @last_drag == drag) { @last_drag = drag }
+    :go_back(moment) => lab.go_back(edit bench, moment)
+    :remove(index) => remove_from(edit bench, index)
+    :undo => {
+      count = lab.plan_of(bench).works.size
+      if count > 0 { remove_from(edit bench, count - 1) }
     }
     :stop => lab.stop(edit bench)
   }
+}
+
+fn remove_from(edit bench: Lab, index: Size) {
+  if lab.remove(edit bench, index) { @pace = :paused }
 }
 
 fn publish_plan(bench: Lab) {

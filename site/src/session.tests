@@ -106,3 +106,65 @@ test "a later work is drawn faintly, and happens again, even after drawing in th
   play_to(tab, 2, pace: "Play")
   expect ground_at(tab, 124.0, 40.0).starts_with("Water") and tab.count(css(".to-come")) == 0
 }
+
+test "a work is marked when it's pointed at or focused, and a later one goes without a trace" {
+  set_time_limit(6m)
+  tab = open_at_first_moment()
+  play_to(tab, 2)
+  draw_the_cut(tab)
+  return_to(tab, 1)
+  draw_the_wall(tab)
+  expect listed(tab) == ["Embankment Year 1", "Cut Year 2"] and tab.count(css(".marked")) == 0
+  tab.hover(css(".notebook li", text: "Embankment Year 1"))
+  expect tab.count(css(".marked .embankment")) == 1 and tab.count(css(".marked")) == 1
+  tab.hover("Pause")
+  tab.focus("Remove work 2: Cut, Year 2")
+  expect tab.count(css(".marked .opening")) == 1 and tab.count(css(".marked")) == 1
+
+  // Undo takes the one that was drawn last, though it's the first in time.
+  tab.press("ctrl+z")
+  expect listed(tab) == ["Cut Year 2"] and tab.count(css(".marked")) == 0
+
+  // The cut hasn't begun, so the bay plays on.
+  tab.click("Play")
+  wait(200ms)
+  tab.press_in("Remove work 1: Cut, Year 2", "enter")
+  expect listed(tab).is_empty() and tab.attribute("Play", "aria-pressed") == "true"
+  expect tab.count(css(".traces path")) == 0 and tab.is_disabled("Undo")
+}
+
+test "undo in the middle of a drag takes all of it, and the rest draws nothing" {
+  set_time_limit(6m)
+  tab = open_at_first_moment()
+  untouched = figures(tab)
+  point_at(tab, 30.0, 40.0)
+  tab.pointer_down()
+  point_at(tab, 60.0, 40.0)
+  tab.press("ctrl+z")
+  wait(100ms)
+  point_at(tab, 90.0, 40.0)
+  tab.pointer_up()
+  expect listed(tab).is_empty() and figures(tab) == untouched
+}
+
+test "going back shows its progress, and can be stopped short with every other work kept" {
+  set_time_limit(6m)
+  tab = open_at_first_moment()
+  play_to(tab, 2)
+  tab.click("Fast")
+  wait(1900ms)
+  tab.click("Pause")
+  draw_the_wall(tab)
+  at_the_wall = figures(tab)
+  draw_the_cut(tab)
+  tab.click("Undo")
+  expect becomes_true(1s, () => is_waiting(tab))
+  expect tab.is_visible("On the way to Year 2")
+  tab.press("escape")
+  wait(100ms)
+  expect not is_waiting(tab) and listed(tab) == ["Embankment Year 2"]
+  stopped = figures(tab)
+  expect tab.count(css(".to-come")) == 1 and stopped != at_the_wall
+  wait(1s)
+  expect figures(tab) == stopped
+}

@@ -1,6 +1,7 @@
-// Lines over the map, for the works that are still to come.
+// Lines over the map, for the works that are still to come, and for any that's picked out.
 import ./draw/framing { camera }
 import ./experiment { Part, Work }
+import ./notebook
 import ./session
 
 pub view Traces() {
@@ -10,6 +11,7 @@ pub view Traces() {
     for index, work in session.works key index {
       done = work.parts.partition_point(part => part.tick <= session.report.tick)
       if done < work.parts.size { <Trace work={work} first={done} class="to-come"/> }
+      if notebook.marked.has(Size(index)) { <Trace work={work} first={0} class="marked"/> }
     }
   </svg>
 }
