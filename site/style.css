@@ -1,7 +1,7 @@
 @import "stet/look";
 @palette { color: #e0a860; gray: cool }
 
-:root { --font-size: 14px; --font-heading: Georgia, "Iowan Old Style", serif; }
+:root { --alone: #c9b8ff; --font-size: 14px; --font-heading: Georgia, "Iowan Old Style", serif; }
 body { margin: 0; }
 main { display: grid; grid-template-columns: 1fr 21.5rem; gap: 1.25rem; height: 100dvh; padding: 0.75rem; background: #0b1822; }
 
@@ -11,6 +11,9 @@ main { display: grid; grid-template-columns: 1fr 21.5rem; gap: 1.25rem; height: 
 .map canvas { position: absolute; width: 100%; height: 100%; border-radius: 10px; touch-action: none; cursor: crosshair; }
 .map .alert { position: absolute; inset: 40% 15% auto; }
 .pin { position: absolute; translate: -50% -50%; pointer-events: none; }
+
+.left-alone canvas { box-shadow: 0 0 0 3px var(--alone); }
+.banner { position: absolute; top: 0; left: 0; margin: 0; padding: 0.3em 0.9em 0.4em; border-radius: 10px 0; font: 1.15rem var(--font-heading); color: #1c1238; background: var(--alone); pointer-events: none; }
 
 .traces { position: absolute; width: 100%; height: 100%; fill: none; stroke-linecap: round; pointer-events: none; }
 .traces path { stroke: var(--swatch); }
@@ -56,18 +59,25 @@ aside .gauge { grid-template-columns: 3.6rem 1fr; gap: 0.7rem; align-items: cent
 .legend svg { width: 100%; height: 0.65rem; }
 .marks { display: flex; justify-content: space-between; }
 
+.compare { display: flex; align-items: center; gap: 0.5em; font-weight: 400; }
+.compare .versus { flex: 1; }
+.versus { font-size: 1em; font-weight: 400; color: var(--alone); }
+
 .gaining { --swatch: #a6dc6a; }
 .sinking { --swatch: #ffb066; }
 .drowned { --swatch: #8fb4d0; }
 .villages ul { margin: 0; padding: 0; }
 .villages li { display: grid; grid-template-columns: 6rem 1fr 4.2rem; align-items: center; }
+.compared li { grid-template-columns: 6rem 1fr 4.2rem 4.6rem; }
+.homes { display: grid; grid-template-columns: 1fr 2.7rem; text-align: end; }
 .villages em { font-style: normal; text-align: end; color: var(--swatch); }
 .name { padding: 0.1em 0.6em; border-radius: 1em; font: italic max(10px, 1.35cqw) var(--font-heading); white-space: nowrap; color: #fff6e6; background: #0b1822a0; }
 .name::before { content: "▼ " / ""; font: 0.75em var(--font-sans); color: var(--swatch); }
 .name.gaining::before { content: "▲ " / ""; }
 .name.drowned::before { content: "≈ " / ""; }
 
-.marsh svg { width: 100%; height: 2.2rem; fill: #4fa54899; }
+.marsh svg { width: 100%; height: 2.2rem; overflow: visible; fill: #4fa54899; }
+.marsh polyline { fill: none; stroke: var(--alone); stroke-width: 2; vector-effect: non-scaling-stroke; }
 
 .on-bed { --swatch: #dcb67c; }
 .in-water { --swatch: #9cc2a4; }
@@ -77,6 +87,7 @@ aside .gauge { grid-template-columns: 3.6rem 1fr; gap: 0.7rem; align-items: cent
 .budget p { display: flex; align-items: center; gap: 0.5em; line-height: 1.1; color: var(--muted-foreground); }
 .budget p::before { content: ""; width: 0.6em; height: 0.6em; border-radius: 50%; background: var(--swatch); }
 .budget p span { margin-left: auto; }
+.budget > small { font-size: 1em; line-height: 1.1; text-align: end; }
 
 .embankment { --swatch: #e4e0d8; }
 .opening { --swatch: #6fe0e8; }

@@ -3,8 +3,8 @@ import site
 import widgets/dialog
 import widgets/toasts
 import widgets/tooltips
-import ./controls { PaceButtons, ToolButtons }
-import ./figures { Calendar, MarshArea, SedimentBudget, Villages }
+import ./controls { AloneSwitch, PaceButtons, ToolButtons }
+import ./figures { Calendar, MarshArea, OtherLoss, SedimentBudget, Villages }
 import ./gauge { Gauge }
 import ./guide { Guide }
 import ./hand
@@ -24,16 +24,27 @@ view Page() {
         <p>"Five villages are sinking. Send them mud."</p>
       </hgroup>
       <div class="clock">
-        <Calendar bay={session.bay} tick={session.report.tick}/><PaceButtons/>
+        <Calendar bay={session.bay} tick={session.built.tick}/><PaceButtons/>
       </div>
       <section>
         <ToolButtons/>
-        <p class="hint">{hand.tool.hint}</p>
+        <p class="hint">
+          if session.side == :alone {
+            "The tools build nothing in the bay left alone."
+          } else {
+            {hand.tool.hint}
+          }
+        </p>
       </section>
       <Gauge reading={session.latest_reading}/>
-      <Villages villages={session.report.villages}/>
-      <MarshArea hectares={session.report.marsh_hectares} by_year={session.report.marsh_by_year}/>
-      <SedimentBudget budget={session.report.budget}/>
+      if session.alone is not none { <AloneSwitch/> }
+      <Villages built={session.built} alone={session.alone}/>
+      <MarshArea built={session.built} alone={session.alone}/>
+      <SedimentBudget budget={session.shown.budget}>
+        if session.alone is some(alone) {
+          <OtherLoss built={session.built} alone={alone} shown={session.side}/>
+        }
+      </SedimentBudget>
       <Notebook/>
       <footer class="row">
         <Guide/>

@@ -1,4 +1,4 @@
-// The buttons and keys that choose a tool, set the pace and go back.
+// The buttons and keys that choose a tool, set the pace, compare and go back.
 import icons { Icon }
 import widgets/menus
 import widgets/shortcuts { Command }
@@ -6,7 +6,7 @@ import ./hand { Tool }
 import ./rules/river
 import ./session { Pace }
 
-pub type Choice = tool(Tool) | toggle(Pace) | go_back | undo | stop
+pub type Choice = tool(Tool) | toggle(Pace) | compare | go_back | undo | stop
 
 pub const commands: List<Command<Choice>> = [
   Command { id: :tool(:embank), label: "Embank", keys: "e" },
@@ -14,6 +14,7 @@ pub const commands: List<Command<Choice>> = [
   Command { id: :tool(:measure), label: "Measure", keys: "m" },
   Command { id: :toggle(:paused), label: "Pause or play", keys: "p" },
   Command { id: :toggle(:fast), label: "Fast or steady", keys: "f" },
+  Command { id: :compare, label: "Show the bay left alone", keys: "a" },
   Command { id: :go_back, label: "Go back", keys: "g" },
   Command { id: :undo, label: "Undo", keys: "mod+z" },
   Command { id: :stop, label: "Stop waiting", keys: "escape" },
@@ -25,6 +26,7 @@ pub fn hear_key(event: KeyEvent) {
   match @listener.press(event, commands) else return {
     :tool(tool) => hand.choose(tool)
     :toggle(pace) => session.set_pace(if session.pace == pace { :steady } else { pace })
+    :compare => session.switch_sides()
     :go_back => menus.open_menu("go-back")
     :undo => session.undo()
     :stop => session.stop_waiting()
@@ -65,8 +67,23 @@ pub view PaceButtons() {
   </div>
 }
 
+// It's also the key to the figures that follow "vs".
+pub view AloneSwitch() {
+  <label class="compare">
+    <span class="versus" aria-hidden="true">"vs the bay left alone"</span>
+    <span aria-hidden="true">"Show it"</span>
+    <input
+      type="checkbox"
+      role="switch"
+      aria-label="Show the bay left alone"
+      checked={session.side == :alone}
+      on.change={session.switch_sides()}
+    />
+  </label>
+}
+
 pub view GoBackMenu() {
-  live this_year = river.year(session.report.tick)
+  live this_year = river.year(session.shown.tick)
 
   <menus.Menu id="go-back" class="small" popup_class="years" popup_label="Go back to the start of">
     view label() { <Icon name={icons.rewind}/>"Go back" }

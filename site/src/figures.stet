@@ -1,7 +1,9 @@
 // The panel's figures: the date, the villages, the marsh's area, and where the sediment has gone.
+import ./bays { Side }
 import ./rules/ledger { Budget }
 import ./rules/river
-import ./rules/village { Village, lot_count }
+import ./rules/village { lot_count }
+import ./world { Report }
 
 pub view Calendar(bay: u32, tick: Size) {
   cubic_meters = (river.usual_water * river.strength(tick) / 1000.0).to_int_clamped()
@@ -12,58 +14,83 @@ pub view Calendar(bay: u32, tick: Size) {
   </div>
 }
 
-pub view Villages(villages: List<Village>) {
-  <section class="villages">
+// The figure of the bay left alone, which follows the one that it's compared with.
+view Versus(figure: Int?) {
+  if figure is some(amount) {
+    " "<small class="versus">"vs {amount.with_commas()}"</small>
+  }
+}
+
+pub view Villages(built: Report, alone: Report?) {
+  <section class="villages" class.compared={alone is not none}>
     <h2>
-      "Villages" <span>{villages.sum(village => village.homes()).with_noun("home", "homes")}</span>
+      "Villages"
+      <span>
+        {all_homes(built).with_noun("home", "homes")}<Versus figure={alone.map(all_homes)}/>
+      </span>
     </h2>
     <ul>
-      for village in villages key village.name {
+      for k, village in built.villages key village.name {
         <li class={village.fortune().name}>
           <span>{village.name}</span>
           <div class="bar" role="img" aria-label="{village.homes()} of {lot_count} homes">
             <i style.width="{percent(village.homes(), lot_count)}%"></i>
           </div>
           <em>{village.fortune().name}</em>
+          if alone is some(other) {
+            <span class="homes">
+              "{village.homes()}"<Versus figure={other.villages[k].homes()}/>
+            </span>
+          }
         </li>
       }
     </ul>
   </section>
 }
 
-pub view MarshArea(hectares: Int, by_year: List<Int>) {
+fn all_homes(report: Report) -> Int { report.villages.sum(village => village.homes()) }
+
+pub view MarshArea(built: Report, alone: Report?) {
+  (history, other_history) = (marsh_history(built), alone.map(marsh_history) else [])
+  highest = max((history + other_history).max() else 0, 1)
+
   <section class="marsh">
-    <h2>"Marsh" <span>"{hectares.with_commas()} ha"</span></h2>
+    <h2>
+      "Marsh"
+      <span>"{built.marsh_hectares.with_commas()} ha"<Versus figure={alone?.marsh_hectares}/></span>
+    </h2>
     <svg
       viewBox="0 0 100 100"
       preserveAspectRatio="none"
       role="img"
       aria-label="The marsh's area, year by year"
     >
-      <polygon points={outline(by_year + [hectares])}/>
+      <polygon points="0,100 {outline(history, highest)} 100,100"/>
+      if alone is not none { <polyline points={outline(other_history, highest)}/> }
     </svg>
   </section>
 }
 
-// The corners of an area chart that fills a square of 100.
-fn outline(values: [Int]) -> Text {
-  highest = max(values.max() else 0, 1)
-  var points = "0,100"
-  for k, value in values {
-    points.add(" {percent(k, values.size - 1)},{percent(highest - value, highest)}")
-  }
+fn marsh_history(report: Report) -> List<Int> { report.marsh_by_year + [report.marsh_hectares] }
 
-  points + " 100,100"
+// The corners of a line across a square of 100, whose top stands for `highest`.
+fn outline(values: [Int], highest: Int) -> Text {
+  List
+    .filled_by(
+      values.size,
+      k => "{percent(k, values.size - 1)},{percent(highest - values[k], highest)}",
+    )
+    .join(" ")
 }
 
-expect outline([10, 40, 20]) == "0,100 0,75 50,0 100,50 100,100"
+expect outline([10, 40, 20], 40) == "0,75 50,0 100,50"
 
 fn percent(part: Int, whole: Int) -> F64 {
   (F64(part) * 1000.0 / F64(max(whole, 1))).round() / 10.0
 }
 
 // These are given to the liter, so that anyone can add them up.
-pub view SedimentBudget(budget: Budget) {
+pub view SedimentBudget(budget: Budget, children: view()) {
   <section class="budget">
     <h2>"Sediment delivered" <span>"{budget.delivered.with_commas()} L"</span></h2>
     <div class="bar">
@@ -74,5 +101,14 @@ pub view SedimentBudget(budget: Budget) {
     <p class="on-bed">"On the bed" <span>"{budget.on_bed.with_commas()} L"</span></p>
     <p class="in-water">"In the water" <span>"{budget.in_water.with_commas()} L"</span></p>
     <p class="offshore">"Lost offshore" <span>"{budget.offshore.with_commas()} L"</span></p>
+    children()
   </section>
+}
+
+// What's lost offshore in whichever bay the budget isn't showing.
+pub view OtherLoss(built: Report, alone: Report, shown: Side) {
+  match shown {
+    :built => <small class="versus">"left alone, {alone.budget.offshore.with_commas()} L"</small>
+    :alone => <small>"with your works, {built.budget.offshore.with_commas()} L"</small>
+  }
 }

@@ -40,9 +40,9 @@ task play {
     last_frame = now
 
     if session.latest_chart is some(chart) { scene.fields.load(chart) }
-    scene.animate(session.report, F32(min(seconds, 0.05)))
+    scene.animate(session.shown, F32(min(seconds, 0.05)))
     graphics.resize_to_display(canvas, most_pixels: 2_500_000)
-    scene.draw(canvas, session.report, legend.shown)
+    scene.draw(canvas, session.shown, legend.shown)
   }
 }
 
@@ -68,7 +68,7 @@ view Pin(place: Place, children: view()) {
 }
 
 pub view BayMap() {
-  <div class="map">
+  <div class="map" class.left-alone={session.side == :alone}>
     <canvas
       role="application"
       aria-label="A map of the delta. The arrow keys move your tool, and holding Shift uses it."
@@ -86,17 +86,18 @@ pub view BayMap() {
       on.blur={hand.follow(:end_run)}
     ></canvas>
     <Traces/>
-    for village in session.report.villages key village.name {
+    for village in session.shown.villages key village.name {
       <Pin place={village.place + vec2(0.0, 8.0)}>
         <span class="name {village.fortune().name}">{village.name}</span>
       </Pin>
     }
-    if session.report.fresh_breach is some(gap) {
+    if session.shown.fresh_breach is some(gap) {
       <Pin place={gap.from.mix(gap.to, 0.5)}><div class="breach"></div></Pin>
     }
     if hand.place is some(place) {
       <Pin place={place}><div class="cursor cursor-{hand.tool.name}"></div></Pin>
     }
+    if session.side == :alone { <p class="banner" role="status">"The bay left alone"</p> }
     if session.wait is some(wait) { <Progress wait={wait}/> }
     if @has_gpu == false {
       <p class="alert">"This page needs a browser with WebGPU."</p>

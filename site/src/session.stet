@@ -2,6 +2,7 @@
 import router
 import widgets/dialog
 import widgets/toasts
+import ./bays { Side }
 import ./chart { Chart }
 import ./experiment { Experiment, Tick, Work }
 import ./hand
@@ -31,6 +32,7 @@ type Order =
   | remove(index: Size)
   | undo
   | stop
+  | look
 
 pub var pace = Pace.steady
 var orders: List<Order> = []
@@ -41,13 +43,28 @@ var last_drag: Int? = none
 pub var bay: u32 = 1
 pub var works: List<Work> = []
 pub var wait: Wait? = none
+
+// `built` is the bay with its works. It's only compared with the bay left `alone` if it has any.
+pub var built = Report {}
+pub var alone: Report? = none
+
+// The map, the gauge and the budget show this one of the two.
+pub var side = Side.built
+pub live shown = if @side == :alone and @alone is some(report) { report } else { @built }
 pub var latest_chart: Chart? = none
-pub var report = Report {}
 pub var latest_reading: Reading? = none
 
 pub fn set_pace(chosen: Pace) { @pace = chosen }
 
-pub fn draw(stroke: Stroke, drag: Int) { @orders.push(:draw(stroke, drag)) }
+pub fn draw(stroke: Stroke, drag: Int) {
+  if @side == :built { @orders.push(:draw(stroke, drag)) }
+}
+
+pub fn switch_sides() {
+  if @works.is_empty() { return }
+  @side = if @side == :built { :alone } else { :built }
+  @orders.push(:look)
+}
 
 // What's left of a drag mustn't be built at another moment, or join another work.
 fn interrupt(take order: Order) {
@@ -122,7 +139,7 @@ task run_lab {
       publish(bench, ticks_played: ticks)
     }
 
-    @latest_reading = hand.place.map(place => lab.measure(bench, :built, place))
+    @latest_reading = hand.place.map(place => lab.measure(bench, @side, place))
   }
 }
 
@@ -132,7 +149,7 @@ fn obey(edit bench: Lab, order: Order) {
       bench = lab.open(plan)
 
       // Nothing about the last bay is news in this one.
-      @report = Report {}
+      (@built, @side) = (Report {}, :built)
     }
     :draw(stroke, drag) => if lab.draw(edit bench, stroke, @last_drag == drag) { @last_drag = drag }
     :go_back(moment) => lab.go_back(edit bench, moment)
@@ -142,6 +159,7 @@ fn obey(edit bench: Lab, order: Order) {
       if count > 0 { remove_from(edit bench, count - 1) }
     }
     :stop => lab.stop(edit bench)
+    :look => {}
   }
 }
 
@@ -152,17 +170,22 @@ fn remove_from(edit bench: Lab, index: Size) {
 fn publish_plan(bench: Lab) {
   plan = lab.plan_of(bench)
   (@bay, @works) = (plan.bay, plan.works)
+  if @works.is_empty() { @side = :built }
 }
 
 fn publish(bench: Lab, ticks_played: Size = 0) {
-  @latest_chart = lab.survey(bench, :built)
-  previous = replace(edit @report, lab.report(bench, :built))
-  (reached, to) = (@report.tick, lab.moment_of(bench))
+  previous = copy @shown
+  @latest_chart = lab.survey(bench, @side)
+  @built = lab.report(bench, :built)
+  @alone = if @works.is_empty() { none } else { lab.report(bench, :alone) }
+  (reached, to) = (@built.tick, lab.moment_of(bench))
   from = min(@wait?.from else reached, reached)
   @wait = if reached < to { Wait { from, reached, to } } else { none }
 
   // Only what the bay has just been played through is news.
   if reached == previous.tick + ticks_played {
-    for line in news.between(previous, @report) { toasts.show(line) }
+    for line in news.between(previous, @shown) {
+      toasts.show(if @side == :alone { "Left alone: {line}" } else { line })
+    }
   }
 }

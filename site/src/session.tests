@@ -168,3 +168,108 @@ test "going back shows its progress, and can be stopped short with every other w
   wait(1s)
   expect figures(tab) == stopped
 }
+
+// ## The ticket's cases
+
+fn text_of(tab: BrowserTab, selector: Str) -> Text { tab.texts(css(selector)).join(" | ") }
+
+fn reedham(tab: BrowserTab) -> Text { text_of(tab, ".villages li:last-child .homes") }
+fn marsh(tab: BrowserTab) -> Text { text_of(tab, ".marsh h2 span") }
+fn on_the_bed(tab: BrowserTab) -> Text { text_of(tab, "p.on-bed span") }
+fn offshore(tab: BrowserTab) -> Text { text_of(tab, "p.offshore span, .budget > small") }
+
+fn chart_points(tab: BrowserTab, shape: Str) -> List<Text> {
+  (tab.attribute(css(".marsh {shape}"), "points") else "").words().list().map(point => Text(point))
+}
+
+fn play_the_wall_and_the_cut() -> BrowserTab {
+  tab = open_at_first_moment()
+  draw_the_wall(tab)
+  play_to(tab, 3)
+  draw_the_cut(tab)
+  play_to(tab, 6)
+  tab
+}
+
+test "a wall is compared with the bay left alone, cut in Year 3, replayed, and removed" {
+  set_time_limit(20m)
+  tab = open_at_first_moment()
+  draw_the_wall(tab)
+  play_to(tab, 6)
+  expect reedham(tab) == "0 vs 13" and text_of(tab, ".villages h2 span") == "47 homes vs 60"
+  expect marsh(tab) == "863 ha vs 2,018"
+  expect offshore(tab) == "12,382,684 L | left alone, 103,976,205 L"
+  expect chart_points(tab, "polyline").last() == "100,0"
+  expect chart_points(tab, "polygon")[6..] == ["100,57.2", "100,100"]
+
+  tab.press("a")
+  drag(tab, (120.0, 87.0), (145.0, 87.0))
+  expect tab.is_visible("The bay left alone") and listed(tab) == ["Embankment Year 1"]
+  expect ground_at(tab, 124.0, 40.0).starts_with("Water")
+  expect tab.count(css(".name.drowned")) == 0 and reedham(tab) == "0 vs 13"
+  expect on_the_bed(tab) == "42,491,831,683 L"
+    and text_of(tab, ".budget h2 span") == "42,892,824,843 L"
+  expect offshore(tab) == "103,976,205 L | with your works, 12,382,684 L"
+
+  tab.click("Show the bay left alone")
+  expect ground_at(tab, 124.0, 40.0) == "Embankment" and not tab.is_visible("The bay left alone")
+  expect text_of(tab, ".name.drowned") == "Reedham"
+  expect on_the_bed(tab) == "42,568,304,032 L"
+    and text_of(tab, ".budget h2 span") == "42,892,824,843 L"
+
+  // Case 2 begins once the news of case 1 has faded.
+  wait(20s)
+  return_to(tab, 3)
+  expect ground_at(tab, 124.0, 40.0) == "Embankment" and reedham(tab).starts_with("10 vs")
+  expect marsh(tab) == "1,468 ha vs 1,781" and chart_points(tab, "polyline").size == 3
+  expect tab.count(css(".toast")) == 0
+  draw_the_cut(tab)
+  play_to(tab, 6)
+  expect reedham(tab) == "9 vs 13" and marsh(tab) == "1,209 ha vs 2,018"
+  expect offshore(tab) == "640,215,604 L | left alone, 103,976,205 L"
+  after_the_cut = figures(tab)
+
+  // Case 3
+  return_to(tab, 1)
+  expect ground_at(tab, 124.0, 40.0) == "Embankment" and marsh(tab) == "1,775 ha vs 1,812"
+  expect listed(tab) == ["Embankment Year 1", "Cut Year 3"] and tab.count(css(".to-come")) == 1
+  for pace in ["Play", "Pause", "Fast", "Pause", "Play", "Pause"] {
+    tab.click(pace)
+    wait(1130ms)
+  }
+
+  play_to(tab, 6, pace: "Play")
+  expect figures(tab) == after_the_cut
+
+  // Case 4
+  tab.click("Remove work 1: Embankment, Year 1")
+  arrive(tab)
+  expect year_shown(tab) == "Year 1" and marsh(tab) == "1,812 ha vs 1,812"
+  expect listed(tab) == ["Cut Year 3"] and tab.count(css(".to-come")) == 1
+  play_to(tab, 6)
+  expect marsh(tab) == "2,019 ha vs 2,018"
+  expect offshore(tab) == "103,904,552 L | left alone, 103,976,205 L"
+}
+
+test "undo takes back the cut and then the wall, and leaves the bay as if it had had neither" {
+  set_time_limit(20m)
+  tab = play_the_wall_and_the_cut()
+  tab.press("a")
+  tab.click("Undo")
+  arrive(tab)
+  tab.press("a")
+  expect ground_at(tab, 124.0, 40.0) == "Embankment"
+  expect year_shown(tab) == "Year 3" and on_the_bed(tab) == "33,242,308,110 L"
+
+  tab.press("a")
+  tab.press("ctrl+z")
+  arrive(tab)
+  expect year_shown(tab) == "Year 1" and listed(tab).is_empty() and marsh(tab) == "1,812 ha"
+  expect tab.count(css(".versus, .banner, .marsh polyline")) == 0
+  untouched = figures(tab)
+  tab.press("ctrl+z")
+  expect figures(tab) == untouched
+
+  play_to(tab, 11)
+  expect text_of(tab, ".villages h2 span") == "56 homes" and marsh(tab) == "2,684 ha"
+}

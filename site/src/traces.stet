@@ -9,8 +9,10 @@ pub view Traces() {
 
   <svg class="traces" viewBox="{corner.x} {corner.y} {size.x} {size.y}" aria-hidden="true">
     for index, work in session.works key index {
-      done = work.parts.partition_point(part => part.tick <= session.report.tick)
-      if done < work.parts.size { <Trace work={work} first={done} class="to-come"/> }
+      done = work.parts.partition_point(part => part.tick <= session.shown.tick)
+      if session.side == :built and done < work.parts.size {
+        <Trace work={work} first={done} class="to-come"/>
+      }
       if notebook.marked.has(Size(index)) { <Trace work={work} first={0} class="marked"/> }
     }
   </svg>
