@@ -148,7 +148,7 @@ test "the keyboard can read a single cell that the mouse can" {
   expect seen.has("Embankment")
 }
 
-test "a new bay or a reload asks first, once something has been built" {
+test "a new bay asks first once something has been built, as does a reload that would lose it" {
   set_time_limit(6m)
   tab = open_map()
   tab.click("Pause")
@@ -165,6 +165,12 @@ test "a new bay or a reload asks first, once something has been built" {
   tab.click("Stay")
   expect ground_at(tab, 125.0, 87.0) == "Embankment"
 
+  warning = "This browser can’t keep your works. Save them as a file."
+  expect not tab.is_visible(warning)
+  tab.set_storage_full(true)
+  drag(tab, (120.0, 97.0), (145.0, 97.0))
+  wait(100ms)
+  expect tab.is_visible(warning)
   tab.reload()
   expect tab.browser_messages() == ["Leave site?"]
 }

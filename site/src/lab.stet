@@ -18,7 +18,7 @@ export fn open(take plan: Experiment) -> Lab {
   Lab { bays: with_works_done(first, plan), checkpoints: [first], plan }
 }
 
-export fn plan_of(lab: Lab) -> Experiment { lab.plan }
+export fn plan_of(lab: Lab) -> Experiment { copy lab.plan }
 
 export fn moment_of(lab: Lab) -> Tick { lab.plan.moment }
 

@@ -2,6 +2,7 @@
 import icons { Icon }
 import ./controls { GoBackMenu }
 import ./experiment { Work }
+import ./keeping
 import ./rules/river
 import ./rules/works { Kind }
 import ./session
@@ -40,6 +41,11 @@ pub view Notebook() {
     if session.works.is_empty() {
       <p class="hint">
         "None yet. Build or cut something, and compare it with the bay left alone."
+      </p>
+    }
+    if keeping.is_at_risk {
+      <p class="hint warning" role="status">
+        "This browser can’t keep your works. Save them as a file."
       </p>
     }
     <ol aria-label="Works" tabindex="-1">

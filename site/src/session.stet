@@ -1,11 +1,11 @@
 // The page's state. One task owns the lab, and publishes what the rest of the page shows of it.
-import router
 import widgets/dialog
 import widgets/toasts
 import ./bays { Side }
 import ./chart { Chart }
 import ./experiment { Experiment, Tick, Work }
 import ./hand
+import ./keeping
 import ./lab { Lab }
 import ./news
 import ./rules/reading { Reading }
@@ -42,6 +42,7 @@ var last_drag: Int? = none
 
 pub var bay: u32 = 1
 pub var works: List<Work> = []
+var moment = experiment.start_of(1)
 pub var wait: Wait? = none
 
 // `built` is the bay with its works. It's only compared with the bay left `alone` if it has any.
@@ -53,6 +54,9 @@ pub var side = Side.built
 pub live shown = if @side == :alone and @alone is some(report) { report } else { @built }
 pub var latest_chart: Chart? = none
 pub var latest_reading: Reading? = none
+
+// During a wait, this has the moment that's being waited for.
+pub fn plan() -> Experiment { Experiment { bay: @bay, moment: @moment, works: @works } }
 
 pub fn set_pace(chosen: Pace) { @pace = chosen }
 
@@ -108,22 +112,16 @@ pub action start_new_bay() {
   interrupt(:open(Experiment(@bay +% 1)))
 }
 
-task guard_works {
-  run while not @works.is_empty()
-
-  await router.ask_before_leaving("Leave this bay?")
-}
-
 task run_lab {
-  var bench = lab.open(Experiment(1)), ticks_due = 0.0
-  publish_plan(bench)
-  publish(bench)
+  recalled = keeping.recall()
+  if recalled is not none { @pace = :paused }
+  var bench = await open_lab(recalled else Experiment(1)), ticks_due = 0.0
   var last_frame = await Window.next_frame()
   loop {
     now = await Window.next_frame()
     given = replace(edit @orders, [])
-    for order in given { obey(edit bench, order) }
-    if not given.is_empty() { publish_plan(bench) }
+    for order in given { await obey(edit bench, order) }
+    if not given.is_empty() { publish_plan(lab.plan_of(bench)) }
 
     // A slow machine gets a slower world, rather than ever more ticks to catch up on.
     ticks_due += min(now - last_frame, 50.0) / 1000.0 * @pace.ticks_per_second
@@ -143,14 +141,27 @@ task run_lab {
   }
 }
 
+fn open_lab(opened: Experiment) -> Lab {
+  publish_plan(opened)
+
+  // Making a bay takes most of a second, so any wait that will follow is shown first.
+  first = experiment.start_of(1)
+  if opened.moment > first {
+    @wait = Wait { from: first, reached: first, to: opened.moment }
+    for _ in 0..2 { _ = await Window.next_frame() }
+  }
+
+  bench = lab.open(opened)
+
+  // Nothing about the last bay is news in this one.
+  (@built, @side) = (Report {}, :built)
+  publish(bench)
+  bench
+}
+
 fn obey(edit bench: Lab, order: Order) {
   match order {
-    :open(plan) => {
-      bench = lab.open(plan)
-
-      // Nothing about the last bay is news in this one.
-      (@built, @side) = (Report {}, :built)
-    }
+    :open(opened) => bench = await open_lab(opened)
     :draw(stroke, drag) => if lab.draw(edit bench, stroke, @last_drag == drag) { @last_drag = drag }
     :go_back(moment) => lab.go_back(edit bench, moment)
     :remove(index) => remove_from(edit bench, index)
@@ -167,9 +178,8 @@ fn remove_from(edit bench: Lab, index: Size) {
   if lab.remove(edit bench, index) { @pace = :paused }
 }
 
-fn publish_plan(bench: Lab) {
-  plan = lab.plan_of(bench)
-  (@bay, @works) = (plan.bay, plan.works)
+fn publish_plan(latest: Experiment) {
+  (@bay, @moment, @works) = (latest.bay, latest.moment, latest.works)
   if @works.is_empty() { @side = :built }
 }
 
@@ -178,9 +188,10 @@ fn publish(bench: Lab, ticks_played: Size = 0) {
   @latest_chart = lab.survey(bench, @side)
   @built = lab.report(bench, :built)
   @alone = if @works.is_empty() { none } else { lab.report(bench, :alone) }
-  (reached, to) = (@built.tick, lab.moment_of(bench))
+  @moment = lab.moment_of(bench)
+  reached = @built.tick
   from = min(@wait?.from else reached, reached)
-  @wait = if reached < to { Wait { from, reached, to } } else { none }
+  @wait = if reached < @moment { Wait { from, reached, to: @moment } } else { none }
 
   // Only what the bay has just been played through is news.
   if reached == previous.tick + ticks_played {

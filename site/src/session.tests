@@ -1,5 +1,6 @@
 // Experiments, as a student runs them on the page.
 import test_tabs { BrowserTab, becomes_true, css, role, wait }
+import vectors { vec2 }
 import ./app { drag, ground_at, open_panel, point_at }
 
 with test_tabs
@@ -167,6 +168,67 @@ test "going back shows its progress, and can be stopped short with every other w
   expect tab.count(css(".to-come")) == 1 and stopped != at_the_wall
   wait(1s)
   expect figures(tab) == stopped
+}
+
+test "a reload in play comes back paused at the same moment, even if it's reloaded on the way" {
+  set_time_limit(6m)
+  tab = open_at_first_moment()
+  draw_the_wall(tab)
+  tab.click("Fast")
+  wait(3300ms)
+  before = tab.texts(css(".calendar, .budget"))
+  tab.reload()
+  expect becomes_true(1s, () => is_waiting(tab))
+  wait(200ms)
+  tab.reload()
+  arrive(tab)
+  expect tab.texts(css(".calendar, .budget")) == before and listed(tab) == ["Embankment Year 1"]
+  expect tab.browser_messages().is_empty()
+}
+
+test "catching up shows its progress, builds nothing, tells no news, and can be stopped" {
+  set_time_limit(6m)
+  var planned = Experiment(1)
+  planned.add(Stroke { kind: :embankment, from: vec2(1.5, 40.0), to: vec2(157.5, 40.0) }, false)
+  planned.moment = experiment.start_of(50)
+  planned.add(Stroke { kind: :opening, from: vec2(124.0, 37.0), to: vec2(124.0, 43.0) }, false)
+  tab = test_tabs.open_blank_tab()
+  tab.store(:local, "experiment", planned.to_text())
+  tab.visit("/")
+  wait(300ms)
+  expect tab.is_visible("On the way to Year 50")
+  earlier = tab.attribute(role(:progressbar), "value")
+  draw_the_cut(tab)
+  expect becomes_true(10s, () => text_of(tab, ".name.drowned") == "Reedham")
+  expect tab.attribute(role(:progressbar), "value") != earlier and tab.count(css(".toast")) == 0
+
+  tab.click("Stop here")
+  arrive(tab)
+  expect listed(tab) == ["Embankment Year 1", "Cut Year 50"] and year_shown(tab) != "Year 50"
+}
+
+test "each tab keeps its own experiment, and a new one takes up the last that had works" {
+  set_time_limit(6m)
+  first = open_at_first_moment()
+  second = open_at_first_moment()
+  draw_the_wall(first)
+  wait(100ms)
+  second.click("New bay")
+  wait(100ms)
+  draw_the_cut(second)
+  wait(100ms)
+  first.reload()
+  expect listed(first) == ["Embankment Year 1"] and first.is_visible("Bay 1")
+
+  first.close()
+  second.reload()
+  second.close()
+  third = open_panel()
+  expect listed(third) == ["Cut Year 1"] and third.is_visible("Bay 2")
+  third.click("Undo")
+  wait(100ms)
+  fourth = open_panel()
+  expect fourth.is_visible("Bay 1") and fourth.attribute("Play", "aria-pressed") == "true"
 }
 
 // ## The ticket's cases
