@@ -40,7 +40,8 @@ section > .segmented { display: flex; width: 100%; }
 section > .segmented > button { flex: 1; }
 .segmented > [aria-pressed="true"] { background: #e6bb7e; color: #241706; }
 .hint { font-size: 0.95em; color: var(--muted-foreground); }
-aside > footer { margin-top: auto; }
+aside > footer { --gap: 0.3rem; }
+aside > footer > button { flex: auto; padding-inline: 0.5rem; }
 aside h2 { display: flex; justify-content: space-between; margin: 0; font: 600 1em var(--font-sans); font-variant-numeric: inherit; }
 
 .clock { display: flex; justify-content: space-between; align-items: center; }
@@ -105,6 +106,9 @@ aside > .notebook { flex: 1 0 7rem; display: flex; flex-direction: column; paddi
 .years > p { margin: 0; padding: 0.3rem 0.6rem; font-size: 0.9em; color: var(--muted-foreground); }
 .years > div { display: grid; grid-auto-flow: column; grid-template-rows: repeat(10, auto); max-width: min(36rem, 90vw); overflow-x: auto; font-variant-numeric: tabular-nums; }
 
+/* News goes over the hills, where it hides neither the works nor their buttons. */
+.toasts { --toasts-inset: 0.75rem 23.5rem auto auto; }
+
 dialog.guide { width: min(38rem, 92vw); }
 .guide > * { margin: 0 0 0.7rem; }
 .guide > p { color: inherit; }
@@ -118,5 +122,6 @@ dialog.guide { width: min(38rem, 92vw); }
 
 @media (max-width: 46rem), (orientation: portrait) {
   main { grid-template-columns: minmax(0, 1fr); align-content: start; gap: 0.75rem; height: auto; min-height: 100dvh; padding: 0.5rem; }
+  .toasts { --toasts-inset: auto 1rem 1rem auto; }
   .stage { container-type: normal; grid-template-columns: minmax(0, 1fr); }
 }

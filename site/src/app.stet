@@ -8,6 +8,7 @@ import ./figures { Calendar, MarshArea, OtherLoss, SedimentBudget, Villages }
 import ./gauge { Gauge }
 import ./guide { Guide }
 import ./hand
+import ./leaving { BayButtons }
 import ./legend { Legend }
 import ./map { BayMap }
 import ./notebook { Notebook }
@@ -48,7 +49,7 @@ view Page() {
       <Notebook/>
       <footer class="row">
         <Guide/>
-        <button class="small" on.click={session.start_new_bay()}>"New bay"</button>
+        <BayButtons/>
       </footer>
     </aside>
     <dialog.ConfirmDialog/>

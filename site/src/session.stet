@@ -1,5 +1,4 @@
 // The page's state. One task owns the lab, and publishes what the rest of the page shows of it.
-import widgets/dialog
 import widgets/toasts
 import ./bays { Side }
 import ./chart { Chart }
@@ -94,23 +93,7 @@ pub fn stop_waiting() {
   @orders.push(:stop)
 }
 
-pub action start_new_bay() {
-  skip if running
-
-  if not @works.is_empty() {
-    is_sure = await dialog.confirm(
-      "Leave this bay?",
-      detail: "Its embankments, its cuts and its delta will be gone for good.",
-      accept: "Leave",
-      decline: "Stay",
-      is_destructive: true,
-    )
-
-    if not is_sure { return }
-  }
-
-  interrupt(:open(Experiment(@bay +% 1)))
-}
+pub fn open(take other: Experiment) { interrupt(:open(other)) }
 
 task run_lab {
   recalled = keeping.recall()
