@@ -6,7 +6,8 @@ body { margin: 0; }
 main { display: grid; grid-template-columns: 1fr 21.5rem; gap: 1.25rem; height: 100dvh; padding: 0.75rem; background: #0b1822; }
 
 /* The map is as large as fits, in the shape of the camera in draw/framing.stet. */
-.stage { container-type: size; display: grid; place-content: center; grid-template-columns: min(100cqw, (100cqh - 4rem) * 156 / 111); }
+.stage { container-type: size; display: grid; place-content: center; }
+.stage > * { width: min(100cqw, (100cqh - 4rem) * 156 / 111); }
 .map { container-type: inline-size; position: relative; aspect-ratio: 156 / 111; }
 .map canvas { position: absolute; width: 100%; height: 100%; border-radius: 10px; touch-action: none; cursor: crosshair; }
 .map .alert { position: absolute; inset: 40% 15% auto; }
@@ -103,19 +104,21 @@ aside > .notebook { flex: 1 0 7rem; display: flex; flex-direction: column; paddi
 .notebook li small { margin-left: auto; }
 
 /* Each decade is a column, so a century fits at a glance. */
-.years > p { margin: 0; padding: 0.3rem 0.6rem; font-size: 0.9em; color: var(--muted-foreground); }
-.years > div { display: grid; grid-auto-flow: column; grid-template-rows: repeat(10, auto); max-width: min(36rem, 90vw); overflow-x: auto; font-variant-numeric: tabular-nums; }
+.years p { margin: 0; padding: 0.3rem 0.6rem; font-size: 0.9em; color: var(--muted-foreground); }
+.years [role="group"] { display: grid; grid-auto-flow: column; grid-template-rows: repeat(10, auto); max-width: min(36rem, 90vw); overflow-x: auto; font-variant-numeric: tabular-nums; }
 
 /* News goes over the hills, where it hides neither the works nor their buttons. */
 .toasts { --toasts-inset: 0.75rem 23.5rem auto auto; }
 
-dialog.guide { width: min(38rem, 92vw); }
+dialog.guide { width: min(56rem, 92vw); }
+.guide h2:focus { outline: none; }
+.guide .shortcuts { display: grid; grid-template-columns: repeat(auto-fill, minmax(15rem, 1fr)); column-gap: 2rem; }
 .guide > * { margin: 0 0 0.7rem; }
 .guide > p { color: inherit; }
 .guide > :last-child { margin: 0; }
 
 @media (max-height: 50rem) {
-  aside { gap: 0.45rem; }
+  aside { gap: 0.65rem; }
   aside section { gap: 0.2rem; }
   aside .gauge { height: 4.2rem; }
 }
@@ -123,5 +126,7 @@ dialog.guide { width: min(38rem, 92vw); }
 @media (max-width: 46rem), (orientation: portrait) {
   main { grid-template-columns: minmax(0, 1fr); align-content: start; gap: 0.75rem; height: auto; min-height: 100dvh; padding: 0.5rem; }
   .toasts { --toasts-inset: auto 1rem 1rem auto; }
-  .stage { container-type: normal; grid-template-columns: minmax(0, 1fr); }
+  .stage { container-type: normal; display: block; }
+  .stage > * { width: auto; }
+  aside > .notebook { min-height: 10rem; }
 }

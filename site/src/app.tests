@@ -354,7 +354,7 @@ test "the guide opens and closes, and the page fits a phone" {
   set_time_limit(6m)
   tab = open_panel()
   tab.click("How a delta works")
-  expect tab.is_visible("Things to try")
+  expect tab.is_visible("Things to try") and tab.is_visible("Experiments")
   tab.click("Back to the bay")
   expect not tab.is_visible("Things to try")
 

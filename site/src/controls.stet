@@ -83,17 +83,22 @@ pub view AloneSwitch() {
 }
 
 pub view GoBackMenu() {
-  live this_year = river.year(session.shown.tick)
-
   <menus.Menu id="go-back" class="small" popup_class="years" popup_label="Go back to the start of">
     view label() { <Icon name={icons.rewind}/>"Go back" }
     <p aria-hidden="true">"To the start of year"</p>
-    <div role="group">
-      for year in 1..=@this_year {
-        <menus.MenuItem aria-label="Year {year}" on.click={session.go_back(year)}>
-          "{year}"
-        </menus.MenuItem>
-      }
-    </div>
+    <Years/>
   </menus.Menu>
+}
+
+view Years() {
+  // These are the years when the menu opened, since one more would move them under the pointer.
+  var last = river.year(session.built.tick)
+
+  <div role="group">
+    for year in 1..=@last {
+      <menus.MenuItem aria-label="Year {year}" on.click={session.go_back(year)}>
+        "{year}"
+      </menus.MenuItem>
+    }
+  </div>
 }

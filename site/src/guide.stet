@@ -9,7 +9,7 @@ pub view Guide() {
   <button class="small" on.click={@is_open = true}>"How a delta works"</button>
   if @is_open {
     <dialog.Dialog class="guide" aria-label="Guide" on.close={@is_open = false}>
-      <h2>"How a delta works"</h2>
+      <h2 tabindex="-1" autofocus>"How a delta works"</h2>
       <p>
         "A river slows as it meets the bay. It drops its sand beside its channels and its mud "
         "farther out, and marsh takes root wherever the bed nears the surface."
@@ -18,6 +18,22 @@ pub view Guide() {
         "As a channel grows long, it chokes with sand and driftwood, and rides above the bays on "
         "either side. Then a flood breaks its bank, and a new lobe begins. All the ground is "
         "sinking, so the lobe that’s left behind slowly drowns."
+      </p>
+      <h2>"Experiments"</h2>
+      <p>
+        "Each drag is a "<b>"work"</b>". Once there’s one, the figures after “vs” are those of the "
+        "same bay "<b>"left alone"</b>", and the switch puts that bay on the map."
+      </p>
+      <p>
+        <b>"Go back"</b>" to the start of any year so far, and try another plan. Later works are "
+        "drawn faintly, and happen again when their time comes. Remove one from the list, or "
+        <b>"undo"</b>
+        " the last one drawn, and the bay goes back to just before it, if it had begun. "
+        "You can stop a long wait without losing any."
+      </p>
+      <p>
+        "The same bay and works always give the same delta. A reload keeps them, and "
+        <b>"Save"</b>" makes a file to hand in, which anyone can "<b>"open"</b>"."
       </p>
       <h2>"Things to try"</h2>
       <ul>
@@ -28,7 +44,10 @@ pub view Guide() {
       </ul>
       <h2>"Keys"</h2>
       <shortcuts.Sheet commands={controls.commands}/>
-      <p>"On the map, the arrow keys move your tool, and holding Shift uses it."</p>
+      <p>
+        "On the map, the arrow keys move your tool, and holding Shift uses it. All that’s drawn "
+        "before you let go of Shift is one work."
+      </p>
       <button class="primary" on.click={@is_open = false}>"Back to the bay"</button>
     </dialog.Dialog>
   }

@@ -231,6 +231,22 @@ test "each tab keeps its own experiment, and a new one takes up the last that ha
   expect fourth.is_visible("Bay 1") and fourth.attribute("Play", "aria-pressed") == "true"
 }
 
+test "the map and the whole panel fit 1280 by 800, however many works there are" {
+  set_time_limit(6m)
+  tab = open_at_first_moment()
+  for k in 0..12 {
+    drag(tab, (20.0 + F64(k) * 9.0, 95.0), (20.0 + F64(k) * 9.0, 99.0))
+  }
+
+  expect listed(tab).size == 12 and not tab.overflows_horizontally(css("html, aside"))
+  (map, legend) = (tab.bounding_box(css("canvas")), tab.bounding_box(css(".legend")))
+  expect map.x >= 0.0 and map.y >= 0.0 and map.width > 880.0 and legend.y + legend.height <= 800.0
+  expect not map.overlaps(tab.bounding_box(css("aside")))
+  footer = tab.bounding_box(css("aside footer"))
+  expect footer.y + footer.height <= 800.0 and footer.height < 40.0
+  expect tab.bounding_box(css(".notebook ol")).height > 80.0
+}
+
 // ## The ticket's cases
 
 fn text_of(tab: BrowserTab, selector: Str) -> Text { tab.texts(css(selector)).join(" | ") }
