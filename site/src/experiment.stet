@@ -1,6 +1,7 @@
 // An experiment is a bay's number and its works. With the moment that it has reached, that's all
 // that has to be kept or handed in, since the rules give the same delta from it every time.
 import json { Json }
+import ./history
 import ./rules/grid { Place }
 import ./rules/river
 import ./rules/works { Kind, Stroke }
@@ -18,6 +19,10 @@ pub data Part is Json { tick: Tick, from: Place, to: Place }
 pub data Work is Json { kind: Kind, parts: List<Part> } where parts.size > 0 and is_in_order(parts)
 
 fn is_in_order(parts: [Part]) -> Bool {
+  claim if result {
+    every part in parts { parts[0].tick <= part.tick }
+  }
+
   for k in 1..parts.size {
     if parts[k].tick < parts[k - 1].tick { return false }
   }
@@ -42,6 +47,8 @@ pub fn Experiment.from_text(text: Str) -> Experiment? { json.try_decode<Experime
 
 // What's built at one moment, in the order that it was drawn.
 pub fn strokes_at(works: [Work], tick: Size) -> List<Stroke> {
+  claim identical(result[..], history.due(works, tick))
+
   works.flat_map(work => {
     work.parts
       .filter(part => part.tick == tick)
@@ -52,6 +59,16 @@ pub fn strokes_at(works: [Work], tick: Size) -> List<Stroke> {
 // Adds a stroke at the present moment. One that continues a drag joins the last work, unless the
 // tool has changed or the bay has gone back since.
 pub fn Experiment.add(edit self, stroke: Stroke, is_continuing: Bool) {
+  claim @bay == old @bay and @moment == old @moment
+
+  // It happens now, after all else that does, and every other moment keeps just what it had.
+  claim every tick: Int {
+    identical(
+      history.due(@works, tick),
+      history.due(old @works, tick) + if tick == @moment { [stroke] } else { [] },
+    )
+  }
+
   part = Part { tick: @moment, from: stroke.from, to: stroke.to }
   if is_continuing
       and @works.last() is some(last)
@@ -61,6 +78,15 @@ pub fn Experiment.add(edit self, stroke: Stroke, is_continuing: Bool) {
   } else {
     @works.push(Work { kind: stroke.kind, parts: [part] })
   }
+}
+
+// Returns the moment that the work began.
+pub fn Experiment.remove(edit self, index: Size) -> Tick {
+  claim @bay == old @bay and @moment == old @moment and result == (old @works)[index].start()
+  claim identical(@works[..], (old @works)[..index] + (old @works)[index + 1..])
+  claim history.agree_before(old @works, @works, result)
+
+  @works.remove(index).start()
 }
 
 // Where each work is in `works`, in order of time.
