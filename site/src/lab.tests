@@ -103,3 +103,21 @@ test "the last century has a checkpoint every three years, and all of time has f
     for k in 1..years.size { expect years[k] <= now - 100 or years[k] - years[k - 1] <= 3 }
   }
 }
+
+test "a file's strokes may be anywhere at all, and in any bay" {
+  set_time_limit(6m)
+  var plan = Experiment(u32.max_value())
+  far = [-1.7e308, -1e30, 5e-324, 80.0, 1e30, 1.7e308]
+  for x in far {
+    for y in far {
+      for kind in Kind.all {
+        plan.add(Stroke { kind, from: vec2(x, y), to: vec2(y, -x) }, true)
+      }
+    }
+  }
+
+  var lab = open(Experiment.from_text(plan.to_text()) else panic("it was refused"))
+  advance(edit lab, 2)
+  expect plan_of(lab) == Experiment { ..plan, moment: 152 }
+  expect survey(lab, :built).freeboards.all(meters => meters.is_finite())
+}

@@ -1,0 +1,57 @@
+// Plays a century with works, and then goes back through it. It takes minutes, so the gate doesn't
+// run it:
+//
+//     stet build slow/going_back.stet && tmp/going_back
+import random
+import vectors { vec2 }
+import /site/src/experiment { Experiment }
+import /site/src/lab { Lab }
+import /site/src/rules/river
+import /site/src/rules/works { Kind, Stroke }
+import /site/src/world { Report }
+
+fn both_reports(bench: Lab) -> (Report, Report) {
+  (lab.report(bench, :built), lab.report(bench, :alone))
+}
+
+// Draws a winding work, with a part at each of sixty ticks.
+fn draw_slowly(edit bench: Lab, kind: Kind, seed: Size) {
+  var chance = random.new(seed)
+  var from = vec2(20.0 + chance.float() * 120.0, 20.0 + chance.float() * 60.0)
+  for k in 0..60 {
+    to = from + vec2(chance.float() - 0.3, chance.float() - 0.5)
+    _ = lab.draw(edit bench, Stroke { kind, from, to }, k > 0)
+    lab.advance(edit bench, 1)
+    from = to
+  }
+}
+
+// Finishes a wait, and checks that it's shorter than five years of play.
+fn arrive(edit bench: Lab, what: Str) {
+  (began, ticks) = (Clock.monotonic(), lab.moment_of(bench) - lab.report(bench, :built).tick)
+  while lab.is_catching_up(bench) { lab.advance(edit bench, 12) }
+  Console.print("{what} took {ticks} ticks, in {Clock.monotonic() - began}")
+  if ticks >= 3 * river.ticks_per_year { panic("that's too long a wait") }
+}
+
+fn main() {
+  var bench = lab.open(Experiment(1)), by_year = List<(Report, Report)>()
+  began = Clock.monotonic()
+  for year in 1..=100 {
+    by_year.push(both_reports(bench))
+    lab.advance(edit bench, 25)
+    if year % 3 == 0 { draw_slowly(edit bench, Kind.all[year % 2], year) }
+    lab.advance(edit bench, experiment.start_of(year + 1) - lab.moment_of(bench))
+  }
+
+  Console.print("five years of play took {(Clock.monotonic() - began) / 20}")
+  for year in [100, 93, 60, 31, 3, 1] {
+    lab.go_back(edit bench, experiment.start_of(year))
+    arrive(edit bench, "going back to Year {year}")
+    if both_reports(bench) != by_year[year - 1] { panic("it isn't as it was") }
+    if year == 93 {
+      _ = lab.remove(edit bench, 29)
+      arrive(edit bench, "removing the work of Year 90")
+    }
+  }
+}
