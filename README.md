@@ -7,7 +7,8 @@ Drag on the map to raise an **embankment** or **cut** an opening, and send a vil
     stet run    # serves it at http://127.0.0.1:8080, for a browser that has WebGPU
     stet prove
     stet test
-    stet build slow/century.stet && tmp/century    # the checks that take minutes
+    stet build slow/century.stet && tmp/century    # these two take minutes
+    stet build slow/going_back.stet && tmp/going_back
 
 ## Experiments
 
@@ -25,6 +26,20 @@ These must always hold:
 - The bay left alone is exactly what would have been seen if nothing had been built or cut.
 - In both bays, at every moment shown, the sediment and the forks add up, and marsh grows only near the waterline.
 
+These were decided:
+
+- Changing tools in the middle of a drag starts a new work, so that each has one kind. Going back or removing a work ends the drag. A drag is a work even if it builds nothing.
+- Every wait builds nothing, however short it is. During one, "had begun" goes by the moment that's waited for, and that's the moment that's kept or saved. Choosing a pace during one makes the bay play on from there.
+- The news is of the bay that's on the map, and says so if that's the one left alone.
+- Each tab keeps its own experiment, with or without works. A new tab takes up the last one that had works, or else starts the first bay. So of two tabs that are closed, only one's works are kept.
+- Removing a work can't be undone.
+
+There are limits too:
+
+- Going back replays less than three years, from a checkpoint. A century of those takes about 240 MB with works, and half that without. Once a year is more than a century behind the latest one played, going back to it takes longer.
+- Catching up after a reload or opening replays every year, and only while the tab is showing.
+- Making a bay takes about a second, and can't be stopped.
+
 ## Water that's held back
 
 Water that can't run downhill to the sea is held, whether it's walled in or in a dead end far from an opening. It scours nothing. The river runs a little way into it and dies away, dropping its sand there, and its mud settles over the whole pond, which is drawn calm and cloudy. Until it settles, that mud counts as "In the water". The pond rises, and may drown marsh and homes, until it pours over its wall and washes it out, or gets around a wall that stops short.
@@ -41,6 +56,10 @@ There are limits to that:
 
 These are proved, for calls that return:
 
+- **The same bay and works give the same delta at the same moment,** with the same villages and history. Whatever has been played, drawn, removed, stopped or gone back to, the bay is identical to one that's played straight through from its start, with each part built at its moment in the order drawn.
+- **The bay left alone is identical to one in which nothing is ever built,** at the same moment. Both are made by the same tick and tools, so the rules below hold in each.
+  - Playing, going back and stopping change no work. Drawing adds one stroke, at the present moment, or none during a wait. Removing takes out just the one work, and sets the moment back to its start if it had begun.
+  - That's all proved of the lab that runs the two bays. Passing it the student's clicks, showing the right bay, grouping strokes into works, and reading an experiment back from a file or the browser are only tested.
 - **All sediment delivered is in the water, on the bed or counted as lost offshore.** That holds to the liter, for sand and for mud separately, whatever anyone builds. No water appears or vanishes from the books either, but the water's level is worked out apart from them.
   - What's delivered is always the old marsh, and what the river has brought in every tick so far. How much it brings in a tick is only tested.
   - What a tick counts as lost is exactly what was on the edge of the map as it began.
@@ -68,6 +87,8 @@ These are only tested:
 - In the first bay, a pond looks calm, the bed grows behind a wall with an opening, and the river finds the sea again.
 - A village gains ground when it's sent the river, drowns with its marsh, and is settled again. It's called gaining while the ground within 900 m is rising, apart from any that a wall shuts off from it.
 - The pointer that pressed last draws its own path and nothing else, and the arrow keys reach every cell.
+- The page gives the figures that the ticket for experiments did, to the liter, after comparing, going back, removing, undoing, reloading and opening a file. A damaged file is refused.
+- Going back and catching up tell no news, and the last century always has a checkpoint every three years. slow/going_back.stet plays a century with works and goes back through it, and the gate doesn't run that.
 - The page draws each kind of thing in its place, and the figures that it shows add up.
 - Over a century in one bay, the main channel swings widely, and marsh that the river built drowns again. It also gets past dams across a grown delta. That's slow/century.stet, which the gate doesn't run.
 
@@ -88,8 +109,9 @@ It isn't proved that a tick never panics. An index or a sum that the compiler ca
 It's all in site/src.
 
 - **rules/** is the world. Start with delta.stet, which has the tick. Floating-point physics only proposes how much should move, and ledger.stet and fork.stet move it, in whole liters. pond.stet decides which water is held.
-- **world.stet** runs the rules as Wasm, and session.stet paces them.
+- **world.stet** is one bay, and bays.stet pairs it with the one left alone.
+- **lab.stet** runs an experiment (experiment.stet) on that pair, as Wasm. history.stet says what they have to be at each moment. session.stet paces the lab, and keeping.stet stores the experiment.
 - **draw/** has the shaders, and scene.stet puts them together.
 - The rest is the page, starting at app.stet. grip.stet turns pointers and keys into lines.
 
-The page uses Stet's look, icons, dialog, tabs, toasts, tooltips and shortcuts. It leaves out extra/zoomable, whose drag pans where ours builds, and extra/data_table, since the five villages are a row of meters with nothing to sort or filter.
+The page uses Stet's look, icons, dialog, menus, tabs, toasts, tooltips, shortcuts and the file button of uploads. It leaves out extra/zoomable, whose drag pans where ours builds, and extra/data_table, since the villages are a row of meters and the works a list in one order, with nothing to sort or filter. It also leaves out extra/undo, which restores earlier versions, where our Undo removes the last work that's still there.
