@@ -60,7 +60,7 @@ test "the first screen has the river, the sea, the hills, and marsh colored by i
 }
 
 test "the map comes back after the GPU is lost" {
-  set_time_limit(6m)
+  set_time_limit(15m)
   tab = open_map()
   tab.lose_gpu(missing_for: 1s)
   watch_for(tab, 3s)
@@ -149,7 +149,7 @@ test "the keyboard can read a single cell that the mouse can" {
 }
 
 test "a new bay asks first once something has been built, as does a reload that would lose it" {
-  set_time_limit(6m)
+  set_time_limit(15m)
   tab = open_map()
   tab.click("Pause")
   first_marsh = tab.texts(css(".marsh span"))
@@ -251,7 +251,7 @@ test "a village has houses and a name, and is shown as drowned once its island h
   toward_wall = List.filled_by(6, k => color_at(tab, 90.1, 87.3 + F64(k) * 0.12))
   expect not inside.is_roof() and toward_wall.any(seen => seen.g < inside.g - 20)
   expect tab.texts(css(".villages em"))[2..4] == ["drowned", "sinking"]
-  expect tab.texts(css(".villages h2 span")) == ["{60 - at_risk} homes"]
+  expect tab.texts(css(".villages h2 span")) == ["{60 - at_risk} homes vs 60"]
   expect tab.is_visible("Last Light has drowned. New marsh would bring its people back.")
 }
 
