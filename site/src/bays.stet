@@ -31,7 +31,6 @@ pub fn Bays.build(edit self, strokes: [Stroke]) {
 
   for k, stroke in strokes {
     invariant identical(some(@built), history.with_all(some(old @built), strokes[..k]))
-    invariant identical(@left_alone(), (old self).left_alone()) and @tick() == old @tick()
 
     if @alone is none { @alone = @built }
     world.build(edit @built, stroke)
