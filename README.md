@@ -2,7 +2,7 @@
 
 A muddy river builds a branching delta in a shallow bay. It chokes its own channels, breaks its banks in a flood and starts new lobes, while the land that it abandons sinks. Five villages are sinking with it. A year takes eight seconds, or two at the fast pace.
 
-Drag on the map to raise an **embankment** or **cut** an opening, and send a village sediment. Houses fall to ruin as their marsh drowns, and people come back when it does. Point anywhere to see how the flow divides there. The ground is colored by its age, or if you like by its soil or its height. The page's own guide lists the keys.
+Drag on the map to raise an **embankment** or **cut** an opening, and send a village sediment, or press to unload a **barge** of mud on it. Houses fall to ruin as their marsh drowns, and people come back when it does. Point anywhere to see how the flow divides there. The ground is colored by its age, or if you like by its soil or its height. The page's own guide lists the keys.
 
     stet run    # serves it at http://127.0.0.1:8080, for a browser that has WebGPU
     stet prove
@@ -10,11 +10,33 @@ Drag on the map to raise an **embankment** or **cut** an opening, and send a vil
     stet build slow/century.stet && tmp/century    # these two take minutes
     stet build slow/going_back.stet && tmp/going_back
 
+## The barge
+
+The barge (B) brings back mud that was lost offshore. A full load lays 10 cm, which is 1,000,000 L, on each cell whose center is within five cell widths of the place chosen. Hills, embankments and the river's valley are skipped, and the other cells get no more for that. The map shows its reach while it's the chosen tool.
+
+- A press is one barge, which unloads at once where it was pressed, and dragging on brings no more. So is a run of arrow keys with Shift held, where the run began, and so is taking up the tool in mid-drag, where the pointer was.
+- The mud is then like any other on the bed. It sinks, and can be scoured or cut. Unloading plants no marsh and buries none.
+- Each barge is a work, like an embankment or a cut.
+
+These must always hold:
+
+- A barge raises only the ground within its reach, and lowers none.
+- What it lays on the bed is taken from "Lost offshore", to the liter.
+- An experiment with no barge gives the figures that it did before there were barges, and its file still opens.
+
+**An open question: what should a barge do when too little mud has been lost?** The ticket only gives a full load, and in the first few years there isn't one. For now it lays a thinner layer. The mud that's offshore is divided evenly among all the cells in reach, in whole liters, and the shares of the skipped cells stay offshore. It never brings sand, which "Lost offshore" counts too.
+
+These were decided:
+
+- The ring of cells on the grid's edge, which the map doesn't show, is out of a barge's reach, as it is for the other tools. Mud there could never be cut.
+- A barge that's sent during a wait, or in the bay left alone, is dropped. Dragging on afterward doesn't bring it.
+- A file is refused as damaged if one of its barges unloads more than once, or along a line.
+
 ## Experiments
 
-An experiment is a bay's number and its works. A work is one drag, or one run of arrow keys with Shift held. Each part of it happens at the moment it was drawn, and parts at the same moment happen in the order drawn.
+An experiment is a bay's number and its works. A work is one drag, one run of arrow keys with Shift held, or one barge. Each part of it happens at the moment it was drawn, and parts at the same moment happen in the order drawn.
 
-- **Compare.** Once there's a work, the panel gives the homes, the marsh and what's lost offshore beside those of the same bay left alone. A switch puts that bay on the map, in the gauge and in the budget, and the tools then build nothing.
+- **Compare.** Once there's a work, the panel gives the homes, the marsh and what's lost offshore beside those of the same bay left alone. A switch puts that bay on the map, in the gauge, in the budget and in each village's word and bar, and the tools then build nothing. The paired figures don't change with it.
 - **Go back** to the start of this year or an earlier one, and arrive paused. Works at exactly that moment are done. Later ones are drawn faintly, and happen again when their time comes. Drawing in the past drops none of them.
 - **Remove** any work in the list. If it had begun, the bay goes back to that moment without it. Undo removes the one that was drawn last.
 - **Keep.** A reload brings the experiment back at the same moment, paused, and asks first only if there are works that the browser can't keep. It can also be saved as a file, and opened anywhere.
