@@ -5,6 +5,14 @@ pub fn run_for(edit delta: Delta, ticks: Size) {
   for _ in 0..ticks { delta.step() }
 }
 
+// The first bay before its first tick, as if this much had already been lost offshore.
+pub fn having_lost(lost: Sediment) -> Delta {
+  var delta = Delta(1)
+  delta.ledger.deliver(0, Flow { sand: lost.sand, mud: lost.mud })
+  delta.ledger.move_water(List<Outlets>.filled(cell_count, [0; 6]))
+  delta
+}
+
 test "the river crosses the bay to the sea, and keeps off the hills" {
   var delta = Delta(1)
   run_for(edit delta, 400)

@@ -60,6 +60,16 @@ pub fn Ledger.lift(edit self, from: Cell, into: Cell, wanted: Sediment) {
   @beds[from] = Sediment { sand: bed.sand - sand, mud: bed.mud - mud }
 }
 
+// Lays mud that was lost offshore on a cell's bed.
+pub fn Ledger.bring_back(edit self, cell: Cell, mud: Size) {
+  require mud <= @offshore.mud
+  claim @delivered == old @delivered and @flows == old @flows and @still == old @still
+
+  bed = @beds[cell]
+  @offshore = Flow { ..@offshore, mud: @offshore.mud - mud }
+  @beds[cell] = Sediment { ..bed, mud: bed.mud + mud }
+}
+
 // Stops a part of some cells' flows, and shares it evenly among the cells of a pond.
 pub fn Ledger.hold(edit self, stopping: [(Cell, Flow)], pond: [Cell]) {
   require pond.size > 0
