@@ -6,6 +6,7 @@ import random
 import vectors { vec2 }
 import /site/src/experiment { Experiment }
 import /site/src/lab { Lab }
+import /site/src/rules/coast
 import /site/src/rules/river
 import /site/src/rules/works { Kind, Stroke }
 import /site/src/world { Report }
@@ -26,6 +27,11 @@ fn draw_slowly(edit bench: Lab, kind: Kind, seed: Size) {
   }
 }
 
+fn send_barge(edit bench: Lab, year: Size) {
+  place = coast.islands[year % coast.islands.size]
+  _ = lab.draw(edit bench, Stroke { kind: :barge, from: place, to: place }, false)
+}
+
 // Finishes a wait, and checks that it's shorter than five years of play.
 fn arrive(edit bench: Lab, what: Str) {
   (began, ticks) = (Clock.monotonic(), lab.moment_of(bench) - lab.report(bench, :built).tick)
@@ -41,6 +47,7 @@ fn main() {
     by_year.push(both_reports(bench))
     lab.advance(edit bench, 25)
     if year % 3 == 0 { draw_slowly(edit bench, Kind.all[year % 2], year) }
+    if year % 3 == 0 { send_barge(edit bench, year) }
     lab.advance(edit bench, experiment.start_of(year + 1) - lab.moment_of(bench))
   }
 
@@ -50,7 +57,7 @@ fn main() {
     arrive(edit bench, "going back to Year {year}")
     if both_reports(bench) != by_year[year - 1] { panic("it isn't as it was") }
     if year == 93 {
-      _ = lab.remove(edit bench, 29)
+      _ = lab.remove(edit bench, 58)
       arrive(edit bench, "removing the work of Year 90")
     }
   }

@@ -15,8 +15,11 @@ pub fn start_of(year: Int) -> Tick { max((year - 1) * river.ticks_per_year, worl
 
 pub data Part is Json { tick: Tick, from: Place, to: Place }
 
-// One drag, or one run of arrow keys.
-pub data Work is Json { kind: Kind, parts: List<Part> } where parts.size > 0 and is_in_order(parts)
+// One drag, one run of arrow keys, or one barge, which unloads once and in one place.
+pub data Work is Json { kind: Kind, parts: List<Part> }
+  where parts.size > 0
+    and is_in_order(parts)
+    and (kind != :barge or (parts.size == 1 and parts[0].from == parts[0].to))
 
 fn is_in_order(parts: [Part]) -> Bool {
   claim if result {
@@ -57,7 +60,7 @@ pub fn strokes_at(works: [Work], tick: Size) -> List<Stroke> {
 }
 
 // Adds a stroke at the present moment. One that continues a drag joins the last work, unless the
-// tool has changed or the bay has gone back since.
+// tool has changed or the bay has gone back since. A barge is always a work of its own.
 pub fn Experiment.add(edit self, stroke: Stroke, is_continuing: Bool) {
   claim @bay == old @bay and @moment == old @moment
 
@@ -71,6 +74,7 @@ pub fn Experiment.add(edit self, stroke: Stroke, is_continuing: Bool) {
 
   part = Part { tick: @moment, from: stroke.from, to: stroke.to }
   if is_continuing
+      and stroke.kind != :barge
       and @works.last() is some(last)
       and last.kind == stroke.kind
       and last.end() <= @moment {

@@ -19,6 +19,12 @@ test "a drag is one work however long it takes, until the tool changes" {
     == [(:embankment, 230, 2), (:opening, 250, 1), (:opening, 250, 1)]
 }
 
+test "each barge is a work of its own, even in one drag" {
+  var plan = Experiment(1)
+  for x in [1.0, 2.0] { plan.add_at(230, dot(:barge, x), is_continuing: true) }
+  expect plan.works.map(work => (work.kind, work.parts.size)) == [(:barge, 1), (:barge, 1)]
+}
+
 test "works are listed in order of time, and ties in the order drawn" {
   var plan = Experiment(1)
   for moment in [480, 150, 480, 240] { plan.add_at(moment, dot(:opening, 1.0)) }
@@ -84,4 +90,23 @@ test "a text that isn't a valid experiment is refused" {
   ] {
     expect Experiment.from_text(sample.replace(good, bad)) is none
   }
+}
+
+test "a file from before there were barges opens as it was" {
+  var plan = Experiment(1)
+  plan.add_at(480, Stroke { kind: :opening, from: vec2(124.0, 37.0), to: vec2(124.0, 40.0) })
+  plan.add_at(
+    481,
+    Stroke { kind: :opening, from: vec2(124.0, 40.0), to: vec2(124.0, 43.0) },
+    is_continuing: true,
+  )
+  expect Experiment.from_text(sample) == Experiment { ..plan, moment: 1200 }
+}
+
+test "a barge that unloads twice, or along a line, is refused" {
+  part = `{"tick":480,"from":{"x":9,"y":9},"to":{"x":9,"y":9}}`
+  text = `{"bay":1,"moment":480,"works":[{"kind":"barge","parts":[` + part + `]}]}`
+  expect Experiment.from_text(text).map(plan => strokes_at(plan.works, 480)) == [dot(:barge, 9.0)]
+  expect Experiment.from_text(text.replace(part, "{part},{part}")) is none
+  expect Experiment.from_text(text.replace(`"to":{"x":9`, `"to":{"x":99`)) is none
 }

@@ -10,6 +10,11 @@ fn finish_catching_up(edit lab: Lab) {
   while is_catching_up(lab) { advance(edit lab, 7) }
 }
 
+// A barge has one place, and no line.
+fn stroke_of(kind: Kind, from: Place, to: Place) -> Stroke {
+  Stroke { kind, from, to: if kind == :barge { from } else { to } }
+}
+
 // The slow, plain way: one bay from its start, with no checkpoints.
 fn replayed(first: World, drawn: [(Int, Stroke)], moment: Int) -> World {
   var bay = first
@@ -45,7 +50,7 @@ test "whatever is done around the turn of a year, both bays are as if played str
       }
       2 | 3 => {
         from = vec2(70.0 + chance.float() * 20.0, 20.0)
-        stroke = Stroke { kind: Kind.all[chance.below(2)], from, to: vec2(160.0 - from.x, 30.0) }
+        stroke = stroke_of(Kind.all[chance.below(3)], from, vec2(160.0 - from.x, 30.0))
         expect draw(edit lab, stroke, false)
         drawn.push((moment, stroke))
       }
@@ -110,9 +115,7 @@ test "a file's strokes may be anywhere at all, and in any bay" {
   far = [-1.7e308, -1e30, 5e-324, 80.0, 1e30, 1.7e308]
   for x in far {
     for y in far {
-      for kind in Kind.all {
-        plan.add(Stroke { kind, from: vec2(x, y), to: vec2(y, -x) }, true)
-      }
+      for kind in Kind.all { plan.add(stroke_of(kind, vec2(x, y), vec2(y, -x)), true) }
     }
   }
 

@@ -10,6 +10,7 @@ import ./session
 table name_of(kind: Kind) -> Str {
   :embankment => "Embankment"
   :opening    => "Cut"
+  :barge      => "Barge"
 }
 
 live in_order = experiment.by_time(session.works)

@@ -1,5 +1,6 @@
 // One bay at one moment: its delta, its villages and its history.
 import ./chart { Chart }
+import ./rules/barge
 import ./rules/breach { Breach }
 import ./rules/coast
 import ./rules/delta { Delta }
@@ -71,7 +72,12 @@ pub fn advance(edit world: World, ticks: Size) {
 }
 
 pub fn build(edit world: World, stroke: Stroke) {
-  claim ledger.is_shut((old world).delta.ledger, world.delta.ledger)
+  claim if stroke.kind == :barge {
+    barge.has_only_added_mud((old world).delta, world.delta, stroke.from)
+  } else {
+    ledger.is_shut((old world).delta.ledger, world.delta.ledger)
+  }
+
   claim marsh.has_not_grown((old world).delta.patches, world.delta.patches)
 
   stroke.apply(edit world.delta)

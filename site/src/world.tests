@@ -93,3 +93,22 @@ test "with no works the bed grows every year, while Saltwick sinks" {
   expect (newest - coast.mouth).length() < 25.0
   expect world.villages[1].name == "Saltwick" and world.villages[1].fortune() == :sinking
 }
+
+test "a barge brings back no more than the mud that's been lost, and leaves the marsh as it was" {
+  set_time_limit(6m)
+  var world = begin(1)
+  advance(edit world, 90)
+  (before, lost) = (report(world), world.delta.ledger.offshore.mud)
+  for _ in 0..3 {
+    build(edit world, Stroke { kind: :barge, from: vec2(51.5, 78.0), to: vec2(51.5, 78.0) })
+  }
+
+  brought = lost - lost % 92
+  budget = Budget {
+    ..before.budget,
+    on_bed: before.budget.on_bed + brought,
+    offshore: before.budget.offshore - brought,
+  }
+
+  expect 0 < brought < 92_000_000 and report(world) == Report { ..before, budget }
+}

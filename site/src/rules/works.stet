@@ -1,5 +1,6 @@
 // What people can do to the river.
 import json { Json }
+import ./barge
 import ./coast
 import ./delta { Delta }
 import ./grid { Place }
@@ -11,32 +12,40 @@ import ./marsh
 pub table Kind | radius: F64 {
   embankment   | 0.95
   opening      | 1.6
+  barge        | barge.reach
 }
 
 pub Kind is Json
 
+// A barge draws no line, and unloads at `from`.
 pub data Stroke { kind: Kind, from: Place, to: Place }
 
 pub fn Stroke.apply(self, edit delta: Delta) {
-  // Neither tool delivers or loses anything, and an embankment doesn't move a liter.
-  claim ledger.is_shut((old delta).ledger, delta.ledger) and delta.tick == (old delta).tick
+  claim delta.tick == (old delta).tick
+
+  // No tool delivers or loses anything. Only a barge brings any back, and an embankment doesn't
+  // move a liter.
+  claim if @kind != :barge { ledger.is_shut((old delta).ledger, delta.ledger) }
+  claim if @kind == :barge { barge.has_only_added_mud(old delta, delta, @from) }
   claim if @kind == :embankment { identical(delta.ledger, (old delta).ledger) }
 
-  // Neither can plant marsh.
+  // None can plant marsh.
   claim marsh.has_not_grown((old delta).patches, delta.patches)
 
-  // A wall may stand on a hill, but neither tool changes the hill itself, or the sediment on it.
+  // A wall may stand on a hill, but no tool changes the hill itself, or the sediment on it.
   claim has_spared_hills(old delta, delta)
+
+  if @kind == :barge {
+    barge.unload(edit delta, @from)
+    return
+  }
 
   for cell in grid.cells_along(@from, @to, @kind.radius) {
     invariant has_spared_hills(old delta, delta)
 
     // The river's valley is left alone, so that it can always get in.
     if coast.is_in_valley(grid.center(cell)) { continue }
-    match @kind {
-      :embankment => delta.embank(cell)
-      :opening => delta.dredge(cell)
-    }
+    if @kind == :embankment { delta.embank(cell) } else { delta.dredge(cell) }
   }
 }
 
