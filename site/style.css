@@ -18,6 +18,7 @@ main { display: grid; grid-template-columns: 1fr 21.5rem; gap: 1.25rem; height: 
 
 .traces { position: absolute; width: 100%; height: 100%; fill: none; stroke-linecap: round; pointer-events: none; }
 .traces path { stroke: var(--swatch); }
+.reach { fill: #e8a66a30; stroke: white; stroke-width: 0.25; filter: drop-shadow(0 0 0.3px black); }
 .to-come { opacity: 0.4; }
 .traces .marked path { stroke: #ffe14d; filter: drop-shadow(0 0 0.5px black); opacity: 0.85; }
 
@@ -38,7 +39,7 @@ aside section { display: grid; gap: 0.35rem; }
 aside p { margin: 0; }
 h1 { margin: 0; font-size: 1.5rem; font-weight: 400; color: #f3e3c0; }
 section > .segmented { display: flex; width: 100%; }
-section > .segmented > button { flex: 1; }
+section > .segmented > button { flex: 1; gap: 0.35em; padding-inline: 0.4rem; }
 .segmented > [aria-pressed="true"] { background: #e6bb7e; color: #241706; }
 .hint { font-size: 0.95em; color: var(--muted-foreground); }
 aside > footer { --gap: 0.3rem; }

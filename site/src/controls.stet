@@ -11,6 +11,7 @@ pub type Choice = tool(Tool) | toggle(Pace) | compare | go_back | undo | stop
 pub const commands: List<Command<Choice>> = [
   Command { id: :tool(:embank), label: "Embank", keys: "e" },
   Command { id: :tool(:cut), label: "Cut", keys: "c" },
+  Command { id: :tool(:barge), label: "Barge", keys: "b" },
   Command { id: :tool(:measure), label: "Measure", keys: "m" },
   Command { id: :toggle(:paused), label: "Pause or play", keys: "p" },
   Command { id: :toggle(:fast), label: "Fast or steady", keys: "f" },
@@ -40,6 +41,7 @@ pub view ToolButtons() {
         match tool {
           :embank => <Icon name={icons.brick_wall}/>
           :cut => <Icon name={icons.shovel}/>
+          :barge => <Icon name={icons.ship}/>
           :measure => <Icon name={icons.gauge}/>
         }
         {tool.label}

@@ -60,6 +60,8 @@ pub fn Grip.follow(edit self, gesture: Gesture) -> Line? {
   none
 }
 
+pub fn Grip.is_drawing(self) -> Bool { @holder is not none or @is_in_run }
+
 fn Grip.obeys(self, pointer: Pointer) -> Bool { @holder is none or @holder == pointer }
 
 // An arrow key moves the tool by one cell, so that it can reach them all.

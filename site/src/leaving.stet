@@ -27,7 +27,7 @@ fn is_ready_to_leave() -> Bool {
   if session.works.is_empty() { return true }
   await dialog.confirm(
     "Leave this bay?",
-    detail: "Its embankments, its cuts and its delta will be gone, unless you’ve saved them.",
+    detail: "Its works and its delta will be gone, unless you’ve saved them.",
     accept: "Leave",
     decline: "Stay",
     is_destructive: true,

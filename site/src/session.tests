@@ -245,6 +245,8 @@ test "the map and the whole panel fit 1280 by 800, however many works there are"
   footer = tab.bounding_box(css("aside footer"))
   expect footer.y + footer.height <= 800.0 and footer.height < 40.0
   expect tab.bounding_box(css(".notebook ol")).height > 80.0
+  tools = tab.bounding_box(role(:group, "Tool"))
+  expect tools.x + tools.width <= footer.x + footer.width and tools.height < 40.0
 }
 
 // ## The ticket's cases
@@ -427,4 +429,99 @@ test "a wall that's drawn slowly in play, into a new year, is one work, and the 
   tab.press("ctrl+z")
   arrive(tab)
   expect listed(tab).is_empty() and tab.texts(css(".calendar, .budget")) == at_the_press
+}
+
+// ## The barge
+
+// Where each barge unloads, to the nearest cell width, in the order sent.
+fn barges(tab: BrowserTab) -> List<(F64, F64)> {
+  wait(100ms)
+  plan = Experiment.from_text(saved(tab).utf8_lossy()) else panic("the file was refused")
+  plan.works
+    .filter(work => work.kind == :barge)
+    .flat_map(work => work.parts)
+    .map(part => (part.from.x.round(), part.from.y.round()))
+}
+
+test "a press is one barge, as is a run of arrow keys, or taking up the tool in mid-drag" {
+  set_time_limit(6m)
+  tab = open_at_first_moment()
+  point_at(tab, 20.0, 90.0)
+  tab.press("b")
+  expect tab.attribute("Barge", "aria-pressed") == "true" and listed(tab).is_empty()
+
+  // Choosing the tool that's already held doesn't take it up again.
+  point_at(tab, 30.0, 90.0)
+  tab.pointer_down()
+  expect listed(tab) == ["Barge Year 1"]
+  point_at(tab, 40.0, 90.0)
+  tab.press("b")
+  point_at(tab, 50.0, 90.0)
+  tab.press("m")
+  point_at(tab, 60.0, 90.0)
+  tab.press("b")
+  expect listed(tab).size == 2
+  point_at(tab, 70.0, 90.0)
+  tab.press("e")
+  point_at(tab, 80.0, 90.0)
+  tab.press("b")
+  tab.pointer_up()
+
+  point_at(tab, 100.0, 100.0)
+  tab.focus(css("canvas"))
+  for _ in 0..2 {
+    tab.key_down("shift")
+    for _ in 0..3 { tab.press("right") }
+    tab.key_up("shift")
+  }
+
+  expect listed(tab).map(row => Text(row.cut(' ').0))
+    == ["Barge", "Barge", "Embankment", "Barge", "Barge", "Barge"]
+  expect barges(tab) == [(30.0, 90.0), (60.0, 90.0), (80.0, 90.0), (100.0, 100.0), (103.0, 100.0)]
+}
+
+test "a barge that's pressed in the bay left alone, or in a wait, isn't brought by dragging on" {
+  set_time_limit(6m)
+  tab = open_at_first_moment()
+  draw_the_cut(tab)
+  wait(100ms)
+  tab.press("b")
+  tab.press("a")
+  point_at(tab, 30.0, 90.0)
+  tab.pointer_down()
+  tab.press("a")
+  point_at(tab, 40.0, 90.0)
+  tab.pointer_up()
+  expect listed(tab) == ["Cut Year 1"]
+
+  play_to(tab, 2)
+  tab.reload()
+  expect becomes_true(1s, () => is_waiting(tab))
+  tab.press("b")
+  point_at(tab, 30.0, 90.0)
+  tab.pointer_down()
+  arrive(tab)
+  point_at(tab, 40.0, 90.0)
+  tab.pointer_up()
+  expect listed(tab) == ["Cut Year 1"]
+}
+
+test "the map shows the barge's reach while it's held, and marks a barge in the list" {
+  set_time_limit(6m)
+  tab = open_at_first_moment()
+  point_at(tab, 70.0, 60.0)
+  expect tab.count(css(".reach")) == 0
+  tab.press("b")
+  (map, ring) = (tab.bounding_box(css("canvas")), tab.bounding_box(css(".reach")))
+  (west, north) = app.pixel_of(tab, 65.0, 55.0)
+  (east, south) = app.pixel_of(tab, 75.0, 65.0)
+  expect (ring.x - map.x - west).abs() < 2.0 and (ring.y - map.y - north).abs() < 2.0
+  expect (ring.width - (east - west)).abs() < 3.0 and (ring.height - (south - north)).abs() < 3.0
+
+  tab.pointer_down()
+  tab.pointer_up()
+  tab.press("m")
+  expect listed(tab) == ["Barge Year 1"] and tab.count(css(".reach, .marked")) == 0
+  tab.focus("Remove work 1: Barge, Year 1")
+  expect tab.attribute(css(".marked .barge"), "stroke-width") == "10"
 }

@@ -1,7 +1,10 @@
-// Lines over the map, for the works that are still to come, and for any that's picked out.
+// Lines over the map, for the works that are still to come, for any that's picked out, and for the
+// barge's reach.
 import ./draw/framing { camera }
 import ./experiment { Part, Work }
+import ./hand
 import ./notebook
+import ./rules/barge
 import ./session
 
 pub view Traces() {
@@ -14,6 +17,9 @@ pub view Traces() {
         <Trace work={work} first={done} class="to-come"/>
       }
       if notebook.marked.has(Size(index)) { <Trace work={work} first={0} class="marked"/> }
+    }
+    if hand.tool == :barge and hand.place is some(place) {
+      <circle class="reach" cx={place.x} cy={place.y} r={barge.reach}/>
     }
   </svg>
 }
