@@ -39,7 +39,7 @@ view Page() {
       </section>
       <Gauge reading={session.latest_reading}/>
       if session.alone is not none { <AloneSwitch/> }
-      <Villages built={session.built} alone={session.alone}/>
+      <Villages built={session.built} alone={session.alone} shown={session.shown}/>
       <MarshArea built={session.built} alone={session.alone}/>
       <SedimentBudget budget={session.shown.budget}>
         if session.alone is some(alone) {

@@ -21,7 +21,8 @@ view Versus(figure: Int?) {
   }
 }
 
-pub view Villages(built: Report, alone: Report?) {
+// Each village's word and bar are those of the bay that's `shown` on the map.
+pub view Villages(built: Report, alone: Report?, shown: Report) {
   <section class="villages" class.compared={alone is not none}>
     <h2>
       "Villages"
@@ -30,7 +31,7 @@ pub view Villages(built: Report, alone: Report?) {
       </span>
     </h2>
     <ul>
-      for k, village in built.villages key village.name {
+      for k, village in shown.villages key village.name {
         <li class={village.fortune().name}>
           <span>{village.name}</span>
           <div class="bar" role="img" aria-label="{village.homes()} of {lot_count} homes">
@@ -39,7 +40,7 @@ pub view Villages(built: Report, alone: Report?) {
           <em>{village.fortune().name}</em>
           if alone is some(other) {
             <span class="homes">
-              "{village.homes()}"<Versus figure={other.villages[k].homes()}/>
+              "{built.villages[k].homes()}"<Versus figure={other.villages[k].homes()}/>
             </span>
           }
         </li>

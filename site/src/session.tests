@@ -254,6 +254,14 @@ test "the map and the whole panel fit 1280 by 800, however many works there are"
 fn text_of(tab: BrowserTab, selector: Str) -> Text { tab.texts(css(selector)).join(" | ") }
 
 fn reedham(tab: BrowserTab) -> Text { text_of(tab, ".villages li:last-child .homes") }
+
+fn reedham_bar(tab: BrowserTab) -> (Text, Text?) {
+  (
+    text_of(tab, ".villages li:last-child em"),
+    tab.attribute(css(".villages li:last-child .bar"), "aria-label"),
+  )
+}
+
 fn marsh(tab: BrowserTab) -> Text { text_of(tab, ".marsh h2 span") }
 fn on_the_bed(tab: BrowserTab) -> Text { text_of(tab, "p.on-bed span") }
 fn offshore(tab: BrowserTab) -> Text { text_of(tab, "p.offshore span, .budget > small") }
@@ -287,6 +295,8 @@ test "a wall is compared with the bay left alone, cut in Year 3, replayed, and r
   expect tab.is_visible("The bay left alone") and listed(tab) == ["Embankment Year 1"]
   expect ground_at(tab, 124.0, 40.0).starts_with("Water")
   expect tab.count(css(".name.drowned")) == 0 and reedham(tab) == "0 vs 13"
+  expect reedham_bar(tab) == ("sinking", "13 of 14 homes") and tab.count(css("li.drowned")) == 0
+  expect text_of(tab, ".villages h2 span") == "47 homes vs 60"
   expect on_the_bed(tab) == "42,491,831,683 L"
     and text_of(tab, ".budget h2 span") == "42,892,824,843 L"
   expect offshore(tab) == "103,976,205 L | with your works, 12,382,684 L"
@@ -294,6 +304,7 @@ test "a wall is compared with the bay left alone, cut in Year 3, replayed, and r
   tab.click("Show the bay left alone")
   expect ground_at(tab, 124.0, 40.0) == "Embankment" and not tab.is_visible("The bay left alone")
   expect text_of(tab, ".name.drowned") == "Reedham"
+  expect reedham_bar(tab) == ("drowned", "0 of 14 homes") and tab.count(css("li.drowned")) == 1
   expect on_the_bed(tab) == "42,568,304,032 L"
     and text_of(tab, ".budget h2 span") == "42,892,824,843 L"
 
