@@ -536,3 +536,124 @@ test "the map shows the barge's reach while it's held, and marks a barge in the 
   tab.focus("Remove work 1: Barge, Year 1")
   expect tab.attribute(css(".marked .barge"), "stroke-width") == "10"
 }
+
+// ## The barge's cases
+
+fn open_at_year_11() -> BrowserTab {
+  tab = test_tabs.open_blank_tab()
+  tab.set_frame_rate(20)
+  tab.store(:local, "experiment", `{"bay":1,"moment":2400,"works":[]}`)
+  tab.visit("/")
+  expect becomes_true(1m, () => year_shown(tab) == "Year 11")
+  arrive(tab)
+  expect on_the_bed(tab) == "57,798,122,808 L" and lost(tab) == "293,234,145 L"
+  tab
+}
+
+fn send_barge(tab: BrowserTab, x: F64, y: F64) {
+  tab.click("Barge")
+  drag(tab, (x, y), (x, y))
+  wait(100ms)
+}
+
+fn lost(tab: BrowserTab) -> Text { text_of(tab, "p.offshore span") }
+
+fn saltwick(tab: BrowserTab, part: Str) -> Text { text_of(tab, ".villages li:nth-child(2) {part}") }
+
+fn is_marked_as(tab: BrowserTab, village: Str, fortune: Str) -> Bool {
+  tab.texts(css(".name.{fortune}")).has(village)
+}
+
+test "barges to Saltwick and Oyster Bank are compared, replayed, kept, saved and removed" {
+  set_time_limit(30m)
+  tab = open_at_year_11()
+  send_barge(tab, 51.5, 78.0)
+  expect on_the_bed(tab) == "57,890,122,808 L" and lost(tab) == "201,234,145 L"
+  expect marsh(tab) == "2,684 ha vs 2,684" and listed(tab) == ["Barge Year 11"]
+
+  // Case 2
+  play_to(tab, 12)
+  homes = saltwick(tab, ".homes")
+  expect saltwick(tab, "em") == "gaining" and is_marked_as(tab, "Saltwick", "gaining")
+  tab.press("a")
+  expect saltwick(tab, "em") == "sinking" and is_marked_as(tab, "Saltwick", "sinking")
+  expect saltwick(tab, ".homes") == homes
+  tab.press("a")
+  play_to(tab, 16)
+  expect saltwick(tab, ".homes") == "10 vs 9" and marsh(tab) == "3,326 ha vs 3,322"
+  expect lost(tab) == "528,900,924 L"
+
+  // Case 3
+  return_to(tab, 13)
+  expect lost(tab) == "366,462,944 L"
+  send_barge(tab, 126.5, 62.5)
+  expect lost(tab) == "276,462,944 L"
+  play_to(tab, 16)
+  expect marsh(tab) == "3,330 ha vs 3,322" and on_the_bed(tab) == "73,201,542,542 L"
+  (with_both, both) = (figures(tab), listed(tab))
+  expect both == ["Barge Year 11", "Barge Year 13"]
+  tab.reload()
+  expect becomes_true(1m, () => year_shown(tab) == "Year 16")
+  arrive(tab)
+  expect figures(tab) == with_both and listed(tab) == both
+
+  other = test_tabs.open_tab("/", browser: "teacher")
+  open_file(other, "barges.json", saved(tab))
+  expect becomes_true(1m, () => year_shown(other) == "Year 16")
+  arrive(other)
+  expect figures(other) == with_both and listed(other) == both
+  other.close()
+
+  // Case 4
+  tab.click("Remove work 1: Barge, Year 11")
+  arrive(tab)
+  expect year_shown(tab) == "Year 11" and on_the_bed(tab) == "57,798,122,808 L"
+  expect listed(tab) == ["Barge Year 13"] and tab.count(css(".to-come .barge")) == 1
+  play_to(tab, 16)
+  expect saltwick(tab, ".homes") == "9 vs 9" and lost(tab) == "529,676,784 L"
+}
+
+fn undo_all(tab: BrowserTab) {
+  for _ in 0..listed(tab).size {
+    tab.click("Undo")
+    arrive(tab)
+  }
+
+  expect listed(tab).is_empty() and on_the_bed(tab) == "57,798,122,808 L"
+}
+
+test "a barge unloads where it's pressed or where a run began, and skips walls and hills" {
+  set_time_limit(20m)
+  tab = open_at_year_11()
+  expect ground_at(tab, 70.5, 100.5) == "Water, 2.8 m deep"
+  tab.press("b")
+  drag(tab, (70.5, 100.5), (100.0, 100.0))
+  expect listed(tab) == ["Barge Year 11"] and on_the_bed(tab) == "57,890,122,808 L"
+  expect ground_at(tab, 70.5, 100.5) == "Water, 2.7 m deep"
+  by_pointer = figures(tab)
+
+  undo_all(tab)
+  expect ground_at(tab, 70.5, 100.5) == "Water, 2.8 m deep"
+  tab.focus(css("canvas"))
+  tab.key_down("shift")
+  for _ in 0..3 { tab.press("right") }
+  tab.key_up("shift")
+  expect listed(tab) == ["Barge Year 11"] and figures(tab) == by_pointer
+  expect ground_at(tab, 70.5, 100.5) == "Water, 2.7 m deep"
+
+  // Case 6
+  undo_all(tab)
+  tab.click("Embank")
+  drag(tab, (60.0, 102.5), (80.0, 102.5))
+  send_barge(tab, 70.5, 100.5)
+  expect on_the_bed(tab) == "57,871,122,808 L"
+
+  // Case 7
+  undo_all(tab)
+  untouched = tab.texts(css(".budget span"))
+  send_barge(tab, 10.0, 10.0)
+  expect listed(tab) == ["Barge Year 11"] and tab.texts(css(".budget span")) == untouched
+  expect marsh(tab) == "2,684 ha vs 2,684" and text_of(tab, ".villages h2 span") == "56 homes vs 56"
+  send_barge(tab, 40.5, 12.5)
+  expect on_the_bed(tab) == "57,848,122,808 L"
+}
