@@ -112,7 +112,7 @@ aside > .notebook { flex: 1 0 7rem; display: flex; flex-direction: column; paddi
 /* News goes over the hills, where it hides neither the works nor their buttons. */
 .toasts { --toasts-inset: 0.75rem 23.5rem auto auto; }
 
-dialog.guide { width: min(56rem, 92vw); }
+dialog.guide { width: min(70rem, 92vw); }
 .guide h2:focus { outline: none; }
 .guide .shortcuts { display: grid; grid-template-columns: repeat(auto-fill, minmax(15rem, 1fr)); column-gap: 2rem; }
 .guide > * { margin: 0 0 0.7rem; }

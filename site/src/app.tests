@@ -355,6 +355,9 @@ test "the guide opens and closes, and the page fits a phone" {
   tab = open_panel()
   tab.click("How a delta works")
   expect tab.is_visible("Things to try") and tab.is_visible("Experiments")
+  expect tab.is_visible("The barge") and tab.has_text(css(".guide .shortcuts"), "Barge")
+  way_back = tab.bounding_box("Back to the bay")
+  expect way_back.y + way_back.height <= 780.0
   tab.click("Back to the bay")
   expect not tab.is_visible("Things to try")
 

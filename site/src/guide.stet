@@ -19,9 +19,15 @@ pub view Guide() {
         "either side. Then a flood breaks its bank, and a new lobe begins. All the ground is "
         "sinking, so the lobe that’s left behind slowly drowns."
       </p>
+      <h2>"The barge"</h2>
+      <p>
+        "A "<b>"barge"</b>" brings back mud that was lost offshore. Each press lays 10 cm inside its "
+        "ring, except on hills, embankments and the river’s valley. It brings no sand, so in the "
+        "first years, or after other barges, there may only be mud for a thinner layer."
+      </p>
       <h2>"Experiments"</h2>
       <p>
-        "Each drag is a "<b>"work"</b>". Once there’s one, the figures after “vs” are those of the "
+        "Each drag or barge is a "<b>"work"</b>". Once there’s one, the figures after “vs” are those of the "
         "same bay "<b>"left alone"</b>", and the switch puts that bay on the map."
       </p>
       <p>
@@ -40,13 +46,14 @@ pub view Guide() {
         <li>"Cut a bank far upstream, where the river is highest."</li>
         <li>"Wall off the other branches, and a small opening becomes the main river."</li>
         <li>"Lead the river to a far village between two embankments."</li>
+        <li>"Wait ten years, and send a barge to a village that the river hasn’t reached."</li>
         <li>"Ring a village with a wall. It keeps out the mud, and the village still sinks."</li>
       </ul>
       <h2>"Keys"</h2>
       <shortcuts.Sheet commands={controls.commands}/>
       <p>
         "On the map, the arrow keys move your tool, and holding Shift uses it. All that’s drawn "
-        "before you let go of Shift is one work."
+        "before you let go of Shift is one work, or one barge where you began."
       </p>
       <button class="primary" on.click={@is_open = false}>"Back to the bay"</button>
     </dialog.Dialog>
