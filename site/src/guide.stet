@@ -21,14 +21,14 @@ pub view Guide() {
       </p>
       <h2>"The barge"</h2>
       <p>
-        "A "<b>"barge"</b>" brings back mud that was lost offshore. Each press lays 10 cm inside its "
-        "ring, except on hills, embankments and the river’s valley. It brings no sand, so in the "
-        "first years, or after other barges, there may only be mud for a thinner layer."
+        "A "<b>"barge"</b>" brings back mud that was lost offshore. Each press lays 10 cm inside "
+        "its ring, except on hills, embankments and the river’s valley. It brings no sand, so in "
+        "the first years, or after other barges, there may only be mud for a thinner layer."
       </p>
       <h2>"Experiments"</h2>
       <p>
-        "Each drag or barge is a "<b>"work"</b>". Once there’s one, the figures after “vs” are those of the "
-        "same bay "<b>"left alone"</b>", and the switch puts that bay on the map."
+        "Each drag or barge is a "<b>"work"</b>". Once there’s one, the figures after “vs” are "
+        "those of the same bay "<b>"left alone"</b>", and the switch puts that bay on the map."
       </p>
       <p>
         <b>"Go back"</b>" to the start of any year so far, and try another plan. Later works are "

@@ -1,7 +1,6 @@
 // A barge brings back mud that was lost offshore, and spreads it around one place.
 import ./coast
 import ./delta { Delta }
-import ./fork { Flow, Sediment }
 import ./grid { Cell, Place, cell_count }
 
 // This is in cell widths.
@@ -12,32 +11,35 @@ const full_share = 1_000_000
 
 pub fn unload(edit delta: Delta, place: Place) {
   claim has_only_added_mud(old delta, delta, place)
+  claim has_laid_load(old delta, delta, place)
 
-  // Each cell that isn't skipped gets 10 cm, or an even share if too little mud has been lost.
-  spec lost = (old delta).ledger.offshore.mud
-  claim every cell: Cell {
-    gain = delta.ledger.beds[cell].mud - (old delta).ledger.beds[cell].mud
-    if is_within_reach(cell, place) and not is_skipped(old delta, cell) {
-      gain == min(1_000_000, lost / cells_in_reach(place).size)
-    } else {
-      gain == 0
+  is_reached = List.filled_by(cell_count, cell => reaches(cell, place))
+  reached = is_reached.count(is_in => is_in)
+  if reached == 0 { return }
+  share = min(full_share, delta.ledger.offshore.mud / reached)
+  for cell in 0..cell_count {
+    invariant has_only_added_mud(old delta, delta, place)
+    invariant every other: Cell {
+      gain(old delta, delta, other)
+        == if other < cell and is_served(old delta, other, place) { share } else { 0 }
     }
-  }
 
-  cells = cells_in_reach(place)
-  if cells.is_empty() { return }
-  share = min(full_share, delta.ledger.offshore.mud / cells.size)
-  for cell in cells {
+    if not is_reached[cell] { continue }
     if delta.grounds[cell].is_firm() or coast.is_in_valley(grid.center(cell)) { continue }
     delta.bring_back(cell, share)
   }
 }
 
 // Mud on the map's edge could never be cut, so none is laid there.
-fn cells_in_reach(place: Place) -> List<Cell> {
-  List<Cell>
-    .filled_by(cell_count, cell => cell)
-    .filter(cell => not grid.is_edge(cell) and (grid.center(cell) - place).length() <= reach)
+fn reaches(cell: Cell, place: Place) -> Bool {
+  not grid.is_edge(cell) and (grid.center(cell) - place).length() <= reach
+}
+
+// Each cell that isn't skipped has gained 10 cm, or an even share if too little mud had been lost.
+pub spec fn has_laid_load(before: Delta, after: Delta, place: Place) -> Bool {
+  every cell: Cell {
+    gain(before, after, cell) == if is_served(before, cell, place) { due(before, place) } else { 0 }
+  }
 }
 
 // The claims have their own numbers, so that a slip in the constants above can't loosen them.
@@ -45,10 +47,21 @@ spec fn is_within_reach(cell: Cell, place: Place) -> Bool {
   not grid.is_edge(cell) and (grid.center(cell) - place).length() <= 5.0
 }
 
-spec fn is_skipped(delta: Delta, cell: Cell) -> Bool {
-  delta.grounds[cell].is_hill()
-    or delta.grounds[cell].embankment > 0.0
-    or coast.is_in_valley(grid.center(cell))
+spec fn is_served(delta: Delta, cell: Cell, place: Place) -> Bool {
+  is_within_reach(cell, place)
+    and not delta.grounds[cell].is_hill()
+    and not (delta.grounds[cell].embankment > 0.0)
+    and not coast.is_in_valley(grid.center(cell))
+}
+
+// The skipped cells count here, so that the others get no more for them.
+spec fn due(delta: Delta, place: Place) -> Int {
+  reached = range_list(0, cell_count).count(cell => is_within_reach(cell, place))
+  min(1_000_000, delta.ledger.offshore.mud / max(reached, 1))
+}
+
+spec fn gain(before: Delta, after: Delta, cell: Cell) -> Int {
+  after.ledger.beds[cell].mud - before.ledger.beds[cell].mud
 }
 
 // Mud has gone from offshore to beds within reach, and no other sediment has moved. So no ground is
@@ -64,8 +77,7 @@ pub spec fn has_only_added_mud(before: Delta, after: Delta, place: Place) -> Boo
     and now.offshore.sand == was.offshore.sand
     and now.offshore.water == was.offshore.water
     and every cell: Cell {
-      gain = now.beds[cell].mud - was.beds[cell].mud
-      now.beds[cell].sand == was.beds[cell].sand
-        and 0 <= gain <= if is_within_reach(cell, place) { 1_000_000 } else { 0 }
+      most = if is_within_reach(cell, place) { 1_000_000 } else { 0 }
+      now.beds[cell].sand == was.beds[cell].sand and 0 <= gain(before, after, cell) <= most
     }
 }

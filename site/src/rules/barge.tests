@@ -1,5 +1,6 @@
 import vectors { vec2 }
 import ./delta { run_for }
+import ./fork { Flow, Sediment }
 import ./works { Stroke }
 
 const saltwick = vec2(51.5, 78.0)
@@ -93,7 +94,7 @@ test "the river scours its way through a heap of mud that dams it" {
   var bay = delta.having_lost(Sediment { mud: 6_000_000_000 })
   place = vec2(82.0, 11.0)
   for _ in 0..60 { unload(edit bay, place) }
-  heap = cells_in_reach(place)
+  heap = grid.cells_along(place, place, reach)
   piled = heap.sum(cell => bay.ledger.beds[cell].mud)
   expect bay.freeboard(grid.cell_at(place)) > 2.0
   run_for(edit bay, 480)

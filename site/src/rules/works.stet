@@ -27,6 +27,7 @@ pub fn Stroke.apply(self, edit delta: Delta) {
   // move a liter.
   claim if @kind != :barge { ledger.is_shut((old delta).ledger, delta.ledger) }
   claim if @kind == :barge { barge.has_only_added_mud(old delta, delta, @from) }
+  claim if @kind == :barge { barge.has_laid_load(old delta, delta, @from) }
   claim if @kind == :embankment { identical(delta.ledger, (old delta).ledger) }
 
   // None can plant marsh.
