@@ -89,7 +89,18 @@ test "a barge's mud sinks, and can be cut" {
   expect bay.ledger.beds[cell] == Sediment {} and bay.ledger.flows[cell].mud == 3_000_000
 }
 
-test "the river scours its way through a heap of mud that dams it" {
+test "the river scours a barge's mud from its channel, with no flood to help" {
+  var bay = delta.having_lost(Sediment { mud: 500_000_000 })
+  place = vec2(82.0, 12.0)
+  cell = grid.cell_at(place)
+  run_for(edit bay, 50)
+  unload(edit bay, place)
+  expect bay.ledger.beds[cell] == Sediment { mud: 1_000_000 }
+  run_for(edit bay, 20)
+  expect bay.ledger.beds[cell] == Sediment {}
+}
+
+test "the river gets past a heap of mud that dams it" {
   set_time_limit(6m)
   var bay = delta.having_lost(Sediment { mud: 6_000_000_000 })
   place = vec2(82.0, 11.0)
