@@ -24,7 +24,7 @@ These must always hold:
 - What it lays on the bed is taken from "Lost offshore", to the liter.
 - An experiment with no barge gives the figures that it did before there were barges, and its file still opens.
 
-**An open question: what should a barge do when too little mud has been lost?** The ticket only gives a full load, and in the first few years there isn't one. For now it lays a thinner layer. The mud that's offshore is divided evenly among all the cells in reach, in whole liters, and the shares of the skipped cells stay offshore. It never brings sand, which "Lost offshore" counts too.
+**An open question: what should a barge do when too little mud has been lost?** The ticket only gives a full load, and by Year 6 the first bay has lost only half of one. For now it lays a thinner layer. The mud that's offshore is divided evenly among all the cells in reach, in whole liters, and the shares of the skipped cells stay offshore. It never brings sand, which is about half of "Lost offshore" in the first years.
 
 These were decided:
 
@@ -85,7 +85,7 @@ These are proved, for calls that return:
 - **All sediment delivered is in the water, on the bed or counted as lost offshore.** That holds to the liter, for sand and for mud separately, whatever anyone builds. No water appears or vanishes from the books either, but the water's level is worked out apart from them.
   - What's delivered is always the old marsh, and what the river has brought in every tick so far. How much it brings in a tick is only tested.
   - What a tick counts as lost is exactly what was on the edge of the map as it began.
-  - Neither tool delivers or loses anything, and an embankment doesn't move a liter.
+  - No tool delivers or loses anything. Only a barge brings any back, and an embankment doesn't move a liter.
   - The four figures that the page is given are those four amounts. That it shows them is only tested.
 - **Water that's walled in takes no sediment from the ground under it,** whatever the wall's shape. That's proved of the whole tick, for any cells that are ringed by ground at least as high as their water. The level that counts is the one that's worked out in that tick, and working it out is only tested.
   - In the one tick of a great flood, every sixth year, it's proved only if the ring is of embankments and hills, and stood as high as the water before the tick too. A flood may break a bank of sediment, and dig on both sides of it.
@@ -95,8 +95,11 @@ These are proved, for calls that return:
   - Each open side gets its share of all three to within a liter, and nothing leaves by a closed side. If every side is closed, the water waits. In a pond, what comes to rest is moved to the still water first, and the fork divides what runs on.
   - The water moves just once in a tick, by the sides that were worked out for it. Each branch goes to the neighbor on its own side, and a cell gets nothing else.
   - No side is open uphill, or onto ground that stands above the water, by the levels just before ponds rise in that tick. That the other sides do open, and how large their shares are, is only tested.
-- **Marsh grows only on ground near the waterline,** which means from half a meter below the local water level to a meter above it. Anywhere else it dies back at every tick, and neither tool can plant any. It does take root on any calm ground that has just surfaced. Working out the water's level and speed is only tested. The marsh that a bay starts with is placed by the sea's level instead.
-- **Neither tool digs or raises a hill,** or moves the sediment on it. That a wall can stand on low hillside, and a cut takes it off again, is only tested.
+- **Marsh grows only on ground near the waterline,** which means from half a meter below the local water level to a meter above it. Anywhere else it dies back at every tick, and no tool can plant any. It does take root on any calm ground that has just surfaced. Working out the water's level and speed is only tested. The marsh that a bay starts with is placed by the sea's level instead.
+- **A barge raises only the ground within its reach, and lowers none.** It moves mud from offshore to the bed, to the liter, and no other sediment. It leaves the marsh as it was.
+  - Each cell in reach gets exactly 1,000,000 L, or its even share of a short load. Hills, embankments, the valley and the grid's edge get none.
+  - Which cells are hills or valley, and where their centers are, is only tested. So is turning a press, a run of keys or a change of tool into one barge at the right place.
+- **No tool digs or raises a hill,** or moves the sediment on it. That a wall can stand on low hillside, and a cut takes it off again, is only tested.
 - **The gauge's reading calls a wall a wall,** even with marsh on it. Other ground is marsh if half of it is covered, and otherwise water just when it's below the water level. The words on the page are only tested.
 
 These are only tested:
@@ -108,8 +111,10 @@ These are only tested:
 - An opened pond falls and gives up its still water, and a shut one keeps it. A part of that is proved: when a cell is drained, its still water falls by the amount that was worked out if it has a way out, and by nothing if it hasn't.
 - In the first bay, a pond looks calm, the bed grows behind a wall with an opening, and the river finds the sea again.
 - A village gains ground when it's sent the river, drowns with its marsh, and is settled again. It's called gaining while the ground within 900 m is rising, apart from any that a wall shuts off from it.
+- A barge's mud sinks, and can be scoured or cut. The river gets past a heap of it that's 6 m thick.
 - The pointer that pressed last draws its own path and nothing else, and the arrow keys reach every cell.
-- The page gives the figures that the ticket for experiments did, to the liter, after comparing, going back, removing, undoing, reloading and opening a file. A damaged file is refused.
+- The page gives the figures that the ticket for experiments did, to the liter, after comparing, going back, removing, undoing, reloading and opening a file. A damaged file is refused, and one from before there were barges opens.
+- It gives the figures of the ticket for the barge too. It shows the barge's reach, and each village's word and bar follow the bay on the map.
 - Going back and catching up tell no news, and the last century always has a checkpoint every three years. slow/going_back.stet plays a century with works and goes back through it, and the gate doesn't run that.
 - The page draws each kind of thing in its place, and the figures that it shows add up.
 - Over a century in one bay, the main channel swings widely, and marsh that the river built drowns again. It also gets past dams across a grown delta. That's slow/century.stet, which the gate doesn't run.
@@ -122,7 +127,7 @@ It isn't proved that a tick never panics. An index or a sum that the compiler ca
 - The old marsh and islands count as sediment that was delivered before the first year.
 - Embankments are rock, and the bay's floor is hard clay. Neither is river sediment, so neither is in the budget. A cut stirs the sediment that it meets into the water, apart from what has sunk deep and packed hard, which stays on the lowered bed. What settles in a cut afterward is loose, and sinks toward the cut's floor.
 - The ground's age is counted from when its marsh last took root. So old marsh that a pond has drowned is colored as new when it comes back.
-- Nothing can be built in the river's valley, above the head of the bay.
+- Nothing can be built or unloaded in the river's valley, above the head of the bay.
 - Every wall's crest is 1.6 m above the sea. So a pond that tops its own wall also tops a ring inside it. And behind a wall that's mended for ten years the ground itself gets that high, and nothing more can be built on it.
 - A cut doesn't clear driftwood, so an old channel that's dug out is still slow.
 
@@ -130,10 +135,10 @@ It isn't proved that a tick never panics. An index or a sum that the compiler ca
 
 It's all in site/src.
 
-- **rules/** is the world. Start with delta.stet, which has the tick. Floating-point physics only proposes how much should move, and ledger.stet and fork.stet move it, in whole liters. pond.stet decides which water is held.
+- **rules/** is the world. Start with delta.stet, which has the tick. Floating-point physics only proposes how much should move, and ledger.stet and fork.stet move it, in whole liters. pond.stet decides which water is held, and barge.stet where a barge's mud goes.
 - **world.stet** is one bay, and bays.stet pairs it with the one left alone.
 - **lab.stet** runs an experiment (experiment.stet) on that pair, as Wasm. history.stet says what they have to be at each moment. session.stet paces the lab, and keeping.stet stores the experiment.
 - **draw/** has the shaders, and scene.stet puts them together.
-- The rest is the page, starting at app.stet. grip.stet turns pointers and keys into lines.
+- The rest is the page, starting at app.stet. grip.stet turns pointers and keys into lines, and hand.stet turns those into strokes and barges.
 
 The page uses Stet's look, icons, dialog, menus, tabs, toasts, tooltips, shortcuts and the file button of uploads. It leaves out extra/zoomable, whose drag pans where ours builds, and extra/data_table, since the villages are a row of meters and the works a list in one order, with nothing to sort or filter. It also leaves out extra/undo, which restores earlier versions, where our Undo removes the last work that's still there.
