@@ -73,7 +73,7 @@ fn meddle_at_random() {
 
   books = delta.ledger
   check(
-    "the river found the sea past 80 random works",
+    "the river found the sea past 120 random works",
     books.offshore.water * 10 > books.delivered.water * 9,
   )
   check(
