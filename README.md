@@ -76,31 +76,35 @@ There are limits to that:
 
 ## Its rules
 
-These are proved, for calls that return:
+The rules below are proved, in both the bay with works and the one left alone. The proofs share these gaps:
 
-- **The same bay and works give the same delta at the same moment,** with the same villages and history. Whatever has been played, drawn, removed, stopped or gone back to, the bay is identical to one that's played straight through from its start, with each part built at its moment in the order drawn.
-- **The bay left alone is identical to one in which nothing is ever built,** at the same moment. Both are made by the same tick and tools, so the rules below hold in each.
-  - Playing, going back and stopping change no work. Drawing adds one stroke, at the present moment, or none during a wait. Removing takes out just the one work, and sets the moment back to its start if it had begun.
-  - That's all proved of the lab that runs the two bays. Passing it the student's clicks, showing the right bay, grouping strokes into works, and reading an experiment back from a file or the browser are only tested.
-- **All sediment delivered is in the water, on the bed or counted as lost offshore.** That holds to the liter, for sand and for mud separately, whatever anyone builds. No water appears or vanishes from the books either, but the water's level is worked out apart from them.
-  - What's delivered is always the old marsh, and what the river has brought in every tick so far. How much it brings in a tick is only tested.
-  - What a tick counts as lost is exactly what was on the edge of the map as it began.
-  - No tool delivers or loses anything. Only a barge brings any back, and an embankment doesn't move a liter.
-  - The four figures that the page is given are those four amounts. That it shows them is only tested.
-- **Water that's walled in takes no sediment from the ground under it,** whatever the wall's shape. That's proved of the whole tick, for any cells that are ringed by ground at least as high as their water. The level that counts is the one that's worked out in that tick, and working it out is only tested.
-  - In the one tick of a great flood, every sixth year, it's proved only if the ring is of embankments and hills, and stood as high as the water before the tick too. A flood may break a bank of sediment, and dig on both sides of it.
+- They stop short of the page. Turning presses and keys into works, reading an experiment back from a file or the browser, and showing the right bay, cell, words and figures are only tested.
+- They take the water's level and speed as given, and also which cells are hills or valley, and where each cell is. Working those out is only tested.
+- It isn't proved that the bay never stops with an error. An index or a sum that the compiler can't show to be safe is checked as it runs.
+
+These are proved:
+
+- **The same bay and works give the same delta at the same moment,** with the same villages and history. However that moment was reached, the bay is identical to one that's played straight through, with each part built at its moment in the order drawn.
+  - Playing, going back and stopping change no work. Drawing adds only what was drawn, at the present moment, and nothing during a wait.
+  - Removing takes out just the one work, and goes back to its start if it had begun.
+- **The bay left alone is identical to one in which nothing is ever built,** at the same moment.
+- **All sediment delivered is in the water, on the bed or counted as lost offshore.** That holds to the liter, for sand and for mud separately, whatever anyone builds. The liters of water add up too, though its level is worked out apart from them.
+  - What's delivered is the old marsh, and all that the river has brought since. How much the river brings is only tested.
+  - What's counted as lost is exactly what the water has carried to the grid's edge, less what barges have brought back.
+  - No tool delivers or loses anything, and an embankment doesn't move a liter.
+  - The budget's four figures are those four amounts.
+- **The bed under walled-in water never loses sediment to the river,** whatever the wall's shape. Water is walled in if the ground all around it is at least as high as it is. That other held water scours nothing, and that a pond drops its load, are only tested.
+  - At the moment of a great flood, every sixth year, this is proved only for a ring of embankments and hills that already stood as high as the water. A flood may break a bank of sediment, and dig on both sides of it.
   - A flood's breach takes nothing from a hill or an embankment, and never has both its ends in walled-in water.
-  - A current in a pond can still wear away a wall that it runs over, which is rock. A cut still digs wherever it's made. That a pond drops its load is only tested.
-- **The flows leaving a fork add up exactly to the flow entering it,** for water, sand and mud. Every cell is a fork.
-  - Each open side gets its share of all three to within a liter, and nothing leaves by a closed side. If every side is closed, the water waits. In a pond, what comes to rest is moved to the still water first, and the fork divides what runs on.
-  - The water moves just once in a tick, by the sides that were worked out for it. Each branch goes to the neighbor on its own side, and a cell gets nothing else.
-  - No side is open uphill, or onto ground that stands above the water, by the levels just before ponds rise in that tick. That the other sides do open, and how large their shares are, is only tested.
-- **Marsh grows only on ground near the waterline,** which means from half a meter below the local water level to a meter above it. Anywhere else it dies back at every tick, and no tool can plant any. It does take root on any calm ground that has just surfaced. Working out the water's level and speed is only tested. The marsh that a bay starts with is placed by the sea's level instead.
-- **A barge raises only the ground within its reach, and lowers none.** It moves mud from offshore to the bed, to the liter, and no other sediment. It leaves the marsh as it was.
-  - Each cell in reach gets exactly 1,000,000 L, or its even share of a short load. Hills, embankments, the valley and the grid's edge get none.
-  - Which cells are hills or valley, and where their centers are, is only tested. So is turning a press, a run of keys or a change of tool into one barge at the right place.
-- **No tool digs or raises a hill,** or moves the sediment on it. That a wall can stand on low hillside, and a cut takes it off again, is only tested.
-- **The gauge's reading calls a wall a wall,** even with marsh on it. Other ground is marsh if half of it is covered, and otherwise water just when it's below the water level. The words on the page are only tested.
+  - A current can still wear away a wall that it runs over, and a cut still digs in a pond.
+- **The flows leaving a fork add up exactly to the flow entering it,** for water, sand and mud. Every cell is a fork. In a pond, it divides only what hasn't come to rest.
+  - Each open side gets its share to within a liter, and passes it to the neighbor on that side. Nothing leaves by a closed side, and if all are closed, the water waits.
+  - No side is open uphill, or onto ground above the water, by the levels just before ponds rise. That the other sides do open, and how large their shares are, is only tested.
+- **Marsh grows only on ground near the waterline,** which means from half a meter below the local water level to a meter above it. Anywhere else it steadily dies back, even on ground that barges have raised. It does take root on any calm ground that has just surfaced, and no tool can plant any. The marsh that a bay starts with is placed by the sea's level instead.
+- **A barge raises only the ground within its reach, and lowers none.** It moves mud from offshore to the bed, to the liter, and no other sediment. Unloading leaves the marsh as it was.
+  - When a barge unloads, each cell in reach gets exactly 1,000,000 L, or its even share of a short load. Hills, embankments, the valley and the grid's edge get none. That a barge in the list of works does get unloaded is only tested.
+- **No tool digs or raises a hill,** or moves the sediment on it, though a wall may stand on one. That walls and cuts are made where they're drawn, and how high or deep, is only tested.
+- **The gauge calls a wall a wall,** even with marsh on it. Ground that's neither wall nor marsh is called water just when it's below the water level. How much cover counts as marsh is only tested.
 
 These are only tested:
 
@@ -108,7 +112,7 @@ These are only tested:
 - In each of four bays, the river has three branches or more after six years. Thirty years later it has silted up some of those channels, and runs in new ones.
 - A wall that's drawn from hill to hill, below the river's valley, has no gap under its crest. Embankments keep the river out, openings draw sediment, fresh sediment can be scoured wherever there's no wall, and a dam across the whole river is washed out.
 - Behind generated walls, held water rises, comes to rest and builds up its bed. It digs nothing there in a new bay's first half year, nor in a twelve-year-old delta during a great flood, nor behind one wall that stands for two and a half years.
-- An opened pond falls and gives up its still water, and a shut one keeps it. A part of that is proved: when a cell is drained, its still water falls by the amount that was worked out if it has a way out, and by nothing if it hasn't.
+- An opened pond falls and gives up its still water, and a shut one keeps it.
 - In the first bay, a pond looks calm, the bed grows behind a wall with an opening, and the river finds the sea again.
 - A village gains ground when it's sent the river, drowns with its marsh, and is settled again. It's called gaining while the ground within 900 m is rising, apart from any that a wall shuts off from it.
 - A barge's mud sinks, and can be scoured or cut. The river gets past a heap of it that's 6 m thick.
@@ -118,8 +122,6 @@ These are only tested:
 - Going back and catching up tell no news, and the last century always has a checkpoint every three years. slow/going_back.stet plays a century with works and goes back through it, and the gate doesn't run that.
 - The page draws each kind of thing in its place, and the figures that it shows add up.
 - Over a century in one bay, the main channel swings widely, and marsh that the river built drowns again. It also gets past dams across a grown delta. That's slow/century.stet, which the gate doesn't run.
-
-It isn't proved that a tick never panics. An index or a sum that the compiler can't show to be safe is checked at run time.
 
 ## What was decided
 
