@@ -5,7 +5,7 @@ import ./app { drag, ground_at, open_panel, point_at }
 
 with test_tabs
 
-fn listed(tab: BrowserTab) -> List<Text> {
+pub fn listed(tab: BrowserTab) -> List<Text> {
   wait(100ms)
   tab.texts(css(".notebook li"))
 }
@@ -33,13 +33,13 @@ fn play_to(tab: BrowserTab, year: Int, pace: Str = "Fast") {
   return_to(tab, year)
 }
 
-fn open_at_first_moment() -> BrowserTab {
+pub fn open_at_first_moment() -> BrowserTab {
   tab = open_panel()
   return_to(tab, 1)
   tab
 }
 
-fn draw_the_wall(tab: BrowserTab) {
+pub fn draw_the_wall(tab: BrowserTab) {
   tab.click("Embank")
   drag(tab, (1.5, 40.0), (157.5, 40.0))
 }
@@ -550,7 +550,7 @@ fn open_at_year_11() -> BrowserTab {
   tab
 }
 
-fn send_barge(tab: BrowserTab, x: F64, y: F64) {
+pub fn send_barge(tab: BrowserTab, x: F64, y: F64) {
   tab.click("Barge")
   drag(tab, (x, y), (x, y))
   wait(100ms)
