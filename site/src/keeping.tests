@@ -1,6 +1,7 @@
 // What the browser keeps, when a student has several tabs.
+import random
 import test_tabs { BrowserTab, wait }
-import ./app { open_panel }
+import ./app { drag, open_panel }
 import ./session { draw_the_wall, listed, open_at_first_moment, send_barge }
 
 with test_tabs
@@ -45,4 +46,56 @@ test "a new bay gives up the works that are kept, unless another open tab has th
   first.close()
   leave_for_new_bay(third)
   expect listed(open_panel()).is_empty()
+}
+
+// Each work is told from the rest by how far east it is.
+fn kept_places(tab: BrowserTab) -> List<Int> {
+  text = tab.stored(:local, key) else return []
+  plan = Experiment.from_text(text) else panic("what's kept is damaged")
+  plan.works.map(work => work.parts[0].from.x.round().to_int_clamped())
+}
+
+// A tab's works, and the step at which they were last changed.
+data Draft { places: List<Int> = [], step: Int = -1 }
+
+test "whatever is done in three tabs, the newest works that haven't been given up are kept" {
+  set_time_limit(20m)
+  var chance = random.new(each(1, 2)), tabs = List<(BrowserTab, Draft)>(), newest = Draft {}
+  onlooker = test_tabs.open_blank_tab()
+  for step in 0..40 {
+    if tabs.is_empty() or (tabs.size < 3 and chance.below(3) == 0) {
+      tabs.push((open_panel(), newest))
+    }
+
+    k = chance.below(tabs.size)
+    (tab, before) = copy tabs[k]
+    var places = copy before.places
+    match chance.below(8) {
+      0 | 1 | 2 => {
+        places.push(20 + step * 3)
+        drag(tab, (F64(20 + step * 3), 100.0), (F64(20 + step * 3), 102.0))
+      }
+      3 => if places.pop() is not none { tab.click("Undo") }
+      4 => if not places.is_empty() {
+        places.clear()
+        leave_for_new_bay(tab)
+      }
+      5 => tab.click("Play")
+      6 => tab.reload()
+      else => tabs.remove(k).0.close()
+    }
+
+    if places != before.places {
+      tabs[k].1 = if places.is_empty() { Draft {} } else { Draft { places, step } }
+      if before == newest { newest = Draft {} }
+    }
+
+    for (_, draft) in tabs {
+      if draft.step > newest.step { newest = draft }
+    }
+
+    wait(1100ms)
+    expect kept_places(onlooker) == newest.places
+    for (open, draft) in tabs { expect listed(open).size == draft.places.size }
+  }
 }
