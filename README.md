@@ -53,7 +53,8 @@ These were decided:
 - Changing tools in the middle of a drag starts a new work, so that each has one kind. Going back or removing a work ends the drag. A drag is a work even if it builds nothing.
 - Every wait builds nothing, however short it is. During one, "had begun" goes by the moment that's waited for, and that's the moment that's kept or saved. Choosing a pace during one makes the bay play on from there.
 - The news is of the bay that's on the map, and says so if that's the one left alone.
-- Each tab keeps its own experiment, with or without works. A new tab takes up the last one that had works, or else starts the first bay. So of two tabs that are closed, only one's works are kept.
+- Each tab keeps its own experiment, with or without works. A new tab takes up the one whose works were changed last, or else starts the first bay. So of two tabs that are closed, only one's works are kept. Playing, reloading or closing a tab doesn't make its works any newer.
+- A tab gives up its works by "New bay", or by removing the last one. The browser's copy goes too, if it's of those works. Any other open tab that has works then puts its own there, at once, or when it wakes if the browser has put it to sleep.
 - Removing a work can't be undone.
 
 There are limits too:

@@ -1,12 +1,15 @@
 // Keeps the experiment in the browser. Each tab has its own, for a reload. A new tab takes up the
-// last one that had works, so that closing the page doesn't lose them.
+// one whose works were changed last, so that closing the page doesn't lose them.
+import json
 import router
+import storage
+import ./draft { Draft }
 import ./experiment { Experiment }
 import ./session
 
 const key = "experiment"
 
-var kept: Experiment? = none
+var own = Draft.of(Experiment(1))
 var has_failed = false
 live is_started = session.latest_chart is not none
 
@@ -14,33 +17,37 @@ live is_started = session.latest_chart is not none
 pub live is_at_risk = @has_failed and not session.works.is_empty()
 
 pub fn recall() -> Experiment? {
-  Experiment.from_text(Storage.get(:session, key) else try Storage.get(:local, key))
+  @own = try json.try_decode<Draft>(Storage.get(:session, key) else try Storage.get(:local, key))
+  @own.plan()
 }
 
-fn keep(plan: Experiment) {
-  text = plan.to_text()
-  var is_stored = true
-  if not plan.works.is_empty() {
-    is_stored = Storage.set(:local, key, text)
-  } else if Storage.get(:local, key) == Storage.get(:session, key) {
-    // Those were this tab's own works, and it has given them up.
-    _ = Storage.set(:local, key, none)
+fn lasting() -> Draft? { json.try_decode<Draft>(try Storage.get(:local, key)) }
+
+fn keep() {
+  change = @own.revise(session.plan(), lasting(), Clock.now().ms())
+  text = json.encode(@own)
+  is_stored = match change {
+    :leave => true
+    :replace => Storage.set(:local, key, text)
+    :erase => Storage.set(:local, key, none)
   }
 
   @has_failed = not (Storage.set(:session, key, text) and is_stored)
-  @kept = plan
 }
 
 task keep_up {
   run while @is_started
   restart on session.works.size
 
+  keep()
   loop {
-    plan = session.plan()
-    if @has_failed or @kept != plan { keep(plan) }
     await sleep(1s)
+    if @has_failed or @own.plan() != session.plan() { keep() }
   }
 }
+
+// A tab that gives up its works can't tell who else has them, so those that are open put them back.
+live other_tabs = storage.watch(key, on.outside_change: if @is_started { keep() })
 
 // The bay may have moved on in the last second.
 task keep_on_leaving {
@@ -48,7 +55,7 @@ task keep_on_leaving {
 
   loop {
     await Window.wait_for(["pagehide"])
-    keep(session.plan())
+    keep()
   }
 }
 

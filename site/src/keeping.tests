@@ -56,11 +56,11 @@ fn kept_places(tab: BrowserTab) -> List<Int> {
 }
 
 // A tab's works, and the step at which they were last changed.
-data Draft { places: List<Int> = [], step: Int = -1 }
+data Version { places: List<Int> = [], step: Int = -1 }
 
 test "whatever is done in three tabs, the newest works that haven't been given up are kept" {
   set_time_limit(20m)
-  var chance = random.new(each(1, 2)), tabs = List<(BrowserTab, Draft)>(), newest = Draft {}
+  var chance = random.new(each(1, 2)), tabs = List<(BrowserTab, Version)>(), newest = Version {}
   onlooker = test_tabs.open_blank_tab()
   for step in 0..40 {
     if tabs.is_empty() or (tabs.size < 3 and chance.below(3) == 0) {
@@ -86,16 +86,16 @@ test "whatever is done in three tabs, the newest works that haven't been given u
     }
 
     if places != before.places {
-      tabs[k].1 = if places.is_empty() { Draft {} } else { Draft { places, step } }
-      if before == newest { newest = Draft {} }
+      tabs[k].1 = if places.is_empty() { Version {} } else { Version { places, step } }
+      if before == newest { newest = Version {} }
     }
 
-    for (_, draft) in tabs {
-      if draft.step > newest.step { newest = draft }
+    for (_, version) in tabs {
+      if version.step > newest.step { newest = version }
     }
 
     wait(1100ms)
     expect kept_places(onlooker) == newest.places
-    for (open, draft) in tabs { expect listed(open).size == draft.places.size }
+    for (open, version) in tabs { expect listed(open).size == version.places.size }
   }
 }
