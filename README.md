@@ -38,7 +38,7 @@ An experiment is a bay's number and its works. A work is one drag, one run of ar
 
 - **Compare.** Once there's a work, the panel gives the homes, the marsh and what's lost offshore beside those of the same bay left alone. A switch puts that bay on the map, in the gauge, in the budget and in each village's word and bar, and the tools then build nothing. The paired figures don't change with it.
 - **Go back** to the start of this year or an earlier one, and arrive paused. Works at exactly that moment are done. Later ones are drawn faintly, and happen again when their time comes. Drawing in the past drops none of them.
-- **Remove** any work in the list. If it had begun, the bay goes back to that moment without it. Undo removes the one that was drawn last.
+- **Remove** any work in the list. If it had begun, the bay goes back to that moment without it. Undo removes the one that was drawn last. A double click on a row's ×, or a held key, removes only one.
 - **Keep.** A reload brings the experiment back at the same moment, paused, and asks first only if there are works that the browser can't keep. It can also be saved as a file, and opened anywhere.
 - **Waiting.** While the bay goes back or catches up, it shows its progress, tells no news and builds nothing that's drawn. It can be stopped where it is, with every work kept.
 
@@ -55,7 +55,7 @@ These were decided:
 - The news is of the bay that's on the map, and says so if that's the one left alone.
 - Each tab keeps its own experiment, with or without works. A new tab takes up the one whose works were changed last, or else starts the first bay. So of two tabs that are closed, only one's works are kept. Playing, reloading or closing a tab doesn't make its works any newer.
 - A tab gives up its works by "New bay", or by removing the last one. The browser's copy goes too, if it's of those works. Any other open tab that has works then puts its own there, at once, or when it wakes if the browser has put it to sleep.
-- Removing a work can't be undone.
+- Removing a work can't be undone. A click on a × does nothing if it's within 0.7 seconds of the last click on any ×. Each click on Undo counts, however quick.
 
 There are limits too:
 

@@ -29,7 +29,7 @@ pub fn hear_key(event: KeyEvent) {
     :toggle(pace) => session.set_pace(if session.pace == pace { :steady } else { pace })
     :compare => session.switch_sides()
     :go_back => menus.open_menu("go-back")
-    :undo => session.undo()
+    :undo => if not event.repeat { session.undo() }
     :stop => session.stop_waiting()
   }
 }

@@ -30,6 +30,22 @@ task forget_lost_rows {
   if (@focused_row else 0) >= @in_order.size { @focused_row = none }
 }
 
+// Clicks that follow each other within this many milliseconds are one double click, or a triple.
+const double_click_gap = 700.0
+var last_click: F64? = none
+
+// Another row slides under the pointer after the first click, and mustn't be taken by the second.
+fn press_cross(event: PointerEvent, index: Size) {
+  is_by_key = event.click_count == 0
+  if not is_by_key
+      and replace(edit @last_click, event.time_stamp) is some(earlier)
+      and event.time_stamp - earlier < double_click_gap {
+    return
+  }
+
+  session.remove(index)
+}
+
 pub view Notebook() {
   <section class="notebook">
     <header>
@@ -51,13 +67,13 @@ pub view Notebook() {
     }
     <ol aria-label="Works" tabindex="-1">
       for row, index in @in_order key row {
-        <Entry row={row} work={session.works[index]} on.remove={session.remove(index)}/>
+        <Entry row={row} work={session.works[index]} on.remove={press_cross(value, index)}/>
       }
     </ol>
   </section>
 }
 
-view Entry(row: Size, work: Work, on.remove) {
+view Entry(row: Size, work: Work, on.remove: PointerEvent) {
   (name, year) = (name_of(work.kind), river.year(work.start()))
 
   <li
@@ -71,7 +87,7 @@ view Entry(row: Size, work: Work, on.remove) {
       aria-label="Remove work {row + 1}: {name}, Year {year}"
       on.focus={@focused_row = row}
       on.blur={@focused_row = none}
-      on.click={on.remove()}
+      on.click={on.remove(event)}
     >
       <Icon name={icons.x}/>
     </button>
