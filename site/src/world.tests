@@ -1,7 +1,7 @@
 import shading { Rgba }
 import vectors { vec2 }
 import ./rules/coast
-import ./rules/works { walled_in_cells }
+import ./rules/works { has_way_to, walled_in_cells }
 
 const around_reedham = [vec2(66.0, 8.0), vec2(68.0, 42.0), vec2(128.0, 42.0), vec2(130.0, 8.0)]
 const across_the_bay = [vec2(1.5, 40.0), vec2(157.5, 40.0)]
@@ -74,6 +74,20 @@ test "the bed grows behind a wall across the bay, and then the river finds the s
   var world = first_bay_with_wall(across_the_bay)
   for _ in 0..3 { expect gain_in_a_year(edit world) > 0 }
   expect reaches_the_sea_within(edit world, 7)
+}
+
+test "a pond washes out its wall with a second one below, and never stands far above it" {
+  set_time_limit(20m)
+  var world = first_bay_with_wall(across_the_bay)
+  y = each(60.0, 50.0)
+  build(edit world, Stroke { kind: :embankment, from: vec2(1.5, y), to: vec2(157.5, y) })
+  between = grid.cell_at(vec2(100.0, 45.0))
+  while river.year(world.delta.tick) <= 16 {
+    if world.delta.tick == 6 * river.ticks_per_year { expect not has_way_to(world.delta, between) }
+    if world.delta.tick == 8 * river.ticks_per_year { expect has_way_to(world.delta, between) }
+    expect measure(world, vec2(116.0, 29.0)).freeboard >= -1.7
+    advance(edit world, 1)
+  }
 }
 
 test "the river runs out by an opening in that wall, and the bed still grows" {

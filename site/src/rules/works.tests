@@ -148,6 +148,12 @@ fn flooded_cells(delta: Delta, level_at: fn(grid.Cell) -> F64) -> List<grid.Cell
   cells
 }
 
+// Whether a boat could get from the river to a cell, crossing no hill and nothing of any wall.
+pub fn has_way_to(delta: Delta, goal: grid.Cell) -> Bool {
+  var is_seen = List.filled_by(grid.cell_count, cell => grid.is_edge(cell))
+  grid.spread(coast.inlets, edit is_seen, (_, next) => not delta.grounds[next].is_firm()).has(goal)
+}
+
 // A wall runs from the western hills to the eastern by way of these, and may cross itself.
 type Corners = List<(u8, u8)> where it.size <= 5
 
