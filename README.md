@@ -65,12 +65,13 @@ There are limits too:
 
 ## Water that's held back
 
-Water that can't run downhill to the sea is held, whether it's walled in or in a dead end far from an opening. It scours nothing. The river runs a little way into it and dies away, dropping its sand there, and its mud settles over the whole pond, which is drawn calm and cloudy. Until it settles, that mud counts as "In the water". The pond rises, and may drown marsh and homes, until it pours over its wall and washes it out, or gets around a wall that stops short.
+Water that can't run downhill to the sea is held, whether it's walled in or in a dead end far from an opening. It scours nothing. The river runs a little way into it and dies away, dropping its sand there, and its mud settles over the whole pond, which is drawn calm and cloudy. Until it settles, that mud counts as "In the water". The pond rises, and may drown marsh and homes, until it pours over its wall and washes it out, or gets around a wall that stops short. It washes a wall out whether the sea or a lower pond lies beyond.
 
 There are limits to that:
 
 - A pond rises about half a meter a year if it takes in the river's mouth and one village, and a larger one more slowly. So a wall around the whole bay can hold for well over ten years. Water and mud are shared over a pond at once, however far they have to go.
 - Once there's a way out, even a trickle past the end of a wall, the water that can run to it is a river again, and scours as one. "On the bed" can fall for a year or two as a wall gives way, and a gauge there can read more than the river brings.
+- Between two ponds, a wall wears only while the water falls more than 10 cm over it. So stumps are left under water beside its gaps, until a current reaches them.
 - A pond takes years to fall after it's opened, and tens of years by a narrow gap. Meanwhile it raises the bay outside, which can drown marsh there too.
 - A ring of embankments keeps the river and its mud out, but not the water's level. The level inside creeps toward the one outside, as if by seepage, though no water is counted as entering. In a pond, that's about 17 cm in three years.
 - The gauge divides all that enters a cell among its sides, and doesn't show the part that comes to rest in a pond. That's up to three tenths of a thin flow, and more of one that's too large for a channel.
@@ -97,7 +98,7 @@ These are proved:
 - **The bed under walled-in water never loses sediment to the river,** whatever the wall's shape. Water is walled in if the ground all around it is at least as high as it is. That other held water scours nothing, and that a pond drops its load, are only tested.
   - At the moment of a great flood, every sixth year, this is proved only for a ring of embankments and hills that already stood as high as the water. A flood may break a bank of sediment, and dig on both sides of it.
   - A flood's breach takes nothing from a hill or an embankment, and never has both its ends in walled-in water.
-  - A current can still wear away a wall that it runs over, and a cut still digs in a pond.
+  - Water can still wear away a wall that it pours over, and a cut still digs in a pond.
 - **The flows leaving a fork add up exactly to the flow entering it,** for water, sand and mud. Every cell is a fork. In a pond, it divides only what hasn't come to rest.
   - Each open side gets its share to within a liter, and passes it to the neighbor on that side. Nothing leaves by a closed side, and if all are closed, the water waits.
   - No side is open uphill, or onto ground above the water, by the levels just before ponds rise. That the other sides do open, and how large their shares are, is only tested.

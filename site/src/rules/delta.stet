@@ -195,13 +195,15 @@ fn Delta.carry_sediment(edit self) {
     }
   }
 
-  drainage = pond.find_drainage(@waters, @heights())
+  heights = @heights()
+  drainage = pond.find_drainage(@waters, heights)
   for cell in 0..cell_count {
     invariant has_spared_held(drainage, (old @ledger).beds, @ledger.beds)
     invariant ledger.is_shut(old @ledger, @ledger)
 
     @grounds[cell].sink(@ledger.beds[cell])
     @grounds[cell].gather_snags(@ledger.flows[cell])
+    if drainage[cell] != :open { @spill_over(cell, heights) }
     if @ledger.still[cell] != Flow {} { @settle_and_drain(cell, drainage[cell]) }
     if not grid.is_edge(cell) and @ledger.flows[cell] != Flow {} { @work_bed(cell, drainage) }
   }
@@ -235,6 +237,14 @@ fn Delta.stream(self, cell: Cell) -> Stream {
   (flow, depth) = (@ledger.flows[cell], -@freeboard(cell))
   speed = silt.speed(flow, depth, @grounds[cell])
   Stream { flow, depth, speed, marsh: @patches[cell].density() }
+}
+
+// The river dies away in a pond, so no current reaches a wall that has no way to the sea beyond it.
+// The pond's own fall wears that wall instead.
+fn Delta.spill_over(edit self, cell: Cell, heights: [F64]) {
+  if @grounds[cell].embankment > 0.0 and not grid.is_edge(cell) and pond.pours_over(cell, @waters, heights) {
+    @grounds[cell].wash_out()
+  }
 }
 
 // Still water drops its load, and starts to run again once it has a way out.

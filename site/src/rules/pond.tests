@@ -27,6 +27,17 @@ test "an opening drains only the water that can run down to it" {
   expect found[inland] == :open and found[inland - 40] == :held
 }
 
+test "water pours over a wall only if it tops it, and there's lower water beyond" {
+  wall: Cell = 50 * grid.columns + 80
+  for (above, below, pours) in [(1.7, 0.5, true), (1.5, 0.5, false), (1.7, 1.65, false)] {
+    waters = List.filled_by(cell_count, cell => {
+      Water { level: if cell / grid.columns <= 50 { above } else { below }, ease: 1.0 }
+    })
+
+    expect pours_over(wall, waters, bay_with_wall(1.6)) == pours
+  }
+}
+
 test "a channel runs on into a pond, a thin flow slows, and a dead end stops everything" {
   thin = Flow { water: 156_250, sand: 500, mud: 1000 }
   onward: Outlets = [1, 0, 0, 0, 0, 0]

@@ -253,6 +253,12 @@ test "whatever lies beyond it, a wall has a gap within a year of a pond's toppin
   }
 }
 
+test "a wall isn't worn when a level beside it leaps, as the shore there floods" {
+  var delta = Delta(75)
+  wall_off(edit delta, [])
+  run_behind_wall(edit delta, 120)
+}
+
 test "a wall holds where it meets low hillside" {
   set_time_limit(2m)
   var delta = Delta(0)
