@@ -539,13 +539,25 @@ test "the map shows the barge's reach while it's held, and marks a barge in the 
 
 // ## The barge's cases
 
-fn open_at_year_11() -> BrowserTab {
+fn open_at_year(year: Int) -> BrowserTab {
   tab = test_tabs.open_blank_tab()
   tab.set_frame_rate(20)
-  tab.store(:local, "experiment", `{"bay":1,"moment":2400,"works":[]}`)
+  tab.store(
+    :local,
+    "experiment",
+    Experiment { ..Experiment(1), moment: experiment.start_of(year) }.to_text(),
+  )
   tab.visit("/")
-  expect becomes_true(1m, () => year_shown(tab) == "Year 11")
+
+  // Asking for layout starts a test over in Chromium, so it's best done before the long wait.
+  _ = tab.bounding_box(css("canvas"))
+  expect becomes_true(1m, () => year_shown(tab) == "Year {year}")
   arrive(tab)
+  tab
+}
+
+fn open_at_year_11() -> BrowserTab {
+  tab = open_at_year(11)
   expect on_the_bed(tab) == "57,798,122,808 L" and lost(tab) == "293,234,145 L"
   tab
 }
@@ -656,4 +668,50 @@ test "a barge unloads where it's pressed or where a run began, and skips walls a
   expect marsh(tab) == "2,684 ha vs 2,684" and text_of(tab, ".villages h2 span") == "56 homes vs 56"
   send_barge(tab, 40.5, 12.5)
   expect on_the_bed(tab) == "57,848,122,808 L"
+}
+
+// ## A village that's too high
+
+// Plays to the start of a year, and returns each piece of news on the way.
+fn news_until(tab: BrowserTab, year: Int) -> List<Text> {
+  var told = Set<Text>()
+  tab.click("Fast")
+  while year_shown(tab) != "Year {year}" {
+    wait(250ms)
+    for line in tab.texts(css(".toast")) { told.add(line) }
+  }
+
+  return_to(tab, year)
+  told.keys()
+}
+
+fn take_back_barges(tab: BrowserTab, count: Int) {
+  for _ in 0..count { tab.click("Undo") }
+  arrive(tab)
+}
+
+test "Saltwick is too high under twenty barges or sixteen, and gains by eight" {
+  set_time_limit(45m)
+  tab = open_at_year(41)
+  for _ in 0..20 { send_barge(tab, 51.0, 78.0) }
+  expect saltwick(tab, "em") == "too high" and saltwick(tab, ".homes") == "10 vs 10"
+
+  told = news_until(tab, 42).filter(line => line.contains("Saltwick"))
+  expect told == ["Saltwick is too high for marsh, and its last family has left."]
+  expect saltwick(tab, "em") == "too high" and saltwick(tab, ".homes").starts_with("0 vs")
+  expect is_marked_as(tab, "Saltwick", "too_high") and text_of(tab, ".pin small") == "too high"
+  tab.press("a")
+  expect saltwick(tab, "em") != "too high" and tab.count(css(".too_high, .pin small")) == 0
+  tab.press("a")
+
+  expect not news_until(tab, 61).any(line => line.contains("Saltwick has drowned"))
+  expect saltwick(tab, "em") == "sinking" and saltwick(tab, ".homes").starts_with("12 vs")
+
+  take_back_barges(tab, 4)
+  play_to(tab, 42)
+  expect saltwick(tab, "em") == "too high" and saltwick(tab, ".homes").starts_with("2 vs")
+
+  take_back_barges(tab, 8)
+  play_to(tab, 42)
+  expect saltwick(tab, "em") == "gaining" and saltwick(tab, ".homes").starts_with("12 vs")
 }
