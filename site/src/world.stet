@@ -91,6 +91,7 @@ pub fn measure(world: World, place: Place) -> Reading {
 
 pub fn report(world: World) -> Report {
   claim result.budget == world.delta.ledger.budget()
+  claim every village in result.villages { village.is_rightly_called(world.delta) }
 
   Report {
     tick: world.delta.tick,

@@ -68,7 +68,7 @@ pub fn Delta.heights(self) -> List<F64> { List.filled_by(cell_count, cell => @he
 pub fn Delta.freeboard(self, cell: Cell) -> F64 { @height(cell) - @waters[cell].level }
 
 // Claims work that out for themselves, so that a slip above can't loosen them.
-spec fn above_water(delta: Delta, cell: Cell) -> F64 {
+pub spec fn above_water(delta: Delta, cell: Cell) -> F64 {
   (bottom, bed) = (delta.grounds[cell], delta.ledger.beds[cell])
   bottom.clay
     + bottom.embankment
@@ -242,7 +242,9 @@ fn Delta.stream(self, cell: Cell) -> Stream {
 // The river dies away in a pond, so no current reaches a wall that has no way to the sea beyond it.
 // The pond's own fall wears that wall instead.
 fn Delta.spill_over(edit self, cell: Cell, heights: [F64]) {
-  if @grounds[cell].embankment > 0.0 and not grid.is_edge(cell) and pond.pours_over(cell, @waters, heights) {
+  if @grounds[cell].embankment > 0.0
+      and not grid.is_edge(cell)
+      and pond.pours_over(cell, @waters, heights) {
     @grounds[cell].wash_out()
   }
 }

@@ -18,7 +18,7 @@ const golden_angle = 2.4
 pub type House = unbuilt | lived_in | ruined
 pub data Lot { place: Place, house: House = :unbuilt }
 
-pub type Fortune = gaining | sinking | drowned
+pub type Fortune = gaining | sinking | drowned | too_high
 
 // `usual_heights` trail those of its surroundings by about a year, so that a single flood can't
 // mislead it. `gain` is how far above them the ground is now, in all the cells that count.
@@ -89,4 +89,12 @@ pub fn Village.homes(self) -> Int { @lots.count(lot => lot.house == :lived_in) }
 pub fn Village.fortune(self) -> Fortune {
   if @homes() == 0 { return :drowned }
   if @gain > 0.0 { :gaining } else { :sinking }
+}
+
+// A village is called too high just when eight of its lots are over a meter above the water, and
+// otherwise drowned just when it has no homes.
+pub spec fn Village.is_rightly_called(self, bay: Delta) -> Bool {
+  is_high = @lots.count(lot => delta.above_water(bay, grid.cell_at(lot.place)) > 1.0) >= 8
+  (@fortune() == :too_high) == is_high
+    and (@fortune() == :drowned) == (not is_high and @homes() == 0)
 }
