@@ -32,6 +32,10 @@ These were decided:
 - A barge that's sent during a wait, or in the bay left alone, is dropped. Dragging on afterward doesn't bring it.
 - A file is refused as damaged if one of its barges unloads more than once, or along a line.
 
+## A village's word
+
+A village is **too high** while eight or more of its 14 lots are over a meter above the local water, with or without homes, and whether mud or an embankment raised them. Otherwise it's **drowned** if it has no homes, and else **gaining** or **sinking**. If its last family leaves while it's too high, the news says that it's too high for marsh.
+
 ## Experiments
 
 An experiment is a bay's number and its works. A work is one drag, one run of arrow keys with Shift held, or one barge. Each part of it happens at the moment it was drawn, and parts at the same moment happen in the order drawn.

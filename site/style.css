@@ -69,6 +69,7 @@ aside .gauge { grid-template-columns: 3.6rem 1fr; gap: 0.7rem; align-items: cent
 .gaining { --swatch: #a6dc6a; }
 .sinking { --swatch: #ffb066; }
 .drowned { --swatch: #8fb4d0; }
+.too_high { --swatch: #ff9db0; }
 .villages ul { margin: 0; padding: 0; }
 .villages li { display: grid; grid-template-columns: 6rem 1fr 4.2rem; align-items: center; }
 .compared li { grid-template-columns: 6rem 1fr 4.2rem 4.6rem; }
@@ -78,6 +79,8 @@ aside .gauge { grid-template-columns: 3.6rem 1fr; gap: 0.7rem; align-items: cent
 .name::before { content: "▼ " / ""; font: 0.75em var(--font-sans); color: var(--swatch); }
 .name.gaining::before { content: "▲ " / ""; }
 .name.drowned::before { content: "≈ " / ""; }
+.name.too_high::before { content: "⇈ " / ""; }
+.pin small { position: absolute; top: 100%; left: 50%; translate: -50%; padding: 0 0.6em; border-radius: 1em; font-size: max(10px, 1.25cqw); white-space: nowrap; color: var(--swatch); background: #0b1822d0; }
 
 .marsh svg { width: 100%; height: 2.2rem; overflow: visible; fill: #4fa54899; }
 .marsh polyline { fill: none; stroke: var(--alone); stroke-width: 2; vector-effect: non-scaling-stroke; }

@@ -37,7 +37,7 @@ pub view Villages(built: Report, alone: Report?, shown: Report) {
           <div class="bar" role="img" aria-label="{village.homes()} of {lot_count} homes">
             <i style.width="{percent(village.homes(), lot_count)}%"></i>
           </div>
-          <em>{village.fortune().name}</em>
+          <em>{village.fortune().word}</em>
           if alone is some(other) {
             <span class="homes">
               "{built.villages[k].homes()}"<Versus figure={other.villages[k].homes()}/>

@@ -89,6 +89,9 @@ pub view BayMap() {
     for village in session.shown.villages key village.name {
       <Pin place={village.place + vec2(0.0, 8.0)}>
         <span class="name {village.fortune().name}">{village.name}</span>
+        if village.fortune() == :too_high {
+          <small class="too_high">{village.fortune().word}</small>
+        }
       </Pin>
     }
     if session.shown.fresh_breach is some(gap) {

@@ -10,7 +10,13 @@ pub fn between(before: Report, after: Report) -> List<Text> {
   for k, earlier in before.villages {
     homes = after.villages[k].homes()
     if earlier.homes() > 0 and homes == 0 {
-      lines.push("{earlier.name} has drowned. New marsh would bring its people back.")
+      lines.push(
+        if after.villages[k].fortune() == :too_high {
+          "{earlier.name} is too high for marsh, and its last family has left."
+        } else {
+          "{earlier.name} has drowned. New marsh would bring its people back."
+        }
+      )
     } else if earlier.homes() == 0 and homes > 0 {
       lines.push("A family has come home to {earlier.name}.")
     }

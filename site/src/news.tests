@@ -16,6 +16,14 @@ test "a village is in the news only when it drowns or is settled again" {
   expect between(Report {}, home).is_empty()
 }
 
+test "a village that's too high is in the news when its last family leaves, and hasn't drowned" {
+  var ruin = with_one(:ruined)
+  ruin.villages[0].is_too_high = true
+  expect between(with_one(:lived_in), ruin)
+    == ["Ely is too high for marsh, and its last family has left."]
+  expect between(ruin, with_one(:ruined)).is_empty()
+}
+
 test "a breach is told once" {
   broken = Report { fresh_breach: Breach { from: place, to: place, slope: 0.1, tick: 40 } }
   expect between(Report {}, broken) == ["The spring flood has broken through a bank."]

@@ -672,13 +672,17 @@ test "a barge unloads where it's pressed or where a run began, and skips walls a
 
 // ## A village that's too high
 
+fn messages(tab: BrowserTab) -> List<Text> {
+  tab.texts(css(".toast")).map(text => text.replace(" ×", ""))
+}
+
 // Plays to the start of a year, and returns each piece of news on the way.
 fn news_until(tab: BrowserTab, year: Int) -> List<Text> {
   var told = Set<Text>()
   tab.click("Fast")
   while year_shown(tab) != "Year {year}" {
     wait(250ms)
-    for line in tab.texts(css(".toast")) { told.add(line) }
+    for line in messages(tab) { told.add(line) }
   }
 
   return_to(tab, year)

@@ -30,6 +30,8 @@ pub type World {
   claim @delta.ledger.delivered.sand == @old_marsh.sand + brought_by(@delta.tick).sand
   claim @delta.ledger.delivered.mud == @old_marsh.mud + brought_by(@delta.tick).mud
   claim @delta.ledger.delivered.water == brought_by(@delta.tick).water
+  // No village's word is ever out of date with the ground under it.
+  claim every village in @villages { village.is_rightly_called(@delta) }
 
 spec data Total { water: Int, sand: Int, mud: Int }
 
@@ -81,6 +83,7 @@ pub fn build(edit world: World, stroke: Stroke) {
   claim marsh.has_not_grown((old world).delta.patches, world.delta.patches)
 
   stroke.apply(edit world.delta)
+  for edit village in world.villages { village.check_height(world.delta) }
 }
 
 pub fn survey(world: World) -> Chart { Chart.of(world.delta) }

@@ -8,7 +8,7 @@ pub type Cover = Int where 0 <= it <= full_cover
 // grown plants can stand a little deeper.
 const lowest_seedling = -0.3
 const lowest_plant = -0.5
-const highest_plant = 1.0
+pub const highest_plant = 1.0
 
 // A faster current tears plants out.
 const fastest_current = 0.6

@@ -18,7 +18,12 @@ const golden_angle = 2.4
 pub type House = unbuilt | lived_in | ruined
 pub data Lot { place: Place, house: House = :unbuilt }
 
-pub type Fortune = gaining | sinking | drowned | too_high
+pub table Fortune | word: Str {
+  gaining         | "gaining"
+  sinking         | "sinking"
+  drowned         | "drowned"
+  too_high        | "too high"
+}
 
 // `usual_heights` trail those of its surroundings by about a year, so that a single flood can't
 // mislead it. `gain` is how far above them the ground is now, in all the cells that count.
@@ -28,6 +33,7 @@ pub data Village {
   lots: List<Lot>,
   usual_heights: List<F64> = [],
   gain: F64 = 0.0,
+  is_too_high: Bool = false,
 }
 
 pub fn found_all(delta: Delta) -> List<Village> {
@@ -54,6 +60,8 @@ fn natural_height(delta: Delta, cell: Cell) -> F64 {
 
 // Brings the village up to date with the ground under it. It's called at each tick.
 pub fn Village.review(edit self, delta: Delta) {
+  claim @is_rightly_called(delta)
+
   for edit lot in @lots {
     lot.house = lot.house.on(delta.patches[grid.cell_at(lot.place)])
   }
@@ -66,6 +74,16 @@ pub fn Village.review(edit self, delta: Delta) {
     @usual_heights[k] += rise * 0.004
     if counts[k] { @gain += rise }
   }
+
+  @check_height(delta)
+}
+
+// A village is too high while most of its lots are. A work can change that between ticks.
+pub fn Village.check_height(edit self, delta: Delta) {
+  claim @is_rightly_called(delta)
+
+  high_lots = @lots.count(lot => delta.freeboard(grid.cell_at(lot.place)) > marsh.highest_plant)
+  @is_too_high = high_lots > lot_count / 2
 }
 
 // Whether each of these cells has a way to a lot that crosses no embankment. Mud that lands behind
@@ -87,6 +105,7 @@ fn House.on(self, patch: marsh.Patch) -> House {
 pub fn Village.homes(self) -> Int { @lots.count(lot => lot.house == :lived_in) }
 
 pub fn Village.fortune(self) -> Fortune {
+  if @is_too_high { return :too_high }
   if @homes() == 0 { return :drowned }
   if @gain > 0.0 { :gaining } else { :sinking }
 }

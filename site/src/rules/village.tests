@@ -22,6 +22,18 @@ test "a village drowns with its marsh, and is settled again when marsh returns" 
   expect village.fortune() == :gaining and village.lots[0].house == :lived_in
 }
 
+test "a village is too high once eight of its lots are, by mud or by rock, and not at seven" {
+  var delta = Delta(1)
+  var village = Village("Saltwick", coast.islands[1], delta)
+  is_rock = each(false, true)
+  for k, lot in copy village.lots {
+    cell = grid.cell_at(lot.place)
+    if is_rock { delta.embank(cell) } else { drop_mud(edit delta, cell, 20_000_000) }
+    village.review(delta)
+    expect (village.fortune() == :too_high) == (k + 1 >= 8)
+  }
+}
+
 test "thin marsh keeps the houses that it has, but gets no new ones" {
   house: House = each(:unbuilt, :lived_in, :ruined)
   expect house.on(marsh.Patch { cover: 150 }) == house
