@@ -342,6 +342,15 @@ test "a wall is compared with the bay left alone, cut in Year 3, replayed, and r
   expect offshore(tab) == "103,904,552 L | left alone, 103,976,205 L"
 }
 
+test "a wall isn't counted as marsh" {
+  set_time_limit(10m)
+  tab = open_at_first_moment()
+  draw_the_wall(tab)
+  play_to(tab, 5)
+  expect marsh(tab) == "732 ha vs 1,939" and on_the_bed(tab) == "39,459,966,839 L"
+  expect reedham_bar(tab) == ("drowned", "0 of 14 homes")
+}
+
 test "undo takes back the cut and then the wall, and leaves the bay as if it had had neither" {
   set_time_limit(20m)
   tab = play_the_wall_and_the_cut()
