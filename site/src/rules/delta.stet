@@ -26,6 +26,8 @@ pub type Delta {
   pub readonly latest_breach: Breach? = none,
   pub readonly tick: Size = 0,
 } where grounds.size == cell_count and waters.size == cell_count and patches.size == cell_count
+  // There's never any marsh on an embankment.
+  claim every cell: Cell { not (@grounds[cell].embankment > 0.0) or @patches[cell].cover == 0 }
 
 pub fn Delta.new(seed: u32) -> Delta {
   // All that's been delivered before the first tick is on the bed.
