@@ -50,7 +50,7 @@ These must always hold:
 
 - The same bay and works give the same delta at the same moment, to the liter, with the same villages and history, however that moment was reached.
 - The bay left alone is exactly what would have been seen if nothing had been built or cut.
-- In both bays, at every moment shown, the sediment and the forks add up, and marsh grows only near the waterline.
+- In both bays, at every moment shown, the sediment and the forks add up, and marsh grows only near the waterline, and never on an embankment.
 
 These were decided:
 
@@ -106,11 +106,11 @@ These are proved:
 - **The flows leaving a fork add up exactly to the flow entering it,** for water, sand and mud. Every cell is a fork. In a pond, it divides only what hasn't come to rest.
   - Each open side gets its share to within a liter, and passes it to the neighbor on that side. Nothing leaves by a closed side, and if all are closed, the water waits.
   - No side is open uphill, or onto ground above the water, by the levels just before ponds rise. That the other sides do open, and how large their shares are, is only tested.
-- **Marsh grows only on ground near the waterline,** which means from half a meter below the local water level to a meter above it. Anywhere else it steadily dies back, even on ground that barges have raised. It does take root on any calm ground that has just surfaced, and no tool can plant any. The marsh that a bay starts with is placed by the sea's level instead.
+- **Marsh grows only on ground near the waterline,** which means from half a meter below the local water level to a meter above it. Anywhere else it steadily dies back, even on ground that barges have raised. There's never any on an embankment. It does take root on any other calm ground that has just surfaced, and no tool can plant any. The marsh that a bay starts with is placed by the sea's level instead.
 - **A barge raises only the ground within its reach, and lowers none.** It moves mud from offshore to the bed, to the liter, and no other sediment. Unloading leaves the marsh as it was.
   - When a barge unloads, each cell in reach gets exactly 1,000,000 L, or its even share of a short load. Hills, embankments, the valley and the grid's edge get none. That a barge in the list of works does get unloaded is only tested.
 - **No tool digs or raises a hill,** or moves the sediment on it, though a wall may stand on one. That walls and cuts are made where they're drawn, and how high or deep, is only tested.
-- **The gauge calls a wall a wall,** even with marsh on it. Ground that's neither wall nor marsh is called water just when it's below the water level. How much cover counts as marsh is only tested.
+- **The gauge calls a wall a wall.** Ground that's neither wall nor marsh is called water just when it's below the water level. How much cover counts as marsh is only tested.
 
 These are only tested:
 
@@ -135,6 +135,7 @@ These are only tested:
 - The old marsh and islands count as sediment that was delivered before the first year.
 - Embankments are rock, and the bay's floor is hard clay. Neither is river sediment, so neither is in the budget. A cut stirs the sediment that it meets into the water, apart from what has sunk deep and packed hard, which stays on the lowered bed. What settles in a cut afterward is loose, and sinks toward the cut's floor.
 - The ground's age is counted from when its marsh last took root. So old marsh that a pond has drowned is colored as new when it comes back.
+- No marsh grows on an embankment, so nobody settles on one. Once all its rock is cut or washed away, the ground is like any other.
 - Nothing can be built or unloaded in the river's valley, above the head of the bay.
 - Every wall's crest is 1.6 m above the sea. So a pond that tops its own wall also tops a ring inside it. And behind a wall that's mended for ten years the ground itself gets that high, and nothing more can be built on it.
 - A cut doesn't clear driftwood, so an old channel that's dug out is still slow.

@@ -285,10 +285,10 @@ test "a wall is compared with the bay left alone, cut in Year 3, replayed, and r
   draw_the_wall(tab)
   play_to(tab, 6)
   expect reedham(tab) == "0 vs 13" and text_of(tab, ".villages h2 span") == "47 homes vs 60"
-  expect marsh(tab) == "863 ha vs 2,018"
+  expect marsh(tab) == "734 ha vs 2,018"
   expect offshore(tab) == "12,382,684 L | left alone, 103,976,205 L"
   expect chart_points(tab, "polyline").last() == "100,0"
-  expect chart_points(tab, "polygon")[6..] == ["100,57.2", "100,100"]
+  expect chart_points(tab, "polygon")[6..] == ["100,63.6", "100,100"]
 
   tab.press("a")
   drag(tab, (120.0, 87.0), (145.0, 87.0))

@@ -99,9 +99,10 @@ pub fn Delta.step(edit self) {
       or @patches[cell].cover <= max((old @patches)[cell].cover - 1, 0)
   }
 
-  // It takes root on any calm ground that has just surfaced.
+  // It takes root on any calm ground that has just surfaced, even where a wall once stood.
   claim every cell: Cell {
-    if 0.0 <= above_water(self, cell) <= 1.0
+    if not (@grounds[cell].embankment > 0.0)
+        and 0.0 <= above_water(self, cell) <= 1.0
         and silt.speed(@ledger.flows[cell], -above_water(self, cell), @grounds[cell]) <= 0.5 {
       @patches[cell].cover > 0
     }
@@ -123,6 +124,7 @@ pub fn Delta.step(edit self) {
   @begin_tick()
   @carry_sediment()
   @patches = List.filled_by(cell_count, cell => {
+    if @grounds[cell].embankment > 0.0 { return Patch {} }
     @patches[cell].grown(@freeboard(cell), @stream(cell).speed, @tick)
   })
 }

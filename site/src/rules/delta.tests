@@ -200,6 +200,10 @@ pub fn drop_mud(edit delta: Delta, cell: Cell, liters: Size) {
   delta.ledger.settle(cell, Sediment { mud: liters })
 }
 
+pub fn wear_wall(edit delta: Delta, cell: Cell, ticks: Size) {
+  for _ in 0..ticks { delta.grounds[cell].wash_out() }
+}
+
 // A stroke between two places on the map, and the ticks that pass after it.
 data Turn { kind: Kind, from: (u8, u8), to: (u8, u8), ticks: Int where 0 <= it <= 3 }
 type Turns = List<Turn> where it.size <= 4

@@ -22,22 +22,22 @@ test "what the gauges show leaving each side is what the next cell gets" {
   expect forks > 1000 and books.flows.map(flow => flow.water) == expected
 }
 
-test "beside a deep pond, a weedy wall is still a wall, and drowned hillside is water" {
+test "beside a deep pond, a wall near the waterline is still a wall, and drowned hillside is water" {
   set_time_limit(2m)
   var delta = Delta(1)
   corners = [vec2(66.0, 8.0), vec2(68.0, 42.0), vec2(128.0, 42.0), vec2(130.0, 8.0)]
   draw(edit delta, :embankment, corners)
   run_for(edit delta, 3 * river.ticks_per_year)
   cells = List<Cell>.filled_by(grid.cell_count, cell => cell)
-  weedy = cells.filter(cell => {
-    delta.grounds[cell].embankment > 0.0 and delta.patches[cell].is_established()
-  })
+  low_wall =
+    cells.filter(cell => delta.grounds[cell].embankment > 0.0 and delta.freeboard(cell) < 0.8)
 
   drowned = cells.filter(cell => {
     delta.grounds[cell].is_hill() and delta.freeboard(cell) < 0.0 and delta.patches[cell].cover == 0
   })
 
-  expect Set.of(weedy.map(cell => Reading.at(delta, cell).surface)) == Set.of([Surface.embankment])
+  expect Set.of(low_wall.map(cell => Reading.at(delta, cell).surface))
+    == Set.of([Surface.embankment])
   expect Set.of(drowned.map(cell => Reading.at(delta, cell).surface))
     == Set.of([Surface.open_water])
 }

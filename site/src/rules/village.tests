@@ -1,5 +1,5 @@
 import math
-import ./delta { drop_mud, run_for }
+import ./delta { drop_mud, run_for, wear_wall }
 import ./works { Stroke, draw }
 
 test "every village starts with most of its homes, whatever the bay" {
@@ -20,6 +20,27 @@ test "a village drowns with its marsh, and is settled again when marsh returns" 
 
   village.review(Delta(1))
   expect village.fortune() == :gaining and village.lots[0].house == :lived_in
+}
+
+test "nobody settles on a wall that's near the waterline, until it has been washed away" {
+  set_time_limit(2m)
+  var delta = Delta(1)
+  var village = Village("Saltwick", coast.islands[1], delta)
+  cell = grid.cell_at(village.lots[0].place)
+  delta.embank(cell)
+  wear_wall(edit delta, cell, 25)
+  for _ in 0..210 {
+    delta.step()
+    village.review(delta)
+  }
+
+  expect 0.0 < delta.freeboard(cell) < 1.0 and delta.grounds[cell].embankment > 0.0
+  expect village.lots[0].house == :ruined
+
+  wear_wall(edit delta, cell, 25)
+  run_for(edit delta, 210)
+  village.review(delta)
+  expect village.lots[0].house == :lived_in
 }
 
 test "a village is too high once eight of its lots are, by mud or by rock, and not at seven" {
