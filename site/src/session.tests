@@ -728,3 +728,45 @@ test "Saltwick is too high under twenty barges or sixteen, and gains by eight" {
   play_to(tab, 42)
   expect saltwick(tab, "em") == "gaining" and saltwick(tab, ".homes").starts_with("12 vs")
 }
+
+// ## What a barge laid
+
+const low_mud = "The mud offshore has run low, and barges bring no sand."
+
+test "each barge's row gives what it laid, and only sending a short one brings a message" {
+  set_time_limit(20m)
+  tab = open_at_year_11()
+  for k, (x, y) in [(51.5, 78.0), (126.5, 62.5), (91.0, 87.0)] {
+    send_barge(tab, x, y)
+    expect messages(tab).size == k and messages(tab).all(line => line == low_mud)
+  }
+
+  rows: List<Text> = [
+    "Barge 92,000,000 L Year 11",
+    "Barge 68,933,880 L, short Year 11",
+    "Barge 0 L, short Year 11",
+  ]
+
+  expect listed(tab) == rows
+  tab.press("a")
+  expect listed(tab) == rows
+  tab.reload()
+  always(
+    () => tab.count(css(".toast")) == 0,
+    () => {
+      expect becomes_true(1m, () => year_shown(tab) == "Year 11")
+      arrive(tab)
+    },
+  )
+
+  expect listed(tab) == rows
+
+  // Case 8
+  take_back_barges(tab, 2)
+  return_to(tab, 10)
+  expect listed(tab) == ["Barge Year 11"]
+  send_barge(tab, 126.5, 62.5)
+  expect listed(tab) == ["Barge 90,000,000 L Year 10", "Barge Year 11"]
+  expect not news_until(tab, 11).has(low_mud) and not messages(tab).has(low_mud)
+  expect listed(tab) == ["Barge 90,000,000 L Year 10", "Barge 70,934,852 L, short Year 11"]
+}
