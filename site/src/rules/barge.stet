@@ -9,6 +9,9 @@ pub const reach = 5.0
 // The liters that a full load lays on each cell, which is 10 cm.
 const full_share = 1_000_000
 
+// What one barge laid. It's short if there was too little mud offshore for a full load.
+pub data Load { liters: Int, is_short: Bool }
+
 pub fn unload(edit delta: Delta, place: Place) {
   claim has_only_added_mud(old delta, delta, place)
   claim has_laid_load(old delta, delta, place)
@@ -42,6 +45,15 @@ pub spec fn has_laid_load(before: Delta, after: Delta, place: Place) -> Bool {
   }
 }
 
+// One load has been added to the record. It's what the bed has gained, to the liter.
+pub spec fn has_recorded_load(before: Delta, after: Delta, place: Place) -> Bool {
+  load = after.loads.last() else return false
+  after.loads == before.loads + [load]
+    and load.liters
+      == after.ledger.beds.sum(bed => bed.mud) - before.ledger.beds.sum(bed => bed.mud)
+    and load.is_short == (before.ledger.offshore.mud < 1_000_000 * cells_in_reach(place))
+}
+
 // The claims have their own numbers, so that a slip in the constants above can't loosen them.
 spec fn is_within_reach(cell: Cell, place: Place) -> Bool {
   not grid.is_edge(cell) and (grid.center(cell) - place).length() <= 5.0
@@ -56,8 +68,11 @@ spec fn is_served(delta: Delta, cell: Cell, place: Place) -> Bool {
 
 // The skipped cells count here, so that the others get no more for them.
 spec fn due(delta: Delta, place: Place) -> Int {
-  reached = range_list(0, cell_count).count(cell => is_within_reach(cell, place))
-  min(1_000_000, delta.ledger.offshore.mud / max(reached, 1))
+  min(1_000_000, delta.ledger.offshore.mud / max(cells_in_reach(place), 1))
+}
+
+spec fn cells_in_reach(place: Place) -> Int {
+  range_list(0, cell_count).count(cell => is_within_reach(cell, place))
 }
 
 spec fn gain(before: Delta, after: Delta, cell: Cell) -> Int {

@@ -1,4 +1,5 @@
 // The whole bay, and what happens to it in one tick.
+import ./barge { Load }
 import ./breach { Breach }
 import ./coast
 import ./fork { Flow, Outlets, Sediment }
@@ -18,16 +19,20 @@ const river_push = 0.3
 const breach_floor = -1.3
 const opening_floor = -2.4
 
+// `loads` has one for each barge so far, in the order that they unloaded.
 pub type Delta {
   pub readonly ledger: Ledger,
   pub readonly grounds: List<Ground>,
   pub readonly waters: List<Water>,
   pub readonly patches: List<Patch>,
   pub readonly latest_breach: Breach? = none,
+  pub readonly loads: List<Load> = [],
   pub readonly tick: Size = 0,
 } where grounds.size == cell_count and waters.size == cell_count and patches.size == cell_count
   // There's never any marsh on an embankment.
-  claim every cell: Cell { not (@grounds[cell].embankment > 0.0) or @patches[cell].cover == 0 }
+  claim every cell: Cell {
+    not (@grounds[cell].embankment > 0.0) or @patches[cell].cover == 0
+  }
 
 pub fn Delta.new(seed: u32) -> Delta {
   // All that's been delivered before the first tick is on the bed.
@@ -81,7 +86,7 @@ pub spec fn above_water(delta: Delta, cell: Cell) -> F64 {
 pub fn Delta.marsh_hectares(self) -> Int { @patches.count(patch => patch.is_established()) }
 
 pub fn Delta.step(edit self) {
-  claim @tick == old @tick + 1
+  claim @tick == old @tick + 1 and @loads == old @loads
 
   // What's counted as delivered is what the river brings in this tick.
   claim has_delivered((old @ledger).delivered, @ledger.delivered, @tick)

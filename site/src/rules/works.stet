@@ -30,6 +30,13 @@ pub fn Stroke.apply(self, edit delta: Delta) {
   claim if @kind == :barge { barge.has_laid_load(old delta, delta, @from) }
   claim if @kind == :embankment { identical(delta.ledger, (old delta).ledger) }
 
+  // Every barge is recorded once, however little it lays, and nothing else is.
+  claim if @kind == :barge {
+    barge.has_recorded_load(old delta, delta, @from)
+  } else {
+    delta.loads == (old delta).loads
+  }
+
   // None can plant marsh.
   claim marsh.has_not_grown((old delta).patches, delta.patches)
 
