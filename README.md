@@ -16,19 +16,21 @@ The barge (B) brings back mud that was lost offshore. A full load lays 10 cm, wh
 
 - A press is one barge, which unloads at once where it was pressed, and dragging on brings no more. So is a run of arrow keys with Shift held, where the run began, and so is taking up the tool in mid-drag, where the pointer was.
 - The mud is then like any other on the bed. It sinks, and can be scoured or cut. Unloading plants no marsh and buries none.
-- Each barge is a work, like an embankment or a cut.
+- When too little mud has been lost, it lays a thinner layer, and is **short**. The mud that's offshore is divided evenly among all the cells in reach, in whole liters, and the shares of the skipped cells stay offshore. It never brings sand, which is about half of "Lost offshore" in the first years.
+- Each barge is a work, like an embankment or a cut. Once it has unloaded, its row gives the liters that it laid, and says if it was short. Sending a short one also brings a message.
 
 These must always hold:
 
 - A barge raises only the ground within its reach, and lowers none.
 - What it lays on the bed is taken from "Lost offshore", to the liter.
-- An experiment with no barge gives the figures that it did before there were barges, and its file still opens.
-
-**An open question: what should a barge do when too little mud has been lost?** The ticket only gives a full load, and by Year 6 the first bay has lost only half of one. For now it lays a thinner layer. The mud that's offshore is divided evenly among all the cells in reach, in whole liters, and the shares of the skipped cells stay offshore. It never brings sand, which is about half of "Lost offshore" in the first years.
+- A barge's row gives exactly what it laid, however that moment was reached.
+- An experiment with no embankment gives the figures that it always has, and every file that the page has saved still opens.
 
 These were decided:
 
 - The ring of cells on the grid's edge, which the map doesn't show, is out of a barge's reach, as it is for the other tools. Mud there could never be cut.
+- A barge is short when there isn't 1,000,000 L offshore for each cell in reach, skipped or not. So with plenty of mud, one on a hill lays 0 L and isn't short.
+- Only sending brings the message. A barge that turns out short when its time comes again says so in its row alone. The rows are those of the bay with works, whichever bay is on the map.
 - A barge that's sent during a wait, or in the bay left alone, is dropped. Dragging on afterward doesn't bring it.
 - A file is refused as damaged if one of its barges unloads more than once, or along a line.
 

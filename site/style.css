@@ -106,6 +106,8 @@ aside > .notebook { flex: 1 0 7rem; display: flex; flex-direction: column; paddi
 .notebook li:hover, .notebook li:focus-within { --swatch: #ffe14d; background: #ffffff0c; }
 .notebook li button { width: 1.6rem; height: 1.6rem; min-height: 0; outline-offset: -2px; }
 .notebook li::before { content: ""; width: 1em; height: 0.25em; border-radius: 1em; background: var(--swatch); }
+.load { white-space: nowrap; color: var(--muted-foreground); }
+.load.short { color: #ffb066; }
 .notebook li small { margin-left: auto; }
 
 /* Each decade is a column, so a century fits at a glance. */

@@ -2,6 +2,7 @@
 // that has to be kept or handed in, since the rules give the same delta from it every time.
 import json { Json }
 import ./history
+import ./rules/barge { Load }
 import ./rules/grid { Place }
 import ./rules/river
 import ./rules/works { Kind, Stroke }
@@ -96,4 +97,14 @@ pub fn Experiment.remove(edit self, index: Size) -> Tick {
 // Where each work is in `works`, in order of time.
 pub fn by_time(works: [Work]) -> List<Size> {
   List<Size>.filled_by(works.size, index => index).sorted_by(index => works[index].start())
+}
+
+// The load of each work that's a barge and has unloaded, given the bay's `loads` so far.
+pub fn loads_by_work(works: [Work], loads: [Load]) -> List<Load?> {
+  var found = List<Load?>.filled(works.size, none)
+  for turn, index in by_time(works).filter(index => works[index].kind == :barge) {
+    found[index] = loads.get(turn)
+  }
+
+  found
 }

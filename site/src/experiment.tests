@@ -55,6 +55,25 @@ test "each part happens at the moment it was drawn, in the order drawn" (marks: 
   }
 }
 
+test "each barge is given its own load, in whatever order they were drawn" (marks: List<Mark>) {
+  // Here a barge's load tells which mark it came from.
+  numbered = List.filled_by(marks.size, k => Mark { ..marks[k], x: F64(k) })
+  plan = drawn(numbered)
+  var loads = List<Load>()
+  for tick in 150..154 {
+    for stroke in strokes_at(plan.works, tick).filter(stroke => stroke.kind == :barge) {
+      loads.push(Load { liters: stroke.from.x.to_int_clamped(), is_short: false })
+    }
+
+    for k, load in loads_by_work(plan.works, loads) {
+      work = plan.works[k]
+      has_unloaded = work.kind == :barge and work.start() <= tick
+      expect load.map(laid => F64(laid.liters))
+        == if has_unloaded { some(work.parts[0].from.x) } else { none }
+    }
+  }
+}
+
 test "an experiment reads back from its text, and no shorter part of that is one" (
   marks: List<Mark>,
   cut: u16,

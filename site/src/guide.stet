@@ -23,7 +23,8 @@ pub view Guide() {
       <p>
         "A "<b>"barge"</b>" brings back mud that was lost offshore. Each press lays 10 cm inside "
         "its ring, except on hills, embankments and the river’s valley. It brings no sand, so in "
-        "the first years, or after other barges, there may only be mud for a thinner layer. "
+        "the first years, or after other barges, there may only be mud for a thinner layer. Its row "
+        "then says "<b>"short"</b>". "
         "Too many barges leave a village "<b>"too high"</b>" for marsh, until it sinks again."
       </p>
       <h2>"Experiments"</h2>

@@ -28,6 +28,22 @@ fn replayed(first: World, drawn: [(Int, Stroke)], moment: Int) -> World {
   }
 }
 
+// What the bed gains by each of those strokes that's a barge, if it has happened.
+fn laid_by_each(first: World, drawn: [(Int, Stroke)], moment: Int) -> List<Int?> {
+  var bay = first, laid = List<Int?>.filled(drawn.size, none)
+  loop {
+    for k, (tick, stroke) in drawn {
+      if tick != bay.delta.tick { continue }
+      before = bay.delta.ledger.budget().on_bed
+      world.build(edit bay, stroke)
+      if stroke.kind == :barge { laid[k] = bay.delta.ledger.budget().on_bed - before }
+    }
+
+    if bay.delta.tick == moment { return laid }
+    world.advance(edit bay, 1)
+  }
+}
+
 // A failed `expect` on the bays themselves would print every cell.
 fn is_same(one: World, other: World) -> Bool {
   one.delta == other.delta and world.report(one) == world.report(other)
@@ -69,6 +85,8 @@ test "whatever is done around the turn of a year, both bays are as if played str
     finish_catching_up(edit lab)
     expect is_same(lab.bays.on(:built), replayed(first, drawn, moment))
     expect is_same(lab.bays.on(:alone), replayed(first, [], moment))
+    loads = experiment.loads_by_work(lab.plan.works, report(lab, :built).loads)
+    expect loads.map(load => load?.liters) == laid_by_each(first, drawn, moment)
   }
 }
 

@@ -3,6 +3,7 @@ import icons { Icon }
 import ./controls { GoBackMenu }
 import ./experiment { Work }
 import ./keeping
+import ./rules/barge { Load }
 import ./rules/river
 import ./rules/works { Kind }
 import ./session
@@ -14,6 +15,7 @@ table name_of(kind: Kind) -> Str {
 }
 
 live in_order = experiment.by_time(session.works)
+live loads = experiment.loads_by_work(session.works, session.built.loads)
 
 // Rows go by their position, so when one is removed the next takes over its focus and the pointer.
 var pointed_row: Size? = none
@@ -67,13 +69,18 @@ pub view Notebook() {
     }
     <ol aria-label="Works" tabindex="-1">
       for row, index in @in_order key row {
-        <Entry row={row} work={session.works[index]} on.remove={press_cross(value, index)}/>
+        <Entry
+          row={row}
+          work={session.works[index]}
+          load={@loads[index]}
+          on.remove={press_cross(value, index)}
+        />
       }
     </ol>
   </section>
 }
 
-view Entry(row: Size, work: Work, on.remove: PointerEvent) {
+view Entry(row: Size, work: Work, load: Load?, on.remove: PointerEvent) {
   (name, year) = (name_of(work.kind), river.year(work.start()))
 
   <li
@@ -81,7 +88,13 @@ view Entry(row: Size, work: Work, on.remove: PointerEvent) {
     on.pointerenter={@pointed_row = row}
     on.pointerleave={@pointed_row = none}
   >
-    "{name} " <small>"Year {year}"</small>
+    "{name} "
+    if load is some(laid) {
+      <span class="load" class.short={laid.is_short}>
+        "{laid.liters.with_commas()} L" if laid.is_short { ", short" }
+      </span>" "
+    }
+    <small>"Year {year}"</small>
     <button
       class="ghost icon small"
       aria-label="Remove work {row + 1}: {name}, Year {year}"

@@ -127,6 +127,9 @@ task run_lab {
 fn open_lab(opened: Experiment) -> Lab {
   publish_plan(opened)
 
+  // The last bay's loads mustn't be listed with this one's barges, even while it's being made.
+  @built.loads.clear()
+
   // Making a bay takes most of a second, so any wait that will follow is shown first.
   first = experiment.start_of(1)
   if opened.moment > first {
@@ -145,7 +148,10 @@ fn open_lab(opened: Experiment) -> Lab {
 fn obey(edit bench: Lab, order: Order) {
   match order {
     :open(opened) => bench = await open_lab(opened)
-    :draw(stroke, drag) => if lab.draw(edit bench, stroke, @last_drag == drag) { @last_drag = drag }
+    :draw(stroke, drag) => if lab.draw(edit bench, stroke, @last_drag == drag) {
+      @last_drag = drag
+      if stroke.kind == :barge { tell_if_short(bench) }
+    }
     :go_back(moment) => lab.go_back(edit bench, moment)
     :remove(index) => remove_from(edit bench, index)
     :undo => {
@@ -154,6 +160,13 @@ fn obey(edit bench: Lab, order: Order) {
     }
     :stop => lab.stop(edit bench)
     :look => {}
+  }
+}
+
+// The barge that has just been sent is the last to have unloaded.
+fn tell_if_short(bench: Lab) {
+  if lab.report(bench, :built).loads.last() is some(load) and load.is_short {
+    toasts.show("The mud offshore has run low, and barges bring no sand.")
   }
 }
 

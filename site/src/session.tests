@@ -473,7 +473,7 @@ test "a press is one barge, as is a run of arrow keys, or taking up the tool in 
   // Choosing the tool that's already held doesn't take it up again.
   point_at(tab, 30.0, 90.0)
   tab.pointer_down()
-  expect listed(tab) == ["Barge Year 1"]
+  expect listed(tab) == ["Barge 261 L, short Year 1"]
   point_at(tab, 40.0, 90.0)
   tab.press("b")
   point_at(tab, 50.0, 90.0)
@@ -541,7 +541,7 @@ test "the map shows the barge's reach while it's held, and marks a barge in the 
   tab.pointer_down()
   tab.pointer_up()
   tab.press("m")
-  expect listed(tab) == ["Barge Year 1"] and tab.count(css(".reach, .marked")) == 0
+  expect listed(tab) == ["Barge 184 L, short Year 1"] and tab.count(css(".reach, .marked")) == 0
   tab.focus("Remove work 1: Barge, Year 1")
   expect tab.attribute(css(".marked .barge"), "stroke-width") == "10"
 }
@@ -590,7 +590,7 @@ test "barges to Saltwick and Oyster Bank are compared, replayed, kept, saved and
   tab = open_at_year_11()
   send_barge(tab, 51.5, 78.0)
   expect on_the_bed(tab) == "57,890,122,808 L" and lost(tab) == "201,234,145 L"
-  expect marsh(tab) == "2,684 ha vs 2,684" and listed(tab) == ["Barge Year 11"]
+  expect marsh(tab) == "2,684 ha vs 2,684" and listed(tab) == ["Barge 92,000,000 L Year 11"]
 
   // Case 2
   play_to(tab, 12)
@@ -612,7 +612,7 @@ test "barges to Saltwick and Oyster Bank are compared, replayed, kept, saved and
   play_to(tab, 16)
   expect marsh(tab) == "3,330 ha vs 3,322" and on_the_bed(tab) == "73,201,542,542 L"
   (with_both, both) = (figures(tab), listed(tab))
-  expect both == ["Barge Year 11", "Barge Year 13"]
+  expect both == ["Barge 92,000,000 L Year 11", "Barge 90,000,000 L Year 13"]
   tab.reload()
   expect becomes_true(1m, () => year_shown(tab) == "Year 16")
   arrive(tab)
@@ -649,7 +649,7 @@ test "a barge unloads where it's pressed or where a run began, and skips walls a
   expect ground_at(tab, 70.5, 100.5) == "Water, 2.8 m deep"
   tab.press("b")
   drag(tab, (70.5, 100.5), (100.0, 100.0))
-  expect listed(tab) == ["Barge Year 11"] and on_the_bed(tab) == "57,890,122,808 L"
+  expect listed(tab) == ["Barge 92,000,000 L Year 11"] and on_the_bed(tab) == "57,890,122,808 L"
   expect ground_at(tab, 70.5, 100.5) == "Water, 2.7 m deep"
   by_pointer = figures(tab)
 
@@ -659,7 +659,7 @@ test "a barge unloads where it's pressed or where a run began, and skips walls a
   tab.key_down("shift")
   for _ in 0..3 { tab.press("right") }
   tab.key_up("shift")
-  expect listed(tab) == ["Barge Year 11"] and figures(tab) == by_pointer
+  expect listed(tab) == ["Barge 92,000,000 L Year 11"] and figures(tab) == by_pointer
   expect ground_at(tab, 70.5, 100.5) == "Water, 2.7 m deep"
 
   // Case 6
@@ -673,7 +673,7 @@ test "a barge unloads where it's pressed or where a run began, and skips walls a
   undo_all(tab)
   untouched = tab.texts(css(".budget span"))
   send_barge(tab, 10.0, 10.0)
-  expect listed(tab) == ["Barge Year 11"] and tab.texts(css(".budget span")) == untouched
+  expect listed(tab) == ["Barge 0 L Year 11"] and tab.texts(css(".budget span")) == untouched
   expect marsh(tab) == "2,684 ha vs 2,684" and text_of(tab, ".villages h2 span") == "56 homes vs 56"
   send_barge(tab, 40.5, 12.5)
   expect on_the_bed(tab) == "57,848,122,808 L"
@@ -769,4 +769,25 @@ test "each barge's row gives what it laid, and only sending a short one brings a
   expect listed(tab) == ["Barge 90,000,000 L Year 10", "Barge Year 11"]
   expect not news_until(tab, 11).has(low_mud) and not messages(tab).has(low_mud)
   expect listed(tab) == ["Barge 90,000,000 L Year 10", "Barge 70,934,852 L, short Year 11"]
+}
+
+test "an opened file's barges show no liters until they've unloaded, whatever the last bay's did" {
+  set_time_limit(6m)
+  tab = open_at_first_moment()
+  send_barge(tab, 30.0, 90.0)
+  expect listed(tab) == ["Barge 261 L, short Year 1"]
+  open_file(
+    tab,
+    "later.json",
+    saved(tab).replace(`"moment":150`, `"moment":200`).replace(`"tick":150`, `"tick":300`),
+  )
+  always(
+    () => not (is_waiting(tab) and tab.count(css(".load")) > 0),
+    () => {
+      tab.click("Leave")
+      arrive(tab)
+    },
+  )
+
+  expect listed(tab) == ["Barge Year 2"]
 }

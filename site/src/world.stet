@@ -1,6 +1,6 @@
 // One bay at one moment: its delta, its villages and its history.
 import ./chart { Chart }
-import ./rules/barge
+import ./rules/barge { Load }
 import ./rules/breach { Breach }
 import ./rules/coast
 import ./rules/delta { Delta }
@@ -56,6 +56,7 @@ pub data Report {
   budget: Budget = Budget {},
   marsh_hectares: Int = 0,
   marsh_by_year: List<Int> = [],
+  loads: List<Load> = [],
 }
 
 pub fn begin(seed: u32) -> World {
@@ -93,7 +94,7 @@ pub fn measure(world: World, place: Place) -> Reading {
 }
 
 pub fn report(world: World) -> Report {
-  claim result.budget == world.delta.ledger.budget()
+  claim result.budget == world.delta.ledger.budget() and result.loads == world.delta.loads
   claim every village in result.villages { village.is_rightly_called(world.delta) }
 
   Report {
@@ -104,6 +105,7 @@ pub fn report(world: World) -> Report {
     budget: world.delta.ledger.budget(),
     marsh_hectares: world.delta.marsh_hectares(),
     marsh_by_year: world.marsh_by_year,
+    loads: world.delta.loads,
   }
 }
 

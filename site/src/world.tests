@@ -124,5 +124,6 @@ test "a barge brings back no more than the mud that's been lost, and leaves the 
     offshore: before.budget.offshore - brought,
   }
 
-  expect 0 < brought < 92_000_000 and report(world) == Report { ..before, budget }
+  loads = [brought, 0, 0].map(liters => Load { liters, is_short: true })
+  expect 0 < brought < 92_000_000 and report(world) == Report { ..before, budget, loads }
 }

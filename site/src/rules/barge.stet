@@ -15,13 +15,15 @@ pub data Load { liters: Int, is_short: Bool }
 pub fn unload(edit delta: Delta, place: Place) {
   claim has_only_added_mud(old delta, delta, place)
   claim has_laid_load(old delta, delta, place)
+  claim has_recorded_load(old delta, delta, place)
 
   is_reached = List.filled_by(cell_count, cell => reaches(cell, place))
   reached = is_reached.count(is_in => is_in)
-  if reached == 0 { return }
-  share = min(full_share, delta.ledger.offshore.mud / reached)
+  prove reached == cells_in_reach(place)
+  offshore = delta.ledger.offshore.mud
+  share = min(full_share, offshore / max(reached, 1))
   for cell in 0..cell_count {
-    invariant has_only_added_mud(old delta, delta, place)
+    invariant has_only_added_mud(old delta, delta, place) and delta.loads == (old delta).loads
     invariant every other: Cell {
       gain(old delta, delta, other)
         == if other < cell and is_served(old delta, other, place) { share } else { 0 }
@@ -31,6 +33,11 @@ pub fn unload(edit delta: Delta, place: Place) {
     if delta.grounds[cell].is_firm() or coast.is_in_valley(grid.center(cell)) { continue }
     delta.bring_back(cell, share)
   }
+
+  delta.record(Load {
+    liters: offshore - delta.ledger.offshore.mud,
+    is_short: offshore < full_share * reached,
+  })
 }
 
 // Mud on the map's edge could never be cut, so none is laid there.

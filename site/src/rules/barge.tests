@@ -68,6 +68,20 @@ test "the cells that aren't skipped get no more of a short load either" {
   expect gains_from_barge(bay, vec2(70.5, 100.5)) == List.filled(73, 500_000)
 }
 
+test "a load is short when the mud is, and not because cells are skipped or out of reach" {
+  for (place, mud, liters, is_short) in [
+    (saltwick, 92_000_000, 92_000_000, false),
+    (saltwick, 91_999_999, 91_999_908, true),
+    (vec2(40.5, 12.5), 500_000_000, 50_000_000, false),
+    (vec2(10.0, 10.0), 500_000_000, 0, false),
+    (vec2(-5.0, 100.0), 0, 0, false),
+  ] {
+    var bay = delta.having_lost(Sediment { sand: 900_000_000, mud })
+    unload(edit bay, place)
+    expect bay.loads == [Load { liters, is_short }]
+  }
+}
+
 test "a barge beyond the map brings nothing" {
   first = delta.having_lost(Sediment { mud: 500_000_000 })
   for place in [vec2(80.0, 121.5), vec2(-5.0, 100.0), vec2(1.7e308, -1.7e308)] {

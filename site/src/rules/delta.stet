@@ -401,6 +401,8 @@ pub fn Delta.dredge(edit self, cell: Cell) {
 
 pub fn Delta.bring_back(edit self, cell: Cell, mud: Size) { @ledger.bring_back(cell, mud) }
 
+pub fn Delta.record(edit self, load: Load) { @loads.push(load) }
+
 // Strips a cell bare, and stirs its bed into its water, down to the height `floor`.
 fn Delta.clear(edit self, cell: Cell, floor: F64) {
   proved require not grid.is_edge(cell)
