@@ -114,8 +114,8 @@ aside > .notebook { flex: 1 0 7rem; display: flex; flex-direction: column; paddi
 .years p { margin: 0; padding: 0.3rem 0.6rem; font-size: 0.9em; color: var(--muted-foreground); }
 .years [role="group"] { display: grid; grid-auto-flow: column; grid-template-rows: repeat(10, auto); max-width: min(36rem, 90vw); overflow-x: auto; font-variant-numeric: tabular-nums; }
 
-/* News goes over the hills, where it hides neither the works nor their buttons. */
-.toasts { --toasts-inset: 0.75rem 23.5rem auto auto; }
+/* News goes over the hills, where it hides neither the works nor their buttons. It's wide enough that three lines stop short of Reedham. */
+.toasts { --toasts-inset: 0.75rem 23.5rem auto auto; width: min(26rem, 100vw - 25rem); }
 
 dialog.guide { width: min(70rem, 92vw); }
 .guide h2:focus { outline: none; }
@@ -132,7 +132,7 @@ dialog.guide { width: min(70rem, 92vw); }
 
 @media (max-width: 46rem), (orientation: portrait) {
   main { grid-template-columns: minmax(0, 1fr); align-content: start; gap: 0.75rem; height: auto; min-height: 100dvh; padding: 0.5rem; }
-  .toasts { --toasts-inset: auto 1rem 1rem auto; }
+  .toasts { --toasts-inset: auto 1rem 1rem auto; width: min(26rem, 100vw - 2rem); }
   .stage { container-type: normal; display: block; }
   .stage > * { width: auto; }
   aside > .notebook { min-height: 10rem; }

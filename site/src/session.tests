@@ -791,3 +791,10 @@ test "an opened file's barges show no liters until they've unloaded, whatever th
 
   expect listed(tab) == ["Barge Year 2"]
 }
+
+test "the messages of short barges leave Reedham free to press on" {
+  set_time_limit(6m)
+  tab = open_at_first_moment()
+  for _ in 0..5 { send_barge(tab, 116.0, 25.0) }
+  expect listed(tab).size == 5 and messages(tab).size == 3
+}
