@@ -111,6 +111,9 @@ These are proved:
 - **Marsh grows only on ground near the waterline,** which means from half a meter below the local water level to a meter above it. Anywhere else it steadily dies back, even on ground that barges have raised. There's never any on an embankment. It does take root on any other calm ground that has just surfaced, and no tool can plant any. The marsh that a bay starts with is placed by the sea's level instead.
 - **A barge raises only the ground within its reach, and lowers none.** It moves mud from offshore to the bed, to the liter, and no other sediment. Unloading leaves the marsh as it was.
   - When a barge unloads, each cell in reach gets exactly 1,000,000 L, or its even share of a short load. Hills, embankments, the valley and the grid's edge get none. That a barge in the list of works does get unloaded is only tested.
+  - The bay records each barge once, with exactly the liters that the bed gained, and whether it was short. Matching those records to the list's rows is only tested.
+- **A village is called too high just when eight or more of its lots are over a meter above the water,** after every tick and every work. Otherwise it's called drowned just when it has no homes. What the news says is only tested.
+- **A tab whose works haven't changed never replaces or erases newer ones.** Works that have changed are to be kept, and so are any when the browser has older ones or none. A tab only erases the works that it has just given up. That's proved of the rule that decides. When a tab asks it, and the storing itself, are only tested.
 - **No tool digs or raises a hill,** or moves the sediment on it, though a wall may stand on one. That walls and cuts are made where they're drawn, and how high or deep, is only tested.
 - **The gauge calls a wall a wall.** Ground that's neither wall nor marsh is called water just when it's below the water level. How much cover counts as marsh is only tested.
 
@@ -120,6 +123,7 @@ These are only tested:
 - In each of four bays, the river has three branches or more after six years. Thirty years later it has silted up some of those channels, and runs in new ones.
 - A wall that's drawn from hill to hill, below the river's valley, has no gap under its crest. Embankments keep the river out, openings draw sediment, fresh sediment can be scoured wherever there's no wall, and a dam across the whole river is washed out.
 - Behind generated walls, held water rises, comes to rest and builds up its bed. It digs nothing there in a new bay's first half year, nor in a twelve-year-old delta during a great flood, nor behind one wall that stands for two and a half years.
+- In six bays, a wall has a gap right through it within a year of being topped, with the sea or other ponds beyond it. With a second wall across the first bay, Reedham is never more than 1.7 m deep.
 - An opened pond falls and gives up its still water, and a shut one keeps it.
 - In the first bay, a pond looks calm, the bed grows behind a wall with an opening, and the river finds the sea again.
 - A village gains ground when it's sent the river, drowns with its marsh, and is settled again. It's called gaining while the ground within 900 m is rising, apart from any that a wall shuts off from it.
@@ -127,6 +131,7 @@ These are only tested:
 - The pointer that pressed last draws its own path and nothing else, and the arrow keys reach every cell.
 - The page gives the figures that the ticket for experiments did, to the liter, after comparing, going back, removing, undoing, reloading and opening a file. A damaged file is refused, and one from before there were barges opens.
 - It gives the figures of the ticket for the barge too. It shows the barge's reach, and each village's word and bar follow the bay on the map.
+- It gives the figures of the ticket on faults, with each barge's row and message. In drawn sessions with three tabs, the newest works are always the ones kept. A double click or a held key removes one work.
 - Going back and catching up tell no news, and the last century always has a checkpoint every three years. slow/going_back.stet plays a century with works and goes back through it, and the gate doesn't run that.
 - The page draws each kind of thing in its place, and the figures that it shows add up.
 - Over a century in one bay, the main channel swings widely, and marsh that the river built drowns again. It also gets past dams across a grown delta. That's slow/century.stet, which the gate doesn't run.
@@ -148,7 +153,7 @@ It's all in site/src.
 
 - **rules/** is the world. Start with delta.stet, which has the tick. Floating-point physics only proposes how much should move, and ledger.stet and fork.stet move it, in whole liters. pond.stet decides which water is held, and barge.stet where a barge's mud goes.
 - **world.stet** is one bay, and bays.stet pairs it with the one left alone.
-- **lab.stet** runs an experiment (experiment.stet) on that pair, as Wasm. history.stet says what they have to be at each moment. session.stet paces the lab, and keeping.stet stores the experiment.
+- **lab.stet** runs an experiment (experiment.stet) on that pair, as Wasm. history.stet says what they have to be at each moment. session.stet paces the lab, and keeping.stet stores the experiment, by the rules in draft.stet.
 - **draw/** has the shaders, and scene.stet puts them together.
 - The rest is the page, starting at app.stet. grip.stet turns pointers and keys into lines, and hand.stet turns those into strokes and barges.
 
