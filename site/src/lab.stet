@@ -101,6 +101,8 @@ export fn remove(edit lab: Lab, index: Size) -> Bool {
   claim result or identical(lab.bays, (old lab).bays)
 
   start = lab.plan.remove(index)
+
+  // The checkpoints from before it began are still right without it.
   proof history.past_is_fixed(lab.plan.bay, before.works, lab.plan.works, start)
   if start > lab.plan.moment { return false }
   lab.plan.moment = start

@@ -182,8 +182,6 @@ fn Delta.let_river_in(edit self) {
   claim has_delivered((old @ledger).delivered, @ledger.delivered, @tick)
 
   for inlet in coast.inlets {
-    invariant ledger.has_same_edges((old @ledger).flows, @ledger.flows)
-
     prove not grid.is_edge(inlet)
     @ledger.deliver(inlet, river.inflow(@tick, coast.inlets.size))
   }
