@@ -28,6 +28,9 @@ pub fn Draft.revise(edit self, plan: Experiment, lasting: Draft?, now: Int) -> C
     result == :leave
   }
 
+  // Any change is the newest, even if the clock has been set back.
+  claim if not is_unchanged { @changed > max(old @changed, lasting?.changed else 0) }
+
   // Works are kept as soon as they change, and whenever older ones are kept, or none.
   claim if plan.works.size > 0 and not is_unchanged { result == :replace }
   claim if plan.works.size > 0
@@ -42,8 +45,6 @@ pub fn Draft.revise(edit self, plan: Experiment, lasting: Draft?, now: Int) -> C
   }
 
   before = replace(edit self, Draft.of(plan, changed: @changed))
-
-  // A change is the newest, even if the clock has been set back.
   if not before.has_works_of(self) {
     @changed = max(now, max(@changed, lasting?.changed else 0) + 1)
   }
