@@ -1,52 +1,13 @@
 import shading { vec2 }
-import test_tabs { BrowserTab, css, open_blank_tab, wait }
+import test_tabs { BrowserTab, css, open_tab, wait }
 import ./draw/egrets
 import ./draw/framing { camera }
+import ./helpers {
+  bar_of, color_at, drag, ground_at, homes, marsh, number_in, open_map, open_panel, pixel_of,
+  point_at, watch_for, word_for,
+}
 
 with test_tabs
-
-fn open_map() -> BrowserTab {
-  tab = open_blank_tab()
-  tab.add_gpu()
-  tab.resize(1100, 584)
-  tab.set_frame_rate(20)
-  tab.visit("/")
-  wait(150ms)
-  tab.set_gpu_drawing(false)
-  tab
-}
-
-// Drawing in software is slow, so only the last few frames are drawn.
-fn watch_for(tab: BrowserTab, time: Duration) {
-  wait(time)
-  tab.set_gpu_drawing(true)
-  wait(100ms)
-  tab.set_gpu_drawing(false)
-}
-
-// The pixel of the canvas that shows a place on the grid.
-pub fn pixel_of(tab: BrowserTab, x: F64, y: F64) -> (F64, F64) {
-  box = tab.bounding_box(css("canvas"))
-  part = (vec2(F32(x), F32(y)) - camera.top_left) / camera.size
-  (F64(part.x) * box.width, F64(part.y) * box.height)
-}
-
-data Color { r: Int, g: Int, b: Int }
-
-fn color_at(tab: BrowserTab, x: F64, y: F64) -> Color {
-  (across, down) = pixel_of(tab, x, y)
-  seen = tab.color_at(css("canvas"), across, down)
-
-  // The map has no black, and a blank canvas mustn't pass for something having gone.
-  expect Int(seen.r) + seen.g + seen.b > 0
-  Color { r: seen.r, g: seen.g, b: seen.b }
-}
-
-fn Color.is_sea(self) -> Bool { @b > @g > @r + 20 }
-fn Color.is_river(self) -> Bool { @r > @g + 30 and @g > @b + 30 }
-fn Color.is_hill(self) -> Bool { @r >= @g > @b > 110 }
-fn Color.is_young_marsh(self) -> Bool { @g > 190 and @g > @r > @b + 40 }
-fn Color.is_old_marsh(self) -> Bool { 130 > @g > @b > @r }
 
 test "the first screen has the river, the sea, the hills, and marsh colored by its age" {
   set_time_limit(6m)
@@ -69,22 +30,8 @@ test "the map comes back after the GPU is lost" {
 
 test "a browser with no GPU is told so" {
   set_time_limit(6m)
-  expect test_tabs.open_tab("/").is_visible("This page needs a browser with WebGPU.")
+  expect open_tab("/").is_visible("This page needs a browser with WebGPU.")
 }
-
-pub fn point_at(tab: BrowserTab, x: F64, y: F64) {
-  (across, down) = pixel_of(tab, x, y)
-  tab.point_at(css("canvas"), across, down)
-}
-
-pub fn drag(tab: BrowserTab, from: (F64, F64), to: (F64, F64)) {
-  point_at(tab, from.0, from.1)
-  tab.pointer_down()
-  point_at(tab, to.0, to.1)
-  tab.pointer_up()
-}
-
-fn Color.is_embankment(self) -> Bool { @b > 150 and (@r - @b).abs() < 20 }
 
 test "a drag raises an embankment or cuts an opening, even while paused" {
   set_time_limit(15m)
@@ -123,13 +70,6 @@ test "the keyboard chooses a tool, moves it, and builds only while Shift is held
   expect color_at(tab, 89.5, 62.0).is_embankment() and not color_at(tab, 84.0, 59.0).is_embankment()
 }
 
-// What the gauge calls the ground at a place.
-pub fn ground_at(tab: BrowserTab, x: F64, y: F64) -> Text {
-  point_at(tab, x, y)
-  wait(100ms)
-  tab.texts(css(".gauge h2"))[0]
-}
-
 test "the keyboard can read a single cell that the mouse can" {
   set_time_limit(6m)
   tab = open_map()
@@ -152,10 +92,10 @@ test "a new bay asks first once something has been built, as does a reload that 
   set_time_limit(15m)
   tab = open_map()
   tab.click("Pause")
-  first_marsh = tab.texts(css(".marsh span"))
+  first_marsh = marsh(tab)
   tab.click("New bay")
   wait(100ms)
-  expect tab.texts(css(".marsh span")) != first_marsh
+  expect marsh(tab) != first_marsh
 
   drag(tab, (120.0, 87.0), (145.0, 87.0))
   wait(100ms)
@@ -205,16 +145,6 @@ test "a finger goes on building when another is lifted" {
   expect ground_at(tab, 70.0, 87.0).starts_with("Water")
 }
 
-fn number_in(text: Str) -> Int {
-  text.cut(' ').0.replace(",", "").to_int() else panic("no number")
-}
-
-pub fn open_panel() -> BrowserTab {
-  tab = test_tabs.open_tab("/")
-  tab.set_frame_rate(20)
-  tab
-}
-
 test "the panel's sediment adds up, and its calendar follows the pace" {
   set_time_limit(6m)
   tab = open_panel()
@@ -225,24 +155,22 @@ test "the panel's sediment adds up, and its calendar follows the pace" {
   expect tab.is_visible("Year 2") and tab.has_text(css(".calendar"), "spring flood")
 
   liters = tab.texts(css(".budget span")).map(text => number_in(text))
-  [delivered, on_bed, in_water, offshore] = liters else panic("expected four figures")
-  expect delivered == on_bed + in_water + offshore and on_bed > in_water > offshore > 0
-  expect 1000 < number_in(tab.texts(css(".marsh span"))[0]) < 3000
+  [total, on_bed, in_water, offshore] = liters else panic("expected four figures")
+  expect total == on_bed + in_water + offshore and on_bed > in_water > offshore > 0
+  expect 1000 < number_in(marsh(tab)) < 3000
 
   shown = tab.screen()
   wait(1s)
   expect tab.screen() == shown
 }
 
-fn Color.is_roof(self) -> Bool { @r > 150 and @r > @g + 60 }
-
 test "a village has houses and a name, and is shown as drowned once its island has gone" {
   set_time_limit(6m)
   tab = open_map()
   expect tab.texts(css(".name"))
     == ["Heron Rest", "Saltwick", "Last Light", "Oyster Bank", "Reedham"]
-  expect tab.texts(css(".villages h2 span")) == ["60 homes"]
-  at_risk = number_in(tab.attribute(css(".villages li:nth-child(3) .bar"), "aria-label") else "")
+  expect homes(tab) == "60 homes"
+  at_risk = number_in(bar_of(tab, "Last Light"))
   expect color_at(tab, 90.1, 87.1).is_roof()
 
   dig_away_last_light(tab)
@@ -250,8 +178,8 @@ test "a village has houses and a name, and is shown as drowned once its island h
   inside = color_at(tab, 90.1, 87.1)
   toward_wall = List.filled_by(6, k => color_at(tab, 90.1, 87.3 + F64(k) * 0.12))
   expect not inside.is_roof() and toward_wall.any(seen => seen.g < inside.g - 20)
-  expect tab.texts(css(".villages em"))[2..4] == ["drowned", "sinking"]
-  expect tab.texts(css(".villages h2 span")) == ["{60 - at_risk} homes vs 60"]
+  expect word_for(tab, "Last Light") == "drowned" and word_for(tab, "Oyster Bank") == "sinking"
+  expect homes(tab) == "{60 - at_risk} homes vs 60"
   expect tab.is_visible("Last Light has drowned. New marsh would bring its people back.")
 }
 

@@ -1,8 +1,9 @@
 // What the browser keeps, when a student has several tabs.
 import random
-import test_tabs { BrowserTab, wait }
-import ./app { drag, open_panel }
-import ./session { draw_the_wall, listed, open_at_first_moment, send_barge }
+import test_tabs { BrowserTab, open_blank_tab, wait }
+import ./helpers {
+  drag, draw_the_wall, leave_for_new_bay, listed, open_at_first_moment, open_panel, send_barge,
+}
 
 with test_tabs
 
@@ -11,12 +12,6 @@ fn open_with_wall() -> BrowserTab {
   draw_the_wall(tab)
   wait(100ms)
   tab
-}
-
-fn leave_for_new_bay(tab: BrowserTab) {
-  tab.click("New bay")
-  tab.click("Leave")
-  expect listed(tab).is_empty()
 }
 
 test "a second tab that's left alone, paused or playing, doesn't replace the first one's barges" {
@@ -61,7 +56,7 @@ data Version { places: List<Int> = [], step: Int = -1 }
 test "whatever is done in three tabs, the newest works that haven't been given up are kept" {
   set_time_limit(20m)
   var chance = random.new(each(1, 2)), tabs = List<(BrowserTab, Version)>(), newest = Version {}
-  onlooker = test_tabs.open_blank_tab()
+  onlooker = open_blank_tab()
   for step in 0..40 {
     if tabs.is_empty() or (tabs.size < 3 and chance.below(3) == 0) {
       tabs.push((open_panel(), newest))

@@ -1,61 +1,15 @@
 // Experiments, as a student runs them on the page.
-import test_tabs { BrowserTab, becomes_true, css, role, wait }
+import test_tabs { BrowserTab, becomes_true, css, open_blank_tab, open_tab, role, wait }
 import vectors { vec2 }
-import ./app { drag, ground_at, open_panel, point_at }
+import ./helpers {
+  arrive, bar_of, catch_up_to, choose_file, click, delivered, drag, draw_the_cut, draw_the_wall,
+  draw_walls, figures, ground_at, homes, homes_in, is_marked_as, is_waiting, leave_for_new_bay,
+  listed, lost, marsh, messages, news_until, on_the_bed, open_at_first_moment, open_at_year,
+  open_panel, other_loss, pixel_of, play_the_wall_and_the_cut, play_to, point_at, return_to,
+  run_of_arrows, saved, send_barge, take_back, text_of, word_for, year_shown,
+}
 
 with test_tabs
-
-pub fn listed(tab: BrowserTab) -> List<Text> {
-  wait(100ms)
-  tab.texts(css(".notebook li"))
-}
-
-fn is_waiting(tab: BrowserTab) -> Bool { tab.count(role(:progressbar)) > 0 }
-
-fn arrive(tab: BrowserTab) {
-  wait(100ms)
-  expect becomes_true(10s, () => not is_waiting(tab))
-  expect tab.attribute("Pause", "aria-pressed") == "true"
-}
-
-fn return_to(tab: BrowserTab, year: Int) {
-  tab.click("Go back")
-  tab.click(role(:menuitem, "Year {year}"))
-  arrive(tab)
-}
-
-fn year_shown(tab: BrowserTab) -> Text { tab.texts(css(".calendar strong"))[0] }
-
-// Plays a little way into a year, and goes back to its start.
-fn play_to(tab: BrowserTab, year: Int, pace: Str = "Fast") {
-  tab.click(pace)
-  expect becomes_true(2m, () => year_shown(tab) == "Year {year}")
-  return_to(tab, year)
-}
-
-pub fn open_at_first_moment() -> BrowserTab {
-  tab = open_panel()
-  return_to(tab, 1)
-  tab
-}
-
-pub fn draw_the_wall(tab: BrowserTab) {
-  tab.click("Embank")
-  drag(tab, (1.5, 40.0), (157.5, 40.0))
-}
-
-fn draw_the_cut(tab: BrowserTab) {
-  tab.click("Cut")
-  drag(tab, (124.0, 37.0), (124.0, 43.0))
-}
-
-// Every figure on the panel, with the marsh's history.
-fn figures(tab: BrowserTab) -> List<Text> {
-  wait(100ms)
-  var found = tab.texts(css(".calendar, .villages, .marsh, .budget"))
-  found.push(tab.attribute(css(".marsh polygon"), "points") else panic("no chart"))
-  found
-}
 
 test "each drag, and each run of arrow keys, is listed as one work" {
   set_time_limit(6m)
@@ -64,12 +18,7 @@ test "each drag, and each run of arrow keys, is listed as one work" {
   expect tab.is_visible("Bay 1") and listed(tab).is_empty()
   drag(tab, (120.0, 87.0), (145.0, 87.0))
   tab.press("c")
-  tab.focus(css("canvas"))
-  for _ in 0..2 {
-    tab.key_down("shift")
-    for _ in 0..3 { tab.press("down") }
-    tab.key_up("shift")
-  }
+  for _ in 0..2 { run_of_arrows(tab, "down") }
 
   // A drag that begins as a measurement doesn't join the work before it.
   tab.press("m")
@@ -98,7 +47,7 @@ test "a later work is drawn faintly, and happens again, even after drawing in th
   arrive(tab)
   expect figures(tab) == at_first and ground_at(tab, 124.0, 40.0) == "Embankment"
   faint = tab.bounding_box(css(".to-come .opening"))
-  (map, (across, down)) = (tab.bounding_box(css("canvas")), app.pixel_of(tab, 124.0, 40.0))
+  (map, (across, down)) = (tab.bounding_box(css("canvas")), pixel_of(tab, 124.0, 40.0))
   expect (faint.x + faint.width / 2.0 - map.x - across).abs() < 1.0
   expect (faint.y + faint.height / 2.0 - map.y - down).abs() < 1.0
 
@@ -192,7 +141,7 @@ test "catching up shows its progress, builds nothing, tells no news, and can be 
   planned.add(Stroke { kind: :embankment, from: vec2(1.5, 40.0), to: vec2(157.5, 40.0) }, false)
   planned.moment = experiment.start_of(50)
   planned.add(Stroke { kind: :opening, from: vec2(124.0, 37.0), to: vec2(124.0, 43.0) }, false)
-  tab = test_tabs.open_blank_tab()
+  tab = open_blank_tab()
   tab.store(:local, "experiment", planned.to_text())
   tab.visit("/")
   wait(300ms)
@@ -234,10 +183,7 @@ test "each tab keeps its own experiment, and a new one takes up the last that ha
 test "the map and the whole panel fit 1280 by 800, however many works there are" {
   set_time_limit(6m)
   tab = open_at_first_moment()
-  for k in 0..12 {
-    drag(tab, (20.0 + F64(k) * 9.0, 95.0), (20.0 + F64(k) * 9.0, 99.0))
-  }
-
+  draw_walls(tab, 12)
   expect listed(tab).size == 12 and not tab.overflows_horizontally(css("html, aside"))
   (map, legend) = (tab.bounding_box(css("canvas")), tab.bounding_box(css(".legend")))
   expect map.x >= 0.0 and map.y >= 0.0 and map.width > 880.0 and legend.y + legend.height <= 800.0
@@ -251,32 +197,8 @@ test "the map and the whole panel fit 1280 by 800, however many works there are"
 
 // ## The ticket's cases
 
-fn text_of(tab: BrowserTab, selector: Str) -> Text { tab.texts(css(selector)).join(" | ") }
-
-fn reedham(tab: BrowserTab) -> Text { text_of(tab, ".villages li:last-child .homes") }
-
-fn reedham_bar(tab: BrowserTab) -> (Text, Text?) {
-  (
-    text_of(tab, ".villages li:last-child em"),
-    tab.attribute(css(".villages li:last-child .bar"), "aria-label"),
-  )
-}
-
-fn marsh(tab: BrowserTab) -> Text { text_of(tab, ".marsh h2 span") }
-fn on_the_bed(tab: BrowserTab) -> Text { text_of(tab, "p.on-bed span") }
-fn offshore(tab: BrowserTab) -> Text { text_of(tab, "p.offshore span, .budget > small") }
-
 fn chart_points(tab: BrowserTab, shape: Str) -> List<Text> {
   (tab.attribute(css(".marsh {shape}"), "points") else "").words().list().map(point => Text(point))
-}
-
-fn play_the_wall_and_the_cut() -> BrowserTab {
-  tab = open_at_first_moment()
-  draw_the_wall(tab)
-  play_to(tab, 3)
-  draw_the_cut(tab)
-  play_to(tab, 6)
-  tab
 }
 
 test "a wall is compared with the bay left alone, cut in Year 3, replayed, and removed" {
@@ -284,9 +206,9 @@ test "a wall is compared with the bay left alone, cut in Year 3, replayed, and r
   tab = open_at_first_moment()
   draw_the_wall(tab)
   play_to(tab, 6)
-  expect reedham(tab) == "0 vs 13" and text_of(tab, ".villages h2 span") == "47 homes vs 60"
+  expect homes_in(tab, "Reedham") == "0 vs 13" and homes(tab) == "47 homes vs 60"
   expect marsh(tab) == "734 ha vs 2,018"
-  expect offshore(tab) == "12,382,684 L | left alone, 103,976,205 L"
+  expect lost(tab) == "12,382,684 L" and other_loss(tab) == "left alone, 103,976,205 L"
   expect chart_points(tab, "polyline").last() == "100,0"
   expect chart_points(tab, "polygon")[6..] == ["100,63.6", "100,100"]
 
@@ -294,30 +216,31 @@ test "a wall is compared with the bay left alone, cut in Year 3, replayed, and r
   drag(tab, (120.0, 87.0), (145.0, 87.0))
   expect tab.is_visible("The bay left alone") and listed(tab) == ["Embankment Year 1"]
   expect ground_at(tab, 124.0, 40.0).starts_with("Water")
-  expect tab.count(css(".name.drowned")) == 0 and reedham(tab) == "0 vs 13"
-  expect reedham_bar(tab) == ("sinking", "13 of 14 homes") and tab.count(css("li.drowned")) == 0
-  expect text_of(tab, ".villages h2 span") == "47 homes vs 60"
-  expect on_the_bed(tab) == "42,491,831,683 L"
-    and text_of(tab, ".budget h2 span") == "42,892,824,843 L"
-  expect offshore(tab) == "103,976,205 L | with your works, 12,382,684 L"
+  expect tab.count(css(".name.drowned")) == 0 and homes_in(tab, "Reedham") == "0 vs 13"
+  expect word_for(tab, "Reedham") == "sinking" and bar_of(tab, "Reedham") == "13 of 14 homes"
+  expect tab.count(css("li.drowned")) == 0
+  expect homes(tab) == "47 homes vs 60"
+  expect on_the_bed(tab) == "42,491,831,683 L" and delivered(tab) == "42,892,824,843 L"
+  expect lost(tab) == "103,976,205 L" and other_loss(tab) == "with your works, 12,382,684 L"
 
   tab.click("Show the bay left alone")
   expect ground_at(tab, 124.0, 40.0) == "Embankment" and not tab.is_visible("The bay left alone")
   expect text_of(tab, ".name.drowned") == "Reedham"
-  expect reedham_bar(tab) == ("drowned", "0 of 14 homes") and tab.count(css("li.drowned")) == 1
-  expect on_the_bed(tab) == "42,568,304,032 L"
-    and text_of(tab, ".budget h2 span") == "42,892,824,843 L"
+  expect word_for(tab, "Reedham") == "drowned" and bar_of(tab, "Reedham") == "0 of 14 homes"
+  expect tab.count(css("li.drowned")) == 1
+  expect on_the_bed(tab) == "42,568,304,032 L" and delivered(tab) == "42,892,824,843 L"
 
   // Case 2 begins once the news of case 1 has faded.
   wait(20s)
   return_to(tab, 3)
-  expect ground_at(tab, 124.0, 40.0) == "Embankment" and reedham(tab).starts_with("10 vs")
+  expect ground_at(tab, 124.0, 40.0) == "Embankment"
+    and homes_in(tab, "Reedham").starts_with("10 vs")
   expect marsh(tab) == "1,468 ha vs 1,781" and chart_points(tab, "polyline").size == 3
   expect tab.count(css(".toast")) == 0
   draw_the_cut(tab)
   play_to(tab, 6)
-  expect reedham(tab) == "9 vs 13" and marsh(tab) == "1,209 ha vs 2,018"
-  expect offshore(tab) == "640,215,604 L | left alone, 103,976,205 L"
+  expect homes_in(tab, "Reedham") == "9 vs 13" and marsh(tab) == "1,209 ha vs 2,018"
+  expect lost(tab) == "640,215,604 L" and other_loss(tab) == "left alone, 103,976,205 L"
   after_the_cut = figures(tab)
 
   // Case 3
@@ -339,7 +262,7 @@ test "a wall is compared with the bay left alone, cut in Year 3, replayed, and r
   expect listed(tab) == ["Cut Year 3"] and tab.count(css(".to-come")) == 1
   play_to(tab, 6)
   expect marsh(tab) == "2,019 ha vs 2,018"
-  expect offshore(tab) == "103,904,552 L | left alone, 103,976,205 L"
+  expect lost(tab) == "103,904,552 L" and other_loss(tab) == "left alone, 103,976,205 L"
 }
 
 test "a wall isn't counted as marsh" {
@@ -348,7 +271,7 @@ test "a wall isn't counted as marsh" {
   draw_the_wall(tab)
   play_to(tab, 5)
   expect marsh(tab) == "732 ha vs 1,939" and on_the_bed(tab) == "39,459,966,839 L"
-  expect reedham_bar(tab) == ("drowned", "0 of 14 homes")
+  expect word_for(tab, "Reedham") == "drowned" and bar_of(tab, "Reedham") == "0 of 14 homes"
 }
 
 test "undo takes back the cut and then the wall, and leaves the bay as if it had had neither" {
@@ -371,18 +294,7 @@ test "undo takes back the cut and then the wall, and leaves the bay as if it had
   expect figures(tab) == untouched
 
   play_to(tab, 11)
-  expect text_of(tab, ".villages h2 span") == "56 homes" and marsh(tab) == "2,684 ha"
-}
-
-fn open_file(tab: BrowserTab, name: Str, contents: [u8]) {
-  tab.add_file(name, "application/json", contents)
-  tab.type(css("input[type=file]"), name)
-  wait(100ms)
-}
-
-fn saved(tab: BrowserTab) -> List<u8> {
-  tab.click("Save")
-  (tab.downloads().last() else panic("nothing was saved")).body
+  expect homes(tab) == "56 homes" and marsh(tab) == "2,684 ha"
 }
 
 test "an experiment comes back from a reload or its file, and any other file is refused" {
@@ -400,22 +312,21 @@ test "an experiment comes back from a reload or its file, and any other file is 
   for k, contents in wrong {
     wait(20s)
     expect tab.count(css(".toast")) == 0
-    open_file(tab, "wrong-{k}.json", contents)
+    choose_file(tab, "wrong-{k}.json", contents)
     expect tab.has_text(css(".toast"), "That file isn’t a saved experiment")
     expect tab.count(role(:dialog)) == 0 and figures(tab) == after_the_cut and listed(tab) == both
   }
 
   wait(20s)
-  tab.click("New bay")
-  tab.click("Leave")
-  expect listed(tab).is_empty() and tab.is_visible("Bay 2")
+  leave_for_new_bay(tab)
+  expect tab.is_visible("Bay 2")
   tab.click("Play")
   draw_the_cut(tab)
-  open_file(tab, "first.json", file)
+  choose_file(tab, "first.json", file)
   tab.click("Stay")
   expect listed(tab) == ["Cut Year 1"] and tab.is_visible("Bay 2")
 
-  open_file(tab, "second.json", file)
+  choose_file(tab, "second.json", file)
   tab.click("Leave")
   arrive(tab)
   expect tab.is_visible("Bay 1") and figures(tab) == after_the_cut and listed(tab) == both
@@ -441,8 +352,8 @@ test "a wall that's drawn slowly in play, into a new year, is one work, and the 
   tab.click("Pause")
   expect year_shown(tab) == "Year 2" and listed(tab) == ["Embankment Year 1"]
 
-  other = test_tabs.open_tab("/", browser: "teacher")
-  open_file(other, "handed-in.json", saved(tab))
+  other = open_tab("/", browser: "teacher")
+  choose_file(other, "handed-in.json", saved(tab))
   arrive(other)
   expect figures(other) == figures(tab) and listed(other) == ["Embankment Year 1"]
 
@@ -488,12 +399,7 @@ test "a press is one barge, as is a run of arrow keys, or taking up the tool in 
   tab.pointer_up()
 
   point_at(tab, 100.0, 100.0)
-  tab.focus(css("canvas"))
-  for _ in 0..2 {
-    tab.key_down("shift")
-    for _ in 0..3 { tab.press("right") }
-    tab.key_up("shift")
-  }
+  for _ in 0..2 { run_of_arrows(tab, "right") }
 
   expect listed(tab).map(row => Text(row.cut(' ').0))
     == ["Barge", "Barge", "Embankment", "Barge", "Barge", "Barge"]
@@ -533,13 +439,12 @@ test "the map shows the barge's reach while it's held, and marks a barge in the 
   expect tab.count(css(".reach")) == 0
   tab.press("b")
   (map, ring) = (tab.bounding_box(css("canvas")), tab.bounding_box(css(".reach")))
-  (west, north) = app.pixel_of(tab, 65.0, 55.0)
-  (east, south) = app.pixel_of(tab, 75.0, 65.0)
+  (west, north) = pixel_of(tab, 65.0, 55.0)
+  (east, south) = pixel_of(tab, 75.0, 65.0)
   expect (ring.x - map.x - west).abs() < 2.0 and (ring.y - map.y - north).abs() < 2.0
   expect (ring.width - (east - west)).abs() < 3.0 and (ring.height - (south - north)).abs() < 3.0
 
-  tab.pointer_down()
-  tab.pointer_up()
+  click(tab)
   tab.press("m")
   expect listed(tab) == ["Barge 184 L, short Year 1"] and tab.count(css(".reach, .marked")) == 0
   tab.focus("Remove work 1: Barge, Year 1")
@@ -548,41 +453,12 @@ test "the map shows the barge's reach while it's held, and marks a barge in the 
 
 // ## The barge's cases
 
-fn open_at_year(year: Int) -> BrowserTab {
-  tab = test_tabs.open_blank_tab()
-  tab.set_frame_rate(20)
-  tab.store(
-    :local,
-    "experiment",
-    Experiment { ..Experiment(1), moment: experiment.start_of(year) }.to_text(),
-  )
-  tab.visit("/")
-
-  // Asking for layout starts a test over in Chromium, so it's best done before the long wait.
-  _ = tab.bounding_box(css("canvas"))
-  expect becomes_true(1m, () => year_shown(tab) == "Year {year}")
-  arrive(tab)
-  tab
-}
+const bed_in_year_11 = "57,798,122,808 L"
 
 fn open_at_year_11() -> BrowserTab {
   tab = open_at_year(11)
-  expect on_the_bed(tab) == "57,798,122,808 L" and lost(tab) == "293,234,145 L"
+  expect on_the_bed(tab) == bed_in_year_11 and lost(tab) == "293,234,145 L"
   tab
-}
-
-pub fn send_barge(tab: BrowserTab, x: F64, y: F64) {
-  tab.click("Barge")
-  drag(tab, (x, y), (x, y))
-  wait(100ms)
-}
-
-fn lost(tab: BrowserTab) -> Text { text_of(tab, "p.offshore span") }
-
-fn saltwick(tab: BrowserTab, part: Str) -> Text { text_of(tab, ".villages li:nth-child(2) {part}") }
-
-fn is_marked_as(tab: BrowserTab, village: Str, fortune: Str) -> Bool {
-  tab.texts(css(".name.{fortune}")).has(village)
 }
 
 test "barges to Saltwick and Oyster Bank are compared, replayed, kept, saved and removed" {
@@ -594,14 +470,14 @@ test "barges to Saltwick and Oyster Bank are compared, replayed, kept, saved and
 
   // Case 2
   play_to(tab, 12)
-  homes = saltwick(tab, ".homes")
-  expect saltwick(tab, "em") == "gaining" and is_marked_as(tab, "Saltwick", "gaining")
+  paired = homes_in(tab, "Saltwick")
+  expect word_for(tab, "Saltwick") == "gaining" and is_marked_as(tab, "Saltwick", "gaining")
   tab.press("a")
-  expect saltwick(tab, "em") == "sinking" and is_marked_as(tab, "Saltwick", "sinking")
-  expect saltwick(tab, ".homes") == homes
+  expect word_for(tab, "Saltwick") == "sinking" and is_marked_as(tab, "Saltwick", "sinking")
+  expect homes_in(tab, "Saltwick") == paired
   tab.press("a")
   play_to(tab, 16)
-  expect saltwick(tab, ".homes") == "10 vs 9" and marsh(tab) == "3,326 ha vs 3,322"
+  expect homes_in(tab, "Saltwick") == "10 vs 9" and marsh(tab) == "3,326 ha vs 3,322"
   expect lost(tab) == "528,900,924 L"
 
   // Case 3
@@ -614,33 +490,22 @@ test "barges to Saltwick and Oyster Bank are compared, replayed, kept, saved and
   (with_both, both) = (figures(tab), listed(tab))
   expect both == ["Barge 92,000,000 L Year 11", "Barge 90,000,000 L Year 13"]
   tab.reload()
-  expect becomes_true(1m, () => year_shown(tab) == "Year 16")
-  arrive(tab)
+  catch_up_to(tab, 16)
   expect figures(tab) == with_both and listed(tab) == both
 
-  other = test_tabs.open_tab("/", browser: "teacher")
-  open_file(other, "barges.json", saved(tab))
-  expect becomes_true(1m, () => year_shown(other) == "Year 16")
-  arrive(other)
+  other = open_tab("/", browser: "teacher")
+  choose_file(other, "barges.json", saved(tab))
+  catch_up_to(other, 16)
   expect figures(other) == with_both and listed(other) == both
   other.close()
 
   // Case 4
   tab.click("Remove work 1: Barge, Year 11")
   arrive(tab)
-  expect year_shown(tab) == "Year 11" and on_the_bed(tab) == "57,798,122,808 L"
+  expect year_shown(tab) == "Year 11" and on_the_bed(tab) == bed_in_year_11
   expect listed(tab) == ["Barge Year 13"] and tab.count(css(".to-come .barge")) == 1
   play_to(tab, 16)
-  expect saltwick(tab, ".homes") == "9 vs 9" and lost(tab) == "529,676,784 L"
-}
-
-fn undo_all(tab: BrowserTab) {
-  for _ in 0..listed(tab).size {
-    tab.click("Undo")
-    arrive(tab)
-  }
-
-  expect listed(tab).is_empty() and on_the_bed(tab) == "57,798,122,808 L"
+  expect homes_in(tab, "Saltwick") == "9 vs 9" and lost(tab) == "529,676,784 L"
 }
 
 test "a barge unloads where it's pressed or where a run began, and skips walls and hills" {
@@ -653,80 +518,58 @@ test "a barge unloads where it's pressed or where a run began, and skips walls a
   expect ground_at(tab, 70.5, 100.5) == "Water, 2.7 m deep"
   by_pointer = figures(tab)
 
-  undo_all(tab)
+  take_back(tab, 1)
+  expect listed(tab).is_empty() and on_the_bed(tab) == bed_in_year_11
   expect ground_at(tab, 70.5, 100.5) == "Water, 2.8 m deep"
-  tab.focus(css("canvas"))
-  tab.key_down("shift")
-  for _ in 0..3 { tab.press("right") }
-  tab.key_up("shift")
+  run_of_arrows(tab, "right")
   expect listed(tab) == ["Barge 92,000,000 L Year 11"] and figures(tab) == by_pointer
   expect ground_at(tab, 70.5, 100.5) == "Water, 2.7 m deep"
 
   // Case 6
-  undo_all(tab)
+  take_back(tab, 1)
+  expect listed(tab).is_empty() and on_the_bed(tab) == bed_in_year_11
   tab.click("Embank")
   drag(tab, (60.0, 102.5), (80.0, 102.5))
   send_barge(tab, 70.5, 100.5)
   expect on_the_bed(tab) == "57,871,122,808 L"
 
   // Case 7
-  undo_all(tab)
+  take_back(tab, 2)
+  expect listed(tab).is_empty() and on_the_bed(tab) == bed_in_year_11
   untouched = tab.texts(css(".budget span"))
   send_barge(tab, 10.0, 10.0)
   expect listed(tab) == ["Barge 0 L Year 11"] and tab.texts(css(".budget span")) == untouched
-  expect marsh(tab) == "2,684 ha vs 2,684" and text_of(tab, ".villages h2 span") == "56 homes vs 56"
+  expect marsh(tab) == "2,684 ha vs 2,684" and homes(tab) == "56 homes vs 56"
   send_barge(tab, 40.5, 12.5)
   expect on_the_bed(tab) == "57,848,122,808 L"
 }
 
 // ## A village that's too high
 
-fn messages(tab: BrowserTab) -> List<Text> {
-  tab.texts(css(".toast")).map(text => text.replace(" ×", ""))
-}
-
-// Plays to the start of a year, and returns each piece of news on the way.
-fn news_until(tab: BrowserTab, year: Int) -> List<Text> {
-  var told = Set<Text>()
-  tab.click("Fast")
-  while year_shown(tab) != "Year {year}" {
-    wait(250ms)
-    for line in messages(tab) { told.add(line) }
-  }
-
-  return_to(tab, year)
-  told.keys()
-}
-
-fn take_back_barges(tab: BrowserTab, count: Int) {
-  for _ in 0..count { tab.click("Undo") }
-  arrive(tab)
-}
-
 test "Saltwick is too high under twenty barges or sixteen, and gains by eight" {
   set_time_limit(45m)
   tab = open_at_year(41)
   for _ in 0..20 { send_barge(tab, 51.0, 78.0) }
-  expect saltwick(tab, "em") == "too high" and saltwick(tab, ".homes") == "10 vs 10"
+  expect word_for(tab, "Saltwick") == "too high" and homes_in(tab, "Saltwick") == "10 vs 10"
 
   told = news_until(tab, 42).filter(line => line.contains("Saltwick"))
   expect told == ["Saltwick is too high for marsh, and its last family has left."]
-  expect saltwick(tab, "em") == "too high" and saltwick(tab, ".homes").starts_with("0 vs")
+  expect word_for(tab, "Saltwick") == "too high" and homes_in(tab, "Saltwick").starts_with("0 vs")
   expect is_marked_as(tab, "Saltwick", "too_high") and text_of(tab, ".pin small") == "too high"
   tab.press("a")
-  expect saltwick(tab, "em") != "too high" and tab.count(css(".too_high, .pin small")) == 0
+  expect word_for(tab, "Saltwick") != "too high" and tab.count(css(".too_high, .pin small")) == 0
   tab.press("a")
 
   expect not news_until(tab, 61).any(line => line.contains("Saltwick has drowned"))
-  expect saltwick(tab, "em") == "sinking" and saltwick(tab, ".homes").starts_with("12 vs")
+  expect word_for(tab, "Saltwick") == "sinking" and homes_in(tab, "Saltwick").starts_with("12 vs")
 
-  take_back_barges(tab, 4)
+  take_back(tab, 4)
   play_to(tab, 42)
-  expect saltwick(tab, "em") == "too high" and saltwick(tab, ".homes").starts_with("2 vs")
+  expect word_for(tab, "Saltwick") == "too high" and homes_in(tab, "Saltwick").starts_with("2 vs")
 
-  take_back_barges(tab, 8)
+  take_back(tab, 8)
   play_to(tab, 42)
-  expect saltwick(tab, "em") == "gaining" and saltwick(tab, ".homes").starts_with("12 vs")
+  expect word_for(tab, "Saltwick") == "gaining" and homes_in(tab, "Saltwick").starts_with("12 vs")
 }
 
 // ## What a barge laid
@@ -751,18 +594,11 @@ test "each barge's row gives what it laid, and only sending a short one brings a
   tab.press("a")
   expect listed(tab) == rows
   tab.reload()
-  always(
-    () => tab.count(css(".toast")) == 0,
-    () => {
-      expect becomes_true(1m, () => year_shown(tab) == "Year 11")
-      arrive(tab)
-    },
-  )
-
+  always(() => tab.count(css(".toast")) == 0, () => catch_up_to(tab, 11))
   expect listed(tab) == rows
 
   // Case 8
-  take_back_barges(tab, 2)
+  take_back(tab, 2)
   return_to(tab, 10)
   expect listed(tab) == ["Barge Year 11"]
   send_barge(tab, 126.5, 62.5)
@@ -776,7 +612,7 @@ test "an opened file's barges show no liters until they've unloaded, whatever th
   tab = open_at_first_moment()
   send_barge(tab, 30.0, 90.0)
   expect listed(tab) == ["Barge 261 L, short Year 1"]
-  open_file(
+  choose_file(
     tab,
     "later.json",
     saved(tab).replace(`"moment":150`, `"moment":200`).replace(`"tick":150`, `"tick":300`),
