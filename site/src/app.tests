@@ -1,10 +1,10 @@
 import shading { vec2 }
-import test_tabs { BrowserTab, css, open_tab, wait }
+import test_tabs { BrowserTab, css, open_tab, role, wait }
 import ./draw/egrets
 import ./draw/framing { camera }
 import ./helpers {
-  bar_of, color_at, drag, ground_at, homes, marsh, number_in, open_map, open_panel, pixel_of,
-  point_at, watch_for, word_for,
+  bar_of, color_at, drag, draw_walls, ground_at, homes, listed, marsh, number_in,
+  open_at_first_moment, open_map, open_panel, pixel_of, point_at, watch_for, word_for,
 }
 
 with test_tabs
@@ -304,4 +304,19 @@ test "a village's name stands just below its island" {
   (across, down) = pixel_of(tab, 91.0, 95.0)
   expect (name.x + name.width / 2.0 - map.x - across).abs() < 2.0
   expect (name.y + name.height / 2.0 - map.y - down).abs() < 4.0
+}
+
+test "the map and the whole panel fit 1280 by 800, however many works there are" {
+  set_time_limit(6m)
+  tab = open_at_first_moment()
+  draw_walls(tab, 12)
+  expect listed(tab).size == 12 and not tab.overflows_horizontally(css("html, aside"))
+  (map, legend) = (tab.bounding_box(css("canvas")), tab.bounding_box(css(".legend")))
+  expect map.x >= 0.0 and map.y >= 0.0 and map.width > 880.0 and legend.y + legend.height <= 800.0
+  expect not map.overlaps(tab.bounding_box(css("aside")))
+  footer = tab.bounding_box(css("aside footer"))
+  expect footer.y + footer.height <= 800.0 and footer.height < 40.0
+  expect tab.bounding_box(css(".notebook ol")).height > 80.0
+  tools = tab.bounding_box(role(:group, "Tool"))
+  expect tools.x + tools.width <= footer.x + footer.width and tools.height < 40.0
 }

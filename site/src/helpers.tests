@@ -231,6 +231,11 @@ pub fn bar_of(tab: BrowserTab, village: Str) -> Text {
   tab.attribute(css("{row_of(tab, village)} .bar"), "aria-label") else panic("the bar has no label")
 }
 
+// The corners of the marsh's chart. Its polygon is the bay with works, and its polyline the other.
+pub fn chart_points(tab: BrowserTab, shape: Str) -> List<Text> {
+  (tab.attribute(css(".marsh {shape}"), "points") else "").words().list().map(point => Text(point))
+}
+
 // Every figure on the panel, with the marsh's history.
 pub fn figures(tab: BrowserTab) -> List<Text> {
   wait(100ms)

@@ -1,8 +1,9 @@
-// What the browser keeps, when a student has several tabs.
+// What the browser keeps, for a reload and for other tabs.
 import random
-import test_tabs { BrowserTab, open_blank_tab, wait }
+import test_tabs { BrowserTab, becomes_true, css, open_blank_tab, wait }
 import ./helpers {
-  drag, draw_the_wall, leave_for_new_bay, listed, open_at_first_moment, open_panel, send_barge,
+  arrive, drag, draw_the_cut, draw_the_wall, is_waiting, leave_for_new_bay, listed,
+  open_at_first_moment, open_panel, send_barge,
 }
 
 with test_tabs
@@ -12,6 +13,56 @@ fn open_with_wall() -> BrowserTab {
   draw_the_wall(tab)
   wait(100ms)
   tab
+}
+
+// Each work is told from the rest by how far east it is.
+fn kept_places(tab: BrowserTab) -> List<Int> {
+  text = tab.stored(:local, key) else return []
+  plan = Experiment.from_text(text) else panic("what's kept is damaged")
+  plan.works.map(work => work.parts[0].from.x.round().to_int_clamped())
+}
+
+// A tab's works, and the step at which they were last changed.
+data Version { places: List<Int> = [], step: Int = -1 }
+
+test "a reload in play comes back paused at the same moment, even if it's reloaded on the way" {
+  set_time_limit(6m)
+  tab = open_at_first_moment()
+  draw_the_wall(tab)
+  tab.click("Fast")
+  wait(3300ms)
+  before = tab.texts(css(".calendar, .budget"))
+  tab.reload()
+  expect becomes_true(1s, () => is_waiting(tab))
+  wait(200ms)
+  tab.reload()
+  arrive(tab)
+  expect tab.texts(css(".calendar, .budget")) == before and listed(tab) == ["Embankment Year 1"]
+  expect tab.browser_messages().is_empty()
+}
+
+test "each tab keeps its own experiment, and a new one takes up the works that changed last" {
+  set_time_limit(6m)
+  first = open_at_first_moment()
+  second = open_at_first_moment()
+  draw_the_wall(first)
+  wait(100ms)
+  second.click("New bay")
+  wait(100ms)
+  draw_the_cut(second)
+  wait(100ms)
+  first.reload()
+  expect listed(first) == ["Embankment Year 1"] and first.is_visible("Bay 1")
+
+  first.close()
+  second.reload()
+  second.close()
+  third = open_panel()
+  expect listed(third) == ["Cut Year 1"] and third.is_visible("Bay 2")
+  third.click("Undo")
+  wait(100ms)
+  fourth = open_panel()
+  expect fourth.is_visible("Bay 1") and fourth.attribute("Play", "aria-pressed") == "true"
 }
 
 test "a second tab that's left alone, paused or playing, doesn't replace the first one's barges" {
@@ -42,16 +93,6 @@ test "a new bay gives up the works that are kept, unless another open tab has th
   leave_for_new_bay(third)
   expect listed(open_panel()).is_empty()
 }
-
-// Each work is told from the rest by how far east it is.
-fn kept_places(tab: BrowserTab) -> List<Int> {
-  text = tab.stored(:local, key) else return []
-  plan = Experiment.from_text(text) else panic("what's kept is damaged")
-  plan.works.map(work => work.parts[0].from.x.round().to_int_clamped())
-}
-
-// A tab's works, and the step at which they were last changed.
-data Version { places: List<Int> = [], step: Int = -1 }
 
 test "whatever is done in three tabs, the newest works that haven't been given up are kept" {
   set_time_limit(20m)

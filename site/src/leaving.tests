@@ -1,0 +1,82 @@
+// Saving an experiment, opening one, and starting a new bay.
+import test_tabs { css, open_tab, role, wait }
+import ./helpers {
+  arrive, choose_file, draw_the_cut, draw_walls, figures, hold, leave_for_new_bay, listed, marsh,
+  open_at_first_moment, play_the_wall_and_the_cut, point_at, saved, year_shown,
+}
+
+with test_tabs
+
+test "holding Enter on the new bay's button doesn't answer its question" {
+  set_time_limit(6m)
+  tab = open_at_first_moment()
+  draw_walls(tab, 2)
+  tab.focus("New bay")
+  hold(tab, ["enter"], 9)
+  expect listed(tab).size == 2
+}
+
+test "an experiment comes back from a reload or its file, and any other file is refused" {
+  set_time_limit(20m)
+  tab = play_the_wall_and_the_cut()
+  (after_the_cut, both) = (figures(tab), listed(tab))
+  expect both == ["Embankment Year 1", "Cut Year 3"] and marsh(tab) == "1,209 ha vs 2,018"
+  tab.reload()
+  arrive(tab)
+  expect tab.browser_messages().is_empty() and figures(tab) == after_the_cut and listed(tab) == both
+
+  file = saved(tab)
+  expect tab.downloads()[0].name == "bay-1-year-6.json"
+  wrong: List<List<u8>> = [[], "It was a muddy river.".bytes, file[..file.size / 2], [255, 254]]
+  for k, contents in wrong {
+    wait(20s)
+    expect tab.count(css(".toast")) == 0
+    choose_file(tab, "wrong-{k}.json", contents)
+    expect tab.has_text(css(".toast"), "That file isn’t a saved experiment")
+    expect tab.count(role(:dialog)) == 0 and figures(tab) == after_the_cut and listed(tab) == both
+  }
+
+  wait(20s)
+  leave_for_new_bay(tab)
+  expect tab.is_visible("Bay 2")
+  tab.click("Play")
+  draw_the_cut(tab)
+  choose_file(tab, "first.json", file)
+  tab.click("Stay")
+  expect listed(tab) == ["Cut Year 1"] and tab.is_visible("Bay 2")
+
+  choose_file(tab, "second.json", file)
+  tab.click("Leave")
+  arrive(tab)
+  expect tab.is_visible("Bay 1") and figures(tab) == after_the_cut and listed(tab) == both
+  tab.click("Undo")
+  expect listed(tab) == ["Embankment Year 1"]
+}
+
+test "a wall that's drawn slowly in play, into a new year, is one work, and the same in another browser" {
+  set_time_limit(10m)
+  tab = open_at_first_moment()
+  tab.click("Fast")
+  wait(400ms)
+  point_at(tab, 30.0, 40.0)
+  at_the_press = tab.texts(css(".calendar, .budget"))
+  tab.pointer_down()
+  for k in 1..=20 {
+    wait(50ms)
+    point_at(tab, 30.0 + F64(k) * 5.1, 40.0 + (F64(k) * 0.9).sin() * 9.0)
+  }
+
+  tab.pointer_up()
+  wait(300ms)
+  tab.click("Pause")
+  expect year_shown(tab) == "Year 2" and listed(tab) == ["Embankment Year 1"]
+
+  other = open_tab("/", browser: "teacher")
+  choose_file(other, "handed-in.json", saved(tab))
+  arrive(other)
+  expect figures(other) == figures(tab) and listed(other) == ["Embankment Year 1"]
+
+  tab.press("ctrl+z")
+  arrive(tab)
+  expect listed(tab).is_empty() and tab.texts(css(".calendar, .budget")) == at_the_press
+}
