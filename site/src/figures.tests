@@ -1,12 +1,31 @@
 // The panel's figures, and how they compare with those of the bay left alone.
-import test_tabs { css }
+import test_tabs { css, wait }
 import ./helpers {
   bar_of, chart_points, delivered, drag, draw_the_wall, ground_at, homes, homes_in, is_marked_as,
-  listed, lost, marsh, news_until, on_the_bed, open_at_first_moment, open_at_year, other_loss,
-  play_to, send_barge, take_back, text_of, word_for,
+  listed, lost, marsh, news_until, number_in, on_the_bed, open_at_first_moment, open_at_year,
+  open_panel, other_loss, play_to, send_barge, take_back, text_of, word_for,
 }
 
 with test_tabs
+
+test "the panel's sediment adds up, and its calendar follows the pace" {
+  set_time_limit(6m)
+  tab = open_panel()
+  expect tab.is_visible("Year 1") and tab.has_text(css(".calendar"), "autumn low water")
+  tab.click("Fast")
+  wait(1300ms)
+  tab.click("Pause")
+  expect tab.is_visible("Year 2") and tab.has_text(css(".calendar"), "spring flood")
+
+  liters = tab.texts(css(".budget span")).map(text => number_in(text))
+  [total, on_bed, in_water, offshore] = liters else panic("expected four figures")
+  expect total == on_bed + in_water + offshore and on_bed > in_water > offshore > 0
+  expect 1000 < number_in(marsh(tab)) < 3000
+
+  shown = tab.screen()
+  wait(1s)
+  expect tab.screen() == shown
+}
 
 test "a wall is compared with the bay left alone, and the switch shows either" {
   set_time_limit(20m)

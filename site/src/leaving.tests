@@ -1,11 +1,39 @@
 // Saving an experiment, opening one, and starting a new bay.
 import test_tabs { css, open_tab, role, wait }
 import ./helpers {
-  arrive, choose_file, draw_the_cut, draw_walls, figures, hold, leave_for_new_bay, listed, marsh,
-  open_at_first_moment, play_the_wall_and_the_cut, point_at, saved, year_shown,
+  arrive, choose_file, drag, draw_the_cut, draw_walls, figures, ground_at, hold, leave_for_new_bay,
+  listed, marsh, open_at_first_moment, open_map, play_the_wall_and_the_cut, point_at, saved,
+  year_shown,
 }
 
 with test_tabs
+
+test "a new bay asks first once something has been built, as does a reload that would lose it" {
+  set_time_limit(15m)
+  tab = open_map()
+  tab.click("Pause")
+  first_marsh = marsh(tab)
+  tab.click("New bay")
+  wait(100ms)
+  expect marsh(tab) != first_marsh
+
+  drag(tab, (120.0, 87.0), (145.0, 87.0))
+  wait(100ms)
+  tab.click("New bay")
+  wait(100ms)
+  expect tab.is_visible("Leave this bay?")
+  tab.click("Stay")
+  expect ground_at(tab, 125.0, 87.0) == "Embankment"
+
+  warning = "This browser can’t keep your works. Save them as a file."
+  expect not tab.is_visible(warning)
+  tab.set_storage_full(true)
+  drag(tab, (120.0, 97.0), (145.0, 97.0))
+  wait(100ms)
+  expect tab.is_visible(warning)
+  tab.reload()
+  expect tab.browser_messages() == ["Leave site?"]
+}
 
 test "holding Enter on the new bay's button doesn't answer its question" {
   set_time_limit(6m)

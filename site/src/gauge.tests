@@ -1,0 +1,42 @@
+// What the gauge says of the cell under the pointer.
+import test_tabs { css, wait }
+import ./helpers { drag, ground_at, number_in, open_map, point_at }
+
+with test_tabs
+
+test "the gauge reads the cell under the pointer, and its branches add up" {
+  set_time_limit(6m)
+  tab = open_map()
+  tab.click("Measure")
+  drag(tab, (104.0, 20.0), (104.0, 14.0))
+  wait(100ms)
+  expect tab.texts(css(".gauge h2")) == ["Marsh, 30 years old"]
+  expect tab.texts(css(".gauge p")) == ["No river water reaches here."]
+
+  point_at(tab, 81.0, 12.0)
+  wait(100ms)
+  expect tab.texts(css(".gauge h2")) == ["Water, 3.5 m deep"]
+  sum = tab.texts(css(".gauge p"))[0]
+  (entering, some(leaving)) = sum.cut_text(" = ") else panic("expected a sum")
+  branches = leaving.split_text(" + ").list().map(text => number_in(text))
+  expect branches.size > 1 and branches.sum() == number_in(entering)
+  expect tab.count(css(".gauge line")) == branches.size
+}
+
+test "the keyboard can read a single cell that the mouse can" {
+  set_time_limit(6m)
+  tab = open_map()
+  tab.click("Pause")
+  drag(tab, (81.0, 58.888), (81.0, 58.888))
+  expect ground_at(tab, 81.0, 58.888) == "Embankment"
+
+  tab.hover("Pause")
+  var seen = List<Text>()
+  for _ in 0..4 {
+    tab.press_in(css("canvas"), "right")
+    wait(100ms)
+    seen.extend(tab.texts(css(".gauge h2")))
+  }
+
+  expect seen.has("Embankment")
+}
