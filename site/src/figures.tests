@@ -66,6 +66,28 @@ test "a wall isn't counted as marsh" {
   expect word_for(tab, "Reedham") == "drowned" and bar_of(tab, "Reedham") == "0 of 14 homes"
 }
 
+test "two walls across the bay cost it most of its homes and marsh by Year 12" {
+  set_time_limit(20m)
+  tab = open_at_first_moment()
+  draw_the_wall(tab)
+  drag(tab, (1.5, 60.0), (157.5, 60.0))
+  play_to(tab, 12)
+  expect homes(tab) == "21 homes vs 56" and marsh(tab) == "500 ha vs 2,827"
+  expect on_the_bed(tab) == "58,850,843,307 L" and lost(tab) == "1,472,510,045 L"
+}
+
+test "Saltwick is too high as soon as it's built over, before it has lost a home" {
+  set_time_limit(6m)
+  tab = open_at_first_moment()
+  for y in [75.0, 76.5, 78.0, 79.5, 81.0] { drag(tab, (44.0, y), (58.0, y)) }
+  wait(100ms)
+  expect word_for(tab, "Saltwick") == "too high" and homes_in(tab, "Saltwick") == "13 vs 13"
+  expect is_marked_as(tab, "Saltwick", "too_high") and text_of(tab, ".pin small") == "too high"
+
+  play_to(tab, 2)
+  expect word_for(tab, "Saltwick") == "too high" and homes_in(tab, "Saltwick") == "2 vs 13"
+}
+
 test "Saltwick is too high under twenty barges or sixteen, and gains by eight" {
   set_time_limit(45m)
   tab = open_at_year(41)

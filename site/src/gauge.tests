@@ -1,8 +1,22 @@
 // What the gauge says of the cell under the pointer.
 import test_tabs { css, wait }
-import ./helpers { drag, ground_at, number_in, open_map, point_at }
+import ./helpers { drag, ground_at, number_in, open_at_first_moment, open_map, point_at, text_of }
 
 with test_tabs
+
+test "at the first moment, the gauge reads a hill and new marsh, and nothing off the map" {
+  set_time_limit(6m)
+  tab = open_at_first_moment()
+  expect text_of(tab, ".calendar small") == "1,616 m³/s, autumn low water"
+  tab.hover("Pause")
+  wait(100ms)
+  expect text_of(tab, ".gauge h2") == "Every cell is a fork"
+
+  expect ground_at(tab, 10.0, 10.0) == "Hillside, 9.1 m high"
+  expect text_of(tab, ".gauge p") == "No river water reaches here."
+  expect ground_at(tab, 73.0, 41.0) == "Marsh, new this year"
+  expect text_of(tab, ".gauge p") == "8,215 L/s in = 675 + 4,134 + 3,406 out"
+}
 
 test "the gauge reads the cell under the pointer, and its branches add up" {
   set_time_limit(6m)

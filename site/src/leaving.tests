@@ -1,9 +1,9 @@
 // Saving an experiment, opening one, and starting a new bay.
 import test_tabs { css, open_tab, role, wait }
 import ./helpers {
-  arrive, choose_file, drag, draw_the_cut, draw_walls, figures, ground_at, hold, leave_for_new_bay,
-  listed, marsh, open_at_first_moment, open_map, play_the_wall_and_the_cut, point_at, saved,
-  year_shown,
+  arrive, catch_up_to, choose_file, drag, draw_the_cut, draw_walls, figures, ground_at, hold, homes,
+  leave_for_new_bay, listed, lost, marsh, on_the_bed, open_at_first_moment, open_map,
+  play_the_wall_and_the_cut, play_to, point_at, saved, send_barge, year_shown,
 }
 
 with test_tabs
@@ -42,6 +42,16 @@ test "holding Enter on the new bay's button doesn't answer its question" {
   tab.focus("New bay")
   hold(tab, ["enter"], 9)
   expect listed(tab).size == 2
+}
+
+test "the bay after the last is Bay 0" {
+  set_time_limit(6m)
+  tab = open_at_first_moment()
+  choose_file(tab, "last.json", `{"bay":4294967295,"moment":150,"works":[]}`)
+  expect tab.is_visible("Bay 4294967295") and homes(tab) == "63 homes" and marsh(tab) == "1,651 ha"
+  tab.click("New bay")
+  wait(100ms)
+  expect tab.is_visible("Bay 0") and homes(tab) == "60 homes" and marsh(tab) == "1,701 ha"
 }
 
 test "an experiment comes back from a reload or its file, and any other file is refused" {
@@ -107,4 +117,27 @@ test "a wall that's drawn slowly in play, into a new year, is one work, and the 
   tab.press("ctrl+z")
   arrive(tab)
   expect listed(tab).is_empty() and tab.texts(css(".calendar, .budget")) == at_the_press
+}
+
+test "a wall, a cut and a barge in Bay 2 give the same figures from their file" {
+  set_time_limit(20m)
+  tab = open_at_first_moment()
+  tab.click("New bay")
+  wait(100ms)
+  drag(tab, (70.0, 30.0), (70.0, 50.0))
+  play_to(tab, 3)
+  tab.click("Cut")
+  drag(tab, (80.0, 17.0), (106.0, 24.0))
+  play_to(tab, 8)
+  send_barge(tab, 51.5, 78.0)
+  rows: List<Text> = ["Embankment Year 1", "Cut Year 3", "Barge 41,427,324 L, short Year 8"]
+  expect tab.is_visible("Bay 2") and listed(tab) == rows
+  play_to(tab, 10)
+  expect homes(tab) == "66 homes vs 64" and marsh(tab) == "2,387 ha vs 2,446"
+  expect on_the_bed(tab) == "55,533,733,724 L" and lost(tab) == "89,659,552 L"
+
+  other = open_tab("/", browser: "teacher")
+  choose_file(other, "bay-2.json", saved(tab))
+  catch_up_to(other, 10)
+  expect figures(other) == figures(tab) and listed(other) == rows
 }

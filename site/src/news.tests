@@ -1,4 +1,6 @@
+import test_tabs { wait }
 import vectors { vec2 }
+import ./helpers { draw_the_wall, homes_in, news_until, open_at_first_moment }
 import ./rules/breach { Breach }
 import ./rules/village { House, Lot, Village }
 
@@ -28,4 +30,17 @@ test "a breach is told once" {
   broken = Report { fresh_breach: Breach { from: place, to: place, slope: 0.1, tick: 40 } }
   expect between(Report {}, broken) == ["The spring flood has broken through a bank."]
   expect between(broken, broken).is_empty()
+}
+
+test "the news is of the bay that's on the map, and says if that's the one left alone"
+    with test_tabs {
+  set_time_limit(20m)
+  tab = open_at_first_moment()
+  draw_the_wall(tab)
+  wait(100ms)
+  tab.press("a")
+  told = news_until(tab, 14)
+  expect told.has("Left alone: The spring flood has broken through a bank.")
+  expect not told.any(line => line.contains("Reedham has drowned"))
+  expect homes_in(tab, "Reedham").starts_with("0 vs")
 }
