@@ -4,6 +4,7 @@ import ./draw/egrets
 import ./helpers {
   bar_of, color_at, drag, homes, number_in, open_map, pixel_of, point_at, watch_for, word_for,
 }
+import ./rules/setups { around_reedham }
 
 with test_tabs
 
@@ -60,7 +61,7 @@ test "a pond is drawn calm and cloudy, and the gauge finds its water still" {
   set_time_limit(10m)
   tab = open_map()
   tab.click("Pause")
-  corners = [(66.0, 8.0), (68.0, 42.0), (128.0, 42.0), (130.0, 8.0)]
+  corners = around_reedham.map(place => (place.x, place.y))
   for k in 1..4 { drag(tab, corners[k - 1], corners[k]) }
   tab.click("Measure")
   tab.click("Fast")

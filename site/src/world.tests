@@ -1,17 +1,13 @@
 import shading { Rgba }
 import vectors { vec2 }
 import ./rules/coast
-import ./rules/works { has_way_to, walled_in_cells }
+import ./rules/setups { around_reedham, has_way_to, strokes_through, walled_in_cells }
 
-const around_reedham = [vec2(66.0, 8.0), vec2(68.0, 42.0), vec2(128.0, 42.0), vec2(130.0, 8.0)]
 const across_the_bay = [vec2(1.5, 40.0), vec2(157.5, 40.0)]
 
 fn first_bay_with_wall(corners: [Place]) -> World {
   var world = begin(1)
-  for k in 1..corners.size {
-    build(edit world, Stroke { kind: :embankment, from: corners[k - 1], to: corners[k] })
-  }
-
+  for stroke in strokes_through(:embankment, corners) { build(edit world, stroke) }
   world
 }
 

@@ -1,7 +1,6 @@
 import vectors { vec2 }
-import ./delta { run_for }
 import ./fork { Flow, Sediment }
-import ./works { Stroke }
+import ./setups { draw, run_for }
 
 const saltwick = vec2(51.5, 78.0)
 
@@ -30,7 +29,7 @@ test "a full load lays 10 cm on each cell in reach, and the skipped ones' shares
   expect bay.ledger.offshore == Flow { sand: 7, mud: 408_000_000 }
 
   before_wall = copy bay
-  Stroke { kind: :embankment, from: vec2(60.0, 102.5), to: vec2(80.0, 102.5) }.apply(edit bay)
+  draw(edit bay, :embankment, [vec2(60.0, 102.5), vec2(80.0, 102.5)])
   unload(edit bay, vec2(70.5, 100.5))
   expect gains(before_wall, bay) == List.filled(73, 1_000_000)
   expect bay.ledger.offshore.mud == 335_000_000
@@ -64,7 +63,7 @@ test "when too little mud has been lost, a barge spreads it thinner, and brings 
 
 test "the cells that aren't skipped get no more of a short load either" {
   var bay = delta.having_lost(Sediment { mud: 46_000_000 })
-  Stroke { kind: :embankment, from: vec2(60.0, 102.5), to: vec2(80.0, 102.5) }.apply(edit bay)
+  draw(edit bay, :embankment, [vec2(60.0, 102.5), vec2(80.0, 102.5)])
   expect gains_from_barge(bay, vec2(70.5, 100.5)) == List.filled(73, 500_000)
 }
 
@@ -99,7 +98,7 @@ test "a barge's mud sinks, and can be cut" {
   run_for(edit bay, 20)
   expect bay.height(cell) < laid and bay.ledger.beds[cell] == Sediment { mud: 3_000_000 }
 
-  Stroke { kind: :opening, from: place, to: place }.apply(edit bay)
+  draw(edit bay, :opening, [place, place])
   expect bay.ledger.beds[cell] == Sediment {} and bay.ledger.flows[cell].mud == 3_000_000
 }
 

@@ -1,7 +1,5 @@
-import vectors { vec2 }
-import ./delta { run_for }
-import ./works { draw }
 import ./river
+import ./setups { around_reedham, draw, run_for }
 
 test "what the gauges show leaving each side is what the next cell gets" {
   var delta = Delta(1)
@@ -25,8 +23,7 @@ test "what the gauges show leaving each side is what the next cell gets" {
 test "beside a deep pond, a wall near the waterline is still a wall, and drowned hillside is water" {
   set_time_limit(2m)
   var delta = Delta(1)
-  corners = [vec2(66.0, 8.0), vec2(68.0, 42.0), vec2(128.0, 42.0), vec2(130.0, 8.0)]
-  draw(edit delta, :embankment, corners)
+  draw(edit delta, :embankment, around_reedham)
   run_for(edit delta, 3 * river.ticks_per_year)
   cells = List<Cell>.filled_by(grid.cell_count, cell => cell)
   low_wall =

@@ -1,6 +1,6 @@
 import math
-import ./delta { drop_mud, run_for, wear_wall }
-import ./works { Stroke, draw }
+import ./delta { drop_mud, wear_wall }
+import ./setups { draw, run_for }
 
 test "every village starts with most of its homes, whatever the bay" {
   for village in found_all(Delta(each(1, 2, 3, 4, 5, 96))) {
@@ -11,9 +11,7 @@ test "every village starts with most of its homes, whatever the bay" {
 test "a village drowns with its marsh, and is settled again when marsh returns" {
   var delta = Delta(1)
   var village = Village("Saltwick", coast.islands[1], delta)
-  for lot in village.lots {
-    Stroke { kind: :opening, from: lot.place, to: lot.place }.apply(edit delta)
-  }
+  for lot in village.lots { draw(edit delta, :opening, [lot.place, lot.place]) }
 
   village.review(delta)
   expect village.fortune() == :drowned and village.lots[0].house == :ruined

@@ -1,9 +1,13 @@
 import random
 import vectors { vec2 }
 import ./breach
-import ./delta { flood, perched_channel, run_for }
+import ./delta { flood, perched_channel }
 import ./coast
 import ./river
+import ./setups {
+  Corners, around_reedham, draw, flooded_cells, has_way_to, places_of, run_behind_wall, run_for,
+  wall_off, walled_in_cells,
+}
 
 fn water_near(delta: Delta, place: Place) -> Int {
   grid.cells_along(place, place, 8.0).sum(cell => delta.ledger.flows[cell].water)
@@ -29,10 +33,7 @@ test "an embankment at any angle leaves no gap" (turn: u8, offset: u8) {
 test "a ring of embankments keeps the river out" {
   var delta = Delta(1)
   corners = [vec2(45.0, 20.0), vec2(68.0, 22.0), vec2(66.0, 44.0), vec2(44.0, 41.0)]
-  for k, from in corners {
-    Stroke { kind: :embankment, from, to: corners[(k + 1) % 4] }.apply(edit delta)
-  }
-
+  draw(edit delta, :embankment, corners + [corners[0]])
   run_for(edit delta, 150)
   expect water_near(delta, vec2(56.0, 32.0)) == 0
   expect water_near(delta, vec2(78.0, 32.0)) > 0
@@ -42,7 +43,7 @@ test "an opening sends sediment to a bay that had little" {
   set_time_limit(2m)
   var opened = Delta(1), untouched = Delta(1)
   bay = vec2(107.0, 23.0)
-  Stroke { kind: :opening, from: vec2(80.0, 17.0), to: bay }.apply(edit opened)
+  draw(edit opened, :opening, [vec2(80.0, 17.0), bay])
   run_for(edit opened, 300)
   run_for(edit untouched, 300)
   expect sediment_near(opened, bay) > sediment_near(untouched, bay) + 100_000_000
@@ -51,9 +52,9 @@ test "an opening sends sediment to a bay that had little" {
 test "an opening removes an embankment" {
   var delta = Delta(1)
   place = vec2(70.0, 70.0)
-  Stroke { kind: :embankment, from: place, to: place }.apply(edit delta)
+  draw(edit delta, :embankment, [place, place])
   expect delta.height(grid.cell_at(place)) > 1.5
-  Stroke { kind: :opening, from: place, to: place }.apply(edit delta)
+  draw(edit delta, :opening, [place, place])
   expect delta.grounds.all(ground => ground.embankment == 0.0)
   expect (delta.height(grid.cell_at(place)) + 2.4).abs() < 0.001
 }
@@ -74,7 +75,7 @@ test "a cut stirs the sediment that it meets into the water" {
   var delta = Delta(1)
   island = grid.cell_at(coast.islands[1])
   bed = copy delta.ledger.beds[island]
-  Stroke { kind: :opening, from: coast.islands[1], to: coast.islands[1] }.apply(edit delta)
+  draw(edit delta, :opening, [coast.islands[1], coast.islands[1]])
   stirred = delta.ledger.flows[island]
   expect bed.total() > 10_000_000 and delta.ledger.beds[island].total() == 0
   expect (stirred.water, stirred.sand, stirred.mud) == (0, bed.sand, bed.mud)
@@ -100,9 +101,7 @@ test "a flood can't break an embankment, so it takes the other bank" {
 
 test "a flood breaks no bank inside a pond" {
   var delta = Delta(71)
-  corner = vec2(16.0, 70.0 - 210.0 / 4.5)
-  Stroke { kind: :embankment, from: vec2(0.0, 11.0), to: corner }.apply(edit delta)
-  Stroke { kind: :embankment, from: corner, to: vec2(160.0, 11.0) }.apply(edit delta)
+  wall_off(edit delta, [(0, 210)])
   run_for(edit delta, 40)
   expect river.is_breaking_banks(delta.tick) and delta.latest_breach is none
 }
@@ -110,7 +109,7 @@ test "a flood breaks no bank inside a pond" {
 test "a river that's dammed from hill to hill rises, and washes the dam out" {
   set_time_limit(2m)
   var delta = Delta(1)
-  Stroke { kind: :embankment, from: vec2(0.0, 11.0), to: vec2(160.0, 11.0) }.apply(edit delta)
+  wall_off(edit delta, [])
   dam_size = delta.grounds.count(ground => ground.embankment > 0.0)
   run_for(edit delta, 20)
   expect water_near(delta, vec2(80.0, 21.0)) == 0
@@ -121,54 +120,9 @@ test "a river that's dammed from hill to hill rises, and washes the dam out" {
 
 test "nothing is built in the valley, or beyond the map" {
   var delta = Delta(1)
-  Stroke { kind: :embankment, from: vec2(-50.0, 4.0), to: vec2(250.0, 4.0) }.apply(edit delta)
-  Stroke { kind: :embankment, from: vec2(-50.0, 0.0), to: vec2(-50.0, 900.0) }.apply(edit delta)
+  draw(edit delta, :embankment, [vec2(-50.0, 4.0), vec2(250.0, 4.0)])
+  draw(edit delta, :embankment, [vec2(-50.0, 0.0), vec2(-50.0, 900.0)])
   expect delta.grounds == Delta(1).grounds
-}
-
-// The cells that the river could spread to at its present level, or none if it could reach the sea.
-pub fn walled_in_cells(delta: Delta) -> List<grid.Cell>? {
-  flooded_cells(delta, cell => delta.waters[cell].level)
-}
-
-fn flooded_cells(delta: Delta, level_at: fn(grid.Cell) -> F64) -> List<grid.Cell>? {
-  var cells = copy coast.inlets, seen = Set.of(coast.inlets), next = 0
-  while cells.get(next) is some(cell) {
-    if grid.is_edge(cell) { return none }
-    for other in grid.neighbors(cell) {
-      if not seen.has(other) and delta.height(other) < level_at(cell) {
-        seen.add(other)
-        cells.push(other)
-      }
-    }
-
-    next += 1
-  }
-
-  cells
-}
-
-// Whether a boat could get from the river to a cell, crossing no hill and nothing of any wall.
-pub fn has_way_to(delta: Delta, goal: grid.Cell) -> Bool {
-  var is_seen = List.filled_by(grid.cell_count, cell => grid.is_edge(cell))
-  grid.spread(coast.inlets, edit is_seen, (_, next) => not delta.grounds[next].is_firm()).has(goal)
-}
-
-// A wall runs from the western hills to the eastern by way of these, and may cross itself.
-type Corners = List<(u8, u8)> where it.size <= 5
-
-fn places_of(corners: Corners) -> List<Place> {
-  corners.map(((x, y)) => vec2(16.0 + F64(x) / 2.0, 70.0 - F64(y) / 4.5))
-}
-
-pub fn draw(edit delta: Delta, kind: Kind, places: [Place]) {
-  for k in 1..places.size {
-    Stroke { kind, from: places[k - 1], to: places[k] }.apply(edit delta)
-  }
-}
-
-fn wall_off(edit delta: Delta, corners: Corners) {
-  draw(edit delta, :embankment, [vec2(0.0, 11.0)] + places_of(corners) + [vec2(160.0, 11.0)])
 }
 
 // Its ends are anywhere along the top of the map, on either side of the river.
@@ -185,20 +139,6 @@ test "a wall from hill to hill would hold water up to its crest, in any bay" (
     [vec2(from, 3.5), vec2(from, 11.0)] + places_of(corners) + [vec2(to, 11.0), vec2(to, 3.5)]
   draw(edit delta, :embankment, places)
   expect flooded_cells(delta, _ => 1.59) is not none
-}
-
-// In every tick, the river has to be walled in, and no cell of its pond may lose any of its bed.
-// The wall mustn't be worn at all.
-fn run_behind_wall(edit delta: Delta, ticks: Size) {
-  wall = delta.grounds.map(ground => ground.embankment)
-  for _ in 0..ticks {
-    pond = walled_in_cells(delta) else panic("the wall has a gap at tick {delta.tick}")
-    beds = copy delta.ledger.beds
-    delta.step()
-    expect pond.count(cell => delta.ledger.beds[cell].total() < beds[cell].total()) == 0
-  }
-
-  expect delta.grounds.map(ground => ground.embankment) == wall
 }
 
 test "behind a wall of any shape, water rises, drops its load and digs nothing" (
@@ -271,7 +211,7 @@ test "a wall can be built on the shore at the head of the bay" {
   shore = grid.cells_along(vec2(0.0, 7.0), vec2(160.0, 7.0), 0.9)
     .filter(cell => not delta.grounds[cell].is_hill() and (grid.center(cell).x - 82.0).abs() > 6.0)
   expect not shore.is_empty()
-  Stroke { kind: :embankment, from: vec2(0.0, 7.0), to: vec2(160.0, 7.0) }.apply(edit delta)
+  draw(edit delta, :embankment, [vec2(0.0, 7.0), vec2(160.0, 7.0)])
   expect shore.all(cell => delta.height(cell) > 1.59)
 }
 
@@ -342,22 +282,17 @@ test "no flood breaks out from the top of an embankment" {
 
 fn still_water(delta: Delta) -> Int { delta.ledger.still.sum(flow => flow.water) }
 
-// The wall is around the river's mouth and Reedham.
 test "an opened pond falls and gives up its still water, while a shut one goes on filling" {
   set_time_limit(5m)
   var shut = Delta(each(1, 2))
-  corners = [vec2(66.0, 8.0), vec2(68.0, 42.0), vec2(128.0, 42.0), vec2(130.0, 8.0)]
-  for k in 1..4 {
-    Stroke { kind: :embankment, from: corners[k - 1], to: corners[k] }.apply(edit shut)
-  }
-
+  draw(edit shut, :embankment, around_reedham)
   run_for(edit shut, river.ticks_per_year)
   inside = grid.cell_at(vec2(100.0, 25.0))
   (held, level) = (still_water(shut), shut.waters[inside].level)
   expect held > 500_000_000
 
   var opened = copy shut
-  Stroke { kind: :opening, from: corners[1], to: corners[2] }.apply(edit opened)
+  draw(edit opened, :opening, around_reedham[1..=2])
   run_for(edit opened, 1)
 
   // It doesn't all come out at once.
