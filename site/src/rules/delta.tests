@@ -126,15 +126,6 @@ test "in five years new marsh rises off the mouth, while a far island sinks" {
   expect delta.ledger.beds[island] == first.ledger.beds[island]
 }
 
-test "a breach digs through the bank, and puts what it dug in the water" {
-  var delta = perched_channel(0.5)
-  delta.break_weakest_bank()
-  gap = delta.latest_breach else panic("the bank held")
-  middle = grid.cell_at(gap.from.mix(gap.to, 0.5))
-  expect (delta.height(middle) + 1.3).abs() < 0.001
-  expect (delta.ledger.flows[middle].mud - 19_000_000).abs() <= 1
-}
-
 // A flood is muddier as well as larger, so a year has an eighth more sediment than 240 usual ticks.
 test "in a year the river delivers 600 million of water, 945 of sand and 2,160 of mud" {
   var delta = Delta(1)

@@ -74,3 +74,7 @@ pub fn run_behind_wall(edit delta: Delta, ticks: Size) {
 
   expect delta.grounds.map(ground => ground.embankment) == wall
 }
+
+pub fn water_near(delta: Delta, place: Place) -> Int {
+  grid.cells_along(place, place, 8.0).sum(cell => delta.ledger.flows[cell].water)
+}
