@@ -29,7 +29,7 @@ pub fn Chart.of(delta: Delta) -> Chart {
 fn land(delta: Delta, cell: Cell) -> Rgba {
   patch = delta.patches[cell]
   years = F32(delta.tick - patch.rooted_at) / river.ticks_per_year
-  embankment: F32 = if delta.grounds[cell].embankment > 0.0 { 1 } else { 0 }
+  embankment: F32 = if delta.grounds[cell].has_embankment() { 1 } else { 0 }
   bed = delta.ledger.beds[cell]
   sandiness = F32(bed.sand) / F32(max(bed.total(), 1))
   rgba(F32(patch.density()), sqrt(min(years / oldest_years, 1)), embankment, sandiness)

@@ -129,8 +129,7 @@ pub fn Delta.step(edit self) {
   @begin_tick()
   @carry_sediment()
   @patches = List.filled_by(cell_count, cell => {
-    if @grounds[cell].embankment > 0.0 { return Patch {} }
-    @patches[cell].grown(@freeboard(cell), @stream(cell).speed, @tick)
+    @patches[cell].grown(@grounds[cell], @freeboard(cell), @stream(cell).speed, @tick)
   })
 }
 
@@ -249,7 +248,7 @@ fn Delta.stream(self, cell: Cell) -> Stream {
 // The river dies away in a pond, so no current reaches a wall that has no way to the sea beyond it.
 // The pond's own fall wears that wall instead.
 fn Delta.spill_over(edit self, cell: Cell, heights: [F64]) {
-  if @grounds[cell].embankment > 0.0
+  if @grounds[cell].has_embankment()
       and not grid.is_edge(cell)
       and pond.pours_over(cell, @waters, heights) {
     @grounds[cell].wash_out()
@@ -289,7 +288,7 @@ fn Delta.work_bed(edit self, cell: Cell, drainage: [Drainage]) {
   if stream.speed < silt.least_eroding_speed { return }
 
   // Water that pours over a wall wears its far side too, though the level there is lower.
-  if @grounds[cell].embankment > 0.0
+  if @grounds[cell].has_embankment()
       and grid.neighbors(cell).any(other => @waters[other].level > @height(cell)) {
     @grounds[cell].wash_out()
   }

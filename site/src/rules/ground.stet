@@ -42,7 +42,7 @@ pub fn Ground.sink(edit self, bed: Sediment) {
 // The liters that a current could take. What has sunk deep is packed too hard to scour, and what's
 // under an embankment is out of reach.
 pub fn Ground.loose_liters(self, bed: Sediment) -> F64 {
-  if @embankment > 0.0 { 0.0 } else { (@height(bed) - @resting_height + 0.2) * liters_per_meter }
+  if @has_embankment() { 0.0 } else { (@height(bed) - @resting_height + 0.2) * liters_per_meter }
 }
 
 // Snags take about fifteen years to gather, and as long to rot once the river has gone.
@@ -52,8 +52,11 @@ pub fn Ground.gather_snags(edit self, flow: Flow) {
 
 pub fn Ground.is_hill(self) -> Bool { @resting_height > 0.0 }
 
+// This is true until the last of its rock has been cut or washed away.
+pub fn Ground.has_embankment(self) -> Bool { @embankment > 0.0 }
+
 // No flood can break through a hill or an embankment.
-pub fn Ground.is_firm(self) -> Bool { @is_hill() or @embankment > 0.0 }
+pub fn Ground.is_firm(self) -> Bool { @is_hill() or @has_embankment() }
 
 pub fn Ground.embank(edit self, bed: Sediment) { @embankment += max(crest - @height(bed), 0.0) }
 

@@ -1,4 +1,6 @@
 // Marsh takes root on ground that surfaces, and dies where the ground sinks or is built too high.
+// None grows on an embankment's rock.
+import ./ground { Ground }
 import ./river
 
 pub const full_cover = 200
@@ -34,13 +36,19 @@ pub fn Patch.years_old(self, tick: Int) -> Int { (tick - @rooted_at) / river.tic
 pub spec fn is_near_waterline(freeboard: F64) -> Bool { -0.5 <= freeboard <= 1.0 }
 
 // The patch one tick later, on ground that's `freeboard` meters above the waterline.
-pub fn Patch.grown(self, freeboard: F64, speed: F64, tick: Int) -> Patch {
+pub fn Patch.grown(self, ground: Ground, freeboard: F64, speed: F64, tick: Int) -> Patch {
+  spec is_rock = ground.embankment > 0.0
+  claim if is_rock { result.cover == 0 }
+
   // Away from the waterline, marsh never grows, and any that's there dies back.
-  claim if not is_near_waterline(freeboard) { result.cover == max(@cover - 1, 0) }
+  claim if not is_rock and not is_near_waterline(freeboard) { result.cover == max(@cover - 1, 0) }
 
-  // It takes root on any calm ground that has just surfaced.
-  claim if 0.0 <= freeboard <= 1.0 and speed <= 0.5 { result.cover == min(@cover + 1, full_cover) }
+  // It takes root on any calm ground that has just surfaced, apart from an embankment.
+  claim if not is_rock and 0.0 <= freeboard <= 1.0 and speed <= 0.5 {
+    result.cover == min(@cover + 1, full_cover)
+  }
 
+  if ground.has_embankment() { return Patch {} }
   lowest = if @is_established() { lowest_plant } else { lowest_seedling }
   if lowest <= freeboard <= highest_plant and speed < fastest_current {
     rooted_at = if @cover == 0 { tick } else { @rooted_at }

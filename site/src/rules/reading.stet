@@ -45,7 +45,7 @@ pub fn Reading.at(delta: Delta, cell: Cell) -> Reading {
 
 fn surface_at(delta: Delta, cell: Cell) -> Surface {
   (ground, patch) = (delta.grounds[cell], delta.patches[cell])
-  if ground.embankment > 0.0 { return :embankment }
+  if ground.has_embankment() { return :embankment }
   if patch.is_established() { return :marsh(patch.years_old(delta.tick)) }
 
   is_dry = delta.freeboard(cell) >= 0.0

@@ -90,10 +90,10 @@ pub fn Village.check_height(edit self, delta: Delta) {
 // one does the village no good.
 fn Village.unwalled(self, cells: [Cell], delta: Delta) -> List<Bool> {
   var is_marked = List.filled(grid.cell_count, true)
-  for cell in cells { is_marked[cell] = delta.grounds[cell].embankment > 0.0 }
+  for cell in cells { is_marked[cell] = delta.grounds[cell].has_embankment() }
   starts = @lots.map(lot => grid.cell_at(lot.place)).filter(cell => not is_marked[cell])
   _ = grid.spread(starts, edit is_marked, (_, _) => true)
-  cells.map(cell => is_marked[cell] and delta.grounds[cell].embankment == 0.0)
+  cells.map(cell => is_marked[cell] and not delta.grounds[cell].has_embankment())
 }
 
 // People wait for full cover before they build, and stay till half of it has gone.
