@@ -10,6 +10,7 @@ import ./marsh { Patch }
 import ./pond { Drainage }
 import ./river
 import ./silt { Stream }
+import ./wall
 import ./water { Water }
 
 // How hard the usual flow pushes, which sets how steeply the river falls to the sea.
@@ -85,6 +86,8 @@ pub spec fn above_water(delta: Delta, cell: Cell) -> F64 {
 
 pub fn Delta.marsh_hectares(self) -> Int { @patches.count(patch => patch.is_established()) }
 
+// ## The tick
+
 pub fn Delta.step(edit self) {
   claim @tick == old @tick + 1 and @loads == old @loads
 
@@ -126,11 +129,21 @@ pub fn Delta.step(edit self) {
     }
   }
 
+  // The river comes in, and the water finds its level.
   @begin_tick()
-  @carry_sediment()
-  @patches = List.filled_by(cell_count, cell => {
-    @patches[cell].grown(@grounds[cell], @freeboard(cell), @stream(cell).speed, @tick)
-  })
+
+  // The ground sinks, walls wear, and sediment is dropped or scoured.
+  heights = @heights()
+  drainage = pond.find_drainage(@waters, heights)
+  @shape_ground(drainage, heights)
+
+  // Held water comes to rest, and all the rest moves on by one cell.
+  outlets = @all_outlets()
+  @fill_ponds(drainage, outlets)
+  proof ledger.same_edges_lose_the_same((old @ledger).flows, @ledger.flows, cell_count)
+  @ledger.move_water(outlets)
+
+  @grow_marsh()
 }
 
 // Whether `after` is `before`, and a tick's inflow at each of the river's inlets.
@@ -142,14 +155,7 @@ spec fn has_delivered(before: Flow, after: Flow, tick: Size) -> Bool {
     and after.mud == before.mud + inlets * inflow.mud
 }
 
-// The water as it will stand when the next tick's currents run. This is for claims and tests.
-pub fn Delta.coming_waters(self) -> List<Water> {
-  claim result.size == cell_count
-
-  var next = copy self
-  next.begin_tick()
-  next.waters
-}
+// ## The river comes in
 
 fn Delta.begin_tick(edit self) {
   claim marsh.has_not_grown(old @patches, @patches) and @tick == old @tick + 1
@@ -171,6 +177,15 @@ fn Delta.begin_tick(edit self) {
   @find_levels()
 }
 
+// The water as it will stand when the next tick's currents run. This is for claims and tests.
+pub fn Delta.coming_waters(self) -> List<Water> {
+  claim result.size == cell_count
+
+  var next = copy self
+  next.begin_tick()
+  next.waters
+}
+
 spec fn is_intact(cell: Cell, before: Delta, after: Delta) -> Bool {
   identical(after.grounds[cell], before.grounds[cell])
     and after.ledger.beds[cell] == before.ledger.beds[cell]
@@ -184,45 +199,6 @@ fn Delta.let_river_in(edit self) {
     prove not grid.is_edge(inlet)
     @ledger.deliver(inlet, river.inflow(@tick, coast.inlets.size))
   }
-}
-
-fn Delta.carry_sediment(edit self) {
-  claim @patches == old @patches and @tick == old @tick
-  claim @ledger.delivered == (old @ledger).delivered and ledger.has_lost_edges(old @ledger, @ledger)
-
-  // Water that's walled in takes nothing from the ground under it.
-  claim every cells: List<Cell> {
-    if pond.is_walled_in(cells, old @waters, old @heights()) {
-      every cell in cells {
-        if (old self).height(cell) < (old @waters)[cell].level {
-          @ledger.beds[cell].total() >= (old @ledger).beds[cell].total()
-        }
-      }
-    }
-  }
-
-  heights = @heights()
-  drainage = pond.find_drainage(@waters, heights)
-  for cell in 0..cell_count {
-    invariant has_spared_held(drainage, (old @ledger).beds, @ledger.beds)
-    invariant ledger.is_shut(old @ledger, @ledger)
-
-    @grounds[cell].sink(@ledger.beds[cell])
-    @grounds[cell].gather_snags(@ledger.flows[cell])
-    if drainage[cell] != :open { @spill_over(cell, heights) }
-    if @ledger.still[cell] != Flow {} { @settle_and_drain(cell, drainage[cell]) }
-    if not grid.is_edge(cell) and @ledger.flows[cell] != Flow {} { @work_bed(cell, drainage) }
-  }
-
-  outlets = @all_outlets()
-  for filling in pond.find_filling(self, drainage, outlets) {
-    @ledger.hold(filling.stopping, filling.cells)
-    rise = filling.rise()
-    for cell in filling.cells { @waters[cell].rise(rise) }
-  }
-
-  proof ledger.same_edges_lose_the_same((old @ledger).flows, @ledger.flows, cell_count)
-  @ledger.move_water(outlets)
 }
 
 fn Delta.find_levels(edit self) {
@@ -239,20 +215,47 @@ fn Delta.find_levels(edit self) {
   }
 }
 
+// ## The ground changes
+
+// Each cell has all of these done before the next has any, and each step works on the height that
+// the last one left. So their order decides every figure, and a saved experiment depends on it.
+fn Delta.shape_ground(edit self, drainage: [Drainage], first_heights: [F64]) {
+  require drainage.size == cell_count
+  claim @patches == old @patches and @tick == old @tick and ledger.is_shut(old @ledger, @ledger)
+  claim has_spared_held(drainage, (old @ledger).beds, @ledger.beds)
+
+  for cell in 0..cell_count {
+    invariant has_spared_held(drainage, (old @ledger).beds, @ledger.beds)
+    invariant ledger.is_shut(old @ledger, @ledger)
+
+    @grounds[cell].sink(@ledger.beds[cell])
+    @grounds[cell].gather_snags(@ledger.flows[cell])
+
+    // Water that lies still acts first.
+    if wall.is_worn_by_pond(self, cell, drainage[cell], first_heights) { @grounds[cell].wash_out() }
+    if @ledger.still[cell] != Flow {} { @settle_and_drain(cell, drainage[cell]) }
+
+    // The rest is the current's doing.
+    if grid.is_edge(cell) or @ledger.flows[cell] == Flow {} { continue }
+    stream = @stream(cell)
+    @ledger.settle(cell, stream.settling())
+    if wall.is_worn_by_current(self, cell, stream) { @grounds[cell].wash_out() }
+    if stream.can_erode() and drainage[cell] == :open { @scour(cell, stream, drainage) }
+  }
+}
+
+spec fn has_spared_held(drainage: [Drainage], before: [Sediment], after: [Sediment]) -> Bool {
+  require drainage.size == cell_count and before.size == cell_count and after.size == cell_count
+
+  every cell: Cell {
+    drainage[cell] != :held or after[cell].total() >= before[cell].total()
+  }
+}
+
 fn Delta.stream(self, cell: Cell) -> Stream {
   (flow, depth) = (@ledger.flows[cell], -@freeboard(cell))
   speed = silt.speed(flow, depth, @grounds[cell])
   Stream { flow, depth, speed, marsh: @patches[cell].density() }
-}
-
-// The river dies away in a pond, so no current reaches a wall that has no way to the sea beyond it.
-// The pond's own fall wears that wall instead.
-fn Delta.spill_over(edit self, cell: Cell, heights: [F64]) {
-  if @grounds[cell].has_embankment()
-      and not grid.is_edge(cell)
-      and pond.pours_over(cell, @waters, heights) {
-    @grounds[cell].wash_out()
-  }
 }
 
 // Still water drops its load, and starts to run again once it has a way out.
@@ -278,37 +281,17 @@ fn Delta.settle_and_drain(edit self, cell: Cell, drainage: Drainage) {
   }
 }
 
-// Trades sediment between a cell's water, its bed and its banks.
-fn Delta.work_bed(edit self, cell: Cell, drainage: [Drainage]) {
-  require drainage.size == cell_count
+// Water that runs through a cell digs its bed, and any of its banks that isn't under held water.
+fn Delta.scour(edit self, cell: Cell, stream: Stream, drainage: [Drainage]) {
+  require drainage.size == cell_count and drainage[cell] == :open
   claim has_spared_held(drainage, (old @ledger).beds, @ledger.beds)
 
-  stream = @stream(cell)
-  @ledger.settle(cell, stream.settling())
-  if stream.speed < silt.least_eroding_speed { return }
-
-  // Water that pours over a wall wears its far side too, though the level there is lower.
-  if @grounds[cell].has_embankment()
-      and grid.neighbors(cell).any(other => @waters[other].level > @height(cell)) {
-    @grounds[cell].wash_out()
-  }
-
-  // Ground is scoured only where water runs through.
-  if drainage[cell] != :open { return }
   @erode(cell, cell, stream.scouring())
   floor = @height(cell)
   for bank in grid.neighbors(cell) {
     if drainage[bank] == :held { continue }
     rise = @height(bank) - floor
     @erode(bank, cell, stream.undercutting(rise, @patches[bank].density()))
-  }
-}
-
-spec fn has_spared_held(drainage: [Drainage], before: [Sediment], after: [Sediment]) -> Bool {
-  require drainage.size == cell_count and before.size == cell_count and after.size == cell_count
-
-  every cell: Cell {
-    drainage[cell] != :held or after[cell].total() >= before[cell].total()
   }
 }
 
@@ -321,6 +304,8 @@ fn Delta.erode(edit self, from: Cell, into: Cell, liters: F64) {
   bed = @ledger.beds[from]
   @ledger.lift(from, into, silt.scoop(bed, min(liters, @grounds[from].loose_liters(bed))))
 }
+
+// ## The water moves on, and the marsh grows
 
 pub fn Delta.outlets_of(self, cell: Cell) -> Outlets {
   @outlets_over(cell, other => @height(other))
@@ -344,6 +329,23 @@ pub fn Delta.all_outlets(self) -> List<Outlets> {
 fn Delta.outlets_over(self, cell: Cell, height_of: fn(Cell) -> F64) -> Outlets {
   if grid.is_edge(cell) or @ledger.flows[cell] == Flow {} { return [0; 6] }
   water.outlets(@waters, cell, height_of)
+}
+
+fn Delta.fill_ponds(edit self, drainage: [Drainage], outlets: [Outlets]) {
+  claim @patches == old @patches and @tick == old @tick and ledger.is_shut(old @ledger, @ledger)
+  claim @ledger.beds == (old @ledger).beds
+
+  for filling in pond.find_filling(self, drainage, outlets) {
+    @ledger.hold(filling.stopping, filling.cells)
+    rise = filling.rise()
+    for cell in filling.cells { @waters[cell].rise(rise) }
+  }
+}
+
+fn Delta.grow_marsh(edit self) {
+  @patches = List.filled_by(cell_count, cell => {
+    @patches[cell].grown(@grounds[cell], @freeboard(cell), @stream(cell).speed, @tick)
+  })
 }
 
 // ## Floods and works

@@ -67,5 +67,5 @@ pub fn Ground.dig_to(edit self, floor: F64, bed: Sediment) {
   @resting_height = min(@resting_height, floor)
 }
 
-// An embankment only gives way once water pours over it, as it does if the whole river is dammed.
+// This is one tick's wear. wall.stet says when there is any.
 pub fn Ground.wash_out(edit self) { @embankment = max(@embankment - 0.04, 0.0) }

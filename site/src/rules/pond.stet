@@ -1,7 +1,6 @@
 // Water that can't run down to the sea is held. That may be behind a wall, or in a dead end of a
 // bay whose opening is elsewhere. It comes to rest there, and raises a pond until it finds a way
 // out.
-import ./coast
 import ./delta { Delta }
 import ./fork { Flow, Outlets, whole_liters }
 import ./grid { Cell, cell_count }
@@ -22,9 +21,6 @@ const least_inflow = 4_000
 // One cell of a channel carries at least this part of the river, and at most this flow.
 const least_channel_share = 0.125
 const greatest_channel = 1_200_000.0
-
-// A smaller fall than this, in meters, is only the slope of a pond's own surface.
-const least_fall = 0.1
 
 // From an `open` cell, water can run downhill all the way to the sea. Any other is `held` if it's
 // under water.
@@ -55,19 +51,6 @@ pub fn find_drainage(waters: [Water], heights: [F64]) -> List<Drainage> {
   is_open = grid.leading_to_edge((cell, next) => waters[cell].runs_to(waters[next], heights[next]))
   List<Drainage>.filled_by(cell_count, cell => {
     if is_open[cell] { :open } else if heights[cell] < waters[cell].level { :held } else { :dry }
-  })
-}
-
-// Whether the water on one side of a cell tops it, and has a fall on another.
-pub fn pours_over(cell: Cell, waters: [Water], heights: [F64]) -> Bool {
-  require not grid.is_edge(cell)
-
-  around = grid.neighbors(cell)
-  around.any(above => {
-    // A level can leap for a tick as dry ground floods, but no pond is higher than its river.
-    level = min(waters[above].level, waters[coast.inlets[0]].level)
-    level > max(heights[above], heights[cell])
-      and around.any(below => max(waters[below].level, heights[below]) < level - least_fall)
   })
 }
 

@@ -2,6 +2,7 @@ import vectors { vec2 }
 import ./setups {
   Corners, around_reedham, draw, run_behind_wall, run_for, wall_off, walled_in_cells,
 }
+import ./coast
 
 const inland: Cell = 30 * grid.columns + 80
 const seaward: Cell = 90 * grid.columns + 80
@@ -12,7 +13,7 @@ fn sloping_waters() -> List<Water> {
 }
 
 // A wall of this height runs along row 50.
-fn bay_with_wall(crest: F64) -> List<F64> {
+pub fn bay_with_wall(crest: F64) -> List<F64> {
   List.filled_by(cell_count, cell => {
     row = cell / grid.columns
     if grid.is_edge(cell) and row < grid.rows - 1 { 5.0 } else if row == 50 { crest } else { -1.0 }
@@ -32,17 +33,6 @@ test "an opening drains only the water that can run down to it" {
   heights[50 * grid.columns + 80] = -1.0
   found = find_drainage(sloping_waters(), heights)
   expect found[inland] == :open and found[inland - 40] == :held
-}
-
-test "water pours over a wall only if it tops it, and there's lower water beyond" {
-  wall: Cell = 50 * grid.columns + 80
-  for (above, below, pours) in [(1.7, 0.5, true), (1.5, 0.5, false), (1.7, 1.65, false)] {
-    waters = List.filled_by(cell_count, cell => {
-      Water { level: if cell / grid.columns <= 50 { above } else { below }, ease: 1.0 }
-    })
-
-    expect pours_over(wall, waters, bay_with_wall(1.6)) == pours
-  }
 }
 
 test "a channel runs on into a pond, a thin flow slows, and a dead end stops everything" {

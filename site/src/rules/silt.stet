@@ -13,7 +13,7 @@ const sand_carried = 1.4
 const mud_clearing = 5_000.0
 const mud_speed = 0.8
 
-pub const least_eroding_speed = 0.15
+const least_eroding_speed = 0.15
 
 // What matters about one cell. `speed` is 1.0 in a channel that neither fills nor deepens, and
 // `marsh` goes from 0.0 for bare ground to 1.0.
@@ -48,6 +48,8 @@ fn within_room(sand: F64, mud: F64, depth: F64) -> Sediment {
   room = 0.1 * depth * liters_per_meter
   Sediment { sand: whole_liters(min(sand, room)), mud: whole_liters(min(mud, room)) }
 }
+
+pub fn Stream.can_erode(self) -> Bool { @speed >= least_eroding_speed }
 
 // The liters that a current with strength to spare digs from its own bed.
 pub fn Stream.scouring(self) -> F64 {

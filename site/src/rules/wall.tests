@@ -1,10 +1,19 @@
-// When water wears a wall away, and when it doesn't.
 import random
 import vectors { vec2 }
-import ./delta { Delta }
-import ./grid
+import ./pond { bay_with_wall }
 import ./river
 import ./setups { draw, has_way_to, run_behind_wall, run_for, wall_off, water_near }
+
+test "water pours over a wall only if it tops it, and there's lower water beyond" {
+  wall: Cell = 50 * grid.columns + 80
+  for (above, below, pours) in [(1.7, 0.5, true), (1.5, 0.5, false), (1.7, 1.65, false)] {
+    waters = List.filled_by(grid.cell_count, cell => {
+      Water { level: if cell / grid.columns <= 50 { above } else { below }, ease: 1.0 }
+    })
+
+    expect pours_over(wall, waters, bay_with_wall(1.6)) == pours
+  }
+}
 
 test "a river that's dammed from hill to hill rises, and washes the dam out" {
   set_time_limit(2m)
