@@ -1,5 +1,5 @@
 // What the map draws.
-import test_tabs { BrowserTab, css, open_tab }
+import test_tabs { BrowserTab, css, open_tab, wait }
 import ./draw/egrets
 import ./helpers {
   bar_of, color_at, drag, homes, number_in, open_map, pixel_of, point_at, watch_for, word_for,
@@ -93,6 +93,20 @@ test "the ground can be colored by its soil or its height, and the legend follow
   high = color_at(tab, 104.0, 11.0)
   expect high.g > 130 > high.r > high.b
   expect tab.is_visible("Meters above the waterline")
+}
+
+test "the map follows the switch between the bays, even while paused" {
+  set_time_limit(10m)
+  tab = open_map()
+  tab.click("Pause")
+  drag(tab, (120.0, 87.0), (145.0, 87.0))
+  wait(100ms)
+  tab.press("a")
+  watch_for(tab, 50ms)
+  expect color_at(tab, 125.0, 87.0).is_sea()
+  tab.press("a")
+  watch_for(tab, 50ms)
+  expect color_at(tab, 125.0, 87.0).is_embankment()
 }
 
 test "a village has houses and a name, and is shown as drowned once its island has gone" {

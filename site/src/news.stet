@@ -1,7 +1,9 @@
-// What's worth telling the person, of all that changed between two reports.
+// All that the person is told about the bay. session.stet decides when to tell it.
+import ./bays { Side }
 import ./world { Report }
 
-pub fn between(before: Report, after: Report) -> List<Text> {
+// What's worth telling, of all that changed between two reports of the bay that's on the map.
+pub fn between(before: Report, after: Report, side: Side) -> List<Text> {
   var lines = List<Text>()
   if before.fresh_breach is none and after.fresh_breach is not none {
     lines.push("The spring flood has broken through a bank.")
@@ -22,5 +24,11 @@ pub fn between(before: Report, after: Report) -> List<Text> {
     }
   }
 
-  lines
+  lines.map(line => if side == :alone { "Left alone: {line}" } else { line })
+}
+
+// The barge that has just been sent is the last to have unloaded in the bay that's `built`.
+pub fn of_barge(built: Report) -> List<Text> {
+  is_short = built.loads.last() is some(load) and load.is_short
+  if is_short { ["The mud offshore has run low, and barges bring no sand."] } else { [] }
 }

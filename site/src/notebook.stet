@@ -15,7 +15,7 @@ table name_of(kind: Kind) -> Str {
 }
 
 live in_order = experiment.by_time(session.works)
-live loads = experiment.loads_by_work(session.works, session.built.loads)
+live loads = experiment.loads_by_work(session.works, session.loads)
 
 // Rows go by their position, so when one is removed the next takes over its focus and the pointer.
 var pointed_row: Size? = none

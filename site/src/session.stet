@@ -1,4 +1,5 @@
-// The page's state. One task owns the lab, and publishes what the rest of the page shows of it.
+// The page's state. One task owns the lab. In each frame it carries out the person's orders, moves
+// the bay on, and refreshes what the rest of the page shows. It speaks only by `tell`.
 import widgets/toasts
 import ./bays { Side }
 import ./chart { Chart }
@@ -31,7 +32,6 @@ type Order =
   | remove(index: Size)
   | undo
   | stop
-  | look
 
 pub var pace = Pace.steady
 var orders: List<Order> = []
@@ -48,10 +48,15 @@ pub var wait: Wait? = none
 pub var built = Report {}
 pub var alone: Report? = none
 
+// While a bay is being made, `works` are already its own, but `built` is still the last bay.
+var is_making_bay = false
+pub live loads = if @is_making_bay { [] } else { @built.loads }
+
 // The map, the gauge and the budget show this one of the two.
 pub var side = Side.built
 pub live shown = if @side == :alone and @alone is some(report) { report } else { @built }
 pub var latest_chart: Chart? = none
+var charted_side = Side.built
 pub var latest_reading: Reading? = none
 
 // During a wait, this has the moment that's being waited for.
@@ -66,7 +71,6 @@ pub fn draw(stroke: Stroke, drag: Int) {
 pub fn switch_sides() {
   if @works.is_empty() { return }
   @side = if @side == :built { :alone } else { :built }
-  @orders.push(:look)
 }
 
 // What's left of a drag mustn't be built at another moment, or join another work.
@@ -104,7 +108,7 @@ task run_lab {
     now = await Window.next_frame()
     given = replace(edit @orders, [])
     for order in given { await obey(edit bench, order) }
-    if not given.is_empty() { publish_plan(lab.plan_of(bench)) }
+    if not given.is_empty() { show_plan(lab.plan_of(bench)) }
 
     // A slow machine gets a slower world, rather than ever more ticks to catch up on.
     ticks_due += min(now - last_frame, 50.0) / 1000.0 * @pace.ticks_per_second
@@ -114,10 +118,12 @@ task run_lab {
 
     if lab.is_catching_up(bench) {
       lab.advance(edit bench, catching_up_ticks)
-      publish(bench)
-    } else if ticks > 0 or not given.is_empty() {
-      lab.advance(edit bench, ticks)
-      publish(bench, ticks_played: ticks)
+      refresh(bench)
+    } else if ticks > 0 {
+      play(edit bench, ticks)
+    } else if not given.is_empty() or @side != @charted_side {
+      // No time has passed, but the bay has been changed or the other one asked for.
+      refresh(bench)
     }
 
     @latest_reading = hand.place.map(place => lab.measure(bench, @side, place))
@@ -125,10 +131,8 @@ task run_lab {
 }
 
 fn open_lab(opened: Experiment) -> Lab {
-  publish_plan(opened)
-
-  // The last bay's loads mustn't be listed with this one's barges, even while it's being made.
-  @built.loads.clear()
+  @is_making_bay = true
+  show_plan(opened)
 
   // Making a bay takes most of a second, so any wait that will follow is shown first.
   first = experiment.start_of(1)
@@ -138,10 +142,8 @@ fn open_lab(opened: Experiment) -> Lab {
   }
 
   bench = lab.open(opened)
-
-  // Nothing about the last bay is news in this one.
-  (@built, @side) = (Report {}, :built)
-  publish(bench)
+  (@is_making_bay, @side) = (false, :built)
+  refresh(bench)
   bench
 }
 
@@ -150,7 +152,7 @@ fn obey(edit bench: Lab, order: Order) {
     :open(opened) => bench = await open_lab(opened)
     :draw(stroke, drag) => if lab.draw(edit bench, stroke, @last_drag == drag) {
       @last_drag = drag
-      if stroke.kind == :barge { tell_if_short(bench) }
+      if stroke.kind == :barge { tell(news.of_barge(lab.report(bench, :built))) }
     }
     :go_back(moment) => lab.go_back(edit bench, moment)
     :remove(index) => remove_from(edit bench, index)
@@ -159,14 +161,6 @@ fn obey(edit bench: Lab, order: Order) {
       if count > 0 { remove_from(edit bench, count - 1) }
     }
     :stop => lab.stop(edit bench)
-    :look => {}
-  }
-}
-
-// The barge that has just been sent is the last to have unloaded.
-fn tell_if_short(bench: Lab) {
-  if lab.report(bench, :built).loads.last() is some(load) and load.is_short {
-    toasts.show("The mud offshore has run low, and barges bring no sand.")
   }
 }
 
@@ -174,25 +168,32 @@ fn remove_from(edit bench: Lab, index: Size) {
   if lab.remove(edit bench, index) { @pace = :paused }
 }
 
-fn publish_plan(latest: Experiment) {
+// Only what the bay is played through is news, and never what it catches up on.
+fn play(edit bench: Lab, ticks: Size) {
+  before = copy @shown
+  has_just_gone_back = lab.moment_of(bench) != before.tick
+  lab.advance(edit bench, ticks)
+  refresh(bench)
+  if not has_just_gone_back { tell(news.between(before, @shown, @side)) }
+}
+
+fn tell(lines: [Text]) {
+  for line in lines { toasts.show(line) }
+}
+
+// The works can be many, so they're only shown afresh after an order.
+fn show_plan(latest: Experiment) {
   (@bay, @moment, @works) = (latest.bay, latest.moment, latest.works)
   if @works.is_empty() { @side = :built }
 }
 
-fn publish(bench: Lab, ticks_played: Size = 0) {
-  previous = copy @shown
-  @latest_chart = lab.survey(bench, @side)
+// Shows the bays as they are now, and how far any wait has got.
+fn refresh(bench: Lab) {
+  (@latest_chart, @charted_side) = (lab.survey(bench, @side), @side)
   @built = lab.report(bench, :built)
   @alone = if @works.is_empty() { none } else { lab.report(bench, :alone) }
   @moment = lab.moment_of(bench)
   reached = @built.tick
   from = min(@wait?.from else reached, reached)
   @wait = if reached < @moment { Wait { from, reached, to: @moment } } else { none }
-
-  // Only what the bay has just been played through is news.
-  if reached == previous.tick + ticks_played {
-    for line in news.between(previous, @shown) {
-      toasts.show(if @side == :alone { "Left alone: {line}" } else { line })
-    }
-  }
 }
