@@ -96,7 +96,7 @@ aside .gauge { grid-template-columns: 3.6rem 1fr; gap: 0.7rem; align-items: cent
 .budget > small { font-size: 1em; line-height: 1.1; text-align: end; }
 
 .embankment { --swatch: #e4e0d8; }
-.opening { --swatch: #6fe0e8; }
+.cut { --swatch: #6fe0e8; }
 .barge { --swatch: #e8a66a; }
 aside > .notebook { flex: 1 0 7rem; display: flex; flex-direction: column; padding-top: 0.5rem; border-top: 1px solid #ffffff18; }
 .notebook header { display: flex; align-items: center; gap: 0.4rem; }

@@ -13,10 +13,10 @@ test "a drag is one work however long it takes, until the tool changes" {
   var plan = Experiment(1)
   plan.add_at(230, dot(:embankment, 1.0))
   plan.add_at(250, dot(:embankment, 2.0), is_continuing: true)
-  plan.add_at(250, dot(:opening, 3.0), is_continuing: true)
-  plan.add_at(250, dot(:opening, 4.0))
+  plan.add_at(250, dot(:cut, 3.0), is_continuing: true)
+  plan.add_at(250, dot(:cut, 4.0))
   expect plan.works.map(work => (work.kind, work.start(), work.parts.size))
-    == [(:embankment, 230, 2), (:opening, 250, 1), (:opening, 250, 1)]
+    == [(:embankment, 230, 2), (:cut, 250, 1), (:cut, 250, 1)]
 }
 
 test "each barge is a work of its own, even in one drag" {
@@ -27,7 +27,7 @@ test "each barge is a work of its own, even in one drag" {
 
 test "works are listed in order of time, and ties in the order drawn" {
   var plan = Experiment(1)
-  for moment in [480, 150, 480, 240] { plan.add_at(moment, dot(:opening, 1.0)) }
+  for moment in [480, 150, 480, 240] { plan.add_at(moment, dot(:cut, 1.0)) }
   expect by_time(plan.works) == [1, 3, 0, 2]
 }
 
@@ -103,6 +103,7 @@ test "a text that isn't a valid experiment is refused" {
     ("480", "149"),
     ("481", "479"),
     ("opening", "bridge"),
+    ("opening", "cut"),
     ("37", "1e999"),
     ("37", "null"),
     (`"works":[`, `"works":[{"kind":"opening","parts":[]},`),
@@ -113,13 +114,19 @@ test "a text that isn't a valid experiment is refused" {
 
 test "a file from before there were barges opens as it was" {
   var plan = Experiment(1)
-  plan.add_at(480, Stroke { kind: :opening, from: vec2(124.0, 37.0), to: vec2(124.0, 40.0) })
+  plan.add_at(480, Stroke { kind: :cut, from: vec2(124.0, 37.0), to: vec2(124.0, 40.0) })
   plan.add_at(
     481,
-    Stroke { kind: :opening, from: vec2(124.0, 40.0), to: vec2(124.0, 43.0) },
+    Stroke { kind: :cut, from: vec2(124.0, 40.0), to: vec2(124.0, 43.0) },
     is_continuing: true,
   )
   expect Experiment.from_text(sample) == Experiment { ..plan, moment: 1200 }
+}
+
+test "a cut is still saved as an opening" {
+  var plan = Experiment(1)
+  plan.add_at(150, dot(:cut, 1.0))
+  expect plan.to_text().contains(`"kind":"opening"`)
 }
 
 test "a barge that unloads twice, or along a line, is refused" {

@@ -6,7 +6,7 @@ import ./session
 
 pub table Tool | label: Str | kind: Kind? | hint: Str {
   embank       | "Embank"   | :embankment | "Drag on the map to raise a wall that turns the river."
-  cut          | "Cut"      | :opening    | "Drag from a channel to a village to send it mud."
+  cut          | "Cut"      | :cut        | "Drag from a channel to a village to send it mud."
   barge        | "Barge"    | :barge      | "Press to bring back mud that was lost offshore."
   measure      | "Measure"  | none        | "Point anywhere to see how the water divides there."
 }

@@ -12,7 +12,7 @@ fn touch(tab: BrowserTab, x: F64, y: F64, finger: Int) {
   tab.finger_down(css("canvas"), across, down, finger: finger)
 }
 
-test "a drag raises an embankment or cuts an opening, even while paused" {
+test "a drag raises an embankment or makes a cut, even while paused" {
   set_time_limit(15m)
   tab = open_map()
   tab.click("Pause")

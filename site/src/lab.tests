@@ -4,7 +4,7 @@ import ./rules/works { Kind }
 import ./world { World }
 
 const wall = Stroke { kind: :embankment, from: vec2(1.5, 40.0), to: vec2(157.5, 40.0) }
-const cut = Stroke { kind: :opening, from: vec2(124.0, 37.0), to: vec2(124.0, 43.0) }
+const cut = Stroke { kind: :cut, from: vec2(124.0, 37.0), to: vec2(124.0, 43.0) }
 
 fn finish_catching_up(edit lab: Lab) {
   while is_catching_up(lab) { advance(edit lab, 7) }

@@ -10,7 +10,7 @@ import ./session
 
 table name_of(kind: Kind) -> Str {
   :embankment => "Embankment"
-  :opening    => "Cut"
+  :cut        => "Cut"
   :barge      => "Barge"
 }
 

@@ -59,7 +59,7 @@ test "a work is marked when it's pointed at or focused, and a later one goes wit
   expect tab.count(css(".marked .embankment")) == 1 and tab.count(css(".marked")) == 1
   tab.hover("Pause")
   tab.focus("Remove work 2: Cut, Year 2")
-  expect tab.count(css(".marked .opening")) == 1 and tab.count(css(".marked")) == 1
+  expect tab.count(css(".marked .cut")) == 1 and tab.count(css(".marked")) == 1
 
   // Undo takes the one that was drawn last, though it's the first in time.
   tab.press("ctrl+z")

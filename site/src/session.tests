@@ -25,7 +25,7 @@ test "a later work is drawn faintly, and happens again, even after drawing in th
   tab.press("enter")
   arrive(tab)
   expect figures(tab) == at_first and ground_at(tab, 124.0, 40.0) == "Embankment"
-  faint = tab.bounding_box(css(".to-come .opening"))
+  faint = tab.bounding_box(css(".to-come .cut"))
   (map, (across, down)) = (tab.bounding_box(css("canvas")), pixel_of(tab, 124.0, 40.0))
   expect (faint.x + faint.width / 2.0 - map.x - across).abs() < 1.0
   expect (faint.y + faint.height / 2.0 - map.y - down).abs() < 1.0
@@ -104,7 +104,7 @@ test "catching up shows its progress, builds nothing, tells no news, and can be 
   var planned = Experiment(1)
   planned.add(Stroke { kind: :embankment, from: vec2(1.5, 40.0), to: vec2(157.5, 40.0) }, false)
   planned.moment = experiment.start_of(50)
-  planned.add(Stroke { kind: :opening, from: vec2(124.0, 37.0), to: vec2(124.0, 43.0) }, false)
+  planned.add(Stroke { kind: :cut, from: vec2(124.0, 37.0), to: vec2(124.0, 43.0) }, false)
   tab = open_blank_tab()
   tab.store(:local, "experiment", planned.to_text())
   tab.visit("/")

@@ -86,10 +86,10 @@ test "a pond washes out its wall with a second one below, and never stands far a
   }
 }
 
-test "the river runs out by an opening in that wall, and the bed still grows" {
+test "the river runs out by a cut in that wall, and the bed still grows" {
   set_time_limit(6m)
   var world = first_bay_with_wall(across_the_bay)
-  build(edit world, Stroke { kind: :opening, from: vec2(124.0, 37.0), to: vec2(124.0, 43.0) })
+  build(edit world, Stroke { kind: :cut, from: vec2(124.0, 37.0), to: vec2(124.0, 43.0) })
   for _ in 0..3 { expect gain_in_a_year(edit world) > 0 }
   expect measure(world, vec2(124.0, 40.0)).entering > 300_000
   expect reaches_the_sea_within(edit world, 1)

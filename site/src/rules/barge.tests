@@ -98,7 +98,7 @@ test "a barge's mud sinks, and can be cut" {
   run_for(edit bay, 20)
   expect bay.height(cell) < laid and bay.ledger.beds[cell] == Sediment { mud: 3_000_000 }
 
-  draw(edit bay, :opening, [place, place])
+  draw(edit bay, :cut, [place, place])
   expect bay.ledger.beds[cell] == Sediment {} and bay.ledger.flows[cell].mud == 3_000_000
 }
 

@@ -16,9 +16,9 @@ import ./water { Water }
 // How hard the usual flow pushes, which sets how steeply the river falls to the sea.
 const river_push = 0.3
 
-// The heights of the beds of a flood's breach, and of an opening that people cut.
+// The heights of the beds of a flood's breach, and of a cut.
 const breach_floor = -1.3
-const opening_floor = -2.4
+const cut_floor = -2.4
 
 // `loads` has one for each barge so far, in the order that they unloaded.
 pub type Delta {
@@ -367,9 +367,9 @@ fn Delta.break_weakest_bank(edit self) {
 
   @latest_breach = breach.weakest_bank(self)
   gap = @latest_breach else return
-  cut = gap.cells(self)
-  for cell in cut {
-    invariant every other: Cell { cut.has(other) or is_intact(other, old self, self) }
+  broken = gap.cells(self)
+  for cell in broken {
+    invariant every other: Cell { broken.has(other) or is_intact(other, old self, self) }
 
     @clear(cell, breach_floor)
   }
@@ -383,7 +383,7 @@ pub fn Delta.embank(edit self, cell: Cell) {
   @patches[cell] = Patch {}
 }
 
-pub fn Delta.dredge(edit self, cell: Cell) {
+pub fn Delta.cut(edit self, cell: Cell) {
   proved require not grid.is_edge(cell)
   claim ledger.is_shut(old @ledger, @ledger) and @tick == old @tick
   claim marsh.has_not_grown(old @patches, @patches)
@@ -394,8 +394,8 @@ pub fn Delta.dredge(edit self, cell: Cell) {
     return
   }
 
-  @clear(cell, opening_floor)
-  @grounds[cell].dig_to(opening_floor, @ledger.beds[cell])
+  @clear(cell, cut_floor)
+  @grounds[cell].dig_to(cut_floor, @ledger.beds[cell])
 }
 
 pub fn Delta.bring_back(edit self, cell: Cell, mud: Size) { @ledger.bring_back(cell, mud) }

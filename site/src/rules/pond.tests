@@ -83,7 +83,7 @@ test "a pond digs nothing until it gets around its wall over low hillside, and t
 
   // This wall stops at the foot of the hills.
   for cell in 0..grid.cell_count {
-    if not grid.is_edge(cell) and delta.grounds[cell].is_hill() { delta.dredge(cell) }
+    if not grid.is_edge(cell) and delta.grounds[cell].is_hill() { delta.cut(cell) }
   }
 
   pond = walled_in_cells(delta) else panic("the wall has a gap")
@@ -107,7 +107,7 @@ test "an opened pond falls and gives up its still water, while a shut one goes o
   expect held > 500_000_000
 
   var opened = copy shut
-  draw(edit opened, :opening, around_reedham[1..=2])
+  draw(edit opened, :cut, around_reedham[1..=2])
   run_for(edit opened, 1)
 
   // It doesn't all come out at once.

@@ -11,7 +11,7 @@ test "every village starts with most of its homes, whatever the bay" {
 test "a village drowns with its marsh, and is settled again when marsh returns" {
   var delta = Delta(1)
   var village = Village("Saltwick", coast.islands[1], delta)
-  for lot in village.lots { draw(edit delta, :opening, [lot.place, lot.place]) }
+  for lot in village.lots { draw(edit delta, :cut, [lot.place, lot.place]) }
 
   village.review(delta)
   expect village.fortune() == :drowned and village.lots[0].house == :ruined
@@ -59,7 +59,7 @@ test "thin marsh keeps the houses that it has, but gets no new ones" {
 }
 
 fn send_river_to_reedham(edit delta: Delta) {
-  draw(edit delta, :opening, [vec2(80.0, 17.0), vec2(106.0, 24.0)])
+  draw(edit delta, :cut, [vec2(80.0, 17.0), vec2(106.0, 24.0)])
   draw(edit delta, :embankment, [vec2(70.0, 8.0), vec2(74.0, 24.0), vec2(105.0, 30.0)])
 }
 

@@ -11,11 +11,12 @@ import ./marsh
 // An embankment is wide enough that no line of it, at any angle, has a gap.
 pub table Kind | radius: F64 {
   embankment   | 0.95
-  opening      | 1.6
+  cut          | 1.6
   barge        | barge.reach
 }
 
-pub Kind is Json
+// Saved files have always called a cut an opening.
+pub Kind is Json { cut as "opening" }
 
 // A barge draws no line, and unloads at `from`.
 pub data Stroke { kind: Kind, from: Place, to: Place }
@@ -53,7 +54,7 @@ pub fn Stroke.apply(self, edit delta: Delta) {
 
     // The river's valley is left alone, so that it can always get in.
     if coast.is_in_valley(grid.center(cell)) { continue }
-    if @kind == :embankment { delta.embank(cell) } else { delta.dredge(cell) }
+    if @kind == :embankment { delta.embank(cell) } else { delta.cut(cell) }
   }
 }
 

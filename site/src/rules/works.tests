@@ -29,22 +29,22 @@ test "a ring of embankments keeps the river out" {
   expect water_near(delta, vec2(78.0, 32.0)) > 0
 }
 
-test "an opening sends sediment to a bay that had little" {
+test "a cut sends sediment to a bay that had little" {
   set_time_limit(2m)
   var opened = Delta(1), untouched = Delta(1)
   bay = vec2(107.0, 23.0)
-  draw(edit opened, :opening, [vec2(80.0, 17.0), bay])
+  draw(edit opened, :cut, [vec2(80.0, 17.0), bay])
   run_for(edit opened, 300)
   run_for(edit untouched, 300)
   expect sediment_near(opened, bay) > sediment_near(untouched, bay) + 100_000_000
 }
 
-test "an opening removes an embankment" {
+test "a cut removes an embankment" {
   var delta = Delta(1)
   place = vec2(70.0, 70.0)
   draw(edit delta, :embankment, [place, place])
   expect delta.height(grid.cell_at(place)) > 1.5
-  draw(edit delta, :opening, [place, place])
+  draw(edit delta, :cut, [place, place])
   expect delta.grounds.all(ground => ground.embankment == 0.0)
   expect (delta.height(grid.cell_at(place)) + 2.4).abs() < 0.001
 }
@@ -55,7 +55,7 @@ test "a cut takes a wall off a hillside, and leaves the hill as it was" {
   line = [vec2(0.0, 11.0), vec2(160.0, 11.0)]
   draw(edit delta, :embankment, line)
   expect delta.grounds.any(ground => ground.is_hill() and ground.embankment > 0.0)
-  draw(edit delta, :opening, line)
+  draw(edit delta, :cut, line)
   for cell, ground in first.grounds {
     if ground.is_hill() { expect delta.grounds[cell] == ground }
   }
@@ -65,7 +65,7 @@ test "a cut stirs the sediment that it meets into the water" {
   var delta = Delta(1)
   island = grid.cell_at(coast.islands[1])
   bed = copy delta.ledger.beds[island]
-  draw(edit delta, :opening, [coast.islands[1], coast.islands[1]])
+  draw(edit delta, :cut, [coast.islands[1], coast.islands[1]])
   stirred = delta.ledger.flows[island]
   expect bed.total() > 10_000_000 and delta.ledger.beds[island].total() == 0
   expect (stirred.water, stirred.sand, stirred.mud) == (0, bed.sand, bed.mud)
@@ -74,11 +74,11 @@ test "a cut stirs the sediment that it meets into the water" {
 test "a second cut stirs up what has settled in the first" {
   var delta = Delta(1)
   line = [vec2(80.0, 17.0), vec2(106.0, 24.0)]
-  channel = grid.cells_along(line[0], line[1], Kind.opening.radius)
-  draw(edit delta, :opening, line)
+  channel = grid.cells_along(line[0], line[1], Kind.cut.radius)
+  draw(edit delta, :cut, line)
   run_for(edit delta, river.ticks_per_year)
   silted = channel.sum(cell => delta.ledger.beds[cell].total())
-  draw(edit delta, :opening, line)
+  draw(edit delta, :cut, line)
   expect silted > 100_000_000 and channel.sum(cell => delta.ledger.beds[cell].total()) < silted / 20
 }
 
