@@ -5,9 +5,9 @@ import random
 import vectors { vec2 }
 import /site/src/rules/coast
 import /site/src/rules/delta { Delta }
-import /site/src/rules/grid
+import /site/src/rules/grid { Place }
 import /site/src/rules/river
-import /site/src/rules/works { Kind, Stroke }
+import /site/src/rules/works { Act }
 
 fn run_for_years(edit delta: Delta, years: Size) {
   for _ in 0..years * river.ticks_per_year { delta.step() }
@@ -60,12 +60,19 @@ fn watch_a_wild_river() {
   check("{delta.marsh_hectares()} ha of marsh remain", delta.marsh_hectares() > 3000)
 }
 
+fn line_across(edit chance: random.Rng) -> (Place, Place) {
+  from = vec2(chance.float() * 160.0, chance.float() * 60.0)
+  (from, vec2(160.0 - from.x, chance.float() * 60.0))
+}
+
 fn meddle_at_random() {
   var delta = Delta(2), chance = random.new(1)
   for _ in 0..40 {
-    for kind in Kind.all {
-      from = vec2(chance.float() * 160.0, chance.float() * 60.0)
-      Stroke { kind, from, to: vec2(160.0 - from.x, chance.float() * 60.0) }.apply(edit delta)
+    wall = line_across(edit chance)
+    cut = line_across(edit chance)
+    (place, _) = line_across(edit chance)
+    for act in [Act.embank(wall.0, wall.1), :cut(cut.0, cut.1), :barge(place)] {
+      act.apply(edit delta)
     }
 
     run_for_years(edit delta, 1)
@@ -88,7 +95,7 @@ fn dam_a_grown_delta() {
   run_for_years(edit grown, 30)
   for y in [20.0, 35.0, 50.0, 65.0] {
     var delta = copy grown, years = 0, least_gain = Int.max_value()
-    Stroke { kind: :embankment, from: vec2(0.0, y), to: vec2(160.0, y) }.apply(edit delta)
+    Act.embank(vec2(0.0, y), vec2(160.0, y)).apply(edit delta)
 
     // What's already past the dam takes a year to leave.
     while years < 20 {

@@ -8,20 +8,21 @@ import /site/src/experiment { Experiment }
 import /site/src/lab { Lab }
 import /site/src/rules/coast
 import /site/src/rules/river
-import /site/src/rules/works { Kind, Stroke }
+import /site/src/rules/works { Act }
 import /site/src/world { Report }
 
 fn both_reports(bench: Lab) -> (Report, Report) {
   (lab.report(bench, :built), lab.report(bench, :alone))
 }
 
-// Draws a winding work, with a part at each of sixty ticks.
-fn draw_slowly(edit bench: Lab, kind: Kind, seed: Size) {
-  var chance = random.new(seed)
+// Draws a winding wall in an even year and a cut in an odd one, with a part at each of sixty ticks.
+fn draw_slowly(edit bench: Lab, year: Size) {
+  var chance = random.new(year)
   var from = vec2(20.0 + chance.float() * 120.0, 20.0 + chance.float() * 60.0)
   for k in 0..60 {
     to = from + vec2(chance.float() - 0.3, chance.float() - 0.5)
-    _ = lab.draw(edit bench, Stroke { kind, from, to }, k > 0)
+    line: Act = if year % 2 == 0 { :embank(from, to) } else { :cut(from, to) }
+    _ = lab.draw(edit bench, line, k > 0)
     lab.advance(edit bench, 1)
     from = to
   }
@@ -29,7 +30,7 @@ fn draw_slowly(edit bench: Lab, kind: Kind, seed: Size) {
 
 fn send_barge(edit bench: Lab, year: Size) {
   place = coast.islands[year % coast.islands.size]
-  _ = lab.draw(edit bench, Stroke { kind: :barge, from: place, to: place }, false)
+  _ = lab.draw(edit bench, :barge(place), false)
 }
 
 // Finishes a wait, and checks that it's shorter than five years of play.
@@ -46,7 +47,7 @@ fn main() {
   for year in 1..=100 {
     by_year.push(both_reports(bench))
     lab.advance(edit bench, 25)
-    if year % 3 == 0 { draw_slowly(edit bench, Kind.all[year % 2], year) }
+    if year % 3 == 0 { draw_slowly(edit bench, year) }
     if year % 3 == 0 { send_barge(edit bench, year) }
     lab.advance(edit bench, experiment.start_of(year + 1) - lab.moment_of(bench))
   }

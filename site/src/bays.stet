@@ -1,11 +1,11 @@
 // The bay with its works, and the same bay left alone, always at the same moment.
 import ./history
-import ./rules/works { Stroke }
+import ./rules/works { Act }
 import ./world { World }
 
 pub type Side = built | alone
 
-// Until the first stroke the two are the same, so there's only one to run.
+// Until the first act the two are the same, so there's only one to run.
 pub type Bays { pub readonly built: World, alone: World? = none }
 
 pub fn Bays.new(bay: u32) -> Bays {
@@ -25,15 +25,15 @@ pub fn Bays.on(self, side: Side) -> read World {
   if side == :alone and @alone is some(untouched) { untouched } else { @built }
 }
 
-pub fn Bays.build(edit self, strokes: [Stroke]) {
-  claim identical(some(@built), history.with_all(some(old @built), strokes))
+pub fn Bays.build(edit self, acts: [Act]) {
+  claim identical(some(@built), history.with_all(some(old @built), acts))
   claim identical(@left_alone(), (old self).left_alone()) and @tick() == old @tick()
 
-  for k, stroke in strokes {
-    invariant identical(some(@built), history.with_all(some(old @built), strokes[..k]))
+  for k, act in acts {
+    invariant identical(some(@built), history.with_all(some(old @built), acts[..k]))
 
     if @alone is none { @alone = @built }
-    world.build(edit @built, stroke)
+    world.build(edit @built, act)
   }
 }
 

@@ -1,9 +1,9 @@
 import vectors { vec2 }
-import ./rules/works { Stroke }
+import ./rules/works { Act }
 
 fn with_walls(count: Size) -> Experiment {
   var plan = Experiment(1)
-  wall = Stroke { kind: :embankment, from: vec2(9.0, 9.0), to: vec2(19.0, 9.0) }
+  wall = Act.embank(vec2(9.0, 9.0), vec2(19.0, 9.0))
   for _ in 0..count { plan.add(wall, false) }
   plan
 }

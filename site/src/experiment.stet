@@ -5,7 +5,7 @@ import ./history
 import ./rules/barge { Load }
 import ./rules/grid { Place }
 import ./rules/river
-import ./rules/works { Kind, Stroke }
+import ./rules/works { Act, Kind }
 import ./world
 
 // A moment at which the bay can be seen, and drawn in.
@@ -16,7 +16,8 @@ pub fn start_of(year: Int) -> Tick { max((year - 1) * river.ticks_per_year, worl
 
 pub data Part is Json { tick: Tick, from: Place, to: Place }
 
-// One drag, one run of arrow keys, or one barge, which unloads once and in one place.
+// One drag, one run of arrow keys, or one barge. They're all saved in one form, so a barge has a
+// single part, whose two ends are its place.
 pub data Work is Json { kind: Kind, parts: List<Part> }
   where parts.size > 0
     and is_in_order(parts)
@@ -38,6 +39,14 @@ pub fn Work.start(self) -> Tick { @parts[0].tick }
 
 fn Work.end(self) -> Tick { @parts[@parts.size - 1].tick }
 
+fn Work.act_of(self, part: Part) -> Act {
+  match @kind {
+    :embankment => :embank(part.from, part.to)
+    :cut => :cut(part.from, part.to)
+    :barge => :barge(part.from)
+  }
+}
+
 // `works` are in the order that they were drawn, which needn't be the order of time.
 pub data Experiment { bay: u32, moment: Tick, works: List<Work> }
 pub Experiment is Json { is_saved = true }
@@ -50,38 +59,43 @@ pub fn Experiment.to_text(self) -> Text { json.encode(self) }
 pub fn Experiment.from_text(text: Str) -> Experiment? { json.try_decode<Experiment>(text) }
 
 // What's built at one moment, in the order that it was drawn.
-pub fn strokes_at(works: [Work], tick: Size) -> List<Stroke> {
+pub fn acts_at(works: [Work], tick: Size) -> List<Act> {
   claim identical(result[..], history.due(works, tick))
 
   works.flat_map(work => {
-    work.parts
-      .filter(part => part.tick == tick)
-      .map(part => Stroke { kind: work.kind, from: part.from, to: part.to })
+    work.parts.filter(part => part.tick == tick).map(part => work.act_of(part))
   })
 }
 
-// Adds a stroke at the present moment. One that continues a drag joins the last work, unless the
-// tool has changed or the bay has gone back since. A barge is always a work of its own.
-pub fn Experiment.add(edit self, stroke: Stroke, is_continuing: Bool) {
+// Adds an act at the present moment. `is_continuing` says that it continues the last one's drag.
+pub fn Experiment.add(edit self, act: Act, is_continuing: Bool) {
   claim @bay == old @bay and @moment == old @moment
 
   // It happens now, after all else that does, and every other moment keeps just what it had.
   claim every tick: Int {
     identical(
       history.due(@works, tick),
-      history.due(old @works, tick) + if tick == @moment { [stroke] } else { [] },
+      history.due(old @works, tick) + if tick == @moment { [act] } else { [] },
     )
   }
 
-  part = Part { tick: @moment, from: stroke.from, to: stroke.to }
+  match act {
+    :embank(from, to) => @add_line(:embankment, Part { tick: @moment, from, to }, is_continuing)
+    :cut(from, to) => @add_line(:cut, Part { tick: @moment, from, to }, is_continuing)
+    :barge(at) =>
+      @works.push(Work { kind: :barge, parts: [Part { tick: @moment, from: at, to: at }] })
+  }
+}
+
+// A drag's line joins the last work, unless the tool has changed or the bay has gone back since.
+fn Experiment.add_line(edit self, kind: Kind, part: Part, is_continuing: Bool) {
   if is_continuing
-      and stroke.kind != :barge
       and @works.last() is some(last)
-      and last.kind == stroke.kind
-      and last.end() <= @moment {
+      and last.kind == kind
+      and last.end() <= part.tick {
     @works[@works.size - 1].parts.push(part)
   } else {
-    @works.push(Work { kind: stroke.kind, parts: [part] })
+    @works.push(Work { kind, parts: [part] })
   }
 }
 

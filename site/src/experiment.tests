@@ -1,10 +1,11 @@
 import vectors { vec2 }
+import ./rules/setups { act_of }
 
-fn dot(kind: Kind, x: F64) -> Stroke { Stroke { kind, from: vec2(x, 9.0), to: vec2(x, 9.0) } }
+fn dot(kind: Kind, x: F64) -> Act { act_of(kind, vec2(x, 9.0), vec2(x, 9.0)) }
 
-fn Experiment.add_at(edit self, moment: Tick, stroke: Stroke, is_continuing: Bool = false) {
+fn Experiment.add_at(edit self, moment: Tick, act: Act, is_continuing: Bool = false) {
   @moment = moment
-  @add(stroke, is_continuing)
+  @add(act, is_continuing)
 }
 
 expect [1, 2, 6].map(year => start_of(year)) == [150, 240, 1200]
@@ -51,7 +52,7 @@ fn drawn(marks: [Mark]) -> Experiment {
 test "each part happens at the moment it was drawn, in the order drawn" (marks: List<Mark>) {
   for tick in 150..154 {
     wanted = marks.filter(mark => mark.moment == tick).map(mark => dot(mark.kind, mark.x))
-    expect strokes_at(drawn(marks).works, tick) == wanted
+    expect acts_at(drawn(marks).works, tick) == wanted
   }
 }
 
@@ -61,8 +62,10 @@ test "each barge is given its own load, in whatever order they were drawn" (mark
   plan = drawn(numbered)
   var loads = List<Load>()
   for tick in 150..154 {
-    for stroke in strokes_at(plan.works, tick).filter(stroke => stroke.kind == :barge) {
-      loads.push(Load { liters: stroke.from.x.to_int_clamped(), is_short: false })
+    for act in acts_at(plan.works, tick) {
+      if act is :barge(at) {
+        loads.push(Load { liters: at.x.to_int_clamped(), is_short: false })
+      }
     }
 
     for k, load in loads_by_work(plan.works, loads) {
@@ -114,12 +117,8 @@ test "a text that isn't a valid experiment is refused" {
 
 test "a file from before there were barges opens as it was" {
   var plan = Experiment(1)
-  plan.add_at(480, Stroke { kind: :cut, from: vec2(124.0, 37.0), to: vec2(124.0, 40.0) })
-  plan.add_at(
-    481,
-    Stroke { kind: :cut, from: vec2(124.0, 40.0), to: vec2(124.0, 43.0) },
-    is_continuing: true,
-  )
+  plan.add_at(480, Act.cut(vec2(124.0, 37.0), vec2(124.0, 40.0)))
+  plan.add_at(481, Act.cut(vec2(124.0, 40.0), vec2(124.0, 43.0)), is_continuing: true)
   expect Experiment.from_text(sample) == Experiment { ..plan, moment: 1200 }
 }
 
@@ -132,7 +131,7 @@ test "a cut is still saved as an opening" {
 test "a barge that unloads twice, or along a line, is refused" {
   part = `{"tick":480,"from":{"x":9,"y":9},"to":{"x":9,"y":9}}`
   text = `{"bay":1,"moment":480,"works":[{"kind":"barge","parts":[` + part + `]}]}`
-  expect Experiment.from_text(text).map(plan => strokes_at(plan.works, 480)) == [dot(:barge, 9.0)]
+  expect Experiment.from_text(text).map(plan => acts_at(plan.works, 480)) == [dot(:barge, 9.0)]
   expect Experiment.from_text(text.replace(part, "{part},{part}")) is none
   expect Experiment.from_text(text.replace(`"to":{"x":9`, `"to":{"x":99`)) is none
 }

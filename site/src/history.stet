@@ -1,6 +1,6 @@
 // What a bay has to be at each moment, however it got there. Only claims use this.
-import ./experiment { Work }
-import ./rules/works { Stroke }
+import ./experiment { Part, Work }
+import ./rules/works { Act, Kind }
 import ./world { World }
 
 // Bay `number`, played straight through from its start, with the works of this moment done.
@@ -21,17 +21,23 @@ pub spec fn untouched(number: u32, tick: Int) -> World? {
 }
 
 // The parts that were drawn at this moment, in the order drawn.
-pub spec fn due(works: [Work], tick: Int) -> [Stroke] {
+pub spec fn due(works: [Work], tick: Int) -> [Act] {
   works.flat_map(work => {
-    work.parts
-      .filter(part => part.tick == tick)
-      .map(part => Stroke { kind: work.kind, from: part.from, to: part.to })
+    work.parts.filter(part => part.tick == tick).map(part => meaning(work.kind, part))
   })
 }
 
-pub spec fn with_all(bay: World?, strokes: [Stroke]) -> World? {
-  last = strokes.last() else return bay
-  after_stroke(try with_all(bay, strokes[..strokes.size - 1]), last)
+spec fn meaning(kind: Kind, part: Part) -> Act {
+  match kind {
+    :embankment => :embank(part.from, part.to)
+    :cut => :cut(part.from, part.to)
+    :barge => :barge(part.from)
+  }
+}
+
+pub spec fn with_all(bay: World?, acts: [Act]) -> World? {
+  last = acts.last() else return bay
+  after_act(try with_all(bay, acts[..acts.size - 1]), last)
 }
 
 // What's done from some moment on can't change what came before it.
@@ -66,8 +72,8 @@ pub fn after_tick(bay: World) -> World? {
   next
 }
 
-pub fn after_stroke(bay: World, stroke: Stroke) -> World? {
+pub fn after_act(bay: World, act: Act) -> World? {
   var next = copy bay
-  world.build(edit next, stroke)
+  world.build(edit next, act)
   next
 }

@@ -1,12 +1,12 @@
 // The page's only door to the rules. These functions run as Wasm, where the Lab stays.
 import ./bays { Bays, Side }
 import ./chart { Chart }
-import ./experiment { Experiment, Tick, Work, strokes_at }
+import ./experiment { Experiment, Tick, Work, acts_at }
 import ./history
 import ./rules/grid { Place }
 import ./rules/reading { Reading }
 import ./rules/river
-import ./rules/works { Stroke }
+import ./rules/works { Act }
 import ./world { Report }
 
 // Runs an experiment. While the bays are short of its moment, they're catching up. Each of the
@@ -67,20 +67,20 @@ export fn stop(edit lab: Lab) {
 }
 
 // Returns false, and builds nothing, while the bays are catching up.
-export fn draw(edit lab: Lab, stroke: Stroke, is_continuing: Bool) -> Bool {
+export fn draw(edit lab: Lab, act: Act, is_continuing: Bool) -> Bool {
   claim result == not is_catching_up(old lab)
   claim lab.plan.bay == (old lab).plan.bay and lab.plan.moment == (old lab).plan.moment
   claim every tick: Int {
     identical(
       history.due(lab.plan.works, tick),
       history.due((old lab).plan.works, tick)
-        + if result and tick == lab.plan.moment { [stroke] } else { [] },
+        + if result and tick == lab.plan.moment { [act] } else { [] },
     )
   }
 
   if is_catching_up(lab) { return false }
-  lab.plan.add(stroke, is_continuing)
-  lab.bays.build([stroke])
+  lab.plan.add(act, is_continuing)
+  lab.bays.build([act])
   proof history.past_is_fixed(lab.plan.bay, (old lab).plan.works, lab.plan.works, lab.plan.moment)
   true
 }
@@ -123,7 +123,7 @@ export fn report(lab: Lab, side: Side) -> Report {
 }
 
 fn with_works_done(take bays: Bays, plan: Experiment) -> Bays {
-  bays.build(strokes_at(plan.works, bays.tick()))
+  bays.build(acts_at(plan.works, bays.tick()))
   bays
 }
 
@@ -138,7 +138,7 @@ fn Lab.step(edit self) {
     @checkpoints.push(@bays)
   }
 
-  @bays.build(strokes_at(@plan.works, now))
+  @bays.build(acts_at(@plan.works, now))
 }
 
 // The bays at the last checkpoint on the way to the experiment's moment. Later ones are dropped,

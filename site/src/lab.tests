@@ -1,26 +1,22 @@
 import random
 import vectors { vec2 }
+import ./rules/setups { act_of }
 import ./rules/works { Kind }
 import ./world { World }
 
-const wall = Stroke { kind: :embankment, from: vec2(1.5, 40.0), to: vec2(157.5, 40.0) }
-const cut = Stroke { kind: :cut, from: vec2(124.0, 37.0), to: vec2(124.0, 43.0) }
+const wall = Act.embank(vec2(1.5, 40.0), vec2(157.5, 40.0))
+const cut = Act.cut(vec2(124.0, 37.0), vec2(124.0, 43.0))
 
 fn finish_catching_up(edit lab: Lab) {
   while is_catching_up(lab) { advance(edit lab, 7) }
 }
 
-// A barge has one place, and no line.
-fn stroke_of(kind: Kind, from: Place, to: Place) -> Stroke {
-  Stroke { kind, from, to: if kind == :barge { from } else { to } }
-}
-
 // The slow, plain way: one bay from its start, with no checkpoints.
-fn replayed(first: World, drawn: [(Int, Stroke)], moment: Int) -> World {
+fn replayed(first: World, drawn: [(Int, Act)], moment: Int) -> World {
   var bay = first
   loop {
-    for (tick, stroke) in drawn {
-      if tick == bay.delta.tick { world.build(edit bay, stroke) }
+    for (tick, act) in drawn {
+      if tick == bay.delta.tick { world.build(edit bay, act) }
     }
 
     if bay.delta.tick == moment { return bay }
@@ -28,15 +24,15 @@ fn replayed(first: World, drawn: [(Int, Stroke)], moment: Int) -> World {
   }
 }
 
-// What the bed gains by each of those strokes that's a barge, if it has happened.
-fn laid_by_each(first: World, drawn: [(Int, Stroke)], moment: Int) -> List<Int?> {
+// What the bed gains by each of those acts that's a barge, if it has happened.
+fn laid_by_each(first: World, drawn: [(Int, Act)], moment: Int) -> List<Int?> {
   var bay = first, laid = List<Int?>.filled(drawn.size, none)
   loop {
-    for k, (tick, stroke) in drawn {
+    for k, (tick, act) in drawn {
       if tick != bay.delta.tick { continue }
       before = bay.delta.ledger.budget().on_bed
-      world.build(edit bay, stroke)
-      if stroke.kind == :barge { laid[k] = bay.delta.ledger.budget().on_bed - before }
+      world.build(edit bay, act)
+      if act is :barge(_) { laid[k] = bay.delta.ledger.budget().on_bed - before }
     }
 
     if bay.delta.tick == moment { return laid }
@@ -55,8 +51,8 @@ test "whatever is done around the turn of a year, both bays are as if played str
   finish_catching_up(edit lab)
   first = copy lab.bays.built
 
-  // Each work here has one stroke, and they're close enough to cross.
-  var drawn = List<(Int, Stroke)>(), moment = 232
+  // Each work here has one act, and they're close enough to cross.
+  var drawn = List<(Int, Act)>(), moment = 232
   for _ in 0..60 {
     match chance.below(6) {
       0 | 1 => {
@@ -66,9 +62,9 @@ test "whatever is done around the turn of a year, both bays are as if played str
       }
       2 | 3 => {
         from = vec2(70.0 + chance.float() * 20.0, 20.0)
-        stroke = stroke_of(Kind.all[chance.below(3)], from, vec2(160.0 - from.x, 30.0))
-        expect draw(edit lab, stroke, false)
-        drawn.push((moment, stroke))
+        act = act_of(Kind.all[chance.below(3)], from, vec2(160.0 - from.x, 30.0))
+        expect draw(edit lab, act, false)
+        drawn.push((moment, act))
       }
       4 => {
         moment = min(moment, [232, 239, 240, 241][chance.below(4)])
@@ -127,13 +123,13 @@ test "the last century has a checkpoint every three years, and all of time has f
   }
 }
 
-test "a file's strokes may be anywhere at all, and in any bay" {
+test "a file's acts may be anywhere at all, and in any bay" {
   set_time_limit(6m)
   var plan = Experiment(u32.max_value())
   far = [-1.7e308, -1e30, 5e-324, 80.0, 1e30, 1.7e308]
   for x in far {
     for y in far {
-      for kind in Kind.all { plan.add(stroke_of(kind, vec2(x, y), vec2(y, -x)), true) }
+      for kind in Kind.all { plan.add(act_of(kind, vec2(x, y), vec2(y, -x)), true) }
     }
   }
 

@@ -9,7 +9,7 @@ import ./keeping
 import ./lab { Lab }
 import ./news
 import ./rules/reading { Reading }
-import ./rules/works { Stroke }
+import ./rules/works { Act }
 import ./world { Report }
 
 pub table Pace | label: Str | ticks_per_second: F64 {
@@ -27,7 +27,7 @@ pub data Wait { from: Size, reached: Size, to: Size }
 // What the person has asked of the lab. These are carried out in turn, at the next frame.
 type Order =
   | open(Experiment)
-  | draw(stroke: Stroke, drag: Int)
+  | draw(act: Act, drag: Int)
   | go_back(Tick)
   | remove(index: Size)
   | undo
@@ -36,7 +36,7 @@ type Order =
 pub var pace = Pace.steady
 var orders: List<Order> = []
 
-// The drag that drew the latest stroke.
+// The drag that drew the latest act.
 var last_drag: Int? = none
 
 pub var bay: u32 = 1
@@ -64,8 +64,8 @@ pub fn plan() -> Experiment { Experiment { bay: @bay, moment: @moment, works: @w
 
 pub fn set_pace(chosen: Pace) { @pace = chosen }
 
-pub fn draw(stroke: Stroke, drag: Int) {
-  if @side == :built { @orders.push(:draw(stroke, drag)) }
+pub fn draw(act: Act, drag: Int) {
+  if @side == :built { @orders.push(:draw(act, drag)) }
 }
 
 pub fn switch_sides() {
@@ -150,9 +150,9 @@ fn open_lab(opened: Experiment) -> Lab {
 fn obey(edit bench: Lab, order: Order) {
   match order {
     :open(opened) => bench = await open_lab(opened)
-    :draw(stroke, drag) => if lab.draw(edit bench, stroke, @last_drag == drag) {
+    :draw(act, drag) => if lab.draw(edit bench, act, @last_drag == drag) {
       @last_drag = drag
-      if stroke.kind == :barge { tell(news.of_barge(lab.report(bench, :built))) }
+      if act is :barge(_) { tell(news.of_barge(lab.report(bench, :built))) }
     }
     :go_back(moment) => lab.go_back(edit bench, moment)
     :remove(index) => remove_from(edit bench, index)

@@ -102,9 +102,9 @@ test "going back shows its progress, and can be stopped short with every other w
 test "catching up shows its progress, builds nothing, tells no news, and can be stopped" {
   set_time_limit(6m)
   var planned = Experiment(1)
-  planned.add(Stroke { kind: :embankment, from: vec2(1.5, 40.0), to: vec2(157.5, 40.0) }, false)
+  planned.add(Act.embank(vec2(1.5, 40.0), vec2(157.5, 40.0)), false)
   planned.moment = experiment.start_of(50)
-  planned.add(Stroke { kind: :cut, from: vec2(124.0, 37.0), to: vec2(124.0, 43.0) }, false)
+  planned.add(Act.cut(vec2(124.0, 37.0), vec2(124.0, 43.0)), false)
   tab = open_blank_tab()
   tab.store(:local, "experiment", planned.to_text())
   tab.visit("/")

@@ -11,7 +11,7 @@ import ./rules/marsh
 import ./rules/reading { Reading }
 import ./rules/river
 import ./rules/village { Village }
-import ./rules/works { Stroke }
+import ./rules/works { Act }
 
 // The river runs this long before it's first shown, so that its mud has reached the bay.
 pub const head_start = 150
@@ -74,16 +74,16 @@ pub fn advance(edit world: World, ticks: Size) {
   for _ in 0..ticks { world.step() }
 }
 
-pub fn build(edit world: World, stroke: Stroke) {
-  claim if stroke.kind == :barge {
-    barge.has_only_added_mud((old world).delta, world.delta, stroke.from)
+pub fn build(edit world: World, act: Act) {
+  claim if act is :barge(at) {
+    barge.has_only_added_mud((old world).delta, world.delta, at)
   } else {
     ledger.is_shut((old world).delta.ledger, world.delta.ledger)
   }
 
   claim marsh.has_not_grown((old world).delta.patches, world.delta.patches)
 
-  stroke.apply(edit world.delta)
+  act.apply(edit world.delta)
   for edit village in world.villages { village.check_height(world.delta) }
 }
 

@@ -1,13 +1,13 @@
 import shading { Rgba }
 import vectors { vec2 }
 import ./rules/coast
-import ./rules/setups { around_reedham, has_way_to, strokes_through, walled_in_cells }
+import ./rules/setups { around_reedham, has_way_to, lines_through, walled_in_cells }
 
 const across_the_bay = [vec2(1.5, 40.0), vec2(157.5, 40.0)]
 
 fn first_bay_with_wall(corners: [Place]) -> World {
   var world = begin(1)
-  for stroke in strokes_through(:embankment, corners) { build(edit world, stroke) }
+  for act in lines_through(:embankment, corners) { build(edit world, act) }
   world
 }
 
@@ -76,7 +76,7 @@ test "a pond washes out its wall with a second one below, and never stands far a
   set_time_limit(20m)
   var world = first_bay_with_wall(across_the_bay)
   y = each(60.0, 50.0)
-  build(edit world, Stroke { kind: :embankment, from: vec2(1.5, y), to: vec2(157.5, y) })
+  build(edit world, Act.embank(vec2(1.5, y), vec2(157.5, y)))
   between = grid.cell_at(vec2(100.0, 45.0))
   while river.year(world.delta.tick) <= 16 {
     if world.delta.tick == 6 * river.ticks_per_year { expect not has_way_to(world.delta, between) }
@@ -89,7 +89,7 @@ test "a pond washes out its wall with a second one below, and never stands far a
 test "the river runs out by a cut in that wall, and the bed still grows" {
   set_time_limit(6m)
   var world = first_bay_with_wall(across_the_bay)
-  build(edit world, Stroke { kind: :cut, from: vec2(124.0, 37.0), to: vec2(124.0, 43.0) })
+  build(edit world, Act.cut(vec2(124.0, 37.0), vec2(124.0, 43.0)))
   for _ in 0..3 { expect gain_in_a_year(edit world) > 0 }
   expect measure(world, vec2(124.0, 40.0)).entering > 300_000
   expect reaches_the_sea_within(edit world, 1)
@@ -109,9 +109,7 @@ test "a barge brings back no more than the mud that's been lost, and leaves the 
   var world = begin(1)
   advance(edit world, 90)
   (before, lost) = (report(world), world.delta.ledger.offshore.mud)
-  for _ in 0..3 {
-    build(edit world, Stroke { kind: :barge, from: vec2(51.5, 78.0), to: vec2(51.5, 78.0) })
-  }
+  for _ in 0..3 { build(edit world, :barge(vec2(51.5, 78.0))) }
 
   brought = lost - lost % 92
   budget = Budget {

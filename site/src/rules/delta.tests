@@ -1,6 +1,6 @@
 import vectors { vec2 }
-import ./setups { run_for }
-import ./works { Kind, Stroke }
+import ./setups { act_of, run_for }
+import ./works { Kind }
 
 // ## Helpers that other files share
 // They can't go in setups.tests, since only this file may reach into a delta.
@@ -86,7 +86,7 @@ fn channel_only_in(one: Delta, other: Delta) -> List<Cell> {
   })
 }
 
-// A stroke between two places on the map, and the ticks that pass after it.
+// A tool that's used between two places on the map, and the ticks that pass after it.
 data Turn { kind: Kind, from: (u8, u8), to: (u8, u8), ticks: Int where 0 <= it <= 3 }
 type Turns = List<Turn> where it.size <= 4
 
@@ -212,7 +212,7 @@ test "whatever has been built or cut, what has only just settled can be lifted a
   set_time_limit(10m)
   var delta = Delta(bay)
   for turn in turns {
-    Stroke { kind: turn.kind, from: on_map(turn.from), to: on_map(turn.to) }.apply(edit delta)
+    act_of(turn.kind, on_map(turn.from), on_map(turn.to)).apply(edit delta)
     run_for(edit delta, turn.ticks)
   }
 

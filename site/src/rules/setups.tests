@@ -4,7 +4,7 @@ import vectors { vec2 }
 import ./coast
 import ./delta { Delta }
 import ./grid { Place }
-import ./works { Kind, Stroke }
+import ./works { Act, Kind }
 
 // A wall by these corners pens in the river's mouth and Reedham.
 pub const around_reedham = [vec2(66.0, 8.0), vec2(68.0, 42.0), vec2(128.0, 42.0), vec2(130.0, 8.0)]
@@ -13,13 +13,22 @@ pub fn run_for(edit delta: Delta, ticks: Size) {
   for _ in 0..ticks { delta.step() }
 }
 
-// One stroke from each of these places to the next.
-pub fn strokes_through(kind: Kind, places: [Place]) -> List<Stroke> {
-  List.filled_by(places.size - 1, k => Stroke { kind, from: places[k], to: places[k + 1] })
+// A barge is sent to `from`.
+pub fn act_of(kind: Kind, from: Place, to: Place) -> Act {
+  match kind {
+    :embankment => :embank(from, to)
+    :cut => :cut(from, to)
+    :barge => :barge(from)
+  }
+}
+
+// One line from each of these places to the next.
+pub fn lines_through(kind: Kind, places: [Place]) -> List<Act> {
+  List.filled_by(places.size - 1, k => act_of(kind, places[k], places[k + 1]))
 }
 
 pub fn draw(edit delta: Delta, kind: Kind, places: [Place]) {
-  for stroke in strokes_through(kind, places) { stroke.apply(edit delta) }
+  for act in lines_through(kind, places) { act.apply(edit delta) }
 }
 
 // A wall runs from the western hills to the eastern by way of these, and may cross itself.

@@ -3,10 +3,14 @@ import json { Json }
 import ./barge
 import ./coast
 import ./delta { Delta }
-import ./grid { Place }
+import ./grid { Cell, Place }
 import ./ground { Ground }
 import ./ledger
 import ./marsh
+
+// One use of a tool. A wall or a cut goes along a line, and one drag can draw any number of those.
+// A barge has no line. It unloads once, in one place, and is a whole work by itself.
+pub type Act = embank(from: Place, to: Place) | cut(from: Place, to: Place) | barge(at: Place)
 
 // An embankment is wide enough that no line of it, at any angle, has a gap.
 pub table Kind | radius: F64 {
@@ -18,24 +22,18 @@ pub table Kind | radius: F64 {
 // Saved files have always called a cut an opening.
 pub Kind is Json { cut as "opening" }
 
-// A barge draws no line, and unloads at `from`.
-pub data Stroke { kind: Kind, from: Place, to: Place }
-
-pub fn Stroke.apply(self, edit delta: Delta) {
+pub fn Act.apply(self, edit delta: Delta) {
   claim delta.tick == (old delta).tick
 
-  // No tool delivers or loses anything. Only a barge brings any back, and an embankment doesn't
-  // move a liter.
-  claim if @kind != :barge { ledger.is_shut((old delta).ledger, delta.ledger) }
-  claim if @kind == :barge { barge.has_only_added_mud(old delta, delta, @from) }
-  claim if @kind == :barge { barge.has_laid_load(old delta, delta, @from) }
-  claim if @kind == :embankment { identical(delta.ledger, (old delta).ledger) }
-
-  // Every barge is recorded once, however little it lays, and nothing else is.
-  claim if @kind == :barge {
-    barge.has_recorded_load(old delta, delta, @from)
-  } else {
-    delta.loads == (old delta).loads
+  // No tool delivers or loses anything, and only a barge brings any back. An embankment doesn't
+  // move a liter. Every barge is recorded once, however little it lays, and nothing else is.
+  claim match self {
+    :embank(_, _) =>
+      identical(delta.ledger, (old delta).ledger) and has_brought_nothing(old delta, delta)
+    :cut(_, _) => has_brought_nothing(old delta, delta)
+    :barge(at) => barge.has_only_added_mud(old delta, delta, at)
+      and barge.has_laid_load(old delta, delta, at)
+      and barge.has_recorded_load(old delta, delta, at)
   }
 
   // None can plant marsh.
@@ -44,22 +42,32 @@ pub fn Stroke.apply(self, edit delta: Delta) {
   // A wall may stand on a hill, but no tool changes the hill itself, or the sediment on it.
   claim has_spared_hills(old delta, delta)
 
-  if @kind == :barge {
-    barge.unload(edit delta, @from)
-    return
-  }
+  match self {
+    :embank(from, to) => for cell in cells_under(:embankment, from, to) {
+      invariant has_spared_hills(old delta, delta)
 
-  for cell in grid.cells_along(@from, @to, @kind.radius) {
-    invariant has_spared_hills(old delta, delta)
+      delta.embank(cell)
+    }
+    :cut(from, to) => for cell in cells_under(:cut, from, to) {
+      invariant has_spared_hills(old delta, delta)
 
-    // The river's valley is left alone, so that it can always get in.
-    if coast.is_in_valley(grid.center(cell)) { continue }
-    if @kind == :embankment { delta.embank(cell) } else { delta.cut(cell) }
+      delta.cut(cell)
+    }
+    :barge(at) => barge.unload(edit delta, at)
   }
 }
 
+// The river's valley is left alone, so that it can always get in.
+fn cells_under(kind: Kind, from: Place, to: Place) -> List<Cell> {
+  grid.cells_along(from, to, kind.radius).filter(cell => not coast.is_in_valley(grid.center(cell)))
+}
+
+spec fn has_brought_nothing(before: Delta, after: Delta) -> Bool {
+  ledger.is_shut(before.ledger, after.ledger) and after.loads == before.loads
+}
+
 spec fn has_spared_hills(before: Delta, after: Delta) -> Bool {
-  every cell: grid.Cell {
+  every cell: Cell {
     if before.grounds[cell].is_hill() {
       identical(without_wall(after.grounds[cell]), without_wall(before.grounds[cell]))
         and after.ledger.beds[cell] == before.ledger.beds[cell]
