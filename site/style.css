@@ -114,7 +114,7 @@ aside > .notebook { flex: 1 0 7rem; display: flex; flex-direction: column; paddi
 .years p { margin: 0; padding: 0.3rem 0.6rem; font-size: 0.9em; color: var(--muted-foreground); }
 .years [role="group"] { display: grid; grid-auto-flow: column; grid-template-rows: repeat(10, auto); max-width: min(36rem, 90vw); overflow-x: auto; font-variant-numeric: tabular-nums; }
 
-/* News goes over the hills, where it hides neither the works nor their buttons. It's wide enough that three lines stop short of Reedham. */
+/* News goes at the map's top right, clear of the panel. It covers the map as far as the river's east bank, with any works there. It's that wide so that three short barges' messages take a line each, and stop short of Reedham. */
 .toasts { --toasts-inset: 0.75rem 23.5rem auto auto; width: min(26rem, 100vw - 25rem); }
 
 dialog.guide { width: min(70rem, 92vw); }

@@ -33,7 +33,7 @@ fn send_barge(edit bench: Lab, year: Size) {
   _ = lab.draw(edit bench, :barge(place), false)
 }
 
-// Finishes a wait, and checks that it's shorter than five years of play.
+// Finishes a wait, and checks that it's shorter than three years of play.
 fn arrive(edit bench: Lab, what: Str) {
   (began, ticks) = (Clock.monotonic(), lab.moment_of(bench) - lab.report(bench, :built).tick)
   while lab.is_catching_up(bench) { lab.advance(edit bench, 12) }

@@ -35,17 +35,17 @@ fn land(delta: Delta, cell: Cell) -> Rgba {
   rgba(F32(patch.density()), sqrt(min(years / oldest_years, 1)), embankment, sandiness)
 }
 
-fn stream(flow: Flow, pond: Flow, outlets: Outlets) -> Rgba {
+fn stream(flow: Flow, still: Flow, outlets: Outlets) -> Rgba {
   size = sqrt(min(F32(flow.water) / 500_000, 1))
-  current = water.heading(outlets).to_f32() * (size * 0.49) + still
+  current = water.heading(outlets).to_f32() * (size * 0.49) + no_current
 
   // A trickle is diluted by the bay's own clear water, however muddy it is.
-  muddiness = F32(flow.mud) / (F32(flow.water) + 4000) / 5 + F32(pond.mud) / 400_000
+  muddiness = F32(flow.mud) / (F32(flow.water) + 4000) / 5 + F32(still.mud) / 400_000
   rgba(current.x, current.y, min(muddiness, 1), size)
 }
 
-// This is a whole number of 255ths, so that still water comes out exactly still.
-const still: F32 = 128.0 / 255.0
+// This is a whole number of 255ths, so that it unpacks as exactly zero.
+const no_current: F32 = 128.0 / 255.0
 
 // The current that's packed in one of `waters`, whose length is at most 1.
-pub fn current_of(packed: Rgba) -> Vec2 { (packed.rg() - still) * 2 }
+pub fn current_of(packed: Rgba) -> Vec2 { (packed.rg() - no_current) * 2 }

@@ -82,7 +82,7 @@ pub fn cells_along(from: Place, to: Place, radius: F64) -> List<Cell> {
 }
 
 // Marks `starts`, and every unmarked cell that they lead to, and returns them all. The map's edge
-// has to be marked already.
+// has to be marked already, unless nothing leads to it.
 pub fn spread(
   starts: [Cell],
   edit is_marked: [Bool],

@@ -86,14 +86,15 @@ pub fn Village.check_height(edit self, delta: Delta) {
   @is_too_high = high_lots > lot_count / 2
 }
 
-// Whether each of these cells has a way to a lot that crosses no embankment. Mud that lands behind
-// one does the village no good.
+// Whether each of these cells has a way to a lot that stays among them and crosses no embankment.
+// Mud that lands behind one does the village no good.
 fn Village.unwalled(self, cells: [Cell], delta: Delta) -> List<Bool> {
-  var is_marked = List.filled(grid.cell_count, true)
-  for cell in cells { is_marked[cell] = delta.grounds[cell].has_embankment() }
-  starts = @lots.map(lot => grid.cell_at(lot.place)).filter(cell => not is_marked[cell])
-  _ = grid.spread(starts, edit is_marked, (_, _) => true)
-  cells.map(cell => is_marked[cell] and not delta.grounds[cell].has_embankment())
+  var is_passable = List.filled(grid.cell_count, false)
+  for cell in cells { is_passable[cell] = not delta.grounds[cell].has_embankment() }
+  starts = @lots.map(lot => grid.cell_at(lot.place)).filter(cell => is_passable[cell])
+  var is_reached = List.filled(grid.cell_count, false)
+  _ = grid.spread(starts, edit is_reached, (_, next) => is_passable[next])
+  cells.map(cell => is_reached[cell])
 }
 
 // People wait for full cover before they build, and stay till half of it has gone.
