@@ -1,7 +1,10 @@
-// The page as a whole: its guide, and how it fits the screen.
+// The page as a whole: its guide, how it fits the screen, and README.md's example.
 import test_tabs { css, role }
 import ./draw/framing { camera }
-import ./helpers { draw_walls, listed, open_at_first_moment, open_panel }
+import ./helpers {
+  draw_walls, hold, homes, listed, lost, marsh, open_at_first_moment, open_panel, other_loss,
+  play_to, text_of,
+}
 
 with test_tabs
 
@@ -36,4 +39,31 @@ test "the map and the whole panel fit 1280 by 800, however many works there are"
   expect tab.bounding_box(css(".notebook ol")).height > 80.0
   tools = tab.bounding_box(role(:group, "Tool"))
   expect tools.x + tools.width <= footer.x + footer.width and tools.height < 40.0
+}
+
+test "README.md's example gives the figures that it says" {
+  set_time_limit(20m)
+  tab = open_at_first_moment()
+  tab.click("Measure")
+  tab.click(css("canvas"))
+  tab.hover("Pause")
+  tab.press("e")
+
+  // A held key takes longer steps, which mustn't change the figures.
+  is_held = each(true, false)
+  tab.key_down("shift")
+  for (arrow, presses) in [("left", 80), ("right", 160)] {
+    if is_held {
+      hold(tab, [arrow], presses / 2)
+    } else {
+      for _ in 0..presses { tab.press(arrow) }
+    }
+  }
+
+  tab.key_up("shift")
+  expect listed(tab) == ["Embankment Year 1"]
+  play_to(tab, 8)
+  expect homes(tab) == "32 homes vs 59" and marsh(tab) == "579 ha vs 2,253"
+  expect lost(tab) == "7,145,103 L" and other_loss(tab) == "left alone, 157,007,298 L"
+  expect text_of(tab, ".name.drowned") == "Heron Rest | Reedham"
 }
