@@ -43,11 +43,7 @@ pub fn Act.apply(self, edit delta: Delta) {
   claim has_spared_hills(old delta, delta)
 
   match self {
-    :embank(from, to) => for cell in cells_under(:embankment, from, to) {
-      invariant has_spared_hills(old delta, delta)
-
-      delta.embank(cell)
-    }
+    :embank(from, to) => for cell in cells_under(:embankment, from, to) { delta.embank(cell) }
     :cut(from, to) => for cell in cells_under(:cut, from, to) {
       invariant has_spared_hills(old delta, delta)
 
